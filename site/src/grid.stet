@@ -1,0 +1,58 @@
+// The chart is a honeycomb. Each cell is a stitch, and the beetle walks in the grooves between
+// them.
+//
+// Squashed a little, a honeycomb is a brick wall, which gives everything whole coordinates:
+//
+//     +---+---+---+---+      Each + is a corner, and y grows down the page.
+//     | (0,0) | (2,0) |      The stitch (x, y) has the corners from (x - 1, y) to (x + 1, y + 1).
+//     +---+---+---+---+
+//         | (1,1) |
+//         +---+---+
+import json { Json }
+
+pub data Stitch { x: Int, y: Int }
+pub data Corner { x: Int, y: Int }
+Corner is Json
+Stitch is Json
+
+// The stitches of a chart that has this many rounds about its middle one, row by row.
+pub fn stitches_within(rounds: Int) -> List<Stitch> {
+  var stitches = List<Stitch>()
+  for y in -rounds..=rounds {
+    reach = 2 * rounds - y.abs()
+    for x in -reach..=reach by 2 { stitches.push(Stitch { x, y }) }
+  }
+
+  stitches
+}
+
+// The middle stitch is in round 0, the six that touch it are in round 1, and so on.
+pub fn Stitch.round(self) -> Int { max(@y.abs(), (@x.abs() + @y.abs()) / 2) }
+
+// These go clockwise from the top.
+pub fn Stitch.corners(self) -> List<Corner> {
+  offsets = [(0, 0), (1, 0), (1, 1), (0, 1), (-1, 1), (-1, 0)]
+  offsets.map(((across, down)) => Corner { x: @x + across, y: @y + down })
+}
+
+// These go clockwise, so that each lies beyond the groove that starts at the same place in
+// `corners`.
+pub fn Stitch.neighbors(self) -> List<Stitch> {
+  offsets = [(1, -1), (2, 0), (1, 1), (-1, 1), (-2, 0), (-1, -1)]
+  offsets.map(((across, down)) => Stitch { x: @x + across, y: @y + down })
+}
+
+// Whether the corner's upright groove leads up the page. If not, it leads down.
+pub fn Corner.leads_up(self) -> Bool { @x.floor_mod(2) == @y.floor_mod(2) }
+
+pub fn Corner.neighbors(self) -> List<Corner> {
+  upright = Corner { x: @x, y: if @leads_up() { @y - 1 } else { @y + 1 } }
+  [Corner { x: @x - 1, y: @y }, Corner { x: @x + 1, y: @y }, upright]
+}
+
+// Whether one groove joins the two corners.
+pub fn are_joined(a: Corner, b: Corner) -> Bool {
+  (across, down) = (i128(b.x) - a.x, i128(b.y) - a.y)
+  if down == 0 { return across == 1 or across == -1 }
+  across == 0 and down == if a.leads_up() { -1 } else { 1 }
+}
