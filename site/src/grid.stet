@@ -10,7 +10,7 @@
 //         +---+---+
 import json { Json }
 
-pub data Stitch { x: Int, y: Int }
+pub data Stitch { x: Int, y: Int } where x.floor_mod(2) == y.floor_mod(2)
 pub data Corner { x: Int, y: Int }
 Corner is Json
 Stitch is Json

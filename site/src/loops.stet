@@ -1,5 +1,7 @@
 import ./grid { Corner, Stitch, are_joined }
 
+part proofs/loops
+
 // A walk along the grooves that ends where it began, and otherwise never meets itself.
 pub type Loop { pub readonly path: List<Corner> }
   claim is_closed(@path) and not meets_itself(@path)
@@ -38,6 +40,9 @@ pub fn Loop.along(path: [Corner]) -> Loop {
 
 // The shortest loop there is, which goes clockwise round a single stitch.
 pub fn Loop.round(stitch: Stitch) -> Loop {
+  claim result.length() == 6 and result.direction() == 1
+  claim every other: Stitch { is_inside(result.path, other) == (other == stitch) }
+
   corners = stitch.corners()
   Loop { path: corners + [corners[0]] }
 }
@@ -47,32 +52,69 @@ pub fn Loop.length(self) -> Size { @path.size - 1 }
 
 pub fn Loop.reversed(self) -> Loop {
   claim result.path == @path.reversed()
+  claim result.direction() == -@direction()
+  claim every stitch: Stitch { is_inside(result.path, stitch) == is_inside(@path, stitch) }
 
+  proof reversing_keeps_the_inside(@path, @path.reversed())
   Loop { path: @path.reversed() }
 }
 
-// How many times the loop goes clockwise round the stitch, less the times that it goes the other
-// way. Due east of the stitch, a clockwise walk heads down the page, so this counts the steps
-// there.
-pub fn Loop.winding(self, stitch: Stitch) -> Int {
-  var winding = 0
-  for i in 1..@path.size {
-    (from, to) = (@path[i - 1], @path[i])
-    if from.x > stitch.x and min(from.y, to.y) == stitch.y { winding += to.y - from.y }
-  }
-
-  winding
+// How many of the path's first steps cut the line that runs due east from the square (x, y).
+pub spec fn cuts(path: [Corner], steps: Int, x: Int, y: Int) -> Int {
+  if not 0 < steps < path.size { return 0 }
+  (from, to) = (path[steps - 1], path[steps])
+  is_cut = from.x > x and ((from.y == y and to.y == y + 1) or (from.y == y + 1 and to.y == y))
+  cuts(path, steps - 1, x, y) + if is_cut { 1 } else { 0 }
 }
 
-pub fn Loop.encloses(self, stitch: Stitch) -> Bool { @winding(stitch) != 0 }
+// A stitch is inside a loop if getting away from it means crossing the loop an odd number of times.
+pub spec fn is_inside(path: [Corner], stitch: Stitch) -> Bool {
+  cuts(path, path.size - 1, stitch.x, stitch.y) % 2 == 1
+}
+
+// How many times the loop goes clockwise round the stitch, less the times that it goes the other
+// way.
+pub fn Loop.winding(self, stitch: Stitch) -> Int {
+  claim result == if is_inside(@path, stitch) { @direction() } else { 0 }
+
+  proof winds_once_or_never(@path, stitch.x, stitch.y)
+  @winding_at(stitch.x, stitch.y)
+}
+
+pub fn Loop.encloses(self, stitch: Stitch) -> Bool {
+  claim result == is_inside(@path, stitch)
+
+  @winding(stitch) != 0
+}
 
 // 1 if the loop is walked clockwise, and -1 if it's walked counterclockwise.
 pub fn Loop.direction(self) -> Int {
+  claim result == 1 or result == -1
+  claim result == direction_of(@path)
+
+  proof goes_one_way(@path)
+
   // The inside is on one side of the first step, and the outside, which adds nothing, on the other.
   (from, to) = (@path[0], @path[1])
   (x, y) = (min(from.x, to.x), min(from.y, to.y))
-  beyond = if from.x == to.x { Stitch { x: x - 1, y } } else { Stitch { x, y: y - 1 } }
-  @winding(Stitch { x, y }) + @winding(beyond)
+  beyond = if from.x == to.x { @winding_at(x - 1, y) } else { @winding_at(x, y - 1) }
+  @winding_at(x, y) + beyond
+}
+
+// The winding round the square whose top left corner is (x, y), which is half a stitch. Due east of
+// it, a clockwise walk heads down the page, so this counts the steps down there less the steps up.
+fn Loop.winding_at(self, x: Int, y: Int) -> Int {
+  claim result == wound(@path, @path.size - 1, x, y)
+
+  var winding = 0
+  for i in 1..@path.size {
+    invariant winding == wound(@path, i - 1, x, y)
+
+    (from, to) = (@path[i - 1], @path[i])
+    if from.x > x and min(from.y, to.y) == y { winding += to.y - from.y }
+  }
+
+  winding
 }
 
 // The clockwise loop round just these stitches. There's none if they're in pieces or have a hole.
