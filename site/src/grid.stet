@@ -10,8 +10,12 @@
 //         +---+---+
 import json { Json }
 
-pub data Stitch { x: Int, y: Int } where x.floor_mod(2) == y.floor_mod(2)
-pub data Corner { x: Int, y: Int }
+// These are far wider than any chart, and keep the arithmetic from overflowing.
+type StitchCoordinate = Int where -999 <= it <= 999
+type CornerCoordinate = Int where -1000 <= it <= 1000
+
+pub data Stitch { x: StitchCoordinate, y: StitchCoordinate } where x.floor_mod(2) == y.floor_mod(2)
+pub data Corner { x: CornerCoordinate, y: CornerCoordinate }
 Corner is Json
 Stitch is Json
 
@@ -52,7 +56,7 @@ pub fn Corner.neighbors(self) -> List<Corner> {
 
 // Whether one groove joins the two corners.
 pub fn are_joined(a: Corner, b: Corner) -> Bool {
-  (across, down) = (i128(b.x) - a.x, i128(b.y) - a.y)
+  (across, down) = (b.x - a.x, b.y - a.y)
   if down == 0 { return across == 1 or across == -1 }
   across == 0 and down == if a.leads_up() { -1 } else { 1 }
 }

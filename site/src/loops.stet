@@ -42,6 +42,7 @@ pub fn Loop.along(path: [Corner]) -> Loop {
 pub fn Loop.round(stitch: Stitch) -> Loop {
   claim result.length() == 6 and result.direction() == 1
   claim every other: Stitch { is_inside(result.path, other) == (other == stitch) }
+  claim never panics
 
   corners = stitch.corners()
   Loop { path: corners + [corners[0]] }
@@ -91,6 +92,7 @@ pub fn Loop.encloses(self, stitch: Stitch) -> Bool {
 pub fn Loop.direction(self) -> Int {
   claim result == 1 or result == -1
   claim result == direction_of(@path)
+  claim never panics
 
   proof goes_one_way(@path)
 

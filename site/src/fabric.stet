@@ -1,0 +1,71 @@
+import random
+
+import ./grid { Stitch, stitches_within }
+import ./loops { Loop, is_inside }
+import ./patterns { Kind, Pattern }
+
+pub data Fabric { pattern: Pattern, irregular: Map<Stitch, Kind> }
+
+// The same seed always hides the stitches in the same places, and every choice of places is as
+// likely.
+pub fn Fabric.crocheted(pattern: Pattern, seed: Int) -> Fabric {
+  var rng = random.new(seed)
+  places = rng.sample(stitches_within(pattern.rounds), pattern.cups + pattern.ruffles)
+  var irregular = Map<Stitch, Kind>()
+  for i, stitch in places {
+    irregular[stitch] = if i < pattern.cups { :cup } else { :ruffle }
+  }
+
+  Fabric { pattern, irregular }
+}
+
+// How many sixths of a turn are missing from the fabric round this stitch.
+pub fn Fabric.distortion_at(self, stitch: Stitch) -> Int {
+  kind = @irregular.get(stitch) else return 0
+  @pattern.distortion_of(kind)
+}
+
+pub spec fn Fabric.distortion_inside(self, route: Loop) -> Int {
+  @irregular.keys().sum(stitch => @share(route, stitch))
+}
+
+pub spec fn Fabric.share(self, route: Loop, stitch: Stitch) -> Int {
+  if is_inside(route.path, stitch) { @distortion_at(stitch) } else { 0 }
+}
+
+// How far an arrow has turned clockwise after it's carried round the loop, in sixths of a turn.
+// Whole turns are kept, so six is not the same as none.
+pub fn Fabric.turn(self, route: Loop) -> Int {
+  claim result == route.direction() * @distortion_inside(route)
+
+  @irregular.keys().sum(stitch => route.winding(stitch) * @distortion_at(stitch))
+}
+
+pub proof fn reversing_a_walk_reverses_the_turn(fabric: Fabric, route: Loop) {
+  claim fabric.turn(route.reversed()) == -fabric.turn(route)
+
+  back = route.reversed()
+  sum_same(
+    fabric.irregular.keys(),
+    stitch => fabric.share(back, stitch),
+    stitch => fabric.share(route, stitch),
+  )
+  prove fabric.distortion_inside(back) == fabric.distortion_inside(route)
+}
+
+// However close the others are, a loop round one stitch reads that stitch alone.
+pub proof fn a_stitch_can_be_read_by_itself(fabric: Fabric, stitch: Stitch) {
+  claim fabric.turn(Loop.round(stitch)) == fabric.distortion_at(stitch)
+  claim (fabric.turn(Loop.round(stitch)) != 0) == fabric.irregular.has(stitch)
+
+  ring = Loop.round(stitch)
+  keys = fabric.irregular.keys()
+  if keys.find(stitch) is some(at) {
+    sum_differs_at(keys, at, other => fabric.share(ring, other), _ => 0)
+    sum_bounds(keys, _ => 0, 0, 0)
+  } else {
+    sum_bounds(keys, other => fabric.share(ring, other), 0, 0)
+  }
+
+  prove fabric.distortion_inside(ring) == fabric.distortion_at(stitch)
+}

@@ -1,0 +1,38 @@
+// A pattern says how large a piece is and what's hidden in it, but not where.
+//
+// A regular stitch has six petals. `depth` is how many petals each cup lacks and each ruffle gains.
+// `steps` is how far the beetle may walk, and `par` how far a thrifty surveyor would.
+pub table Pattern | title: Str | rounds: Int | cups: Int | ruffles: Int | depth: Int | steps: Size
+    | par: Size {
+  acorn   | "Acorn cap"    | 2 | 1 | 0 | 1 | 100 | 60
+  petal   | "Poppy petal"  | 3 | 0 | 1 | 1 | 140 | 90
+  oyster  | "Oyster shell" | 3 | 1 | 1 | 1 | 240 | 160
+  pod     | "Pea pod"      | 4 | 2 | 0 | 1 | 280 | 200
+  bowl    | "Berry bowl"   | 4 | 3 | 0 | 2 | 340 | 260
+  lettuce | "Lettuce leaf" | 5 | 0 | 3 | 2 | 440 | 340
+  orchid  | "Orchid"       | 4 | 1 | 2 | 2 | 380 | 280
+  reef    | "Coral reef"   | 5 | 2 | 2 | 2 | 560 | 420
+}
+
+// A cup has stitches missing, and a ruffle has extra ones.
+pub type Kind = cup | ruffle
+
+pub fn Pattern.count_of(self, kind: Kind) -> Int {
+  match kind {
+    :cup => @cups
+    :ruffle => @ruffles
+  }
+}
+
+// The sixths of a turn that one such stitch gives the arrow, in the direction of the walk.
+pub fn Pattern.distortion_of(self, kind: Kind) -> Int {
+  claim if kind == :cup { result > 0 } else { result < 0 }
+
+  match kind {
+    :cup => @depth
+    :ruffle => -@depth
+  }
+}
+
+// The kinds that the pattern has at least one of.
+pub fn Pattern.kinds(self) -> List<Kind> { Kind.all.filter(kind => @count_of(kind) > 0) }
