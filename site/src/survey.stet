@@ -1,0 +1,101 @@
+// One game, from the first loop to the moment when the fabric is let go.
+import ./fabric { Fabric }
+import ./grid { Stitch }
+import ./loops { Loop, Refusal }
+import ./patterns { Kind, Pattern }
+
+pub data Reading { route: Loop, turn: Int }
+
+// What the player has put on a stitch. A cross is only a note to themselves that it's regular.
+pub type Mark = pin(Kind) | cross
+
+// `fabric` is private, so the page learns about it only from readings until the survey is over.
+pub type Survey {
+  fabric: Fabric,
+  pub readonly readings: List<Reading> = [],
+  pub readonly marks: Map<Stitch, Mark> = Map(),
+  pub readonly is_over: Bool = false,
+}
+  // The beetle never walks further than the pattern allows.
+  claim @readings.sum(reading => reading.route.length()) <= @fabric.pattern.steps
+  // Every reading in the notebook is true of the fabric.
+  claim every reading in @readings {
+    reading.turn == reading.route.direction() * @fabric.distortion_inside(reading.route)
+  }
+
+pub fn Survey.of(fabric: Fabric) -> Survey { Survey { fabric } }
+
+pub fn Survey.pattern(self) -> Pattern { @fabric.pattern }
+
+pub fn Survey.steps_walked(self) -> Int { @readings.sum(reading => reading.route.length()) }
+
+pub fn Survey.steps_left(self) -> Int {
+  claim result >= 0
+
+  @fabric.pattern.steps - @steps_walked()
+}
+
+// Sends the beetle round the loop, and writes down how far its arrow turned.
+pub fn Survey.walk(edit self, route: Loop) {
+  claim succeeds == (not old @is_over and route.length() <= old @steps_left())
+  claim if fails { identical(self, old self) }
+  claim if succeeds { @steps_left() == old @steps_left() - route.length() }
+  claim if succeeds {
+    @readings == old @readings + [Reading { route, turn: @fabric.turn(route) }]
+  }
+
+  claim identical(self, Survey { ..old self, readings: @readings })
+
+  if @is_over { fail Refusal.survey_over }
+  if route.length() > @steps_left() { fail Refusal.too_long }
+  @readings.push(Reading { route, turn: @fabric.turn(route) })
+}
+
+// Marks are free, but they're fixed once the answer has been seen.
+pub fn Survey.set_mark(edit self, stitch: Stitch, mark: Mark?) {
+  claim if old @is_over { identical(self, old self) } else { @marks.get(stitch) == mark }
+  claim identical(self, Survey { ..old self, marks: @marks })
+
+  if @is_over { return }
+  if mark is some(chosen) { @marks[stitch] = chosen } else { _ = @marks.swap_remove(stitch) }
+}
+
+// The mark that a tap would put on the stitch: each pin that the pattern needs, a cross, and
+// nothing.
+pub fn Survey.next_mark(self, stitch: Stitch) -> Mark? {
+  order = @pattern().kinds().map(kind => Mark.pin(kind)) + [Mark.cross]
+  current = @marks.get(stitch) else return order[0]
+  order.get(try order.find(current) + 1)
+}
+
+pub fn Survey.pin_at(self, stitch: Stitch) -> Kind? {
+  if @marks.get(stitch) is some(:pin(kind)) { kind } else { none }
+}
+
+pub fn Survey.pins_of(self, kind: Kind) -> Int { @marks.count((_, mark) => mark == :pin(kind)) }
+
+pub fn Survey.is_fully_pinned(self) -> Bool {
+  Kind.all.all(kind => @pins_of(kind) == @pattern().count_of(kind))
+}
+
+pub fn Survey.finish(edit self) {
+  claim identical(self, Survey { ..old self, is_over: true })
+
+  @is_over = true
+}
+
+pub fn Survey.revealed(self) -> Fabric? {
+  claim (result is none) == not @is_over
+
+  if @is_over { @fabric } else { none }
+}
+
+// Pinning every stitch mustn't win, so a pin on a regular one counts against the player too.
+pub fn Survey.is_won(self) -> Bool {
+  claim result
+    == (@is_over and every stitch: Stitch { @pin_at(stitch) == @fabric.irregular.get(stitch) })
+
+  @is_over
+    and @fabric.irregular.all((stitch, kind) => @pin_at(stitch) == kind)
+    and @marks.all((stitch, _) => @pin_at(stitch) == @fabric.irregular.get(stitch))
+}
