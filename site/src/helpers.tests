@@ -1,5 +1,5 @@
 import ./fabric { Fabric }
-import ./grid { Stitch }
+import ./grid { Stitch, stitches_within }
 import ./loops { Loop }
 import ./patterns { Kind, Pattern }
 
@@ -11,4 +11,16 @@ pub fn fabric_with(pattern: Pattern, irregular: [(Stitch, Kind)]) -> Fabric {
 
 pub fn around(stitches: [Stitch]) -> Loop {
   Loop.outlining(stitches) else panic("these stitches have no outline")
+}
+
+// Grows a patch by one neighbor for each move, and gives its outline unless it has a hole.
+pub fn blob(rounds: Int, start: u8, moves: [(u8, u8)]) -> Loop? {
+  chart = stitches_within(rounds)
+  var patch: List<Stitch> = [chart[start % chart.size]]
+  for (from, side) in moves {
+    next = patch[from % patch.size].neighbors()[side % 6]
+    if next.round() <= rounds and not patch.has(next) { patch.push(next) }
+  }
+
+  Loop.outlining(patch)
 }
