@@ -10,7 +10,7 @@ test "a cup turns the arrow with the walk, a ruffle against it, and together the
 }
 
 test "a full turn is recorded as six sixths, and not as none" (seed: Int) {
-  fabric = Fabric.crocheted(:bowl, seed)
+  fabric = Fabric.crocheted(:hat, seed)
   expect fabric.turn(around(stitches_within(4))) == 6
   expect fabric.turn(around(stitches_within(4)).reversed()) == -6
 }

@@ -4,14 +4,14 @@
 // `steps` is how far the beetle may walk, and `par` how far a thrifty surveyor would.
 pub table Pattern | title: Str | rounds: Int | cups: Int | ruffles: Int | depth: Int | steps: Size
     | par: Size {
-  acorn   | "Acorn cap"    | 2 | 1 | 0 | 1 | 100 | 60
-  petal   | "Poppy petal"  | 3 | 0 | 1 | 1 | 140 | 90
-  oyster  | "Oyster shell" | 3 | 1 | 1 | 1 | 240 | 160
-  pod     | "Pea pod"      | 4 | 2 | 0 | 1 | 280 | 200
-  bowl    | "Berry bowl"   | 4 | 3 | 0 | 2 | 340 | 260
-  lettuce | "Lettuce leaf" | 5 | 0 | 3 | 2 | 440 | 340
-  orchid  | "Orchid"       | 4 | 1 | 2 | 2 | 380 | 280
-  reef    | "Coral reef"   | 5 | 2 | 2 | 2 | 560 | 420
+  acorn   | "Acorn cap"    | 2 | 1 | 0 | 1 | 120 | 70
+  petal   | "Poppy petal"  | 3 | 0 | 1 | 1 | 150 | 100
+  oyster  | "Oyster shell" | 3 | 1 | 1 | 1 | 210 | 150
+  pod     | "Pea pod"      | 4 | 2 | 0 | 1 | 300 | 200
+  hat     | "Winter hat"   | 4 | 3 | 0 | 2 | 320 | 230
+  lettuce | "Lettuce leaf" | 5 | 0 | 3 | 2 | 420 | 290
+  orchid  | "Orchid"       | 4 | 1 | 2 | 2 | 350 | 260
+  reef    | "Coral reef"   | 5 | 2 | 2 | 2 | 520 | 420
 }
 
 // A cup has stitches missing, and a ruffle has extra ones.
