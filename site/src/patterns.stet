@@ -14,8 +14,12 @@ pub table Pattern | title: Str | rounds: Int | cups: Int | ruffles: Int | depth:
   reef    | "Coral reef"   | 5 | 2 | 2 | 2 | 520 | 420
 }
 
-// A cup has stitches missing, and a ruffle has extra ones.
-pub type Kind = cup | ruffle
+// A cup has stitches missing, and a ruffle has extra ones. `symbol` is an SVG path, for a pin of
+// radius 10.
+pub table Kind | symbol: Literal {
+  cup          | "M-5 -3 C-5 7 5 7 5 -3"
+  ruffle       | "M-6 2 Q-4.5 -7 -2 0 T2 0 T6 -2"
+}
 
 pub fn Pattern.count_of(self, kind: Kind) -> Int {
   match kind {

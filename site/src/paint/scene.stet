@@ -1,0 +1,25 @@
+// A scene is everything that the canvas shows at one moment.
+import browser
+
+import ../patterns { Pattern }
+import ../plane { Frame }
+import ./chart { chart_picture }
+import ./pen { Pen }
+
+pub data Scene { pattern: Pattern }
+
+// Keeps the pictures that are slow to draw, for as long as the pattern and the size stay the same.
+pub type Painter {
+  pub readonly pattern: Pattern,
+  pub readonly frame: Frame,
+  chart: HTMLCanvasElement,
+}
+
+pub fn Painter.new(pattern: Pattern, frame: Frame) -> Painter {
+  Painter { pattern, frame, chart: chart_picture(pattern, frame) }
+}
+
+pub fn Painter.paint(self, pen: Pen, scene: Scene) {
+  pen.reset()
+  pen.draw_image(@chart, 0, 0)
+}

@@ -1,0 +1,20 @@
+import ./grid { stitches_within }
+
+test "every stitch is a regular hexagon, with its corners clockwise from the top" {
+  for stitch in stitches_within(2) {
+    for i, corner in stitch.corners() {
+      expected = middle_of(stitch) + Point.at_angle((F64(i) * 60.0 - 90.0).to_radians())
+      expect (place_of(corner) - expected).length() < 1e-9
+    }
+  }
+}
+
+test "a piece and its border fit in a picture of any shape" {
+  (width, height) = each((300.0, 900.0), (900.0, 300.0), (500.0, 500.0))
+  frame = Frame { width, height, rounds: each(2, 5) }
+  for corner in stitches_within(frame.rounds + 1).flat_map(stitch => stitch.corners()) {
+    pixel = frame.to_pixel(place_of(corner))
+    expect 0.0 < pixel.x < width and 0.0 < pixel.y < height
+    expect (frame.to_chart(pixel) - place_of(corner)).length() < 1e-9
+  }
+}

@@ -1,0 +1,40 @@
+// What there is to find, and how much walking is left to find it with.
+import ../game
+import ../patterns { Kind, Pattern }
+import ../words { goal_words, kind_words }
+
+pub view Brief() {
+  <section class="brief">
+    <hgroup>
+      <p>"Piece {Int(game.pattern) + 1} of {Pattern.all.size} · {game.pattern.title}"</p>
+      <h2>{goal_words(game.pattern)}</h2>
+    </hgroup>
+    <ul class="kinds">
+      for kind in game.pattern.kinds() {
+        <li>
+          <PinHead kind={kind}/>
+          <span>"A " <b>{kind.name}</b> " has {kind_words(game.pattern, kind)}"</span>
+        </li>
+      }
+    </ul>
+    <Allowance/>
+  </section>
+}
+
+view Allowance() {
+  left = game.survey.steps_left()
+
+  <div class="allowance">
+    <p><b id="steps-left">{left}</b> " of {game.pattern.steps} steps left"</p>
+    <div class="skein" aria-hidden="true">
+      <div style.width="{100.0 * F64(left) / F64(game.pattern.steps)}%"></div>
+    </div>
+  </div>
+}
+
+pub view PinHead(kind: Kind) {
+  <svg class="pin-head {kind.name}" viewBox="-10 -10 20 20" aria-hidden="true">
+    <circle r="10"/>
+    <path d={kind.symbol}/>
+  </svg>
+}

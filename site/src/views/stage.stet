@@ -1,0 +1,44 @@
+// The canvas, and the loop that keeps it painted.
+import browser
+
+import ../game
+import ../paint/scene { Painter, Scene }
+import ../plane { Frame }
+
+live scene = Scene { pattern: game.pattern }
+
+pub view Stage() {
+  <canvas role="img" aria-label="The crochet chart" on.mount={await keep_painted(element)}></canvas>
+}
+
+fn keep_painted(canvas: HTMLCanvasElement) {
+  pen = canvas.get_context("2d") else return
+  var painter = fitted_painter(canvas), painted: Scene? = none
+  loop {
+    _ = await Window.next_frame()
+    if painter.frame != frame_of(canvas) or painter.pattern != game.pattern {
+      painter = fitted_painter(canvas)
+      painted = none
+    }
+
+    // Most of the time nothing moves, and there's no need to paint.
+    if painted == @scene { continue }
+    painter.paint(pen, @scene)
+    painted = @scene
+  }
+}
+
+// This is in the screen's own pixels, so that the picture is sharp.
+fn frame_of(canvas: HTMLCanvasElement) -> Frame {
+  sharpness = min(window.device_pixel_ratio, 2.0)
+  width = max((F64(canvas.client_width) * sharpness).round(), 1.0)
+  height = max((F64(canvas.client_height) * sharpness).round(), 1.0)
+  Frame { width, height, rounds: game.pattern.rounds }
+}
+
+fn fitted_painter(canvas: HTMLCanvasElement) -> Painter {
+  frame = frame_of(canvas)
+  canvas.width = frame.width
+  canvas.height = frame.height
+  Painter(game.pattern, frame)
+}
