@@ -1,5 +1,5 @@
 // Where things are on the flat chart. A groove is one unit long, and y points down.
-import ./grid { Corner, Stitch }
+import ./grid { Corner, Stitch, stitches_within }
 
 const half_width = 0.8660254037844386  // This is half of the square root of 3.
 const row_height = 1.5
@@ -33,3 +33,16 @@ pub fn Frame.scale(self) -> F64 {
 pub fn Frame.middle(self) -> Point { Point { x: @width / 2.0, y: @height / 2.0 } }
 pub fn Frame.to_pixel(self, point: Point) -> Point { point * @scale() + @middle() }
 pub fn Frame.to_chart(self, pixel: Point) -> Point { (pixel - @middle()) * (1.0 / @scale()) }
+
+// Pulls a point that's beyond the last round in to the groove that runs round it.
+pub fn Point.kept_within(self, rounds: Int) -> Point {
+  reach = max(@y.abs(), half_width * @x.abs() + @y.abs() / 2.0)
+  limit = (F64(rounds) + 0.5) * row_height
+  if reach <= limit { self } else { self * (limit / reach) }
+}
+
+// The stitch that the point is on, unless that's in the border or off the fabric.
+pub fn stitch_at(point: Point, rounds: Int) -> Stitch? {
+  stitch = try stitches_within(rounds + 1).min_by(it => (middle_of(it) - point).length())
+  if stitch.round() <= rounds { stitch } else { none }
+}

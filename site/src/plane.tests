@@ -1,5 +1,3 @@
-import ./grid { stitches_within }
-
 test "every stitch is a regular hexagon, with its corners clockwise from the top" {
   for stitch in stitches_within(2) {
     for i, corner in stitch.corners() {
@@ -17,4 +15,11 @@ test "a piece and its border fit in a picture of any shape" {
     expect 0.0 < pixel.x < width and 0.0 < pixel.y < height
     expect (frame.to_chart(pixel) - place_of(corner)).length() < 1e-9
   }
+}
+
+test "a point is on the stitch whose cell it's in, and the border has none" {
+  expect stitch_at(Point { x: 0.8, y: 0.0 }, 2) == Stitch { x: 0, y: 0 }
+  expect stitch_at(Point { x: 0.9, y: 0.0 }, 2) == Stitch { x: 2, y: 0 }
+  expect stitch_at(Point { x: 5.0, y: 0.0 }, 2) is none
+  expect stitch_at(Point { x: 0.0, y: -90.0 }, 2) is none
 }

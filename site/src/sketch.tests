@@ -1,0 +1,65 @@
+import math { tau }
+
+import ./grid { Stitch }
+import ./helpers { at }
+import ./loops { Loop, Refusal }
+import ./plane { middle_of }
+
+fn drawn(line: [Point]) -> List<Corner> {
+  var sketch = Sketch(3, line[0])
+  for point in line { sketch.move_to(point) }
+  sketch.closed()
+}
+
+fn arc(middle: Point, radius: F64, degrees: Int) -> List<Point> {
+  List.filled_by(degrees / 10 + 1, i => middle + Point.at_angle(F64(i) * tau / 36.0) * radius)
+}
+
+fn inside(route: Loop) -> List<Stitch> { stitches_within(4).filter(it => route.encloses(it)) }
+
+test "a small circle encloses any one stitch, even at the edge" {
+  radius = each(0.3, 1.2)
+  for stitch in stitches_within(3) {
+    route = Loop.along(drawn(arc(middle_of(stitch), radius, 360)))
+    expect inside(route) == [stitch] and route.direction() == 1
+  }
+}
+
+test "a circle that stops short or runs on still closes, the way that it was drawn" {
+  line = arc(Point {}, 2.4, each(300, 360, 420))
+  expect inside(Loop.along(drawn(line))) == stitches_within(1)
+  expect Loop.along(drawn(line.reversed())).direction() == -1
+}
+
+test "a line beyond the chart hugs its edge" {
+  route = Loop.along(drawn(arc(Point {}, 40.0, 360)))
+  expect inside(route) == stitches_within(3) and route.length() == 42
+}
+
+test "a tail and a doubling back cost nothing" {
+  ring = arc(Point {}, 0.9, 360)
+  line = [Point { x: 4.0, y: 0.7 }] + ring[..10] + [Point { x: 0.1, y: 2.4 }] + ring[9..]
+  expect inside(Loop.along(drawn(line))) == [at(0, 0)]
+}
+
+test "a figure of eight crosses itself, and a short stroke isn't a loop" {
+  eight = List.filled_by(37, i => {
+    angle = F64(i) * tau / 36.0
+    Point { x: 4.0 * angle.sin(), y: 0.3 + 2.5 * (2.0 * angle).sin() }
+  })
+
+  expect Loop.along(drawn(eight)) fails Refusal.crosses_itself
+  expect Loop.along(drawn(arc(Point {}, 2.4, 720))) fails Refusal.crosses_itself
+  expect Loop.along(drawn([
+    Point { x: -3.0, y: 0.4 },
+    Point { x: 3.0, y: 0.9 },
+  ])) fails Refusal.not_closed
+}
+
+test "any scribble stays in the grooves, and ends where it began" (line: List<(i8, i8)>) {
+  points = [Point {}] + line.map(((x, y)) => Point { x: F64(x) / 12.0, y: F64(y) / 12.0 })
+  path = drawn(points.reversed())
+  corners = stitches_within(3).flat_map(stitch => stitch.corners())
+  expect path.first() == path.last() and path.all(corner => corners.has(corner))
+  for i in 1..path.size { expect path[i - 1].neighbors().has(path[i]) }
+}
