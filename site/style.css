@@ -53,6 +53,34 @@ canvas {
   user-select: none;
 }
 
+/* The dock keeps one height whatever it says, so that the chart never moves under the pointer. */
+
+.dock {
+  grid-area: dock;
+  display: flex;
+  align-items: center;
+  gap: 0.5rem 1rem;
+  height: 5.25rem;
+  margin: 0 1.25rem 1rem;
+  padding: 0 1.1rem;
+  border: 1.5px dashed rgb(250 244 230 / 0.25);
+  border-radius: 1rem;
+  color: var(--paper);
+  background: rgb(6 18 20 / 0.45);
+}
+
+.dock [role="status"] { flex: 1; min-width: 0; line-height: 1.3 }
+.dock p { margin: 0; font-size: 0.88rem; color: #b9cfcf }
+.dock p:first-child { font-size: 1.05rem; font-weight: 600; color: var(--paper) }
+.dock .trouble p:first-child { color: #ffa494 }
+.dock .actions { display: flex; gap: 0.4rem }
+
+:is(.dock, main > header) button { color: var(--paper); background: none; box-shadow: none; outline-color: var(--gold) }
+:is(.dock, main > header) button:enabled:hover { background: rgb(255 255 255 / 0.12) }
+.dock button { min-height: 2.75rem; border-color: rgb(250 244 230 / 0.35) }
+.dock button.primary { border-color: transparent; font-weight: 600; color: #2b1f05; background: var(--gold) }
+.dock button.primary:enabled:hover { background: #ffe099 }
+
 /* The brief */
 
 .brief {
@@ -64,7 +92,7 @@ canvas {
 }
 
 .brief hgroup p { margin: 0; font-size: 0.85rem; color: var(--faded-ink) }
-.brief h2 { margin: 0; font-size: 1.7rem; line-height: 1.2 }
+.brief h2 { margin: 0; font: 700 1.7rem/1.2 var(--font-heading) }
 
 .kinds { display: grid; gap: 0.5rem; margin: 0; padding: 0; font-size: 0.88rem; line-height: 1.35 }
 .kinds li { display: flex; align-items: center; gap: 0.65rem; margin: 0 }
@@ -94,4 +122,15 @@ canvas {
   main > header { padding: 0.5rem 0.5rem 0 1rem }
   h1 { font-size: 1.2rem }
   .stage { height: min(94vw, 66dvh) }
+
+  .dock {
+    flex-direction: column;
+    align-items: stretch;
+    height: auto;
+    min-height: 9rem;
+    margin: 0 0.6rem 0.6rem;
+    padding: 0.7rem 0.8rem;
+  }
+
+  .dock .actions > :last-child { flex: 1 }
 }

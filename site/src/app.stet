@@ -1,4 +1,5 @@
 import ./views/brief { Brief }
+import ./views/dock { Dock }
 import ./views/stage { Stage }
 
 view Page() {
@@ -8,5 +9,6 @@ view Page() {
     </header>
     <Brief/>
     <div class="stage"><Stage/></div>
+    <Dock/>
   </main>
 }

@@ -1,4 +1,4 @@
-import ./grid { Corner, Stitch, are_joined }
+import ./grid { Corner, Stitch, are_joined, stitches_within }
 
 part proofs/loops
 
@@ -86,6 +86,11 @@ pub fn Loop.encloses(self, stitch: Stitch) -> Bool {
   claim result == is_inside(@path, stitch)
 
   @winding(stitch) != 0
+}
+
+// The stitches that the loop encloses, on a chart of this many rounds.
+pub fn Loop.inside(self, rounds: Int) -> List<Stitch> {
+  stitches_within(rounds).filter(stitch => @encloses(stitch))
 }
 
 // 1 if the loop is walked clockwise, and -1 if it's walked counterclockwise.

@@ -1,5 +1,3 @@
-import ./grid { stitches_within }
-
 fn corners(places: [(Int, Int)]) -> List<Corner> { places.map(((x, y)) => Corner { x, y }) }
 
 const middle = Stitch { x: 0, y: 0 }

@@ -1,6 +1,5 @@
 import math { tau }
 
-import ./grid { Stitch }
 import ./helpers { at }
 import ./loops { Loop, Refusal }
 import ./plane { middle_of }
@@ -15,31 +14,29 @@ fn arc(middle: Point, radius: F64, degrees: Int) -> List<Point> {
   List.filled_by(degrees / 10 + 1, i => middle + Point.at_angle(F64(i) * tau / 36.0) * radius)
 }
 
-fn inside(route: Loop) -> List<Stitch> { stitches_within(4).filter(it => route.encloses(it)) }
-
 test "a small circle encloses any one stitch, even at the edge" {
   radius = each(0.3, 1.2)
   for stitch in stitches_within(3) {
     route = Loop.along(drawn(arc(middle_of(stitch), radius, 360)))
-    expect inside(route) == [stitch] and route.direction() == 1
+    expect route.inside(4) == [stitch] and route.direction() == 1
   }
 }
 
 test "a circle that stops short or runs on still closes, the way that it was drawn" {
   line = arc(Point {}, 2.4, each(300, 360, 420))
-  expect inside(Loop.along(drawn(line))) == stitches_within(1)
+  expect Loop.along(drawn(line)).inside(4) == stitches_within(1)
   expect Loop.along(drawn(line.reversed())).direction() == -1
 }
 
 test "a line beyond the chart hugs its edge" {
   route = Loop.along(drawn(arc(Point {}, 40.0, 360)))
-  expect inside(route) == stitches_within(3) and route.length() == 42
+  expect route.inside(4) == stitches_within(3) and route.length() == 42
 }
 
 test "a tail and a doubling back cost nothing" {
   ring = arc(Point {}, 0.9, 360)
   line = [Point { x: 4.0, y: 0.7 }] + ring[..10] + [Point { x: 0.1, y: 2.4 }] + ring[9..]
-  expect inside(Loop.along(drawn(line))) == [at(0, 0)]
+  expect Loop.along(drawn(line)).inside(4) == [at(0, 0)]
 }
 
 test "a figure of eight crosses itself, and a short stroke isn't a loop" {

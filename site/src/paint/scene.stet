@@ -1,12 +1,15 @@
 // A scene is everything that the canvas shows at one moment.
 import browser
 
+import ../draft { Draft }
+import ../grid { Corner }
 import ../patterns { Pattern }
 import ../plane { Frame }
 import ./chart { chart_picture }
-import ./pen { Pen }
+import ./pen { Pen, enter }
+import ./threads { paint_draft, paint_trail }
 
-pub data Scene { pattern: Pattern }
+pub data Scene { draft: Draft, trail: List<Corner>? }
 
 // Keeps the pictures that are slow to draw, for as long as the pattern and the size stay the same.
 pub type Painter {
@@ -22,4 +25,7 @@ pub fn Painter.new(pattern: Pattern, frame: Frame) -> Painter {
 pub fn Painter.paint(self, pen: Pen, scene: Scene) {
   pen.reset()
   pen.draw_image(@chart, 0, 0)
+  enter(pen, @frame)
+  paint_draft(pen, scene.draft, @pattern.rounds)
+  if scene.draft == :empty_line and scene.trail is some(trail) { paint_trail(pen, trail) }
 }

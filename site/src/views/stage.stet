@@ -4,11 +4,20 @@ import browser
 import ../game
 import ../paint/scene { Painter, Scene }
 import ../plane { Frame }
+import ./pointer
 
-live scene = Scene { pattern: game.pattern }
+live scene = Scene { draft: game.shown_draft, trail: game.sketch?.trail }
 
 pub view Stage() {
-  <canvas role="img" aria-label="The crochet chart" on.mount={await keep_painted(element)}></canvas>
+  <canvas
+    role="img"
+    aria-label="The crochet chart"
+    on.pointerdown={pointer.press(event)}
+    on.pointermove={pointer.move(event)}
+    on.pointerup={pointer.lift(event)}
+    on.pointercancel={pointer.cancel(event)}
+    on.mount={await keep_painted(element)}
+  ></canvas>
 }
 
 fn keep_painted(canvas: HTMLCanvasElement) {

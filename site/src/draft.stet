@@ -1,0 +1,32 @@
+// A loop that the player is still thinking about. Nothing is spent until the beetle is sent.
+import ./grid { Corner, Stitch, stitches_within }
+import ./loops { Loop, Refusal }
+
+pub type Draft = blank | ready(Loop) | tangled(List<Corner>) | empty_line
+
+pub fn Draft.along(path: [Corner]) -> Draft {
+  route = Loop.along(path) catch refusal {
+    return if refusal == Refusal.crosses_itself { :tangled(path) } else { :empty_line }
+  }
+
+  :ready(route)
+}
+
+pub fn Draft.route(self) -> Loop? {
+  if self is :ready(route) { route } else { none }
+}
+
+// Takes the stitch into the loop or leaves it out. It's none if that would split the loop or make a
+// hole.
+pub fn Draft.toggled(self, stitch: Stitch, rounds: Int) -> Draft? {
+  route = @route() else return Draft.ready(Loop.round(stitch))
+  stitches = stitches_within(rounds).filter(it => route.encloses(it) != (it == stitch))
+  if stitches.is_empty() { return Draft.blank }
+  outline = try Loop.outlining(stitches)
+  Draft.ready(if route.direction() == 1 { outline } else { outline.reversed() })
+}
+
+// The corners that the path comes to more than once.
+pub fn knots_in(path: [Corner]) -> List<Corner> {
+  path[1..].filter(corner => path[1..].count(other => other == corner) > 1)
+}

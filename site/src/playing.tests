@@ -1,0 +1,54 @@
+// Helpers that play the page as a person would.
+import test_tabs { BrowserTab, TestColor, css, open_tab, wait }
+
+import ./grid { Stitch }
+import ./plane { Frame, Point, middle_of }
+
+pub data Player { tab: BrowserTab, rounds: Int }
+
+pub fn first_visit() -> Player { Player { tab: open_tab("/"), rounds: 2 } }
+
+pub fn Player.pixel_of(self, point: Point) -> Point {
+  box = @tab.bounding_box(css("canvas"))
+  Frame { width: box.width, height: box.height, rounds: @rounds }.to_pixel(point)
+}
+
+pub fn Player.point_at(self, point: Point) {
+  pixel = @pixel_of(point)
+  @tab.point_at(css("canvas"), pixel.x, pixel.y)
+}
+
+// Presses and drags along the line, and doesn't let go.
+pub fn Player.drag(self, line: [Point]) {
+  @point_at(line[0])
+  @tab.pointer_down()
+  for point in line[1..] { @point_at(point) }
+}
+
+pub fn Player.draw(self, line: [Point]) {
+  @drag(line)
+  @tab.pointer_up()
+}
+
+pub fn Player.tap(self, stitch: Stitch) { @draw([middle_of(stitch)]) }
+
+pub fn Player.color_at(self, point: Point) -> TestColor {
+  wait(300ms)
+  pixel = @pixel_of(point)
+  @tab.color_at(css("canvas"), pixel.x, pixel.y)
+}
+
+pub fn Player.headline(self) -> Text { @tab.texts(css(".dock p"))[0] }
+pub fn Player.detail(self) -> Text { @tab.texts(css(".dock p"))[1] }
+pub fn Player.steps_left(self) -> Text { @tab.texts(css("#steps-left"))[0] }
+
+// A rough clockwise circle. A radius of 1 takes in one stitch, and 2.6 takes in its neighbors too.
+pub fn ring(stitch: Stitch, radius: F64) -> List<Point> {
+  List.filled_by(6, i => middle_of(stitch) + Point.at_angle(F64(i * 60 + 3).to_radians()) * radius)
+}
+
+pub fn line_through(places: [(F64, F64)]) -> List<Point> { places.map(((x, y)) => Point { x, y }) }
+
+pub fn figure_of_eight() -> List<Point> {
+  line_through([(-3.2, -2.0), (3.2, 2.2), (3.2, -2.0), (-3.2, 2.2)])
+}

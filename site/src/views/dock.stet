@@ -1,0 +1,61 @@
+// The strip under the chart, which says what's going on and offers what can be done next.
+import icons { Icon }
+
+import ../game
+import ../loops { Loop }
+import ../words { route_words }
+
+data Prompt { headline: Text, detail: Text = "", is_trouble: Bool = false }
+
+live prompt = match game.shown_draft {
+  :ready(route) => draft_prompt(route)
+  :tangled(_) => Prompt {
+    headline: "That loop crosses itself",
+    detail: "The beetle won't walk it, so no steps are spent. Draw another.",
+    is_trouble: true,
+  }
+  :empty_line => Prompt {
+    headline: "Go all the way around",
+    detail: "A loop has to enclose at least one stitch.",
+  }
+  :blank => Prompt {
+    headline: "Drag a loop around some stitches",
+    detail: "A beetle will carry an arrow around it. If the arrow comes back turned, something is inside.",
+  }
+}
+
+fn draft_prompt(route: Loop) -> Prompt {
+  headline = route_words(game.pattern, route)
+  if game.would_split {
+    return Prompt {
+      headline,
+      detail: "A loop has to stay in one piece, with no holes.",
+      is_trouble: true,
+    }
+  }
+
+  detail = if game.sketch is none {
+    "Tap a stitch to take it in or leave it out."
+  } else {
+    "Let go to close the loop."
+  }
+
+  Prompt { headline, detail }
+}
+
+pub view Dock() {
+  <div class="dock">
+    <div role="status" class.trouble={@prompt.is_trouble}>
+      <p>{@prompt.headline}</p>
+      <p>{@prompt.detail}</p>
+    </div>
+    <div class="actions" tabindex="-1">
+      if game.draft is :ready(_) { <DraftActions/> }
+    </div>
+  </div>
+}
+
+view DraftActions() {
+  <button on.click={game.clear_draft()}>"Clear"</button>
+  <button on.click={game.reverse_draft()}><Icon name={icons.repeat_2}/>"Reverse"</button>
+}

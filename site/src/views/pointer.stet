@@ -1,0 +1,43 @@
+// What the mouse and fingers do on the canvas: a drag draws a loop, and a tap picks a stitch.
+import extra/gestures
+
+import ../game
+import ../plane { Frame, Point, stitch_at }
+
+var pointers = gestures.Pointers.new()
+
+// Where the pointer went down, until it has moved far enough to be a drag.
+var pressed_at: Point? = none
+
+pub fn press(event: PointerEvent) {
+  if event.button != 0 { return }
+  @pointers.press(event)
+
+  // A second finger calls off what the first was doing.
+  game.abandon_sketch()
+  @pressed_at = if @pointers.count() == 1 { place_of(event) } else { none }
+}
+
+pub fn move(event: PointerEvent) {
+  if @pointers.move(event) is none { return }
+  if @pressed_at.take() is some(start) { game.begin_sketch(start) }
+  game.extend_sketch(place_of(event))
+}
+
+pub fn lift(event: PointerEvent) {
+  is_tap = @pointers.lift(event)
+  @pressed_at = none
+  if not is_tap { return game.finish_sketch() }
+  if stitch_at(place_of(event), game.pattern.rounds) is some(stitch) { game.tap(stitch) }
+}
+
+pub fn cancel(event: PointerEvent) {
+  @pointers.cancel(event)
+  @pressed_at = none
+  game.abandon_sketch()
+}
+
+fn place_of(event: PointerEvent) -> Point {
+  frame = Frame { width: event.width, height: event.height, rounds: game.pattern.rounds }
+  frame.to_chart(Point { x: event.x, y: event.y })
+}

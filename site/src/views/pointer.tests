@@ -1,0 +1,72 @@
+import test_tabs { TestColor, css, open_blank_tab }
+
+import ../helpers { at }
+import ../playing { Player, figure_of_eight, first_visit, line_through, ring }
+
+with test_tabs
+
+const thread_white = TestColor { r: 255, g: 250, b: 240, a: 255 }
+
+test "a drag lays a thread in the grooves, and says what it would cost" {
+  player = first_visit()
+  groove = Point { x: 2.598, y: 0.0 }
+  expect player.color_at(groove) != thread_white
+  player.draw(ring(at(0, 0), 2.6))
+  expect player.headline() == "18 steps clockwise around 7 stitches"
+  expect player.color_at(groove) == thread_white
+  player.tab.click("Reverse")
+  expect player.headline() == "18 steps counterclockwise around 7 stitches"
+  player.tab.click("Clear")
+  expect player.color_at(groove) != thread_white
+  expect player.steps_left() == "120"
+}
+
+test "a loop that crosses itself is refused without charge, and so is a plain stroke" {
+  player = first_visit()
+  player.draw(figure_of_eight())
+  expect player.headline() == "That loop crosses itself"
+  expect player.tab.count(css(".dock button.primary")) == 0
+  player.draw(line_through([(-3.0, 0.4), (3.0, 0.9)]))
+  expect player.headline() == "Go all the way around"
+  expect player.steps_left() == "120"
+}
+
+test "tapping reshapes a loop and keeps its direction, but can't make a hole or an island" {
+  player = first_visit()
+  player.draw(ring(at(0, 0), 2.6).reversed())
+  player.tap(at(0, 0))
+  expect player.detail() == "A loop has to stay in one piece, with no holes."
+  player.tap(at(4, 0))
+  expect player.headline() == "22 steps counterclockwise around 8 stitches"
+  player.tap(at(2, 0))
+  expect player.headline() == "22 steps counterclockwise around 8 stitches"
+  player.tap(at(-2, 0))
+  expect player.headline() == "22 steps counterclockwise around 7 stitches"
+}
+
+fn Player.touch(self, line: [Point], finger: Int) {
+  start = @pixel_of(line[0])
+  @tab.finger_down(css("canvas"), start.x, start.y, finger: finger)
+  for pixel in line[1..].map(point => @pixel_of(point)) {
+    @tab.finger_move(css("canvas"), pixel.x, pixel.y, finger: finger)
+  }
+}
+
+test "a touch that's interrupted leaves the loop that was there before" {
+  player = Player { tab: open_blank_tab(), rounds: 2 }
+  player.tab.add_touch_screen()
+  player.tab.visit("/")
+  player.touch(ring(at(0, 0), 1.0), 1)
+  player.tab.finger_up()
+  player.touch(ring(at(0, 0), 2.6), 1)
+  expect player.headline() == "18 steps clockwise around 7 stitches"
+  if each(true, false) {
+    player.tab.cancel_touch()
+  } else {
+    player.touch(ring(at(2, 0), 2.6), 2)
+    player.tab.finger_up(finger: 2)
+    player.tab.finger_up()
+  }
+
+  expect player.headline() == "6 steps clockwise around 1 stitch"
+}
