@@ -53,6 +53,25 @@ canvas {
   user-select: none;
 }
 
+.gauge {
+  position: absolute;
+  top: 0.5rem;
+  right: 1.25rem;
+  display: grid;
+  width: clamp(3.4rem, 13%, 7rem);
+  font: 700 clamp(1rem, 2vw, 1.5rem) var(--font-heading);
+  text-align: center;
+  color: var(--gold);
+  pointer-events: none;
+}
+
+.dial { width: 100%; height: auto; fill: none; stroke-linecap: round; stroke-linejoin: round }
+.dial circle { fill: #fffdf7; stroke: #b9a880; stroke-width: 3 }
+.dial .tick { stroke: var(--faded-ink); stroke-width: 3 }
+.dial .start { stroke: #b9a880; stroke-width: 3; stroke-dasharray: 2 6 }
+.dial polyline { stroke: #eba51e; stroke-width: 7 }
+.dial .arrow { fill: var(--ink) }
+
 /* The dock keeps one height whatever it says, so that the chart never moves under the pointer. */
 
 .dock {
@@ -111,6 +130,40 @@ canvas {
   background: repeating-linear-gradient(115deg, #2d8291 0 5px, #1a5661 5px 8px);
   transition: width 0.3s;
 }
+
+/* The notebook */
+
+.notebook {
+  grid-area: notebook;
+  overflow-y: auto;
+  border-top: 2px dashed var(--rule);
+  background: var(--paper);
+}
+
+.notebook ol { margin: 0; padding: 0; list-style: none }
+.notebook li { margin: 0; border-bottom: 1px solid var(--rule) }
+.blank-page { margin: 0; padding: 2rem 1.4rem; font-style: italic; text-align: center; color: var(--faded-ink) }
+
+.notebook li button {
+  display: flex;
+  align-items: center;
+  gap: 0.7rem;
+  width: 100%;
+  padding: 0.45rem 1rem 0.45rem 1.2rem;
+  border-radius: 0;
+  text-align: left;
+  outline-offset: -2px;
+}
+
+.notebook li button:hover { background: #f4ebd5 }
+.notebook li button[aria-pressed="true"] { background: #ffedbd; box-shadow: inset 4px 0 #eba51e }
+
+.thumbnail { flex: none; width: 3rem; height: 3rem; fill: var(--rule) }
+.thumbnail .inside { fill: #2d8291 }
+
+.finding { flex: 1; display: grid; font-size: 0.92rem; line-height: 1.3 }
+.finding small { font-size: 0.76rem; color: var(--faded-ink) }
+.turn { flex: none; display: grid; width: 2.1rem; font-size: 0.8rem; font-weight: 700; text-align: center }
 
 @media (max-width: 52rem) {
   main {

@@ -1,5 +1,6 @@
 import ./views/brief { Brief }
 import ./views/dock { Dock }
+import ./views/notebook { Notebook }
 import ./views/stage { Stage }
 
 view Page() {
@@ -8,7 +9,8 @@ view Page() {
       <h1>"The Crochet Surveyor"</h1>
     </header>
     <Brief/>
-    <div class="stage"><Stage/></div>
+    <Stage/>
     <Dock/>
+    <Notebook/>
   </main>
 }

@@ -4,7 +4,7 @@ import ./fabric { Fabric }
 import ./grid { Stitch }
 import ./plane { Point }
 import ./sketch { Sketch }
-import ./survey { Survey }
+import ./survey { Reading, Survey }
 
 pub var survey = Survey.of(Fabric.crocheted(:acorn, Random.below(1_000_000_000)))
 pub var draft = Draft.blank
@@ -15,10 +15,65 @@ pub var sketch: Sketch? = none
 // Whether the latest try at reshaping the draft was turned down.
 pub var would_split = false
 
+// The reading that's picked out in the notebook and on the chart.
+pub var chosen: Int? = none
+
+// How far round the latest loop the beetle has got, from 0 to 1.
+pub var progress = 1.0
+
 pub live pattern = @survey.pattern()
 pub live shown_draft = if @sketch is some(sketch) { Draft.along(sketch.closed()) } else { @draft }
 
-pub fn begin_sketch(start: Point) { @sketch = Sketch(@pattern.rounds, start) }
+pub live is_walking = @progress < 1.0
+
+pub live can_send =
+  @sketch is none and (@draft.route()?.length() else Int.max_value()) <= @survey.steps_left()
+
+// A walk is recorded as it begins, but its result is kept from the notebook until the beetle is
+// back.
+pub live readings: List<Reading> =
+  @survey.readings[..@survey.readings.size - if @is_walking { 1 } else { 0 }]
+
+pub live shown_reading: Reading? = if @shown_draft == :blank and @chosen is some(index) {
+  @survey.readings[index]
+} else {
+  none
+}
+
+pub fn send_beetle() {
+  route = @draft.route() else return
+  @survey.walk(route) catch _ { return }
+  clear_draft()
+  @chosen = @survey.readings.size - 1
+  @progress = if prefers_stillness() { 1.0 } else { 0.0 }
+}
+
+task walk_the_loop {
+  run while @is_walking
+  restart on @survey.readings.size
+
+  // A long loop is walked faster, so that nobody waits more than a few seconds.
+  milliseconds = min(900.0 + 50.0 * F64(@survey.readings.last()?.route.length() else 0), 3000.0)
+  start = await Window.next_frame()
+  loop {
+    now = await Window.next_frame()
+    @progress = min((now - start) / milliseconds, 1.0)
+  }
+}
+
+pub fn prefers_stillness() -> Bool { Window.matches_media("(prefers-reduced-motion: reduce)") }
+
+// Choosing a reading again puts it away.
+pub fn choose(index: Int) {
+  is_shown = @chosen == index and @shown_reading is not none
+  clear_draft()
+  @chosen = if is_shown { none } else { index }
+}
+
+pub fn begin_sketch(start: Point) {
+  @progress = 1.0
+  @sketch = Sketch(@pattern.rounds, start)
+}
 
 pub fn extend_sketch(point: Point) {
   if edit @sketch is some(sketch) { sketch.move_to(point) }
@@ -48,7 +103,9 @@ pub fn tap(stitch: Stitch) {
   if @draft is :ready(_) { reshape_draft(stitch) } else { clear_draft() }
 }
 
+// Anyone who has moved on to something else needn't wait for the beetle.
 fn set_draft(draft: Draft) {
+  @progress = 1.0
   @draft = draft
   @sketch = none
   @would_split = false

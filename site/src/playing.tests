@@ -6,7 +6,11 @@ import ./plane { Frame, Point, middle_of }
 
 pub data Player { tab: BrowserTab, rounds: Int }
 
-pub fn first_visit() -> Player { Player { tab: open_tab("/"), rounds: 2 } }
+pub fn first_visit() -> Player {
+  tab = open_tab("/")
+  tab.set_frame_rate(4)
+  Player { tab, rounds: 2 }
+}
 
 pub fn Player.pixel_of(self, point: Point) -> Point {
   box = @tab.bounding_box(css("canvas"))
@@ -31,6 +35,12 @@ pub fn Player.draw(self, line: [Point]) {
 }
 
 pub fn Player.tap(self, stitch: Stitch) { @draw([middle_of(stitch)]) }
+
+pub fn Player.walk(self, line: [Point]) {
+  @draw(line)
+  @tab.click("Send the beetle")
+  wait(4s)
+}
 
 pub fn Player.color_at(self, point: Point) -> TestColor {
   wait(300ms)

@@ -1,6 +1,8 @@
 // How the page puts things into words.
+import ./deduction { surplus_of_cups }
 import ./loops { Loop }
 import ./patterns { Kind, Pattern }
+import ./survey { Reading }
 
 pub fn count_words(count: Int, kind: Kind) -> Text { count.with_noun(kind.name, "{kind.name}s") }
 
@@ -25,4 +27,32 @@ pub fn way_words(sign: Int) -> Str {
 pub fn route_words(pattern: Pattern, route: Loop) -> Text {
   stitches = route.inside(pattern.rounds).size.with_noun("stitch", "stitches")
   "{route.length()} steps {way_words(route.direction())} around {stitches}"
+}
+
+// Clockwise is positive. The fraction is never reduced, so that the sixths can be counted.
+pub fn turn_figure(turn: Int) -> Text {
+  if turn == 0 { "0" } else { "{if turn > 0 { "+" } else { "−" }}{turn.abs()}/6" }
+}
+
+pub fn turn_words(reading: Reading) -> Text {
+  if reading.turn == 0 { return "The arrow came back unturned" }
+  amount = if reading.turn.abs() == 6 { "a full 6/6" } else { "{reading.turn.abs()}/6" }
+  way = if reading.turn * reading.route.direction() > 0 { "with" } else { "against" }
+  "The arrow turned {amount} {way_words(reading.turn)}, {way} the walk"
+}
+
+// What the reading says is inside its loop. Where a pattern has both kinds, that's only a balance.
+pub fn finding_words(pattern: Pattern, reading: Reading) -> Text {
+  surplus = surplus_of_cups(pattern, reading)
+  is_mixed = pattern.kinds().size > 1
+  if surplus == 0 {
+    return if is_mixed { "Nothing inside, or they cancel" } else { "Nothing inside" }
+  }
+
+  (more, fewer) = if surplus > 0 { (Kind.cup, Kind.ruffle) } else { (Kind.ruffle, Kind.cup) }
+  if pattern.count_of(fewer) == 0 or surplus.abs() == pattern.count_of(more) {
+    return "{count_words(surplus.abs(), more)} inside"
+  }
+
+  "{surplus.abs().with_noun("more {more.name}", "more {more.name}s")} than {fewer.name}s"
 }

@@ -5,11 +5,13 @@ import ../draft { Draft }
 import ../grid { Corner }
 import ../patterns { Pattern }
 import ../plane { Frame }
+import ../survey { Reading }
+import ./beetle { paint_walker }
 import ./chart { chart_picture }
 import ./pen { Pen, enter }
-import ./threads { paint_draft, paint_trail }
+import ./threads { gold, paint_draft, paint_loop, paint_trail }
 
-pub data Scene { draft: Draft, trail: List<Corner>? }
+pub data Scene { draft: Draft, trail: List<Corner>?, reading: Reading?, progress: F64 }
 
 // Keeps the pictures that are slow to draw, for as long as the pattern and the size stay the same.
 pub type Painter {
@@ -26,6 +28,11 @@ pub fn Painter.paint(self, pen: Pen, scene: Scene) {
   pen.reset()
   pen.draw_image(@chart, 0, 0)
   enter(pen, @frame)
+  if scene.reading is some(reading) {
+    paint_loop(pen, reading.route, @pattern.rounds, gold)
+    paint_walker(pen, reading, scene.progress, @pattern.rounds)
+  }
+
   paint_draft(pen, scene.draft, @pattern.rounds)
   if scene.draft == :empty_line and scene.trail is some(trail) { paint_trail(pen, trail) }
 }

@@ -9,6 +9,7 @@ import ./pen { Pen, disc, ink, join }
 
 pub const shadow = "rgb(12 22 24 / 0.75)"
 pub const white = "#fffaf0"
+pub const gold = "#ffd166"
 const red = "#ff5040"
 
 pub fn paint_draft(pen: Pen, draft: Draft, rounds: Int) {

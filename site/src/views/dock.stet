@@ -3,7 +3,7 @@ import icons { Icon }
 
 import ../game
 import ../loops { Loop }
-import ../words { route_words }
+import ../words { finding_words, route_words, turn_words }
 
 data Prompt { headline: Text, detail: Text = "", is_trouble: Bool = false }
 
@@ -18,7 +18,22 @@ live prompt = match game.shown_draft {
     headline: "Go all the way around",
     detail: "A loop has to enclose at least one stitch.",
   }
-  :blank => Prompt {
+  :blank => idle_prompt()
+}
+
+fn idle_prompt() -> Prompt {
+  if game.is_walking {
+    return Prompt { headline: "The beetle is walking…", detail: "Watch its arrow." }
+  }
+
+  if game.shown_reading is some(reading) {
+    return Prompt {
+      headline: turn_words(reading),
+      detail: "{finding_words(game.pattern, reading)}.",
+    }
+  }
+
+  Prompt {
     headline: "Drag a loop around some stitches",
     detail: "A beetle will carry an arrow around it. If the arrow comes back turned, something is inside.",
   }
@@ -32,6 +47,11 @@ fn draft_prompt(route: Loop) -> Prompt {
       detail: "A loop has to stay in one piece, with no holes.",
       is_trouble: true,
     }
+  }
+
+  left = game.survey.steps_left()
+  if route.length() > left {
+    return Prompt { headline, detail: "That's too far, with {left} steps left.", is_trouble: true }
   }
 
   detail = if game.sketch is none {
@@ -58,4 +78,7 @@ pub view Dock() {
 view DraftActions() {
   <button on.click={game.clear_draft()}>"Clear"</button>
   <button on.click={game.reverse_draft()}><Icon name={icons.repeat_2}/>"Reverse"</button>
+  <button class="primary" disabled={not game.can_send} on.click={game.send_beetle()}>
+    <Icon name={icons.bug}/>"Send the beetle"
+  </button>
 }

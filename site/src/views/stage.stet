@@ -4,11 +4,30 @@ import browser
 import ../game
 import ../paint/scene { Painter, Scene }
 import ../plane { Frame }
+import ../words { turn_figure }
+import ./dial { Dial }
 import ./pointer
 
-live scene = Scene { draft: game.shown_draft, trail: game.sketch?.trail }
+live scene = Scene {
+  draft: game.shown_draft,
+  trail: game.sketch?.trail,
+  reading: game.shown_reading,
+  progress: game.progress,
+}
 
 pub view Stage() {
+  <div class="stage">
+    <Canvas/>
+    if game.shown_reading is some(reading) {
+      <div class="gauge">
+        <Dial sixths={F64(reading.turn) * game.progress}/>
+        if not game.is_walking { <b>{turn_figure(reading.turn)}</b> }
+      </div>
+    }
+  </div>
+}
+
+view Canvas() {
   <canvas
     role="img"
     aria-label="The crochet chart"

@@ -1,0 +1,90 @@
+// The beetle, and the arrow that it carries.
+import browser
+import math { pi, tau }
+
+import ../plane { Point, place_of }
+import ../survey { Reading }
+import ./pen { Pen, disc, ink, join }
+import ./threads { gold, shadow }
+
+// The turn is spread evenly over the walk, so watching it doesn't show where the turning came from.
+pub fn paint_walker(pen: Pen, reading: Reading, progress: F64, rounds: Int) {
+  steps = progress * F64(reading.route.length())
+  place = place_along(reading, steps)
+  heading = (place_along(reading, steps + 0.3) - place_along(reading, steps - 0.3)).angle()
+
+  // On a large chart the stitches are small, but the beetle still has to be easy to see.
+  size = 0.36 + 0.06 * F64(rounds)
+  pen.save()
+  pen.translate(place.x, place.y)
+  pen.scale(size, size)
+  paint_beetle(pen, heading, steps)
+  paint_arrow(pen, F64(reading.turn) * progress)
+  pen.restore()
+}
+
+// This follows the same curve as the thread, which rounds off each corner.
+fn place_along(reading: Reading, steps: F64) -> Point {
+  corner = steps.floor().to_int_clamped()
+  [before, at, after] = [0, 1, 2].map(i => {
+    place_of(reading.route.path[(corner + i).floor_mod(reading.route.length())])
+  }) else panic("three were made")
+
+  part = steps - steps.floor()
+  before.toward(at, 0.5).toward(at, part).toward(at.toward(at.toward(after, 0.5), part), part)
+}
+
+fn paint_beetle(pen: Pen, heading: F64, steps: F64) {
+  pen.save()
+  pen.rotate(heading)
+  disc(pen, Point {}, 1.05, "rgb(0 0 0 / 0.18)")
+  for side in [-1.0, 1.0] {
+    paint_legs(pen, side, (steps * tau).sin() * 0.18 * side)
+    join(pen, [
+      Point { x: 0.95, y: 0.1 * side },
+      Point { x: 1.3, y: 0.25 * side },
+      Point { x: 1.4, y: 0.5 * side },
+    ])
+    ink(pen, 0.07, "#15100e")
+  }
+
+  disc(pen, Point { x: 0.75 }, 0.36, "#15100e")
+  for side in [-1.0, 1.0] { disc(pen, Point { x: 0.92, y: 0.17 * side }, 0.08, "white") }
+  paint_shell(pen)
+  pen.restore()
+}
+
+// A beetle walks on three legs at a time, so the middle one swings against the other two.
+fn paint_legs(pen: Pen, side: F64, swing: F64) {
+  for (hip, reach) in [(0.4, 0.35 + swing), (0.0, -swing), (-0.4, swing - 0.35)] {
+    knee = Point { x: hip + reach * 0.4, y: 0.85 * side }
+    join(pen, [Point { x: hip, y: 0.4 * side }, knee, Point { x: hip + reach, y: 1.08 * side }])
+    ink(pen, 0.11, "#15100e")
+  }
+}
+
+fn paint_shell(pen: Pen) {
+  sheen = pen.create_radial_gradient(0.1, -0.25, 0.05, 0, 0, 0.9)
+  sheen.add_color_stop(0.0, "#6ff0c8")
+  sheen.add_color_stop(0.5, "#0f9480")
+  sheen.add_color_stop(1.0, "#0a3d52")
+  pen.begin_path()
+  pen.ellipse(-0.1, 0, 0.8, 0.64, 0, 0, tau)
+  pen.fill_style = sheen
+  pen.fill()
+  ink(pen, 0.06, "#15100e")
+  join(pen, [Point { x: -0.9 }, Point { x: 0.7 }])
+  ink(pen, 0.05, "#15100e")
+}
+
+// The arrow always sets out pointing up the page.
+fn paint_arrow(pen: Pen, sixths: F64) {
+  pen.rotate(sixths * pi / 3.0)
+  half = [(0.09, 0.5), (0.09, -1.1), (0.36, -1.0), (0.0, -1.9)]
+  outline = half + half.reversed().map(((x, y)) => (-x, y))
+  join(pen, outline.map(((x, y)) => Point { x, y }))
+  pen.close_path()
+  ink(pen, 0.14, shadow)
+  pen.fill_style = gold
+  pen.fill()
+}

@@ -1,0 +1,48 @@
+// The readings so far, with the latest first.
+import ../game
+import ../grid { stitches_within }
+import ../loops { Loop }
+import ../plane { place_of }
+import ../survey { Reading }
+import ../words { finding_words, route_words, turn_figure }
+import ./dial { Dial, svg_points }
+
+live chart_edge =
+  Loop.outlining(stitches_within(game.pattern.rounds)) else panic("a chart is whole")
+
+pub view Notebook() {
+  <section class="notebook" aria-label="Notebook">
+    if game.readings.is_empty() {
+      <p class="blank-page">"Each loop that the beetle walks is noted here."</p>
+    }
+    <ol reversed>
+      for i, reading in reverse game.readings key i {
+        <li><Entry index={i} reading={reading}/></li>
+      }
+    </ol>
+  </section>
+}
+
+view Entry(index: Int, reading: Reading) {
+  <button
+    class="plain"
+    aria-pressed={game.chosen == index and game.shown_reading is not none}
+    on.click={game.choose(index)}
+  >
+    <Thumbnail route={reading.route}/>
+    <span class="finding">
+      <b>{finding_words(game.pattern, reading)}</b>
+      <small>{route_words(game.pattern, reading.route)}</small>
+    </span>
+    <span class="turn"><Dial sixths={F64(reading.turn)}/>{turn_figure(reading.turn)}</span>
+  </button>
+}
+
+view Thumbnail(route: Loop) {
+  reach = 1.75 * F64(game.pattern.rounds) + 1.2
+
+  <svg class="thumbnail" viewBox="{-reach} {-reach} {2.0 * reach} {2.0 * reach}" aria-hidden="true">
+    <polygon points={svg_points(@chart_edge.path.map(place_of))}/>
+    <polygon class="inside" points={svg_points(route.path.map(place_of))}/>
+  </svg>
+}

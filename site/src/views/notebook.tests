@@ -1,0 +1,48 @@
+import test_tabs { css, wait }
+
+import ../helpers { at }
+import ../playing { first_visit, ring }
+
+with test_tabs
+
+// A loop round the whole chart is sure to have the first pattern's one cup in it.
+test "a walk is paid for, and its turn is noted once the beetle is back" {
+  player = first_visit()
+  player.draw(ring(at(0, 0), 4.9))
+  player.tab.click("Send the beetle")
+  wait(1s)
+  expect player.steps_left() == "90" and player.tab.count(css(".notebook li")) == 0
+  expect player.headline() == "The beetle is walking…"
+  wait(3s)
+  expect player.headline() == "The arrow turned 1/6 clockwise, with the walk"
+  expect player.tab.texts(css(".finding > *"))
+    == ["1 cup inside", "30 steps clockwise around 19 stitches"]
+  expect player.tab.attribute(css(".gauge .arrow"), "transform") == "rotate(60)"
+}
+
+test "a reversed walk reverses the sign, and an earlier reading can be shown again" {
+  player = first_visit()
+  player.walk(ring(at(0, 0), 4.9))
+  player.walk(ring(at(0, 0), 4.9).reversed())
+  expect player.tab.texts(css(".turn")) == ["−1/6", "+1/6"]
+  expect player.tab.texts(css(".finding b")) == ["1 cup inside", "1 cup inside"]
+  expect player.tab.texts(css(".gauge b")) == ["−1/6"]
+  player.tab.click(css(".notebook li:last-child button"))
+  expect player.tab.texts(css(".gauge b")) == ["+1/6"]
+}
+
+test "drawing the next loop doesn't lose a walk that's under way" {
+  player = first_visit()
+  player.draw(ring(at(0, 0), 4.9))
+  player.tab.click("Send the beetle")
+  player.walk(ring(at(0, 0), 2.6))
+  expect player.tab.count(css(".notebook li")) == 2 and player.steps_left() == "72"
+}
+
+test "a loop that's longer than the steps that are left can't be sent" {
+  player = first_visit()
+  for radius in [4.9, 4.9, 4.9, 2.6] { player.walk(ring(at(0, 0), radius)) }
+  player.draw(ring(at(0, 0), 2.6))
+  expect player.detail() == "That's too far, with 12 steps left."
+  expect player.tab.is_disabled("Send the beetle")
+}

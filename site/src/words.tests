@@ -1,0 +1,19 @@
+import ./helpers { at }
+
+fn clockwise(turn: Int) -> Reading { Reading { route: Loop.round(at(0, 0)), turn } }
+fn backward(turn: Int) -> Reading { Reading { route: Loop.round(at(0, 0)).reversed(), turn } }
+
+expect goal_words(:orchid) == "Find 1 cup and 2 ruffles"
+expect kind_words(:lettuce, :ruffle) == "2 stitches extra. It turns the arrow 2/6 against the walk."
+expect [-6, 0, 2].map(turn_figure) == ["−6/6", "0", "+2/6"]
+
+expect turn_words(clockwise(-1)) == "The arrow turned 1/6 counterclockwise, against the walk"
+expect turn_words(backward(-6)) == "The arrow turned a full 6/6 counterclockwise, with the walk"
+
+expect finding_words(:hat, backward(-4)) == "2 cups inside"
+expect finding_words(:petal, backward(1)) == "1 ruffle inside"
+expect finding_words(:petal, backward(0)) == "Nothing inside"
+expect finding_words(:oyster, clockwise(0)) == "Nothing inside, or they cancel"
+expect finding_words(:orchid, clockwise(2)) == "1 cup inside"
+expect finding_words(:orchid, clockwise(-2)) == "1 more ruffle than cups"
+expect finding_words(:reef, clockwise(-4)) == "2 ruffles inside"
