@@ -96,7 +96,7 @@ canvas {
 
 :is(.dock, main > header) button { color: var(--paper); background: none; box-shadow: none; outline-color: var(--gold) }
 :is(.dock, main > header) button:enabled:hover { background: rgb(255 255 255 / 0.12) }
-.dock button { min-height: 2.75rem; border-color: rgb(250 244 230 / 0.35) }
+.dock button { min-height: 2.75rem; border: 1px solid rgb(250 244 230 / 0.35) }
 .dock button.primary { border-color: transparent; font-weight: 600; color: #2b1f05; background: var(--gold) }
 .dock button.primary:enabled:hover { background: #ffe099 }
 
@@ -164,6 +164,31 @@ canvas {
 .finding { flex: 1; display: grid; font-size: 0.92rem; line-height: 1.3 }
 .finding small { font-size: 0.76rem; color: var(--faded-ink) }
 .turn { flex: none; display: grid; width: 2.1rem; font-size: 0.8rem; font-weight: 700; text-align: center }
+
+/* Dialogs */
+
+dialog { color: var(--ink); background: var(--paper) }
+dialog > header { display: flex; align-items: center; justify-content: space-between }
+dialog h2 { margin: 0; font: 700 1.5rem var(--font-heading) }
+
+.book { width: 50rem }
+.book ul { display: grid; grid-template-columns: repeat(auto-fill, minmax(min(10rem, 45%), 1fr)); gap: 0.7rem; margin: 0; padding: 0 }
+.book li { display: grid; margin: 0 }
+.book small { color: var(--faded-ink) }
+.book .badge { position: absolute; top: 0.8rem; left: 0.8rem; background: var(--gold); color: var(--ink) }
+
+.book li button {
+  position: relative;
+  display: grid;
+  align-content: start;
+  padding: 0.4rem 0.4rem 0.6rem;
+  border-radius: 0.9rem;
+  text-align: center;
+}
+
+.book li button:hover { background: #f4ebd5 }
+.book li button[aria-current="true"] { background: #ffedbd; box-shadow: 0 0 0 2px #eba51e }
+.swatch { width: 100%; height: auto; margin-bottom: 0.4rem; padding: 0.5rem; border-radius: 0.6rem; background: #1c383e }
 
 @media (max-width: 52rem) {
   main {

@@ -1,12 +1,20 @@
 // The game that's being played, and all that can be done in it.
+import storage
+
 import ./draft { Draft }
-import ./fabric { Fabric }
 import ./grid { Stitch }
+import ./patterns { Pattern }
 import ./plane { Point }
+import ./saves { SavedGame, Workbasket }
 import ./sketch { Sketch }
 import ./survey { Reading, Survey }
 
-pub var survey = Survey.of(Fabric.crocheted(:acorn, Random.below(1_000_000_000)))
+live basket = storage.slot("workbasket", Workbasket {}, on.outside_change: catch_up())
+
+// The game as it was when it was opened.
+var opened = saved_or_new(@basket.value.latest)
+
+pub var survey = @opened.restored(@basket.value.latest)
 pub var draft = Draft.blank
 
 // The line under the pointer. The draft is left alone until it's finished, in case it's abandoned.
@@ -40,12 +48,51 @@ pub live shown_reading: Reading? = if @shown_draft == :blank and @chosen is some
   none
 }
 
+fn new_game() -> SavedGame { SavedGame { seed: Random.below(1_000_000_000) } }
+fn saved_or_new(pattern: Pattern) -> SavedGame { @basket.value.games.get(pattern) else new_game() }
+
+pub fn is_under_way(pattern: Pattern) -> Bool {
+  @basket.value.games.get(pattern)?.is_under_way() else false
+}
+
+pub fn open(pattern: Pattern) {
+  restore(pattern, saved_or_new(pattern))
+  save()
+}
+
+pub fn start_afresh(pattern: Pattern) {
+  restore(pattern, new_game())
+  save()
+}
+
+fn restore(pattern: Pattern, game: SavedGame) {
+  @opened = game
+  @survey = game.restored(pattern)
+  @chosen = none
+  clear_draft()
+}
+
+fn save() {
+  (playing, game) = (@pattern, SavedGame.of(@survey, @opened.seed))
+  @basket.change(it => {
+    it.latest = playing
+    it.games[playing] = copy game
+  })
+}
+
+// If another tab has played on in this game, the next save here mustn't undo that.
+fn catch_up() {
+  game = @basket.value.games.get(@pattern) else return
+  if game != SavedGame.of(@survey, @opened.seed) { restore(@pattern, game) }
+}
+
 pub fn send_beetle() {
   route = @draft.route() else return
   @survey.walk(route) catch _ { return }
   clear_draft()
   @chosen = @survey.readings.size - 1
   @progress = if prefers_stillness() { 1.0 } else { 0.0 }
+  save()
 }
 
 task walk_the_loop {

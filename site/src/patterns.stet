@@ -1,3 +1,5 @@
+import json { Json }
+
 // A pattern says how large a piece is and what's hidden in it, but not where.
 //
 // A regular stitch has six petals. `depth` is how many petals each cup lacks and each ruffle gains.
@@ -20,6 +22,9 @@ pub table Kind | symbol: Literal {
   cup          | "M-5 -3 C-5 7 5 7 5 -3"
   ruffle       | "M-6 2 Q-4.5 -7 -2 0 T2 0 T6 -2"
 }
+
+Pattern is Json
+Kind is Json
 
 pub fn Pattern.count_of(self, kind: Kind) -> Int {
   match kind {

@@ -1,8 +1,11 @@
 // Helpers that play the page as a person would.
+import json
 import test_tabs { BrowserTab, TestColor, css, open_tab, wait }
 
 import ./grid { Stitch }
+import ./patterns { Pattern }
 import ./plane { Frame, Point, middle_of }
+import ./saves { SavedGame, Workbasket }
 
 pub data Player { tab: BrowserTab, rounds: Int }
 
@@ -10,6 +13,15 @@ pub fn first_visit() -> Player {
   tab = open_tab("/")
   tab.set_frame_rate(4)
   Player { tab, rounds: 2 }
+}
+
+pub fn resuming(pattern: Pattern, game: SavedGame) -> Player {
+  tab = open_tab("/")
+  basket = Workbasket { latest: pattern, games: Map.of([pattern], it => (it, game)) }
+  tab.store(:local, "workbasket", json.encode(basket), is_heard: false)
+  tab.reload()
+  tab.set_frame_rate(4)
+  Player { tab, rounds: pattern.rounds }
 }
 
 pub fn Player.pixel_of(self, point: Point) -> Point {

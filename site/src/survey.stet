@@ -1,4 +1,6 @@
 // One game, from the first loop to the moment when the fabric is let go.
+import json { Json }
+
 import ./fabric { Fabric }
 import ./grid { Stitch }
 import ./loops { Loop, Refusal }
@@ -8,6 +10,7 @@ pub data Reading { route: Loop, turn: Int }
 
 // What the player has put on a stitch. A cross is only a note to themselves that it's regular.
 pub type Mark = pin(Kind) | cross
+Mark is Json
 
 // `fabric` is private, so the page learns about it only from readings until the survey is over.
 pub type Survey {

@@ -5,7 +5,7 @@ import math { pi, tau }
 import ../plane { Point, place_of }
 import ../survey { Reading }
 import ./pen { Pen, disc, ink, join }
-import ./threads { gold, shadow }
+import ./threads { shadow, white }
 
 // The turn is spread evenly over the walk, so watching it doesn't show where the turning came from.
 pub fn paint_walker(pen: Pen, reading: Reading, progress: F64, rounds: Int) {
@@ -80,11 +80,11 @@ fn paint_shell(pen: Pen) {
 // The arrow always sets out pointing up the page.
 fn paint_arrow(pen: Pen, sixths: F64) {
   pen.rotate(sixths * pi / 3.0)
-  half = [(0.09, 0.5), (0.09, -1.1), (0.36, -1.0), (0.0, -1.9)]
+  half = [(0.1, 0.4), (0.1, -1.45), (0.42, -1.3), (0.0, -2.3)]
   outline = half + half.reversed().map(((x, y)) => (-x, y))
   join(pen, outline.map(((x, y)) => Point { x, y }))
   pen.close_path()
   ink(pen, 0.14, shadow)
-  pen.fill_style = gold
+  pen.fill_style = white
   pen.fill()
 }

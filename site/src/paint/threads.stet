@@ -28,7 +28,7 @@ pub fn paint_trail(pen: Pen, trail: [Corner]) {
 }
 
 pub fn paint_loop(pen: Pen, route: Loop, rounds: Int, color: Str) {
-  fill_stitches(pen, route.inside(rounds), "rgb(255 250 235 / 0.24)")
+  fill_stitches(pen, route.inside(rounds), "rgb(255 250 235 / 0.14)")
   trace_path(pen, route.path)
   ink_thread(pen, color)
   for i in 2..route.path.size by 3 {
@@ -77,9 +77,9 @@ fn ink_thread(pen: Pen, color: Str) {
 
 fn paint_chevron(pen: Pen, from: Point, to: Point, color: Str) {
   along = to - from
-  across = Point { x: -along.y, y: along.x } * 0.19
-  (tail, tip) = (from.toward(to, 0.36), from.toward(to, 0.7))
-  join(pen, [tail + across, tip, tail - across])
+  across = Point { x: -along.y, y: along.x } * 0.2
+  (tail, notch, tip) = (from.toward(to, 0.22), from.toward(to, 0.38), from.toward(to, 0.8))
+  join(pen, [tail + across, tip, tail - across, notch])
   pen.close_path()
   ink(pen, 0.08, shadow)
   pen.fill_style = color

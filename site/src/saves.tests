@@ -1,0 +1,18 @@
+import ./grid { stitches_within }
+import ./helpers { around, at }
+
+test "a game comes back from its saved text just as it was" (seed: Int, is_over: Bool) {
+  var survey = Survey.of(Fabric.crocheted(:oyster, seed))
+  survey.walk(around(stitches_within(2)).reversed())
+  survey.set_mark(at(1, 1), Mark.pin(:ruffle))
+  survey.set_mark(at(2, 0), Mark.cross)
+  if is_over { survey.finish() }
+  expect json.decode<SavedGame>(json.encode(SavedGame.of(survey, seed))).restored(:oyster) == survey
+}
+
+test "moves that break the rules are dropped" {
+  ring = around(stitches_within(2)).path
+  paths: List<List<Corner>> = [ring[..5], ring, ring, ring, ring, ring]
+  survey = SavedGame { seed: 1, paths, marks: [(at(40, 0), Mark.cross)] }.restored(:acorn)
+  expect survey.readings.size == 4 and survey.marks.is_empty()
+}
