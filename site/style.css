@@ -121,8 +121,15 @@ canvas {
 .pin-head.ruffle { fill: var(--ruffle) }
 .pin-head path { fill: none; stroke: white; stroke-width: 2; stroke-linecap: round }
 
-.allowance p { margin: 0 0 0.3rem; color: var(--faded-ink) }
-.allowance b { font: 700 1.5rem/1 var(--font-heading); color: var(--ink) }
+.pin-count { flex: none; display: grid; margin-left: auto; font-size: 0.72rem; text-align: center; color: var(--faded-ink) }
+.pin-count b { font-size: 0.88rem }
+.pin-count.full { color: #1c6b3c }
+.pin-count.over { color: var(--ruffle) }
+
+.hints label { font-size: 0.85rem; font-weight: 400; color: var(--faded-ink) }
+
+:is(.allowance, .hints) p { margin: 0 0 0.3rem; color: var(--faded-ink) }
+:is(.allowance, .hints) b { font: 700 1.5rem/1 var(--font-heading); color: var(--ink) }
 
 .skein { display: flex; height: 0.7rem; overflow: hidden; border-radius: 1rem; background: var(--rule) }
 
@@ -163,6 +170,7 @@ canvas {
 
 .finding { flex: 1; display: grid; font-size: 0.92rem; line-height: 1.3 }
 .finding small { font-size: 0.76rem; color: var(--faded-ink) }
+.finding .at-odds { font-weight: 600; color: var(--ruffle) }
 .turn { flex: none; display: grid; width: 2.1rem; font-size: 0.8rem; font-weight: 700; text-align: center }
 
 /* Dialogs */

@@ -146,8 +146,18 @@ pub fn reshape_draft(stitch: Stitch) {
   }
 }
 
+pub fn mark(stitch: Stitch) {
+  @survey.set_mark(stitch, @survey.next_mark(stitch))
+  save()
+}
+
+// A tap on a refused line only clears it away.
 pub fn tap(stitch: Stitch) {
-  if @draft is :ready(_) { reshape_draft(stitch) } else { clear_draft() }
+  match @draft {
+    :ready(_) => reshape_draft(stitch)
+    :blank => mark(stitch)
+    :tangled(_) | :empty_line => clear_draft()
+  }
 }
 
 // Anyone who has moved on to something else needn't wait for the beetle.

@@ -74,3 +74,8 @@ pub fn line_through(places: [(F64, F64)]) -> List<Point> { places.map(((x, y)) =
 pub fn figure_of_eight() -> List<Point> {
   line_through([(-3.2, -2.0), (3.2, 2.2), (3.2, -2.0), (-3.2, 2.2)])
 }
+
+// This one has its cup at (1, 1), and its ruffle beside that at (-1, 1).
+pub fn known_oyster() -> Player { resuming(:oyster, SavedGame { seed: 3 }) }
+
+pub fn brightness(color: TestColor) -> Int { color.r + color.g + color.b }

@@ -81,6 +81,16 @@ pub fn Survey.is_fully_pinned(self) -> Bool {
   Kind.all.all(kind => @pins_of(kind) == @pattern().count_of(kind))
 }
 
+// Whether the arrow would have turned as it did, if the pins were right.
+pub fn Survey.pins_explain(self, reading: Reading) -> Bool {
+  var supposed = Fabric { pattern: @pattern(), irregular: Map() }
+  for stitch, mark in @marks {
+    if mark is :pin(kind) { supposed.irregular[stitch] = kind }
+  }
+
+  supposed.turn(reading.route) == reading.turn
+}
+
 pub fn Survey.finish(edit self) {
   claim identical(self, Survey { ..old self, is_over: true })
 

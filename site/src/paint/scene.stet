@@ -2,16 +2,24 @@
 import browser
 
 import ../draft { Draft }
-import ../grid { Corner }
+import ../grid { Corner, Stitch }
 import ../patterns { Pattern }
 import ../plane { Frame }
-import ../survey { Reading }
+import ../survey { Mark, Reading }
 import ./beetle { paint_walker }
 import ./chart { chart_picture }
+import ./marks { paint_marks, shade }
 import ./pen { Pen, enter }
 import ./threads { gold, paint_draft, paint_loop, paint_trail }
 
-pub data Scene { draft: Draft, trail: List<Corner>?, reading: Reading?, progress: F64 }
+pub data Scene {
+  ruled_out: List<Stitch>,
+  marks: Map<Stitch, Mark>,
+  draft: Draft,
+  trail: List<Corner>?,
+  reading: Reading?,
+  progress: F64,
+}
 
 // Keeps the pictures that are slow to draw, for as long as the pattern and the size stay the same.
 pub type Painter {
@@ -28,6 +36,8 @@ pub fn Painter.paint(self, pen: Pen, scene: Scene) {
   pen.reset()
   pen.draw_image(@chart, 0, 0)
   enter(pen, @frame)
+  shade(pen, scene.ruled_out)
+  paint_marks(pen, scene.marks)
   if scene.reading is some(reading) {
     paint_loop(pen, reading.route, @pattern.rounds, gold)
     paint_walker(pen, reading, scene.progress, @pattern.rounds)

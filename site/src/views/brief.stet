@@ -1,5 +1,6 @@
 // What there is to find, and how much walking is left to find it with.
 import ../game
+import ../hints
 import ../patterns { Kind, Pattern }
 import ../words { goal_words, kind_words }
 
@@ -14,11 +15,42 @@ pub view Brief() {
         <li>
           <PinHead kind={kind}/>
           <span>"A " <b>{kind.name}</b> " has {kind_words(game.pattern, kind)}"</span>
+          <PinCount kind={kind}/>
         </li>
       }
     </ul>
     <Allowance/>
+    <Hints/>
   </section>
+}
+
+view PinCount(kind: Kind) {
+  (placed, wanted) = (game.survey.pins_of(kind), game.pattern.count_of(kind))
+
+  <span class="pin-count" class.full={placed == wanted} class.over={placed > wanted}>
+    <b>"{placed} of {wanted}"</b>
+    " pinned"
+  </span>
+}
+
+view Hints() {
+  count = hints.deduction.arrangements
+
+  <div class="hints">
+    <p>
+      <b id="arrangements">{count.with_commas()}</b>
+      if count == 1 { " arrangement fits your readings" } else { " arrangements still fit" }
+    </p>
+    <label>
+      <input
+        type="checkbox"
+        role="switch"
+        checked={hints.is_shading}
+        on.change={hints.set_shading(checked)}
+      />
+      "Shade the stitches that are ruled out"
+    </label>
+  </div>
 }
 
 view Allowance() {

@@ -2,8 +2,9 @@
 import icons { Icon }
 
 import ../game
+import ../hints
 import ../loops { Loop }
-import ../words { finding_words, route_words, turn_words }
+import ../words { finding_words, goal_words, route_words, turn_words }
 
 data Prompt { headline: Text, detail: Text = "", is_trouble: Bool = false }
 
@@ -27,16 +28,35 @@ fn idle_prompt() -> Prompt {
   }
 
   if game.shown_reading is some(reading) {
+    finding = finding_words(game.pattern, reading)
+    return Prompt { headline: turn_words(reading), detail: "{finding}. {advice()}" }
+  }
+
+  if game.readings.is_empty() and game.survey.marks.is_empty() {
     return Prompt {
-      headline: turn_words(reading),
-      detail: "{finding_words(game.pattern, reading)}.",
+      headline: "Drag a loop around some stitches",
+      detail: "A beetle will carry an arrow around it. If the arrow comes back turned, something is inside.",
     }
   }
 
-  Prompt {
-    headline: "Drag a loop around some stitches",
-    detail: "A beetle will carry an arrow around it. If the arrow comes back turned, something is inside.",
+  Prompt { headline: goal_words(game.pattern), detail: advice() }
+}
+
+fn advice() -> Str {
+  if game.readings.any(hints.is_at_odds) { return "Your pins don't explain every reading." }
+  if game.survey.is_fully_pinned() {
+    return "Your pins are in. Relax the fabric when you're sure."
   }
+
+  if hints.deduction.arrangements == 1 {
+    return "You know enough now: tap the stitches to pin them."
+  }
+
+  if game.survey.steps_left() < 6 {
+    return "The beetle can walk no further, so tap to pin your best guess."
+  }
+
+  "Drag another loop, or tap a stitch to pin it."
 }
 
 fn draft_prompt(route: Loop) -> Prompt {

@@ -1,6 +1,7 @@
 // The readings so far, with the latest first.
 import ../game
 import ../grid { stitches_within }
+import ../hints
 import ../loops { Loop }
 import ../plane { place_of }
 import ../survey { Reading }
@@ -33,6 +34,9 @@ view Entry(index: Int, reading: Reading) {
     <span class="finding">
       <b>{finding_words(game.pattern, reading)}</b>
       <small>{route_words(game.pattern, reading.route)}</small>
+      if hints.is_at_odds(reading) {
+        <small class="at-odds">"Your pins don't explain this"</small>
+      }
     </span>
     <span class="turn"><Dial sixths={F64(reading.turn)}/>{turn_figure(reading.turn)}</span>
   </button>

@@ -2,6 +2,7 @@
 import browser
 
 import ../game
+import ../hints
 import ../paint/scene { Painter, Scene }
 import ../plane { Frame }
 import ../words { turn_figure }
@@ -9,6 +10,8 @@ import ./dial { Dial }
 import ./pointer
 
 live scene = Scene {
+  ruled_out: hints.ruled_out,
+  marks: game.survey.marks,
   draft: game.shown_draft,
   trail: game.sketch?.trail,
   reading: game.shown_reading,

@@ -1,0 +1,25 @@
+// The bookkeeping that the page does for the player. It all comes from the notebook.
+import storage
+
+import ./deduction { deduce }
+import ./game
+import ./grid { Stitch, stitches_within }
+import ./survey { Reading }
+
+live shading = storage.slot("shading", true)
+
+pub live is_shading = @shading.value
+pub live deduction = deduce(game.pattern, game.readings)
+
+pub live ruled_out: List<Stitch> = if @is_shading {
+  stitches_within(game.pattern.rounds).filter(stitch => not @deduction.suspects.has(stitch))
+} else {
+  []
+}
+
+pub fn set_shading(is_on: Bool) { @shading.set(is_on) }
+
+// Until all the pins are in, there's nothing to disagree with.
+pub fn is_at_odds(reading: Reading) -> Bool {
+  game.survey.is_fully_pinned() and not game.survey.pins_explain(reading)
+}

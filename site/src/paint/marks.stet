@@ -1,0 +1,42 @@
+import browser
+
+import ../grid { Stitch }
+import ../patterns { Kind }
+import ../plane { Point, middle_of }
+import ../survey { Mark }
+import ./pen { Pen, disc, ink, join }
+import ./threads { fill_stitches, white }
+import ./yarns { yarn_of_kind }
+
+// A stitch that's known to be regular sinks back toward the color of the border.
+pub fn shade(pen: Pen, stitches: [Stitch]) { fill_stitches(pen, stitches, "rgb(30 56 61 / 0.74)") }
+
+pub fn paint_marks(pen: Pen, marks: Map<Stitch, Mark>) {
+  shade(pen, marks.keys().filter(stitch => marks.get(stitch) == Mark.cross))
+  for stitch, mark in marks {
+    match mark {
+      :pin(kind) => paint_pin_head(pen, middle_of(stitch), 0.52, kind)
+      :cross => paint_cross(pen, middle_of(stitch))
+    }
+  }
+}
+
+fn paint_cross(pen: Pen, middle: Point) {
+  for reach in [Point { x: 0.26, y: 0.26 }, Point { x: 0.26, y: -0.26 }] {
+    join(pen, [middle - reach, middle + reach])
+    ink(pen, 0.11, white)
+  }
+}
+
+pub fn paint_pin_head(pen: Pen, middle: Point, radius: F64, kind: Kind) {
+  pen.save()
+  pen.translate(middle.x, middle.y)
+  pen.scale(radius / 10.0, radius / 10.0)
+  disc(pen, Point { x: 1.0, y: 2.0 }, 11.5, "rgb(0 0 0 / 0.4)")
+  disc(pen, Point {}, 11.5, white)
+  disc(pen, Point {}, 10.0, yarn_of_kind(kind).color(light: 0.9))
+  pen.line_width = 2
+  pen.stroke_style = white
+  pen.stroke(Path2D(kind.symbol))
+  pen.restore()
+}
