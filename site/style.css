@@ -51,7 +51,10 @@ canvas {
   height: 100%;
   touch-action: none;
   user-select: none;
+  cursor: crosshair;
 }
+
+canvas.relaxed { cursor: grab }
 
 .gauge {
   position: absolute;

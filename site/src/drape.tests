@@ -1,5 +1,4 @@
 import ./fabric { Fabric }
-import ./grid { Stitch }
 import ./helpers { at, fabric_with }
 import ./patterns { Pattern }
 

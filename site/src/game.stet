@@ -160,6 +160,13 @@ pub fn tap(stitch: Stitch) {
   }
 }
 
+pub fn finish() {
+  @survey.finish()
+  @chosen = none
+  clear_draft()
+  save()
+}
+
 // Anyone who has moved on to something else needn't wait for the beetle.
 fn set_draft(draft: Draft) {
   @progress = 1.0

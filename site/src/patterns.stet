@@ -7,11 +7,11 @@ import json { Json }
 pub table Pattern | title: Str | rounds: Int | cups: Int | ruffles: Int | depth: Int | steps: Size
     | par: Size {
   acorn   | "Acorn cap"    | 2 | 1 | 0 | 1 | 120 | 70
-  petal   | "Poppy petal"  | 3 | 0 | 1 | 1 | 150 | 100
+  petal   | "Rose petal"   | 3 | 0 | 1 | 1 | 150 | 100
   oyster  | "Oyster shell" | 3 | 1 | 1 | 1 | 210 | 150
   pod     | "Pea pod"      | 4 | 2 | 0 | 1 | 300 | 200
-  hat     | "Winter hat"   | 4 | 3 | 0 | 2 | 320 | 230
-  lettuce | "Lettuce leaf" | 5 | 0 | 3 | 2 | 420 | 290
+  hat     | "Jester's hat" | 4 | 3 | 0 | 2 | 320 | 230
+  lettuce | "Lettuce leaf" | 5 | 0 | 3 | 1 | 420 | 290
   orchid  | "Orchid"       | 4 | 1 | 2 | 2 | 350 | 260
   reef    | "Coral reef"   | 5 | 2 | 2 | 2 | 520 | 420
 }

@@ -10,6 +10,7 @@ pub Point is vector
 pub fn Point.length(self) -> F64 { @x.hypot(@y) }
 pub fn Point.angle(self) -> F64 { @y.atan2(@x) }
 pub fn Point.at_angle(angle: F64) -> Point { Point { x: angle.cos(), y: angle.sin() } }
+pub fn Point.quarter_turned(self) -> Point { Point { x: -@y, y: @x } }
 pub fn Point.toward(self, other: Point, part: F64) -> Point { self + (other - self) * part }
 
 pub fn middle_of(stitch: Stitch) -> Point {

@@ -11,7 +11,11 @@ pub fn Vector.toward(self, other: Vector, part: F64) -> Vector { self + (other -
 pub fn Vector.flattened(self) -> Point { Point { x: @x, y: @y } }
 
 pub fn Vector.cross(self, other: Vector) -> Vector {
-  Vector { x: @y * other.z - @z * other.y, y: @z * other.x - @x * other.z, z: @x * other.y - @y * other.x }
+  Vector {
+    x: @y * other.z - @z * other.y,
+    y: @z * other.x - @x * other.z,
+    z: @x * other.y - @y * other.x,
+  }
 }
 
 // The piece is spun about its middle as if on a turntable, and then tipped away from the player.
@@ -20,7 +24,11 @@ pub data Pose { spin: F64 = 0.0, tilt: F64 = 0.0 }
 pub fn Pose.applied_to(self, place: Vector) -> Vector {
   x = place.x * @spin.cos() - place.y * @spin.sin()
   y = place.x * @spin.sin() + place.y * @spin.cos()
-  Vector { x, y: y * @tilt.cos() - place.z * @tilt.sin(), z: y * @tilt.sin() + place.z * @tilt.cos() }
+  Vector {
+    x,
+    y: y * @tilt.cos() - place.z * @tilt.sin(),
+    z: y * @tilt.sin() + place.z * @tilt.cos(),
+  }
 }
 
 // Goes gently from 0 to 1 as `time` goes from `start` to `end`.

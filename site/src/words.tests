@@ -4,7 +4,7 @@ fn clockwise(turn: Int) -> Reading { Reading { route: Loop.round(at(0, 0)), turn
 fn backward(turn: Int) -> Reading { Reading { route: Loop.round(at(0, 0)).reversed(), turn } }
 
 expect goal_words(:orchid) == "Find 1 cup and 2 ruffles"
-expect kind_words(:lettuce, :ruffle) == "2 stitches extra. It turns the arrow 2/6 against the walk."
+expect kind_words(:orchid, :ruffle) == "2 stitches extra. It turns the arrow 2/6 against the walk."
 expect [-6, 0, 2].map(turn_figure) == ["−6/6", "0", "+2/6"]
 
 expect turn_words(clockwise(-1)) == "The arrow turned 1/6 counterclockwise, against the walk"

@@ -51,14 +51,13 @@ fn paint_blur(
   edit rng: random.Rng,
 ) {
   middle = frame.to_pixel(middle_of(stitch))
-  radius = frame.scale() * 0.9
+  radius = frame.scale() * 0.82
   for (count, opacity) in [(7, 1.0), (5, 0.5), (6, 0.35)] {
     pen.global_alpha = opacity
     (start, width) = (rng.float() * tau, tau / F64(count))
     for i in 0..count {
-      left = middle + Point.at_angle(start + F64(i) * width) * radius
-      right = middle + Point.at_angle(start + F64(i + 1) * width) * radius
-      place_petal(pen, petal, middle, left, right)
+      along = Point.at_angle(start + F64(i) * width) * radius
+      place_petal(pen, petal, middle, middle + along, along.quarter_turned() * width)
     }
   }
 

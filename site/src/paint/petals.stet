@@ -8,7 +8,7 @@ import ./yarns { Yarn }
 const petal_pixels = 72.0
 
 // How far each strand bows to the side. The outer ones come first, so that the middle lies on top.
-const strand_bows = [-0.62, 0.62, -0.42, 0.42, -0.2, 0.2, 0.0]
+const strand_bows = [-0.44, 0.44, -0.23, 0.23, 0.0]
 
 // The petal grows from (0, 0) to (1, 0), and the picture is the square of side 1.2 about it.
 pub fn petal_picture(yarn: Yarn, light: F64) -> HTMLCanvasElement {
@@ -38,11 +38,9 @@ fn paint_strand(pen: Pen, bow: F64, yarn: Yarn, light: F64) {
   pen.set_line_dash([0.0; 0])
 }
 
-// Draws the petal in the triangle between a stitch's middle and two points on its rim, all in
-// pixels.
-pub fn place_petal(pen: Pen, picture: HTMLCanvasElement, middle: Point, left: Point, right: Point) {
-  along = left.toward(right, 0.5) - middle
-  across = right - left
+// Draws the petal from a stitch's middle to `tip`, as wide as `across` is long. All are in pixels.
+pub fn place_petal(pen: Pen, picture: HTMLCanvasElement, middle: Point, tip: Point, across: Point) {
+  along = tip - middle
   pen.set_transform(along.x, along.y, across.x, across.y, middle.x, middle.y)
   pen.draw_image(picture, -0.1, -0.6, 1.2, 1.2)
 }

@@ -10,6 +10,7 @@ import ./beetle { paint_walker }
 import ./chart { chart_picture }
 import ./marks { paint_marks, shade }
 import ./pen { Pen, enter }
+import ./sculpture { Petals, Sculpture, paint_sculpture }
 import ./threads { gold, paint_draft, paint_loop, paint_trail }
 
 pub data Scene {
@@ -19,6 +20,8 @@ pub data Scene {
   trail: List<Corner>?,
   reading: Reading?,
   progress: F64,
+  sculpture: Sculpture?,
+  fuzz: F64,
 }
 
 // Keeps the pictures that are slow to draw, for as long as the pattern and the size stay the same.
@@ -26,14 +29,25 @@ pub type Painter {
   pub readonly pattern: Pattern,
   pub readonly frame: Frame,
   chart: HTMLCanvasElement,
+  petals: Petals = Petals(),
 }
 
 pub fn Painter.new(pattern: Pattern, frame: Frame) -> Painter {
   Painter { pattern, frame, chart: chart_picture(pattern, frame) }
 }
 
-pub fn Painter.paint(self, pen: Pen, scene: Scene) {
+pub fn Painter.paint(edit self, pen: Pen, scene: Scene) {
   pen.reset()
+  if scene.sculpture is some(sculpture) {
+    paint_sculpture(pen, @frame, @pattern, sculpture, edit @petals)
+  }
+
+  if scene.fuzz > 0.0 { @paint_chart(pen, scene) }
+}
+
+fn Painter.paint_chart(self, pen: Pen, scene: Scene) {
+  pen.reset_transform()
+  pen.global_alpha = scene.fuzz
   pen.draw_image(@chart, 0, 0)
   enter(pen, @frame)
   shade(pen, scene.ruled_out)

@@ -77,7 +77,7 @@ fn ink_thread(pen: Pen, color: Str) {
 
 fn paint_chevron(pen: Pen, from: Point, to: Point, color: Str) {
   along = to - from
-  across = Point { x: -along.y, y: along.x } * 0.2
+  across = along.quarter_turned() * 0.2
   (tail, notch, tip) = (from.toward(to, 0.22), from.toward(to, 0.38), from.toward(to, 0.8))
   join(pen, [tail + across, tip, tail - across, notch])
   pen.close_path()

@@ -1,5 +1,6 @@
 // The strip under the chart, which says what's going on and offers what can be done next.
 import icons { Icon }
+import widgets/dialog
 
 import ../game
 import ../hints
@@ -90,7 +91,11 @@ pub view Dock() {
       <p>{@prompt.detail}</p>
     </div>
     <div class="actions" tabindex="-1">
-      if game.draft is :ready(_) { <DraftActions/> }
+      if game.draft is :ready(_) {
+        <DraftActions/>
+      } else if not game.survey.is_over {
+        <RelaxButton/>
+      }
     </div>
   </div>
 }
@@ -101,4 +106,27 @@ view DraftActions() {
   <button class="primary" disabled={not game.can_send} on.click={game.send_beetle()}>
     <Icon name={icons.bug}/>"Send the beetle"
   </button>
+}
+
+// This takes the place of "Send the beetle", so the second half of a double click mustn't press it.
+view RelaxButton() {
+  <button
+    class.primary={game.survey.is_fully_pinned()}
+    on.click={if event.click_count <= 1 { await ask_to_finish() }}
+  >
+    <Icon name={icons.sparkles}/>"Relax the fabric"
+  </button>
+}
+
+fn ask_to_finish() {
+  detail = "Your pins don't match the number of hidden stitches, so you can't win this piece."
+  if game.survey.is_fully_pinned()
+      or await dialog.confirm(
+        "Give up and look?",
+        detail: detail,
+        accept: "Give up",
+        decline: "Keep surveying",
+      ) {
+    game.finish()
+  }
 }

@@ -1,8 +1,10 @@
-// What the mouse and fingers do on the canvas: a drag draws a loop, and a tap picks a stitch.
+// What the mouse and fingers do on the canvas: a drag draws a loop, and a tap picks a stitch. Once
+// the fabric has relaxed, a drag turns it over.
 import extra/gestures
 
 import ../game
 import ../plane { Frame, Point, stitch_at }
+import ../relaxing
 
 var pointers = gestures.Pointers.new()
 
@@ -19,7 +21,8 @@ pub fn press(event: PointerEvent) {
 }
 
 pub fn move(event: PointerEvent) {
-  if @pointers.move(event) is none { return }
+  motion = @pointers.move(event) else return
+  if game.survey.is_over { return relaxing.turn_by(motion.dx, motion.dy) }
   if @pressed_at.take() is some(start) { game.begin_sketch(start) }
   game.extend_sketch(place_of(event))
 }

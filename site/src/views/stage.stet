@@ -5,6 +5,7 @@ import ../game
 import ../hints
 import ../paint/scene { Painter, Scene }
 import ../plane { Frame }
+import ../relaxing
 import ../words { turn_figure }
 import ./dial { Dial }
 import ./pointer
@@ -16,6 +17,8 @@ live scene = Scene {
   trail: game.sketch?.trail,
   reading: game.shown_reading,
   progress: game.progress,
+  sculpture: relaxing.sculpture,
+  fuzz: relaxing.fuzz,
 }
 
 pub view Stage() {
@@ -33,7 +36,10 @@ pub view Stage() {
 view Canvas() {
   <canvas
     role="img"
-    aria-label="The crochet chart"
+    aria-label={
+      if game.survey.is_over { "The fabric in its real shape" } else { "The crochet chart" }
+    }
+    class.relaxed={game.survey.is_over}
     on.pointerdown={pointer.press(event)}
     on.pointermove={pointer.move(event)}
     on.pointerup={pointer.lift(event)}

@@ -1,0 +1,57 @@
+import test_tabs { css, wait }
+
+import ./helpers { at }
+import ./plane { Point, middle_of }
+import ./playing { Player, known_oyster, line_through, resuming, ring }
+import ./saves { SavedGame }
+
+with test_tabs
+
+fn Player.give_up(self) {
+  @tab.click("Relax the fabric")
+  @tab.click("Give up")
+}
+
+fn Player.colors_across(self) -> List<Int> {
+  [-4.0, -2.0, 0.5, 2.0, 4.0].map(x => @color_at(Point { x, y: 0.5 }).g)
+}
+
+test "relaxing without the right number of pins asks first" {
+  player = known_oyster()
+  player.tab.click("Relax the fabric")
+  player.tab.click("Keep surveying")
+  expect player.tab.name_of(css("canvas")) == "The crochet chart"
+  player.give_up()
+  expect player.tab.name_of(css("canvas")) == "The fabric in its real shape"
+}
+
+test "a double click on sending the beetle doesn't go on to end the survey" {
+  player = known_oyster()
+  for stitch in [at(1, 1), at(4, 0), at(4, 0)] { player.tap(stitch) }
+  player.draw(ring(at(0, 0), 1.0))
+  player.tab.double_click("Send the beetle")
+  expect player.steps_left() == "204" and player.tab.is_visible("Relax the fabric")
+}
+
+test "the relaxed fabric can be turned over, but not drawn on or pinned" {
+  player = known_oyster()
+  player.tab.set_reduced_motion(true)
+  player.give_up()
+  before = player.colors_across()
+  expect player.colors_across() == before
+  player.draw(line_through([(0.0, 0.0), (2.0, 1.0), (4.0, 0.0)]))
+  expect player.colors_across() != before
+  player.draw(ring(at(0, 0), 2.6))
+  player.tap(at(0, 0))
+  expect not player.tab.is_visible("Send the beetle")
+  expect player.tab.texts(css(".pin-count b")) == ["0 of 1", "0 of 1"]
+}
+
+test "the chart is the same wherever the stitches are hidden" {
+  colors = [3, 4].map(seed => {
+    player = resuming(:oyster, SavedGame { seed })
+    [at(1, 1), at(-1, 1)].map(stitch => player.color_at(middle_of(stitch) + Point { x: 0.4 }))
+  })
+
+  expect colors[0] == colors[1]
+}
