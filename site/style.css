@@ -68,6 +68,19 @@ canvas.relaxed { cursor: grab }
   pointer-events: none;
 }
 
+.flatness {
+  position: absolute;
+  bottom: 0.5rem;
+  left: 1.4rem;
+  display: flex;
+  align-items: center;
+  gap: 0.5rem;
+  font-size: 0.82rem;
+  color: var(--paper);
+}
+
+.flatness input { width: 7.5rem; accent-color: var(--gold) }
+
 .dial { width: 100%; height: auto; fill: none; stroke-linecap: round; stroke-linejoin: round }
 .dial circle { fill: #fffdf7; stroke: #b9a880; stroke-width: 3 }
 .dial .tick { stroke: var(--faded-ink); stroke-width: 3 }
@@ -134,7 +147,19 @@ canvas.relaxed { cursor: grab }
 :is(.allowance, .hints) p { margin: 0 0 0.3rem; color: var(--faded-ink) }
 :is(.allowance, .hints) b { font: 700 1.5rem/1 var(--font-heading); color: var(--ink) }
 
-.skein { display: flex; height: 0.7rem; overflow: hidden; border-radius: 1rem; background: var(--rule) }
+.allowance { display: grid; grid-template-columns: 1fr auto; align-items: baseline }
+.allowance small { color: var(--faded-ink) }
+
+.scorecard { display: grid; gap: 0.25rem; margin: 0; padding: 0; font-size: 0.9rem }
+.scorecard li { display: flex; align-items: center; gap: 0.5rem; margin: 0; color: var(--faded-ink) }
+.scorecard li.earned { font-weight: 600; color: var(--ink) }
+
+.stars { display: flex; justify-content: center; margin-top: 0.2rem }
+.star { display: flex; color: #b9a880 }
+.star svg { width: 1.25rem; height: 1.25rem }
+.star.earned svg { color: #b97a08; fill: var(--gold) }
+
+.skein { grid-column: 1 / -1; display: flex; height: 0.7rem; overflow: hidden; border-radius: 1rem; background: var(--rule) }
 
 .skein div {
   background: repeating-linear-gradient(115deg, #2d8291 0 5px, #1a5661 5px 8px);

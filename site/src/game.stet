@@ -8,8 +8,10 @@ import ./plane { Point }
 import ./saves { SavedGame, Workbasket }
 import ./sketch { Sketch }
 import ./survey { Reading, Survey }
+import ./verdict { Verdict }
 
 live basket = storage.slot("workbasket", Workbasket {}, on.outside_change: catch_up())
+live best_stars = storage.slot("stars", Map<Pattern, Int>())
 
 // The game as it was when it was opened.
 var opened = saved_or_new(@basket.value.latest)
@@ -31,6 +33,8 @@ pub var progress = 1.0
 
 pub live pattern = @survey.pattern()
 pub live shown_draft = if @sketch is some(sketch) { Draft.along(sketch.closed()) } else { @draft }
+
+pub live verdict: Verdict? = if @survey.is_over { Verdict.on(@survey) } else { none }
 
 pub live is_walking = @progress < 1.0
 
@@ -55,6 +59,8 @@ pub fn is_under_way(pattern: Pattern) -> Bool {
   @basket.value.games.get(pattern)?.is_under_way() else false
 }
 
+pub fn stars_of(pattern: Pattern) -> Int { @best_stars.value.get(pattern) else 0 }
+
 pub fn open(pattern: Pattern) {
   restore(pattern, saved_or_new(pattern))
   save()
@@ -63,6 +69,11 @@ pub fn open(pattern: Pattern) {
 pub fn start_afresh(pattern: Pattern) {
   restore(pattern, new_game())
   save()
+}
+
+// A game that's under way is taken up again, but one that's over is replaced.
+pub fn go_on_to(pattern: Pattern) {
+  if is_under_way(pattern) { open(pattern) } else { start_afresh(pattern) }
 }
 
 fn restore(pattern: Pattern, game: SavedGame) {
@@ -165,6 +176,8 @@ pub fn finish() {
   @chosen = none
   clear_draft()
   save()
+  (played, stars) = (@pattern, Verdict.on(@survey).stars())
+  @best_stars.change(it => it[played] = max(it.get(played) else 0, stars))
 }
 
 // Anyone who has moved on to something else needn't wait for the beetle.

@@ -3,7 +3,7 @@ import ./cloth { Cloth }
 import ./drape { Drape }
 import ./game
 import ./paint/sculpture { Sculpture }
-import ./space { Pose, eased }
+import ./space { Pose, Vector, eased }
 
 const brushing_seconds = 1.0
 const rising_seconds = 5.0
@@ -24,6 +24,9 @@ var seconds = 0.0
 // How far the player has turned the piece by hand.
 var handled = Pose {}
 
+// The player can press the piece flat again, to compare it with the chart.
+pub var percent_relaxed = 100
+
 // How much of the fuzzy chart still shows, from 1 down to 0.
 pub live fuzz = if @shape is none { 1.0 } else { 1.0 - eased(@seconds, 0.0, brushing_seconds) }
 
@@ -36,6 +39,7 @@ task relax {
   cloth = Cloth.of(@fabric else return)
   @shape = Shape { drape: Drape.of(cloth), cloth: Frozen.of(cloth) }
   @handled = Pose {}
+  @percent_relaxed = 100
   @seconds = 0.0
   if game.prefers_stillness() { return advance(showing_seconds) }
 
@@ -55,23 +59,28 @@ fn advance(elapsed: F64) {
   if edit @shape is some(shape) { shape.drape.run_until(ticks) }
 }
 
+pub fn set_percent_relaxed(percent: Int) { @percent_relaxed = percent }
+
 pub fn turn_by(across: F64, down: F64) {
   @handled.spin -= across * radians_per_pixel
   @handled.tilt -= down * radians_per_pixel
 }
 
 fn sculpture_of(relaxed: Shape) -> Sculpture {
-  zoom = eased(@seconds, brushing_seconds, rising_seconds)
-  pose = Pose {
-    spin: @handled.spin + final_pose.spin * eased(@seconds, brushing_seconds, showing_seconds),
-    tilt: @handled.tilt + final_pose.tilt * zoom,
-  }
+  freedom = F64(@percent_relaxed) / 100.0
+  risen = eased(@seconds, brushing_seconds, rising_seconds)
+  spin = @handled.spin + final_pose.spin * eased(@seconds, brushing_seconds, showing_seconds)
+  tilt = @handled.tilt + final_pose.tilt * risen
+  places = List.filled_by(relaxed.cloth.nodes.size, i => {
+    flat = relaxed.cloth.nodes[i].flat
+    Vector { x: flat.x, y: flat.y }.toward(relaxed.drape.places[i], freedom)
+  })
 
   Sculpture {
     cloth: relaxed.cloth,
-    places: relaxed.drape.places,
-    pose,
-    zoom,
+    places,
+    pose: Pose { spin: spin * freedom, tilt: tilt * freedom },
+    zoom: risen * freedom,
     marks: game.survey.marks,
     route: game.shown_reading?.route,
   }

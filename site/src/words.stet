@@ -2,7 +2,8 @@
 import ./deduction { surplus_of_cups }
 import ./loops { Loop }
 import ./patterns { Kind, Pattern }
-import ./survey { Reading }
+import ./survey { Reading, Survey }
+import ./verdict { Verdict }
 
 pub fn count_words(count: Int, kind: Kind) -> Text { count.with_noun(kind.name, "{kind.name}s") }
 
@@ -55,4 +56,32 @@ pub fn finding_words(pattern: Pattern, reading: Reading) -> Text {
   }
 
   "{surplus.abs().with_noun("more {more.name}", "more {more.name}s")} than {fewer.name}s"
+}
+
+pub fn verdict_words(survey: Survey, verdict: Verdict) -> Text {
+  if verdict.is_won {
+    return if verdict.was_sure {
+      "Pinned down, beyond all doubt!"
+    } else {
+      "A lucky guess, but right!"
+    }
+  }
+
+  hidden = survey.revealed()?.irregular else Map()
+  found = hidden.count((stitch, kind) => survey.pin_at(stitch) == kind)
+  if found == hidden.size {
+    "Not this time: you had pins to spare"
+  } else {
+    "Not this time: you found {found} of {hidden.size}"
+  }
+}
+
+// How to spot the irregular stitches in the relaxed fabric.
+pub fn dye_words(pattern: Pattern) -> Text {
+  sentences = pattern.kinds().map(kind => {
+    petals = 6 - pattern.distortion_of(kind)
+    "A {kind.name} is {if kind == :cup { "blue" } else { "red" }}, with {petals} petals."
+  })
+
+  sentences.join(" ")
 }

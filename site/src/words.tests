@@ -17,3 +17,5 @@ expect finding_words(:oyster, clockwise(0)) == "Nothing inside, or they cancel"
 expect finding_words(:orchid, clockwise(2)) == "1 cup inside"
 expect finding_words(:orchid, clockwise(-2)) == "1 more ruffle than cups"
 expect finding_words(:reef, clockwise(-4)) == "2 ruffles inside"
+
+expect dye_words(:orchid) == "A cup is blue, with 4 petals. A ruffle is red, with 8 petals."

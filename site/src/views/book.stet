@@ -8,6 +8,7 @@ import ../paint/yarns { yarn_of_round }
 import ../patterns { Pattern }
 import ../plane { middle_of }
 import ../words { goal_words }
+import ./ending { Stars }
 
 pub view PatternBook(on.close) {
   <dialog.Dialog class="book" aria-label="Pattern book" on.close={on.close()}>
@@ -38,6 +39,7 @@ view PatternCard(pattern: Pattern, on.choose) {
     <Swatch pattern={pattern}/>
     <b>{pattern.title}</b>
     <small>{goal_words(pattern)}</small>
+    <Stars count={game.stars_of(pattern)}/>
     if game.is_under_way(pattern) { <span class="badge">"Under way"</span> }
   </button>
 }

@@ -3,6 +3,7 @@ import ../game
 import ../hints
 import ../patterns { Kind, Pattern }
 import ../words { goal_words, kind_words }
+import ./ending { Scorecard }
 
 pub view Brief() {
   <section class="brief">
@@ -20,7 +21,7 @@ pub view Brief() {
       }
     </ul>
     <Allowance/>
-    <Hints/>
+    if game.verdict is some(verdict) { <Scorecard verdict={verdict}/> } else { <Hints/> }
   </section>
 }
 
@@ -58,6 +59,7 @@ view Allowance() {
 
   <div class="allowance">
     <p><b id="steps-left">{left}</b> " of {game.pattern.steps} steps left"</p>
+    <small>"Par is {game.pattern.par}"</small>
     <div class="skein" aria-hidden="true">
       <div style.width="{100.0 * F64(left) / F64(game.pattern.steps)}%"></div>
     </div>

@@ -5,7 +5,8 @@ import widgets/dialog
 import ../game
 import ../hints
 import ../loops { Loop }
-import ../words { finding_words, goal_words, route_words, turn_words }
+import ../words { dye_words, finding_words, goal_words, route_words, turn_words, verdict_words }
+import ./ending { EndingActions }
 
 data Prompt { headline: Text, detail: Text = "", is_trouble: Bool = false }
 
@@ -24,6 +25,13 @@ live prompt = match game.shown_draft {
 }
 
 fn idle_prompt() -> Prompt {
+  if game.verdict is some(verdict) {
+    return Prompt {
+      headline: verdict_words(game.survey, verdict),
+      detail: "{dye_words(game.pattern)} Drag to turn it over.",
+    }
+  }
+
   if game.is_walking {
     return Prompt { headline: "The beetle is walking…", detail: "Watch its arrow." }
   }
@@ -91,9 +99,11 @@ pub view Dock() {
       <p>{@prompt.detail}</p>
     </div>
     <div class="actions" tabindex="-1">
-      if game.draft is :ready(_) {
+      if game.verdict is some(verdict) {
+        <EndingActions verdict={verdict}/>
+      } else if game.draft is :ready(_) {
         <DraftActions/>
-      } else if not game.survey.is_over {
+      } else {
         <RelaxButton/>
       }
     </div>

@@ -8,6 +8,7 @@ import ../plane { Frame }
 import ../relaxing
 import ../words { turn_figure }
 import ./dial { Dial }
+import ./ending { FlatnessSlider }
 import ./pointer
 
 live scene = Scene {
@@ -24,6 +25,7 @@ live scene = Scene {
 pub view Stage() {
   <div class="stage">
     <Canvas/>
+    if game.survey.is_over { <FlatnessSlider/> }
     if game.shown_reading is some(reading) {
       <div class="gauge">
         <Dial sixths={F64(reading.turn) * game.progress}/>

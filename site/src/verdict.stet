@@ -1,0 +1,24 @@
+// How well a finished survey went.
+import ./deduction { deduce }
+import ./survey { Survey }
+
+pub data Verdict { is_won: Bool, was_sure: Bool, was_within_par: Bool }
+
+pub fn Verdict.on(survey: Survey) -> Verdict {
+  claim result.is_won == survey.is_won()
+
+  Verdict {
+    is_won: survey.is_won(),
+    was_sure: deduce(survey.pattern(), survey.readings).arrangements == 1,
+    was_within_par: survey.steps_walked() <= survey.pattern().par,
+  }
+}
+
+// Each star needs the one before it, so a lucky guess earns just one, however few steps it took.
+pub fn Verdict.stars(self) -> Int {
+  claim (result == 0) == not @is_won
+  claim (result == 3) == (@is_won and @was_sure and @was_within_par)
+  claim if not @was_sure { result <= 1 }
+
+  if not @is_won { 0 } else if not @was_sure { 1 } else if not @was_within_par { 2 } else { 3 }
+}

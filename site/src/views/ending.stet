@@ -1,0 +1,75 @@
+// What's shown once the fabric has been let go.
+import icons { Icon }
+
+import ../game
+import ../patterns { Pattern }
+import ../relaxing
+import ../verdict { Verdict }
+
+pub view Scorecard(verdict: Verdict) {
+  (walked, par) = (game.survey.steps_walked(), game.pattern.par)
+
+  <ul class="scorecard">
+    <Award is_earned={verdict.stars() >= 1} label="Pin every irregular stitch"/>
+    <Award is_earned={verdict.stars() >= 2} label="…with readings that leave no doubt"/>
+    <Award is_earned={verdict.stars() >= 3} label="…in {par} steps or fewer (you took {walked})"/>
+  </ul>
+}
+
+view Award(is_earned: Bool, label: Str) {
+  <li class.earned={is_earned}>
+    <span
+      class="star"
+      class.earned={is_earned}
+      role="img"
+      aria-label={if is_earned { "Earned" } else { "Missed" }}
+    >
+      <Icon name={icons.star}/>
+    </span>
+    {label}
+  </li>
+}
+
+pub view Stars(count: Int) {
+  <span class="stars" role="img" aria-label="{count} of 3 stars">
+    for star in 0..3 {
+      <span class="star" class.earned={star < count}><Icon name={icons.star}/></span>
+    }
+  </span>
+}
+
+// These take the place of "Relax the fabric", so the second half of a double click mustn't press
+// them.
+pub view EndingActions(verdict: Verdict) {
+  next = Pattern.all.get(Int(game.pattern) + 1)
+
+  <button
+    class.primary={not verdict.is_won or next is none}
+    on.click={if event.click_count <= 1 { game.start_afresh(game.pattern) }}
+  >
+    "Play again"
+  </button>
+  if next is some(pattern) {
+    <button
+      class.primary={verdict.is_won}
+      on.click={if event.click_count <= 1 { game.go_on_to(pattern) }}
+    >
+      "Next pattern" <Icon name={icons.arrow_right}/>
+    </button>
+  }
+}
+
+pub view FlatnessSlider() {
+  <label class="flatness">
+    <span aria-hidden="true">"Flat"</span>
+    <input
+      type="range"
+      aria-label="How relaxed the fabric is"
+      min="0"
+      max="100"
+      value={relaxing.percent_relaxed}
+      on.input={relaxing.set_percent_relaxed(value)}
+    />
+    <span aria-hidden="true">"Relaxed"</span>
+  </label>
+}

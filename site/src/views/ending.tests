@@ -1,0 +1,69 @@
+import test_tabs { css, wait }
+
+import ../grid { Stitch }
+import ../helpers { at }
+import ../loops { Loop }
+import ../plane { Point, middle_of }
+import ../playing { Player, known_oyster, resuming, ring }
+import ../saves { SavedGame }
+
+with test_tabs
+
+const cup = at(1, 1)
+const ruffle = at(-1, 1)
+
+fn Player.pin_and_relax(self, cup_at: Stitch, ruffle_at: Stitch) {
+  for stitch in [cup_at, ruffle_at, ruffle_at] { @tap(stitch) }
+  @tab.click("Relax the fabric")
+}
+
+fn Player.stars(self) -> Int { @tab.count(css(".scorecard li.earned")) }
+
+// The survey has gone round the cup this many times, and once round the ruffle.
+fn after_walks(count: Int) -> Player {
+  paths = List.filled(count, Loop.round(cup).path) + [Loop.round(ruffle).path]
+  resuming(:oyster, SavedGame { seed: 3, paths })
+}
+
+test "being sure in exactly par earns three stars, which a worse game doesn't take away" {
+  player = after_walks(24)
+  player.pin_and_relax(cup, ruffle)
+  expect player.headline() == "Pinned down, beyond all doubt!" and player.stars() == 3
+  expect player.tab.texts(css(".scorecard li"))[2] == "…in 150 steps or fewer (you took 150)"
+  player.tab.click("Play again")
+  expect player.steps_left() == "210"
+  player.tab.click("Relax the fabric")
+  player.tab.click("Give up")
+  player.tab.reload()
+  expect player.headline() == "Not this time: you found 0 of 2"
+  player.tab.click("Patterns")
+  expect player.tab.name_of(css(".book li:nth-child(3) .stars")) == "3 of 3 stars"
+  expect player.tab.name_of(css(".book li:nth-child(2) .stars")) == "0 of 3 stars"
+}
+
+test "one walk over par earns two stars, and the next pattern follows" {
+  player = after_walks(25)
+  player.pin_and_relax(cup, ruffle)
+  expect player.stars() == 2
+  player.tab.click("Next pattern")
+  expect player.tab.texts(css("h2")) == ["Find 2 cups"] and player.steps_left() == "300"
+  expect player.tab.name_of(css("canvas")) == "The crochet chart"
+}
+
+test "a guess earns one star if it's right" {
+  player = known_oyster()
+  player.walk(ring(cup, 1.0))
+  player.pin_and_relax(cup, ruffle)
+  expect player.headline() == "A lucky guess, but right!" and player.stars() == 1
+}
+
+test "a wrong pin loses, and the flattened fabric shows where the stitches were" {
+  player = after_walks(1)
+  player.pin_and_relax(cup, at(4, 0))
+  expect player.headline() == "Not this time: you found 1 of 2" and player.stars() == 0
+  player.tab.type("How relaxed the fabric is", "0")
+  wait(2s)
+  blue = player.color_at(middle_of(cup) + Point { x: 0.65 })
+  red = player.color_at(middle_of(ruffle) + Point { x: 0.65 })
+  expect blue.b > 2 * blue.r and red.r > 2 * red.b
+}
