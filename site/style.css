@@ -54,6 +54,7 @@ canvas {
   cursor: crosshair;
 }
 
+canvas:focus-visible { outline: 2px solid rgb(255 209 102 / 0.5); outline-offset: -6px; border-radius: 1rem }
 canvas.relaxed { cursor: grab }
 
 .gauge {

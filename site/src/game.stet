@@ -98,6 +98,7 @@ fn catch_up() {
 }
 
 pub fn send_beetle() {
+  if not @can_send { return }
   route = @draft.route() else return
   @survey.walk(route) catch _ { return }
   clear_draft()

@@ -2,10 +2,10 @@ import browser
 
 import ../grid { Stitch }
 import ../patterns { Kind }
-import ../plane { Point, middle_of }
+import ../plane { Point, middle_of, place_of }
 import ../survey { Mark }
 import ./pen { Pen, disc, ink, join }
-import ./threads { fill_stitches, white }
+import ./threads { fill_stitches, shadow, white }
 import ./yarns { yarn_of_kind }
 
 // A stitch that's known to be regular sinks back toward the color of the border.
@@ -19,6 +19,13 @@ pub fn paint_marks(pen: Pen, marks: Map<Stitch, Mark>) {
       :cross => paint_cross(pen, middle_of(stitch))
     }
   }
+}
+
+pub fn paint_cursor(pen: Pen, stitch: Stitch) {
+  join(pen, stitch.corners().map(corner => middle_of(stitch).toward(place_of(corner), 0.78)))
+  pen.close_path()
+  ink(pen, 0.18, shadow)
+  ink(pen, 0.09, "#7ff3ff")
 }
 
 fn paint_cross(pen: Pen, middle: Point) {

@@ -8,7 +8,7 @@ import ../plane { Frame }
 import ../survey { Mark, Reading }
 import ./beetle { paint_walker }
 import ./chart { chart_picture }
-import ./marks { paint_marks, shade }
+import ./marks { paint_cursor, paint_marks, shade }
 import ./pen { Pen, enter }
 import ./sculpture { Petals, Sculpture, paint_sculpture }
 import ./threads { gold, paint_draft, paint_loop, paint_trail }
@@ -20,6 +20,7 @@ pub data Scene {
   trail: List<Corner>?,
   reading: Reading?,
   progress: F64,
+  cursor: Stitch?,
   sculpture: Sculpture?,
   fuzz: F64,
 }
@@ -59,4 +60,5 @@ fn Painter.paint_chart(self, pen: Pen, scene: Scene) {
 
   paint_draft(pen, scene.draft, @pattern.rounds)
   if scene.draft == :empty_line and scene.trail is some(trail) { paint_trail(pen, trail) }
+  if scene.cursor is some(stitch) { paint_cursor(pen, stitch) }
 }

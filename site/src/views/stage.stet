@@ -9,6 +9,7 @@ import ../relaxing
 import ../words { turn_figure }
 import ./dial { Dial }
 import ./ending { FlatnessSlider }
+import ./keys { CursorReport }
 import ./pointer
 
 live scene = Scene {
@@ -18,6 +19,7 @@ live scene = Scene {
   trail: game.sketch?.trail,
   reading: game.shown_reading,
   progress: game.progress,
+  cursor: keys.cursor,
   sculpture: relaxing.sculpture,
   fuzz: relaxing.fuzz,
 }
@@ -25,6 +27,7 @@ live scene = Scene {
 pub view Stage() {
   <div class="stage">
     <Canvas/>
+    <CursorReport/>
     if game.survey.is_over { <FlatnessSlider/> }
     if game.shown_reading is some(reading) {
       <div class="gauge">
@@ -37,12 +40,17 @@ pub view Stage() {
 
 view Canvas() {
   <canvas
-    role="img"
+    role="application"
+    tabindex="0"
     aria-label={
       if game.survey.is_over { "The fabric in its real shape" } else { "The crochet chart" }
     }
     class.relaxed={game.survey.is_over}
-    on.pointerdown={pointer.press(event)}
+    on.keydown={keys.press(event)}
+    on.pointerdown={
+      keys.hide_cursor()
+      pointer.press(event)
+    }
     on.pointermove={pointer.move(event)}
     on.pointerup={pointer.lift(event)}
     on.pointercancel={pointer.cancel(event)}

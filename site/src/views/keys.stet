@@ -1,0 +1,87 @@
+// Playing by keyboard, with a cursor that moves from stitch to stitch.
+import widgets/shortcuts { Command }
+
+import ../game
+import ../grid { Stitch }
+import ../hints
+import ../relaxing
+
+pub type Order = move(across: Int, down: Int) | toggle | reverse | send | clear | mark
+
+pub const commands: List<Command<Order>> = [
+  Command { id: :move(-1, 0), label: "Move left", keys: "left" },
+  Command { id: :move(1, 0), label: "Move right", keys: "right" },
+  Command { id: :move(0, -1), label: "Move up", keys: "up" },
+  Command { id: :move(0, 1), label: "Move down", keys: "down" },
+  Command { id: :toggle, label: "Take a stitch in or out of the loop", keys: "space" },
+  Command { id: :reverse, label: "Reverse the loop", keys: "r" },
+  Command { id: :send, label: "Send the beetle", keys: "enter" },
+  Command { id: :clear, label: "Clear the loop", keys: "escape" },
+  Command { id: :mark, label: "Pin or cross off a stitch", keys: "p" },
+]
+
+// Once the fabric has relaxed, an arrow key turns it as far as a drag of this many pixels.
+const pixels_per_press = 25.0
+
+var listener = shortcuts.Listener()
+var placed: Stitch? = none
+
+// It's hidden until a key needs it, and on a chart that's too small to have its stitch.
+pub live cursor: Stitch? = if @placed is some(stitch)
+    and is_on_chart(stitch)
+    and not game.survey.is_over {
+  stitch
+} else {
+  none
+}
+
+pub fn hide_cursor() { @placed = none }
+
+pub fn press(event: KeyEvent) {
+  order = @listener.press(event, commands) else return
+  match order {
+    :move(across, down) if game.survey.is_over =>
+      relaxing.turn_by(F64(across) * pixels_per_press, F64(down) * pixels_per_press)
+    :move(across, down) => @placed = moved(shown_cursor(), across, down)
+    _ if game.survey.is_over => return
+    :toggle => game.reshape_draft(shown_cursor())
+    :reverse => game.reverse_draft()
+    :send => game.send_beetle()
+    :clear => game.clear_draft()
+    :mark => game.mark(shown_cursor())
+  }
+}
+
+fn shown_cursor() -> Stitch {
+  stitch = @cursor else Stitch { x: 0, y: 0 }
+  @placed = stitch
+  stitch
+}
+
+fn is_on_chart(stitch: Stitch) -> Bool { stitch.round() <= game.pattern.rounds }
+
+// The rows are staggered, so going up or down zigzags to stay in one column.
+fn moved(from: Stitch, across: Int, down: Int) -> Stitch {
+  lean = if from.x.floor_mod(2) == 0 { 1 } else { -1 }
+  shifts = if down == 0 { [2 * across, 0] } else { [lean, -lean] }
+  shifts.map(shift => Stitch { x: from.x + shift, y: from.y + down }).first_where(is_on_chart)
+    else from
+}
+
+// Says where the cursor is, for someone who can't see the canvas.
+pub view CursorReport() {
+  <p class="sr-only" aria-live="polite">
+    if @cursor is some(stitch) { {report_on(stitch)} }
+  </p>
+}
+
+fn report_on(stitch: Stitch) -> Text {
+  rounds = game.pattern.rounds
+  along = (stitch.x + 2 * rounds - stitch.y.abs()) / 2
+  var facts: List<Text> = ["Row {stitch.y + rounds + 1}, stitch {along + 1}"]
+  if game.draft.route()?.encloses(stitch) == true { facts.push("in the loop") }
+  if hints.ruled_out.has(stitch) { facts.push("ruled out") }
+  if game.survey.pin_at(stitch) is some(kind) { facts.push("pinned as a {kind.name}") }
+  if game.survey.marks.get(stitch) is some(:cross) { facts.push("crossed off") }
+  facts.join(", ")
+}

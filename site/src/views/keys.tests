@@ -1,0 +1,44 @@
+import test_tabs { css, wait }
+
+import ../helpers { at }
+import ../playing { Player, known_oyster, ring }
+
+with test_tabs
+
+fn Player.type_keys(self, keys: Str) {
+  for key in keys.words() { @tab.press_in(css("canvas"), key) }
+}
+
+fn Player.report(self) -> Text { @tab.texts(css(".stage .sr-only"))[0] }
+
+test "a whole game can be won by keyboard" {
+  player = known_oyster()
+  player.type_keys("down space right space r")
+  expect player.headline() == "10 steps counterclockwise around 2 stitches"
+  expect player.report() == "Row 5, stitch 5, in the loop"
+  player.type_keys("escape left space enter p left space enter p p")
+  expect player.report() == "Row 5, stitch 3, pinned as a ruffle"
+  wait(2s)
+  expect player.tab.texts(css(".turn")) == ["−1/6", "+1/6"]
+  player.tab.press_in("Relax the fabric", "enter")
+  expect player.headline() == "Pinned down, beyond all doubt!"
+  player.type_keys("space p enter")
+  expect player.steps_left() == "198" and player.headline() == "Pinned down, beyond all doubt!"
+}
+
+test "the cursor stops at the edges" {
+  player = known_oyster()
+  player.type_keys("left left left left up up up up")
+  expect player.report() == "Row 1, stitch 1"
+}
+
+test "Escape abandons a line that's being drawn, and Enter sends nothing meanwhile" {
+  player = known_oyster()
+  player.draw(ring(at(0, 0), 1.0))
+  player.drag(ring(at(0, 0), 2.6))
+  player.tab.press("enter")
+  player.tab.press("escape")
+  player.point_at(ring(at(0, 0), 2.6)[0])
+  player.tab.pointer_up()
+  expect player.headline() == "Drag a loop around some stitches" and player.steps_left() == "210"
+}
