@@ -208,6 +208,18 @@ dialog { color: var(--ink); background: var(--paper) }
 dialog > header { display: flex; align-items: center; justify-content: space-between }
 dialog h2 { margin: 0; font: 700 1.5rem var(--font-heading) }
 
+.help { width: 40rem }
+.help ol { display: grid; gap: 0.4rem; padding-left: 1.3rem }
+.help li { margin: 0 }
+
+.specimens { display: grid; grid-template-columns: repeat(3, 1fr); gap: 0.6rem }
+.specimens figure { display: grid; grid-template-columns: 1fr 1fr; align-content: start; gap: 0.4rem; margin: 0; padding: 0.6rem; border-radius: 0.7rem; background: #f1e7ce }
+.specimens figcaption { grid-column: 1 / -1; margin: 0; font-size: 0.82rem; line-height: 1.25; text-align: center; color: var(--ink) }
+
+.flower { width: 100%; height: auto; fill: #e3ac4f; stroke: rgb(0 0 0 / 0.35); stroke-width: 2 }
+.flower.cup { fill: var(--cup) }
+.flower.ruffle { fill: var(--ruffle) }
+
 .book { width: 50rem }
 .book ul { display: grid; grid-template-columns: repeat(auto-fill, minmax(min(10rem, 45%), 1fr)); gap: 0.7rem; margin: 0; padding: 0 }
 .book li { display: grid; margin: 0 }

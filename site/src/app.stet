@@ -5,15 +5,20 @@ import ./game
 import ./views/book { PatternBook }
 import ./views/brief { Brief }
 import ./views/dock { Dock }
+import ./views/help { Help }
 import ./views/notebook { Notebook }
 import ./views/stage { Stage }
 
 var is_book_open = false
+var is_help_open = false
 
 view Page() {
   <main class="light">
     <header>
       <h1>"The Crochet Surveyor"</h1>
+      <button aria-label="How to play" on.click={@is_help_open = true}>
+        <Icon name={icons.circle_question_mark}/><span class="wide-only">"How to play"</span>
+      </button>
       <button aria-label="Patterns" on.click={@is_book_open = true}>
         <Icon name={icons.book_open}/><span class="wide-only">"Patterns"</span>
       </button>
@@ -26,6 +31,7 @@ view Page() {
     <Dock/>
     <Notebook/>
     if @is_book_open { <PatternBook on.close={@is_book_open = false}/> }
+    if @is_help_open { <Help on.close={@is_help_open = false}/> }
     <dialog.ConfirmDialog/>
   </main>
 }

@@ -11,3 +11,13 @@ test "the first screen shows the chart, what's hidden in it and the steps to spe
   expect tab.color_at(css("canvas"), box.width / 2.0, box.height / 2.0).a == 255
   expect tab.color_at(css("canvas"), 2.0, 2.0).a == 0
 }
+
+test "the help shows which way each kind of stitch turns the arrow" {
+  tab = open_tab("/")
+  tab.click("How to play")
+  expect tab.count(css(".flower.cup path")) == 5 and tab.count(css(".flower.ruffle path")) == 7
+  expect tab.attribute(css("figure:first-child .arrow"), "transform") == "rotate(60)"
+  expect tab.attribute(css("figure:last-child .arrow"), "transform") == "rotate(-60)"
+  tab.click("Close")
+  expect tab.count(css("dialog")) == 0
+}

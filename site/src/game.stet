@@ -36,6 +36,9 @@ pub live shown_draft = if @sketch is some(sketch) { Draft.along(sketch.closed())
 
 pub live verdict: Verdict? = if @survey.is_over { Verdict.on(@survey) } else { none }
 
+pub live is_untouched =
+  @shown_draft == :blank and @survey.readings.is_empty() and @survey.marks.is_empty()
+
 pub live is_walking = @progress < 1.0
 
 pub live can_send =
@@ -98,7 +101,7 @@ fn catch_up() {
 }
 
 pub fn send_beetle() {
-  if not @can_send { return }
+  if @sketch is not none { return }
   route = @draft.route() else return
   @survey.walk(route) catch _ { return }
   clear_draft()

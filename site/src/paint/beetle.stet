@@ -2,36 +2,46 @@
 import browser
 import math { pi, tau }
 
+import ../loops { Loop }
 import ../plane { Point, place_of }
 import ../survey { Reading }
 import ./pen { Pen, disc, ink, join }
 import ./threads { shadow, white }
 
+const black = "#15100e"
+
 // The turn is spread evenly over the walk, so watching it doesn't show where the turning came from.
 pub fn paint_walker(pen: Pen, reading: Reading, progress: F64, rounds: Int) {
   steps = progress * F64(reading.route.length())
-  place = place_along(reading, steps)
-  heading = (place_along(reading, steps + 0.3) - place_along(reading, steps - 0.3)).angle()
+  place = place_along(reading.route, steps)
+  heading =
+    (place_along(reading.route, steps + 0.3) - place_along(reading.route, steps - 0.3)).angle()
 
   // On a large chart the stitches are small, but the beetle still has to be easy to see.
   size = 0.36 + 0.06 * F64(rounds)
+  paint_carrier(pen, place, size, heading, steps, F64(reading.turn) * progress)
+}
+
+pub fn paint_waiting_beetle(pen: Pen, place: Point, heading: F64) {
+  paint_carrier(pen, place, 0.48, heading, 0.0, 0.0)
+}
+
+fn paint_carrier(pen: Pen, place: Point, size: F64, heading: F64, steps: F64, sixths: F64) {
   pen.save()
   pen.translate(place.x, place.y)
   pen.scale(size, size)
   paint_beetle(pen, heading, steps)
-  paint_arrow(pen, F64(reading.turn) * progress)
+  paint_arrow(pen, sixths)
   pen.restore()
 }
 
 // This follows the same curve as the thread, which rounds off each corner.
-fn place_along(reading: Reading, steps: F64) -> Point {
+fn place_along(route: Loop, steps: F64) -> Point {
   corner = steps.floor().to_int_clamped()
-  [before, at, after] = [0, 1, 2].map(i => {
-    place_of(reading.route.path[(corner + i).floor_mod(reading.route.length())])
-  }) else panic("three were made")
-
+  near = [0, 1, 2].map(i => place_of(route.path[(corner + i).floor_mod(route.length())]))
+  (from, bend, to) = (near[0].toward(near[1], 0.5), near[1], near[1].toward(near[2], 0.5))
   part = steps - steps.floor()
-  before.toward(at, 0.5).toward(at, part).toward(at.toward(at.toward(after, 0.5), part), part)
+  from.toward(bend, part).toward(bend.toward(to, part), part)
 }
 
 fn paint_beetle(pen: Pen, heading: F64, steps: F64) {
@@ -45,10 +55,10 @@ fn paint_beetle(pen: Pen, heading: F64, steps: F64) {
       Point { x: 1.3, y: 0.25 * side },
       Point { x: 1.4, y: 0.5 * side },
     ])
-    ink(pen, 0.07, "#15100e")
+    ink(pen, 0.07, black)
   }
 
-  disc(pen, Point { x: 0.75 }, 0.36, "#15100e")
+  disc(pen, Point { x: 0.75 }, 0.36, black)
   for side in [-1.0, 1.0] { disc(pen, Point { x: 0.92, y: 0.17 * side }, 0.08, "white") }
   paint_shell(pen)
   pen.restore()
@@ -59,7 +69,7 @@ fn paint_legs(pen: Pen, side: F64, swing: F64) {
   for (hip, reach) in [(0.4, 0.35 + swing), (0.0, -swing), (-0.4, swing - 0.35)] {
     knee = Point { x: hip + reach * 0.4, y: 0.85 * side }
     join(pen, [Point { x: hip, y: 0.4 * side }, knee, Point { x: hip + reach, y: 1.08 * side }])
-    ink(pen, 0.11, "#15100e")
+    ink(pen, 0.11, black)
   }
 }
 
@@ -72,9 +82,9 @@ fn paint_shell(pen: Pen) {
   pen.ellipse(-0.1, 0, 0.8, 0.64, 0, 0, tau)
   pen.fill_style = sheen
   pen.fill()
-  ink(pen, 0.06, "#15100e")
+  ink(pen, 0.06, black)
   join(pen, [Point { x: -0.9 }, Point { x: 0.7 }])
-  ink(pen, 0.05, "#15100e")
+  ink(pen, 0.05, black)
 }
 
 // The arrow always sets out pointing up the page.

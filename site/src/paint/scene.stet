@@ -8,6 +8,7 @@ import ../plane { Frame }
 import ../survey { Mark, Reading }
 import ./beetle { paint_walker }
 import ./chart { chart_picture }
+import ./example { paint_example }
 import ./marks { paint_cursor, paint_marks, shade }
 import ./pen { Pen, enter }
 import ./sculpture { Petals, Sculpture, paint_sculpture }
@@ -20,6 +21,7 @@ pub data Scene {
   trail: List<Corner>?,
   reading: Reading?,
   progress: F64,
+  has_example: Bool,
   cursor: Stitch?,
   sculpture: Sculpture?,
   fuzz: F64,
@@ -53,6 +55,7 @@ fn Painter.paint_chart(self, pen: Pen, scene: Scene) {
   enter(pen, @frame)
   shade(pen, scene.ruled_out)
   paint_marks(pen, scene.marks)
+  if scene.has_example { paint_example(pen) }
   if scene.reading is some(reading) {
     paint_loop(pen, reading.route, @pattern.rounds, gold)
     paint_walker(pen, reading, scene.progress, @pattern.rounds)

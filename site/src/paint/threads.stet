@@ -75,7 +75,7 @@ fn ink_thread(pen: Pen, color: Str) {
   ink(pen, 0.13, color)
 }
 
-fn paint_chevron(pen: Pen, from: Point, to: Point, color: Str) {
+pub fn paint_chevron(pen: Pen, from: Point, to: Point, color: Str) {
   along = to - from
   across = along.quarter_turned() * 0.2
   (tail, notch, tip) = (from.toward(to, 0.22), from.toward(to, 0.38), from.toward(to, 0.8))

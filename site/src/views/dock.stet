@@ -41,7 +41,7 @@ fn idle_prompt() -> Prompt {
     return Prompt { headline: turn_words(reading), detail: "{finding}. {advice()}" }
   }
 
-  if game.readings.is_empty() and game.survey.marks.is_empty() {
+  if game.is_untouched {
     return Prompt {
       headline: "Drag a loop around some stitches",
       detail: "A beetle will carry an arrow around it. If the arrow comes back turned, something is inside.",

@@ -19,6 +19,7 @@ live scene = Scene {
   trail: game.sketch?.trail,
   reading: game.shown_reading,
   progress: game.progress,
+  has_example: game.pattern == :acorn and game.is_untouched,
   cursor: keys.cursor,
   sculpture: relaxing.sculpture,
   fuzz: relaxing.fuzz,
