@@ -8,8 +8,8 @@ import ./patterns { Pattern }
 import ./survey { Reading }
 
 pub data Deduction {
-  arrangements: Int,      // How many ways of placing the cups and ruffles fit every reading.
-  suspects: Set<Stitch>,  // The stitches that are irregular in at least one of those.
+  arrangements: Int,           // How many ways of placing the cups and ruffles fit every reading.
+  suspects: Map<Stitch, Int>,  // How many of those each stitch is irregular in, if it's any.
 }
 
 // Both lists have an item for each reading: whether the group is inside its loop, and how many
@@ -32,6 +32,14 @@ pub fn deduce(pattern: Pattern, readings: [Reading]) -> Deduction {
   var search = Search(pattern, readings)
   arrangements = search.count_from(copy search.start)
   Deduction { arrangements, suspects: search.suspects() }
+}
+
+// How doubtful a stitch is, from 0 for the likeliest to 1 for one that's ruled out. Those that are
+// certain don't count as the likeliest, or finding one would make all the rest look hopeless.
+pub fn Deduction.doubt(self, stitch: Stitch) -> F64 {
+  count = @suspects.get(stitch) else return 1.0
+  likeliest = @suspects.values().filter(it => it < @arrangements).max() else count
+  max(1.0 - F64(count) / F64(likeliest), 0.0)
 }
 
 fn Search.new(pattern: Pattern, readings: [Reading]) -> Search {
@@ -113,14 +121,21 @@ fn Position.is_within_reach(self, room: [Int]) -> Bool {
   true
 }
 
-fn Search.suspects(self) -> Set<Stitch> {
-  var suspects = Set<Stitch>()
-  for position, count in @counted {
-    if count == 0 { continue }
-    if @deals_from(position)
-        .any(deal => deal.cups + deal.ruffles > 0 and @counted_from(deal.next) > 0) {
-      for stitch in @groups[position.group].stitches { suspects.add(stitch) }
+// Goes through the positions again from the start, this time counting the ways to get to each.
+fn Search.suspects(self) -> Map<Stitch, Int> {
+  var suspects = Map<Stitch, Int>(), reached = Map.of([@start], position => (position, 1))
+  for group in @groups {
+    var next = Map<Position, Int>(), dealt = 0
+    for position, ways in reached {
+      for deal in @deals_from(position).filter(deal => @counted_from(deal.next) > 0) {
+        next.get_or_insert(deal.next, 0) += ways * deal.ways
+        dealt += ways * deal.ways * @counted_from(deal.next) * (deal.cups + deal.ruffles)
+      }
     }
+
+    reached = next
+    if dealt == 0 { continue }
+    for stitch in group.stitches { suspects[stitch] = dealt / group.stitches.size }
   }
 
   suspects

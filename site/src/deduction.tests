@@ -16,6 +16,8 @@ test "no turn doesn't clear a loop that could hold both a cup and a ruffle" {
   deduction = deduce(:oyster, readings_of(fabric, [around(stitches_within(1))]))
   expect deduction.arrangements == 7 * 6 + 30 * 29
   expect deduction.suspects.size == 37
+  expect deduction.suspects.get(at(0, 0)) == 2 * 6 and deduction.suspects.get(at(4, 0)) == 2 * 29
+  expect deduction.doubt(at(0, 0)).is_near(23.0 / 29.0, 1e-9) and deduction.doubt(at(4, 0)) == 0.0
 }
 
 // Tries every way of placing the kinds, one after another, and keeps those that fit.
@@ -58,8 +60,10 @@ fn agrees_with_trying_all(
   readings = readings_of(Fabric.crocheted(pattern, seed), routes_of(pattern, walks))
   all = fitting(fabric_with(pattern, []), kinds, readings)
   deduction = deduce(pattern, readings)
-  deduction.arrangements * orders == all.size
-    and deduction.suspects == Set.of(all.flat_map(fabric => fabric.irregular.keys()))
+  deduction.arrangements * orders == all.size and stitches_within(pattern.rounds).all(stitch => {
+    count = all.count(fabric => fabric.irregular.has(stitch))
+    deduction.suspects.get(stitch) == if count == 0 { none } else { some(count / orders) }
+  })
 }
 
 test "a cup and a ruffle are deduced as by trying every arrangement" (seed: Int, walks: [Walk; 5]) {
@@ -75,4 +79,10 @@ test "an irregular stitch is never ruled out" (pattern: Pattern, seed: Int, walk
   deduction = deduce(pattern, readings_of(fabric, routes_of(pattern, walks)))
   expect deduction.arrangements >= 1
   expect fabric.irregular.all((stitch, _) => deduction.suspects.has(stitch))
+}
+
+test "a stitch that's certain casts no doubt on the others" {
+  fabric = fabric_with(:pod, [(at(0, 0), :cup), (at(4, 0), :cup)])
+  deduction = deduce(:pod, readings_of(fabric, [Loop.round(at(0, 0)), Loop.round(at(2, 0))]))
+  expect [0, 2, 4, 6].map(x => deduction.doubt(at(x, 0))) == [0.0, 1.0, 0.0, 0.0]
 }

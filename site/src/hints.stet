@@ -11,10 +11,10 @@ live shading = storage.slot("shading", true)
 pub live is_shading = @shading.value
 pub live deduction = deduce(game.pattern, game.readings)
 
-pub live ruled_out: List<Stitch> = if @is_shading {
-  stitches_within(game.pattern.rounds).filter(stitch => not @deduction.suspects.has(stitch))
+pub live doubts: Map<Stitch, F64> = if @is_shading {
+  Map.of(stitches_within(game.pattern.rounds), stitch => (stitch, @deduction.doubt(stitch)))
 } else {
-  []
+  Map()
 }
 
 pub fn set_shading(is_on: Bool) { @shading.set(is_on) }

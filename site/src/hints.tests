@@ -21,15 +21,17 @@ test "a cup and a ruffle cancel, and are then found one at a time" {
     == ["1 ruffle inside", "1 cup inside", "Nothing inside, or they cancel"]
 }
 
-test "stitches that are ruled out are shaded, unless that's switched off" {
+test "stitches are dimmed as they grow unlikely, unless that's switched off" {
   player = known_oyster()
   (near, far) = (middle_of(at(-2, 0)) + Point { x: 0.5 }, middle_of(at(-4, 0)) + Point { x: 0.5 })
   (near_color, far_color) = (player.color_at(near), player.color_at(far))
   player.walk(ring(at(0, 0), 2.6))
+  expect brightness(player.color_at(near)) < brightness(near_color)
+  expect player.color_at(far) == far_color
   player.walk(ring(at(1, 1), 1.0))
   expect player.color_at(near) == near_color
   expect brightness(player.color_at(far)) < brightness(far_color) * 2 / 3
-  player.tab.click("Shade the stitches that are ruled out")
+  player.tab.click("Dim the unlikely stitches")
   player.tab.reload()
   expect player.color_at(far) == far_color
 }

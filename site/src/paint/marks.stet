@@ -8,11 +8,26 @@ import ./pen { Pen, disc, ink, join }
 import ./threads { fill_stitches, shadow, white }
 import ./yarns { yarn_of_kind }
 
-// A stitch that's known to be regular sinks back toward the color of the border.
-pub fn shade(pen: Pen, stitches: [Stitch]) { fill_stitches(pen, stitches, "rgb(30 56 61 / 0.74)") }
+const darkest = 84
+
+// A stitch sinks back toward the color of the border as it grows unlikely. One that's ruled out or
+// crossed off drops much further, so that it can't be taken for one that's only unlikely.
+pub fn paint_doubts(pen: Pen, doubts: Map<Stitch, F64>, marks: Map<Stitch, Mark>) {
+  var by_darkness = Map<Int, List<Stitch>>()
+  for stitch, doubt in doubts {
+    if marks.get(stitch) == Mark.cross { continue }
+    percent = if doubt == 1.0 { darkest } else { (48.0 * doubt * doubt).to_int_clamped() }
+    by_darkness.get_or_insert(percent, []).push(stitch)
+  }
+
+  by_darkness.get_or_insert(darkest, [])
+    .extend(marks.keys().filter(it => marks.get(it) == Mark.cross))
+  for percent, stitches in by_darkness {
+    fill_stitches(pen, stitches, "rgb(24 46 50 / {percent}%)")
+  }
+}
 
 pub fn paint_marks(pen: Pen, marks: Map<Stitch, Mark>) {
-  shade(pen, marks.keys().filter(stitch => marks.get(stitch) == Mark.cross))
   for stitch, mark in marks {
     match mark {
       :pin(kind) => paint_pin_head(pen, middle_of(stitch), 0.52, kind)

@@ -3,19 +3,21 @@ import browser
 
 import ../draft { Draft }
 import ../grid { Corner, Stitch }
+import ../loops { Loop }
 import ../patterns { Pattern }
 import ../plane { Frame }
 import ../survey { Mark, Reading }
 import ./beetle { paint_walker }
 import ./chart { chart_picture }
 import ./example { paint_example }
-import ./marks { paint_cursor, paint_marks, shade }
+import ./marks { paint_cursor, paint_doubts, paint_marks }
 import ./pen { Pen, enter }
 import ./sculpture { Petals, Sculpture, paint_sculpture }
-import ./threads { gold, paint_draft, paint_loop, paint_trail }
+import ./threads { gold, paint_draft, paint_loop, paint_tacking, paint_trail }
 
 pub data Scene {
-  ruled_out: List<Stitch>,
+  doubts: Map<Stitch, F64>,
+  walked: List<Loop>,
   marks: Map<Stitch, Mark>,
   draft: Draft,
   trail: List<Corner>?,
@@ -53,15 +55,13 @@ fn Painter.paint_chart(self, pen: Pen, scene: Scene) {
   pen.global_alpha = scene.fuzz
   pen.draw_image(@chart, 0, 0)
   enter(pen, @frame)
-  shade(pen, scene.ruled_out)
-  paint_marks(pen, scene.marks)
+  paint_doubts(pen, scene.doubts, scene.marks)
+  for route in scene.walked { paint_tacking(pen, route) }
   if scene.has_example { paint_example(pen) }
-  if scene.reading is some(reading) {
-    paint_loop(pen, reading.route, @pattern.rounds, gold)
-    paint_walker(pen, reading, scene.progress, @pattern.rounds)
-  }
-
+  if scene.reading is some(reading) { paint_loop(pen, reading.route, @pattern.rounds, gold) }
   paint_draft(pen, scene.draft, @pattern.rounds)
   if scene.draft == :empty_line and scene.trail is some(trail) { paint_trail(pen, trail) }
+  if scene.reading is some(reading) { paint_walker(pen, reading, scene.progress, @pattern.rounds) }
+  paint_marks(pen, scene.marks)
   if scene.cursor is some(stitch) { paint_cursor(pen, stitch) }
 }

@@ -36,6 +36,12 @@ pub fn paint_loop(pen: Pen, route: Loop, rounds: Int, color: Str) {
   }
 }
 
+// A loop that has been walked is left on the chart as a fine line of tacking.
+pub fn paint_tacking(pen: Pen, route: Loop) {
+  trace_path(pen, route.path)
+  ink(pen, 0.045, "#f0dcae")
+}
+
 fn paint_tangle(pen: Pen, path: [Corner]) {
   trace_path(pen, path)
   ink_thread(pen, red)

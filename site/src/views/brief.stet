@@ -49,7 +49,7 @@ view Hints() {
         checked={hints.is_shading}
         on.change={hints.set_shading(checked)}
       />
-      "Shade the stitches that are ruled out"
+      "Dim the unlikely stitches"
     </label>
   </div>
 }

@@ -80,7 +80,7 @@ fn report_on(stitch: Stitch) -> Text {
   along = (stitch.x + 2 * rounds - stitch.y.abs()) / 2
   var facts: List<Text> = ["Row {stitch.y + rounds + 1}, stitch {along + 1}"]
   if game.draft.route()?.encloses(stitch) == true { facts.push("in the loop") }
-  if hints.ruled_out.has(stitch) { facts.push("ruled out") }
+  if hints.doubts.get(stitch) == 1.0 { facts.push("ruled out") }
   if game.survey.pin_at(stitch) is some(kind) { facts.push("pinned as a {kind.name}") }
   if game.survey.marks.get(stitch) is some(:cross) { facts.push("crossed off") }
   facts.join(", ")

@@ -13,7 +13,8 @@ import ./keys { CursorReport }
 import ./pointer
 
 live scene = Scene {
-  ruled_out: hints.ruled_out,
+  doubts: hints.doubts,
+  walked: game.readings.map(reading => reading.route),
   marks: game.survey.marks,
   draft: game.shown_draft,
   trail: game.sketch?.trail,
