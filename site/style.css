@@ -25,7 +25,7 @@ main {
     "stage brief" auto
     "stage notebook" minmax(0, 1fr)
     "dock notebook" auto
-    / minmax(0, 1fr) 23rem;
+    / minmax(0, 1fr) 24rem;
   height: 100dvh;
   min-height: 34rem;
   color: var(--ink);
@@ -59,7 +59,7 @@ canvas.relaxed { cursor: grab }
 
 .gauge {
   position: absolute;
-  top: 0.5rem;
+  top: 0.9rem;
   right: 1.25rem;
   display: grid;
   width: clamp(3.4rem, 13%, 7rem);
@@ -80,7 +80,10 @@ canvas.relaxed { cursor: grab }
   color: var(--paper);
 }
 
-.flatness input { width: 7.5rem; accent-color: var(--gold) }
+.flatness input { --primary: var(--gold); width: 7.5rem; accent-color: var(--gold) }
+
+.tally { position: absolute; top: 0.5rem; left: 1rem; margin: 0; font-size: 0.75rem; color: #b9cfcf; pointer-events: none }
+.tally b { display: block; font: 700 1.4rem/1 var(--font-heading); color: var(--paper) }
 
 .dial { width: 100%; height: auto; fill: none; stroke-linecap: round; stroke-linejoin: round }
 .dial circle { fill: #fffdf7; stroke: #b9a880; stroke-width: 3 }
@@ -178,7 +181,7 @@ canvas.relaxed { cursor: grab }
 
 .notebook ol { margin: 0; padding: 0; list-style: none }
 .notebook li { margin: 0; border-bottom: 1px solid var(--rule) }
-.blank-page { margin: 0; padding: 2rem 1.4rem; font-style: italic; text-align: center; color: var(--faded-ink) }
+.blank-page { display: grid; gap: 0.8rem; padding: 1.4rem; font: italic 1.1rem/1.45 var(--font-heading); color: var(--faded-ink) }
 
 .notebook li button {
   display: flex;
@@ -198,7 +201,7 @@ canvas.relaxed { cursor: grab }
 .thumbnail .inside { fill: #2d8291 }
 
 .finding { flex: 1; display: grid; font-size: 0.92rem; line-height: 1.3 }
-.finding small { font-size: 0.76rem; color: var(--faded-ink) }
+.finding small { font-size: 0.74rem; color: var(--faded-ink) }
 .finding .at-odds { font-weight: 600; color: var(--ruffle) }
 .turn { flex: none; display: grid; width: 2.1rem; font-size: 0.8rem; font-weight: 700; text-align: center }
 
@@ -248,7 +251,8 @@ dialog h2 { margin: 0; font: 700 1.5rem var(--font-heading) }
 
   main > header { padding: 0.5rem 0.5rem 0 1rem }
   h1 { font-size: 1.2rem }
-  .stage { height: min(94vw, 66dvh) }
+  .stage { height: min(98vw, 66dvh) }
+  .gauge { right: 0.6rem }
 
   .dock {
     flex-direction: column;
@@ -260,4 +264,8 @@ dialog h2 { margin: 0; font: 700 1.5rem var(--font-heading) }
   }
 
   .dock .actions > :last-child { flex: 1 }
+}
+
+@media (max-width: 24rem) {
+  .dock button svg { display: none }
 }

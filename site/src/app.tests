@@ -21,3 +21,19 @@ test "the help shows which way each kind of stitch turns the arrow" {
   tab.click("Close")
   expect tab.count(css("dialog")) == 0
 }
+
+test "the page fits a phone" {
+  tab = open_tab("/")
+  tab.resize(340, 700)
+  tab.press_in(css("canvas"), "space")
+  expect tab.is_visible("Send the beetle") and not tab.overflows_horizontally(css("html"))
+  expect tab.texts(css(".tally")) == ["120 steps left"]
+}
+
+test "nothing that's clicked or typed makes the page panic" {
+  set_time_limit(120s)
+  tab = open_tab("/")
+  tab.set_frame_rate(2)
+  tab.run_random_steps(60)
+  expect tab.count(css("canvas")) == 1
+}

@@ -49,11 +49,7 @@ pub live can_send =
 pub live readings: List<Reading> =
   @survey.readings[..@survey.readings.size - if @is_walking { 1 } else { 0 }]
 
-pub live shown_reading: Reading? = if @shown_draft == :blank and @chosen is some(index) {
-  @survey.readings[index]
-} else {
-  none
-}
+pub live shown_reading: Reading? = @chosen.map(index => @survey.readings[index])
 
 fn new_game() -> SavedGame { SavedGame { seed: Random.below(1_000_000_000) } }
 fn saved_or_new(pattern: Pattern) -> SavedGame { @basket.value.games.get(pattern) else new_game() }
@@ -125,15 +121,15 @@ task walk_the_loop {
 
 pub fn prefers_stillness() -> Bool { Window.matches_media("(prefers-reduced-motion: reduce)") }
 
-// Choosing a reading again puts it away.
+// Choosing a reading again puts it away. A draft stays, so that the two can be compared.
 pub fn choose(index: Int) {
-  is_shown = @chosen == index and @shown_reading is not none
-  clear_draft()
-  @chosen = if is_shown { none } else { index }
+  @progress = 1.0
+  @chosen = if @chosen == index { none } else { index }
 }
 
 pub fn begin_sketch(start: Point) {
   @progress = 1.0
+  @chosen = none
   @sketch = Sketch(@pattern.rounds, start)
 }
 
@@ -154,6 +150,7 @@ pub fn reverse_draft() {
 }
 
 pub fn reshape_draft(stitch: Stitch) {
+  if @draft.route() is none { @chosen = none }
   if @draft.toggled(stitch, @pattern.rounds) is some(draft) {
     set_draft(draft)
   } else {

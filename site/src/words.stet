@@ -42,20 +42,20 @@ pub fn turn_words(reading: Reading) -> Text {
   "The arrow turned {amount} {way_words(reading.turn)}, {way} the walk"
 }
 
-// What the reading says is inside its loop. Where a pattern has both kinds, that's only a balance.
+// What the reading says is inside its loop. Where a pair could be cancelling, that's only a
+// balance.
 pub fn finding_words(pattern: Pattern, reading: Reading) -> Text {
   surplus = surplus_of_cups(pattern, reading)
-  is_mixed = pattern.kinds().size > 1
-  if surplus == 0 {
-    return if is_mixed { "Nothing inside, or they cancel" } else { "Nothing inside" }
-  }
-
   (more, fewer) = if surplus > 0 { (Kind.cup, Kind.ruffle) } else { (Kind.ruffle, Kind.cup) }
-  if pattern.count_of(fewer) == 0 or surplus.abs() == pattern.count_of(more) {
-    return "{count_words(surplus.abs(), more)} inside"
+  count = surplus.abs()
+  has_spare_pair = pattern.count_of(more) > count and pattern.count_of(fewer) > 0
+  could_cancel = has_spare_pair and reading.route.inside(pattern.rounds).size >= count + 2
+  match (count, could_cancel) {
+    (0, false) => "Nothing inside"
+    (0, true) => "Nothing inside, or they cancel"
+    (_, false) => "{count_words(count, more)} inside"
+    (_, true) => "{count.with_noun("more {more.name}", "more {more.name}s")} than {fewer.name}s"
   }
-
-  "{surplus.abs().with_noun("more {more.name}", "more {more.name}s")} than {fewer.name}s"
 }
 
 pub fn verdict_words(survey: Survey, verdict: Verdict) -> Text {

@@ -1,7 +1,9 @@
-import ./helpers { at }
+import ./helpers { around, at }
 
-fn clockwise(turn: Int) -> Reading { Reading { route: Loop.round(at(0, 0)), turn } }
-fn backward(turn: Int) -> Reading { Reading { route: Loop.round(at(0, 0)).reversed(), turn } }
+const three = [at(0, 0), at(2, 0), at(1, 1)]
+
+fn clockwise(turn: Int) -> Reading { Reading { route: around(three), turn } }
+fn backward(turn: Int) -> Reading { Reading { route: around(three).reversed(), turn } }
 
 expect goal_words(:orchid) == "Find 1 cup and 2 ruffles"
 expect kind_words(:orchid, :ruffle) == "2 stitches extra. It turns the arrow 2/6 against the walk."
@@ -17,5 +19,9 @@ expect finding_words(:oyster, clockwise(0)) == "Nothing inside, or they cancel"
 expect finding_words(:orchid, clockwise(2)) == "1 cup inside"
 expect finding_words(:orchid, clockwise(-2)) == "1 more ruffle than cups"
 expect finding_words(:reef, clockwise(-4)) == "2 ruffles inside"
+
+// A loop round one stitch has no room for a pair to cancel.
+expect finding_words(:reef, Reading { route: Loop.round(at(0, 0)), turn: 0 }) == "Nothing inside"
+expect finding_words(:reef, Reading { route: Loop.round(at(0, 0)), turn: 2 }) == "1 cup inside"
 
 expect dye_words(:orchid) == "A cup is blue, with 4 petals. A ruffle is red, with 8 petals."

@@ -59,7 +59,7 @@ view Allowance() {
 
   <div class="allowance">
     <p><b id="steps-left">{left}</b> " of {game.pattern.steps} steps left"</p>
-    <small>"Par is {game.pattern.par}"</small>
+    <small>"{game.survey.steps_walked()} walked, par {game.pattern.par}"</small>
     <div class="skein" aria-hidden="true">
       <div style.width="{100.0 * F64(left) / F64(game.pattern.steps)}%"></div>
     </div>

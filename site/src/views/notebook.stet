@@ -13,8 +13,14 @@ live chart_edge =
 
 pub view Notebook() {
   <section class="notebook" aria-label="Notebook">
-    if game.readings.is_empty() {
-      <p class="blank-page">"Each loop that the beetle walks is noted here."</p>
+    if game.readings.is_empty() and not game.survey.is_over {
+      <div class="blank-page">
+        <p>
+          "Missing stitches make crochet cup, and extra ones make it ruffle. This piece has been "
+          "pressed flat, and it's too fuzzy to see where they are."
+        </p>
+        <p>"But the beetle can tell. Each loop that it walks is noted here."</p>
+      </div>
     }
     <ol reversed>
       for i, reading in reverse game.readings key i {
@@ -25,11 +31,7 @@ pub view Notebook() {
 }
 
 view Entry(index: Int, reading: Reading) {
-  <button
-    class="plain"
-    aria-pressed={game.chosen == index and game.shown_reading is not none}
-    on.click={game.choose(index)}
-  >
+  <button class="plain" aria-pressed={game.chosen == index} on.click={game.choose(index)}>
     <Thumbnail route={reading.route}/>
     <span class="finding">
       <b>{finding_words(game.pattern, reading)}</b>

@@ -1,7 +1,8 @@
 import test_tabs { css, wait }
 
 import ../helpers { at }
-import ../playing { first_visit, ring }
+import ../playing { first_visit, resuming, ring }
+import ../saves { SavedGame }
 
 with test_tabs
 
@@ -45,4 +46,27 @@ test "a loop that's longer than the steps that are left can't be sent" {
   player.draw(ring(at(0, 0), 2.6))
   expect player.detail() == "That's too far, with 12 steps left."
   expect player.tab.is_disabled("Send the beetle")
+}
+
+test "looking at a reading doesn't throw away the loop that's being planned" {
+  player = first_visit()
+  player.walk(ring(at(0, 0), 4.9))
+  player.draw(ring(at(0, 0), 2.6))
+  expect player.tab.count(css(".gauge")) == 0
+  player.tab.click(css(".notebook button"))
+  expect player.tab.texts(css(".gauge b")) == ["+1/6"]
+  expect player.headline() == "18 steps clockwise around 7 stitches"
+  expect player.tab.texts(css(".allowance small")) == ["30 walked, par 70"]
+}
+
+test "a full turn is shown in full, and a thumbnail shows the loop that was walked" {
+  player = resuming(:hat, SavedGame { seed: 2 })
+  player.walk(ring(at(0, 0), 9.0))
+  expect player.headline() == "The arrow turned a full 6/6 clockwise, with the walk"
+  expect player.tab.attribute(css(".gauge .arrow"), "transform") == "rotate(360)"
+  player.walk(ring(at(2, 0), 1.0))
+  expect player.tab.texts(css(".finding b")) == ["Nothing inside", "3 cups inside"]
+  points = player.tab.attribute(css(".notebook li:first-child .inside"), "points") else ""
+  expect Set.of(points.words().list().map(point => Text(point)))
+    == Set.of(["1.73,-1.00", "2.60,-0.50", "2.60,0.50", "1.73,1.00", "0.87,0.50", "0.87,-0.50"])
 }

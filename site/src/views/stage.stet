@@ -30,6 +30,9 @@ pub view Stage() {
   <div class="stage">
     <Canvas/>
     <CursorReport/>
+    <p class="tally narrow-only" aria-hidden="true">
+      <b>{game.survey.steps_left()}</b>" steps left"
+    </p>
     if game.survey.is_over { <FlatnessSlider/> }
     if game.shown_reading is some(reading) {
       <div class="gauge">
