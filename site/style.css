@@ -242,7 +242,14 @@ dialog h2 { margin: 0; font: 700 1.5rem var(--font-heading) }
 .book li button[aria-current="true"] { background: #ffedbd; box-shadow: 0 0 0 2px #eba51e }
 .swatch { width: 100%; height: auto; margin-bottom: 0.4rem; padding: 0.5rem; border-radius: 0.6rem; background: #1c383e }
 
-@media (max-width: 52rem) {
+@media (max-width: 72rem) {
+  main { grid-template-columns: minmax(0, 1fr) 21rem }
+  main > header .wide-only { display: none }
+  .dock { flex-direction: column; align-items: stretch; height: 8.75rem; padding: 0.7rem 0.8rem }
+  .dock .actions > :last-child { flex: 1 }
+}
+
+@media (max-width: 46rem) {
   main {
     grid-template: "header" auto "stage" auto "dock" auto "brief" auto "notebook" 1fr / minmax(0, 1fr);
     height: auto;
@@ -253,17 +260,7 @@ dialog h2 { margin: 0; font: 700 1.5rem var(--font-heading) }
   h1 { font-size: 1.2rem }
   .stage { height: min(98vw, 66dvh) }
   .gauge { right: 0.6rem }
-
-  .dock {
-    flex-direction: column;
-    align-items: stretch;
-    height: auto;
-    min-height: 9rem;
-    margin: 0 0.6rem 0.6rem;
-    padding: 0.7rem 0.8rem;
-  }
-
-  .dock .actions > :last-child { flex: 1 }
+  .dock { height: auto; min-height: 9rem; margin: 0 0.6rem 0.6rem }
 }
 
 @media (max-width: 24rem) {

@@ -139,8 +139,12 @@ pub fn extend_sketch(point: Point) {
 
 pub fn abandon_sketch() { @sketch = none }
 
+// A tap that slips makes a short line, which mustn't wipe out the loop that it was meant to
+// reshape.
 pub fn finish_sketch() {
-  if @sketch is some(sketch) { set_draft(Draft.along(sketch.closed())) }
+  if @sketch is none { return }
+  if @shown_draft == :empty_line and @draft is :ready(_) { return abandon_sketch() }
+  set_draft(copy @shown_draft)
 }
 
 pub fn clear_draft() { set_draft(:blank) }

@@ -42,7 +42,7 @@ pub fn turn_words(reading: Reading) -> Text {
   "The arrow turned {amount} {way_words(reading.turn)}, {way} the walk"
 }
 
-// What the reading says is inside its loop. Where a pair could be cancelling, that's only a
+// What the reading says is inside its loop. Where a pair could be canceling, that's only a
 // balance.
 pub fn finding_words(pattern: Pattern, reading: Reading) -> Text {
   surplus = surplus_of_cups(pattern, reading)

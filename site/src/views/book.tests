@@ -46,3 +46,15 @@ test "saved text that can't be read gives a new game" {
   player.walk(ring(at(0, 0), 1.0))
   expect player.steps_left() == "114"
 }
+
+test "leaving while the beetle walks keeps that reading with its own pattern" {
+  player = first_visit()
+  player.draw(ring(at(0, 0), 4.9))
+  player.tab.click("Send the beetle")
+  player.tab.click("Patterns")
+  player.tab.click(css(".book button", showing: "Rose petal"))
+  expect player.headline() == "Drag a loop around some stitches" and player.steps_left() == "150"
+  player.tab.click("Patterns")
+  player.tab.click(css(".book button", showing: "Acorn cap"))
+  expect player.tab.texts(css(".turn")) == ["+1/6"]
+}

@@ -70,3 +70,10 @@ test "a touch that's interrupted leaves the loop that was there before" {
 
   expect player.headline() == "6 steps clockwise around 1 stitch"
 }
+
+test "a tap that slips doesn't wipe out the loop" {
+  player = first_visit()
+  player.draw(ring(at(0, 0), 2.6))
+  player.draw(line_through([(3.3, 0.2), (3.8, 0.3)]))
+  expect player.headline() == "18 steps clockwise around 7 stitches"
+}
