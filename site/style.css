@@ -72,15 +72,17 @@ canvas.relaxed { cursor: grab }
 .flatness {
   position: absolute;
   bottom: 0.5rem;
-  left: 1.4rem;
+  left: 1.25rem;
   display: flex;
   align-items: center;
   gap: 0.5rem;
+  padding: 0.2rem 0.8rem;
+  border-radius: 2rem;
   font-size: 0.82rem;
-  color: var(--paper);
+  background: var(--paper);
 }
 
-.flatness input { --primary: var(--gold); width: 7.5rem; accent-color: var(--gold) }
+.flatness input { width: 6.5rem }
 
 .tally { position: absolute; top: 0.5rem; left: 1rem; margin: 0; font-size: 0.75rem; color: #b9cfcf; pointer-events: none }
 .tally b { display: block; font: 700 1.4rem/1 var(--font-heading); color: var(--paper) }
@@ -245,7 +247,7 @@ dialog h2 { margin: 0; font: 700 1.5rem var(--font-heading) }
 @media (max-width: 72rem) {
   main { grid-template-columns: minmax(0, 1fr) 21rem }
   main > header .wide-only { display: none }
-  .dock { flex-direction: column; align-items: stretch; height: 8.75rem; padding: 0.7rem 0.8rem }
+  .dock { flex-direction: column; align-items: stretch; height: 9.5rem; padding: 0.7rem 0.8rem }
   .dock .actions > :last-child { flex: 1 }
 }
 

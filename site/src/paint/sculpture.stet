@@ -122,14 +122,7 @@ fn Viewing.paint_flower(self, pen: Pen, flower: Flower, edit petals: Petals) {
   yarn = yarn_of_flower(@pattern, flower)
   middle = @places[flower.middle]
   rim = flower.rim.map(node => @places[node])
-  size = (rim[3] - rim[0]).length() / 2.0
-  light = light_on(@facing(flower))
-
-  join(pen, rim.map(place => @pixel(place)))
-  pen.close_path()
-  pen.fill_style = yarn.color(light: 0.42 * light)
-  pen.fill()
-  ink(pen, 0.16 * size, yarn.color(light: 0.5 * light))
+  @paint_backing(pen, flower, middle, rim, yarn)
 
   halves = 2 * flower.petals
   tips = List.filled_by(flower.petals, i => 2 * i + 1)
@@ -139,6 +132,24 @@ fn Viewing.paint_flower(self, pen: Pen, flower: Flower, edit petals: Petals) {
     picture = petals.picture(yarn, light_on((tip - middle).cross(across).unit()))
     place_petal(pen, picture, @pixel(middle), @pixel(tip), across.flattened())
   }
+}
+
+fn Viewing.paint_backing(self, pen: Pen, flower: Flower, middle: Vector, rim: [Vector], yarn: Yarn) {
+  light = light_on(@facing(flower))
+  pen.fill_style = yarn.color(light: 0.42 * light)
+
+  // A regular stitch is nearly flat, but an irregular one's middle can stand out beyond its rim.
+  if flower.petals != 6 {
+    for side in 0..6 {
+      join(pen, [middle, rim[side], rim[(side + 1) % 6]].map(place => @pixel(place)))
+      pen.fill()
+    }
+  }
+
+  join(pen, rim.map(place => @pixel(place)))
+  pen.close_path()
+  pen.fill()
+  ink(pen, 0.08 * (rim[3] - rim[0]).length(), yarn.color(light: 0.5 * light))
 }
 
 // The point that's `part` out of `whole` of the way round the rim.

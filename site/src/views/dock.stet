@@ -14,7 +14,7 @@ live prompt = match game.shown_draft {
   :ready(route) => draft_prompt(route)
   :tangled(_) => Prompt {
     headline: "That loop crosses itself",
-    detail: "The beetle won't walk it, so no steps are spent. Draw another.",
+    detail: "The beetle won't walk a groove twice. No steps were spent, so draw another.",
     is_trouble: true,
   }
   :empty_line => Prompt {
