@@ -6,7 +6,7 @@ part proofs/loops
 pub type Loop { pub readonly path: List<Corner> }
   claim is_closed(@path) and not meets_itself(@path)
 
-pub type Refusal = not_closed | crosses_itself | too_long | survey_over
+pub type Refusal = not_closed | crosses_itself
 
 // A path that only goes out along one groove and back again doesn't count.
 pub spec fn is_closed(path: [Corner]) -> Bool {

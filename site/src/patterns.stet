@@ -36,6 +36,7 @@ pub fn Pattern.count_of(self, kind: Kind) -> Int {
 // The sixths of a turn that one such stitch gives the arrow, in the direction of the walk.
 pub fn Pattern.distortion_of(self, kind: Kind) -> Int {
   claim if kind == :cup { result > 0 } else { result < 0 }
+  claim result.abs() == @depth
 
   match kind {
     :cup => @depth

@@ -3,8 +3,10 @@ import json { Json }
 
 import ./fabric { Fabric }
 import ./grid { Stitch }
-import ./loops { Loop, Refusal }
+import ./loops { Loop }
 import ./patterns { Kind, Pattern }
+
+pub type Objection = too_long | survey_over
 
 pub data Reading { route: Loop, turn: Int }
 
@@ -49,14 +51,18 @@ pub fn Survey.walk(edit self, route: Loop) {
 
   claim identical(self, Survey { ..old self, readings: @readings })
 
-  if @is_over { fail Refusal.survey_over }
-  if route.length() > @steps_left() { fail Refusal.too_long }
+  if @is_over { fail Objection.survey_over }
+  if route.length() > @steps_left() { fail Objection.too_long }
   @readings.push(Reading { route, turn: @fabric.turn(route) })
 }
 
 // Marks are free, but they're fixed once the answer has been seen.
 pub fn Survey.set_mark(edit self, stitch: Stitch, mark: Mark?) {
   claim if old @is_over { identical(self, old self) } else { @marks.get(stitch) == mark }
+  claim every other: Stitch {
+    other == stitch or @marks.get(other) == old @marks.get(other)
+  }
+
   claim identical(self, Survey { ..old self, marks: @marks })
 
   if @is_over { return }
@@ -98,7 +104,7 @@ pub fn Survey.finish(edit self) {
 }
 
 pub fn Survey.revealed(self) -> Fabric? {
-  claim (result is none) == not @is_over
+  claim result == if @is_over { some(@fabric) } else { none }
 
   if @is_over { @fabric } else { none }
 }

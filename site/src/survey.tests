@@ -16,7 +16,7 @@ test "a walk costs its length, and is written down" {
 test "the last step can be used, but no more" {
   var survey = oyster()
   while survey.steps_left() > 6 { survey.walk(Loop.round(at(0, 0))) }
-  expect survey.walk(around(stitches_within(1))) fails Refusal.too_long
+  expect survey.walk(around(stitches_within(1))) fails Objection.too_long
   survey.walk(Loop.round(at(0, 0)))
   expect survey.steps_left() == 0
 }
@@ -56,6 +56,6 @@ test "nothing changes once the fabric has been seen" {
   expect survey.revealed() is none
   survey.finish()
   survey.set_mark(at(0, 0), Mark.pin(:cup))
-  expect survey.walk(Loop.round(at(0, 0))) fails Refusal.survey_over
+  expect survey.walk(Loop.round(at(0, 0))) fails Objection.survey_over
   expect survey.marks.is_empty() and survey.revealed()?.irregular.size == 2
 }

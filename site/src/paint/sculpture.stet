@@ -134,7 +134,14 @@ fn Viewing.paint_flower(self, pen: Pen, flower: Flower, edit petals: Petals) {
   }
 }
 
-fn Viewing.paint_backing(self, pen: Pen, flower: Flower, middle: Vector, rim: [Vector], yarn: Yarn) {
+fn Viewing.paint_backing(
+  self,
+  pen: Pen,
+  flower: Flower,
+  middle: Vector,
+  rim: [Vector],
+  yarn: Yarn,
+) {
   light = light_on(@facing(flower))
   pen.fill_style = yarn.color(light: 0.42 * light)
 

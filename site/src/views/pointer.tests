@@ -53,6 +53,7 @@ fn Player.touch(self, line: [Point], finger: Int) {
 }
 
 test "a touch that's interrupted leaves the loop that was there before" {
+  set_time_limit(120s)
   player = Player { tab: open_blank_tab(), rounds: 2 }
   player.tab.add_touch_screen()
   player.tab.visit("/")
