@@ -50,7 +50,6 @@ pub proof fn reversing_a_walk_reverses_the_turn(fabric: Fabric, route: Loop) {
     stitch => fabric.share(back, stitch),
     stitch => fabric.share(route, stitch),
   )
-  prove fabric.distortion_inside(back) == fabric.distortion_inside(route)
 }
 
 // However close the others are, a loop round one stitch reads that stitch alone.
@@ -66,6 +65,4 @@ pub proof fn a_stitch_can_be_read_by_itself(fabric: Fabric, stitch: Stitch) {
   } else {
     sum_bounds(keys, other => fabric.share(ring, other), 0, 0)
   }
-
-  prove fabric.distortion_inside(ring) == fabric.distortion_at(stitch)
 }

@@ -115,6 +115,7 @@ fn Loop.winding_at(self, x: Int, y: Int) -> Int {
 
   var winding = 0
   for i in 1..@path.size {
+    // `wound` is the same count, as the proofs see it.
     invariant winding == wound(@path, i - 1, x, y)
 
     (from, to) = (@path[i - 1], @path[i])

@@ -70,10 +70,7 @@ proof fn changes_by_flow(path: [Corner], steps: Int, x: Int, y: Int) {
       + one_if(path[0].y == y and path[0].x > x)
       - one_if(path[steps].y == y and path[steps].x > x)
 
-  if steps > 0 {
-    changes_by_flow(path, steps - 1, x, y)
-    prove is_unit_step(path[steps - 1], path[steps])
-  }
+  if steps > 0 { changes_by_flow(path, steps - 1, x, y) }
 }
 
 proof fn flow_is_opposite(path: [Corner], steps: Int, x: Int, y: Int, u: Int, v: Int) {
@@ -94,11 +91,7 @@ proof fn flow_from_corner(path: [Corner], steps: Int, at: Int, u: Int, v: Int) {
     == one_if(after(path, at) <= steps and is_at(path[after(path, at)], u, v))
       - one_if(at <= steps and is_at(path[at - 1], u, v))
 
-  if steps > 0 {
-    flow_from_corner(path, steps - 1, at, u, v)
-    prove (path[steps] == path[at]) == (steps == at)
-    prove (path[steps - 1] == path[at]) == (steps == after(path, at))
-  }
+  if steps > 0 { flow_from_corner(path, steps - 1, at, u, v) }
 }
 
 // Part 2, at one corner, by comparing the four squares that meet there.
@@ -108,17 +101,15 @@ proof fn sides_carry_on(path: [Corner], at: Int) {
   claim on_right(path, path[at - 1], path[at]) == on_right(path, path[at], path[after(path, at)])
 
   (x, y, steps) = (path[at].x, path[at].y, path.size - 1)
-  prove is_unit_step(path[at - 1], path[at]) and is_unit_step(path[at], path[after(path, at)])
+
+  // The loop can't leave by the groove that it came in by, so the two flows don't cancel.
   prove path[at - 1] != path[after(path, at)]
   changes_by_flow(path, steps, x, y)
   changes_by_flow(path, steps, x - 1, y)
-  changes_by_flow(path, steps, x, y - 1)
   flow_is_opposite(path, steps, x, y, x - 1, y)
-  flow_is_opposite(path, steps, x, y, x, y - 1)
   flow_from_corner(path, steps, at, x + 1, y)
   flow_from_corner(path, steps, at, x - 1, y)
   flow_from_corner(path, steps, at, x, y + 1)
-  flow_from_corner(path, steps, at, x, y - 1)
 }
 
 proof fn sides_never_change(path: [Corner], at: Int) {
@@ -181,10 +172,7 @@ proof fn odd_together(path: [Corner], steps: Int, x: Int, y: Int) {
   claim cuts(path, steps, x, y) >= 0
   claim (cuts(path, steps, x, y) + wound(path, steps, x, y)) % 2 == 0
 
-  if 0 < steps < path.size {
-    odd_together(path, steps - 1, x, y)
-    prove is_unit_step(path[steps - 1], path[steps])
-  }
+  if 0 < steps < path.size { odd_together(path, steps - 1, x, y) }
 }
 
 proof fn winds_once_or_never(path: [Corner], x: Int, y: Int) {
@@ -192,8 +180,6 @@ proof fn winds_once_or_never(path: [Corner], x: Int, y: Int) {
   claim winding_of(path, x, y)
     == if cuts(path, path.size - 1, x, y) % 2 == 1 { direction_of(path) } else { 0 }
   claim (winding_of(path, x, y) != 0) == (cuts(path, path.size - 1, x, y) % 2 == 1)
-
-  prove is_loop(path)
 
   from_the_east(path, x, y, east_edge(path, path.size - 1) - x)
   sides_never_change(path, 1)
@@ -205,12 +191,8 @@ proof fn goes_one_way(path: [Corner]) {
   claim direction_of(path) == 1 or direction_of(path) == -1
 
   (x, y) = (min(path[0].x, path[1].x), min(path[0].y, path[1].y))
-  prove is_loop(path) and is_unit_step(path[0], path[1])
   sides_never_change(path, 1)
   winds_once_or_never(path, x, y)
-  from_the_east(path, x, y, east_edge(path, path.size - 1) - x)
-  from_the_east(path, x - 1, y, east_edge(path, path.size - 1) - x + 1)
-  from_the_east(path, x, y - 1, east_edge(path, path.size - 1) - x)
 }
 
 // The first steps of the way back undo the last steps of the way there.
@@ -219,10 +201,7 @@ proof fn unwinds(path: [Corner], back: [Corner], steps: Int, x: Int, y: Int) {
   claim wound(back, steps, x, y)
     == wound(path, path.size - 1 - steps, x, y) - winding_of(path, x, y)
 
-  if steps > 0 {
-    unwinds(path, back, steps - 1, x, y)
-    prove is_unit_step(path[path.size - steps - 1], path[path.size - steps])
-  }
+  if steps > 0 { unwinds(path, back, steps - 1, x, y) }
 }
 
 proof fn reversing_negates_a_side(path: [Corner], back: [Corner], from: Corner, to: Corner) {
