@@ -1,8 +1,10 @@
 import test_tabs { css }
 
 import ./helpers { at }
+import ./loops { Loop }
 import ./plane { Point, middle_of }
-import ./playing { brightness, known_oyster, ring }
+import ./playing { brightness, known_oyster, resuming, ring }
+import ./saves { SavedGame }
 
 with test_tabs
 
@@ -14,8 +16,10 @@ test "a cup and a ruffle cancel, and are then found one at a time" {
   expect player.tab.texts(css("#arrangements")) == ["912"]
   player.walk(ring(at(1, 1), 1.0))
   expect player.tab.texts(css("#arrangements")) == ["6"]
+  expect player.detail() == "1 cup inside. Drag another loop, or tap a stitch to pin it."
   player.walk(ring(at(-1, 1), 1.0))
   expect player.tab.texts(css(".hints p")) == ["1 arrangement fits your readings"]
+  expect player.detail() == "1 ruffle inside. You know enough now: tap the stitches to pin them."
   expect player.tab.texts(css(".turn")) == ["−1/6", "+1/6", "0"]
   expect player.tab.texts(css(".finding b"))
     == ["1 ruffle inside", "1 cup inside", "Nothing inside, or they cancel"]
@@ -63,4 +67,14 @@ test "a reading that the pins don't explain is pointed out" {
   expect player.tab.count(css(".at-odds")) == 1
   expect player.tab.count(css(".notebook li:last-child .at-odds")) == 1
   expect player.detail() == "1 cup inside. Your pins don't explain every reading."
+}
+
+test "the last six steps can be walked, and then it's time to guess" {
+  player =
+    resuming(:acorn, SavedGame { seed: 1, paths: List.filled(19, Loop.round(at(0, 0)).path) })
+  expect player.detail() == "Drag another loop, or tap a stitch to pin it."
+  player.walk(ring(at(2, 0), 1.0))
+  expect player.steps_left() == "0"
+  expect player.detail()
+    == "Nothing inside. The beetle can walk no further, so tap to pin your best guess."
 }

@@ -55,3 +55,11 @@ test "the chart is the same wherever the stitches are hidden" {
 
   expect colors[0] == colors[1]
 }
+
+test "the fabric rises, so that it has a height when it's seen from the side" {
+  player = resuming(:acorn, SavedGame { seed: 1, is_over: true })
+  wait(5s)
+  for _ in 0..4 { player.tab.press_in(css("canvas"), "up") }
+  expect [-0.6, 0.0, 0.6].all(y => player.color_at(Point { y }).a == 255)
+  expect player.color_at(Point { y: 4.0 }).a == 0
+}

@@ -66,4 +66,6 @@ test "a wrong pin loses, and the flattened fabric shows where the stitches were"
   blue = player.color_at(middle_of(cup) + Point { x: 0.65 })
   red = player.color_at(middle_of(ruffle) + Point { x: 0.65 })
   expect blue.b > 2 * blue.r and red.r > 2 * red.b
+  wrong_pin = player.color_at(middle_of(at(4, 0)) + Point { y: -0.26 })
+  expect wrong_pin.r > 2 * wrong_pin.b
 }

@@ -1,7 +1,9 @@
 import test_tabs { css, wait }
 
 import ../helpers { at }
-import ../playing { first_visit, resuming, ring }
+import ../loops { Loop }
+import ../plane { Point }
+import ../playing { brightness, first_visit, resuming, ring }
 import ../saves { SavedGame }
 
 with test_tabs
@@ -26,6 +28,8 @@ test "a reversed walk reverses the sign, and an earlier reading can be shown aga
   player.walk(ring(at(0, 0), 4.9))
   player.walk(ring(at(0, 0), 4.9).reversed())
   expect player.tab.texts(css(".turn")) == ["−1/6", "+1/6"]
+  expect player.tab.attribute(css("li:first-child .arrow"), "transform") == "rotate(-60)"
+  expect player.tab.attribute(css(".skein div"), "style") == "width: 50%;"
   expect player.tab.texts(css(".finding b")) == ["1 cup inside", "1 cup inside"]
   expect player.tab.texts(css(".gauge b")) == ["−1/6"]
   player.tab.click(css(".notebook li:last-child button"))
@@ -69,4 +73,16 @@ test "a full turn is shown in full, and a thumbnail shows the loop that was walk
   points = player.tab.attribute(css(".notebook li:first-child .inside"), "points") else ""
   expect Set.of(points.words().list().map(point => Text(point)))
     == Set.of(["1.73,-1.00", "2.60,-0.50", "2.60,0.50", "1.73,1.00", "0.87,0.50", "0.87,-0.50"])
+}
+
+test "the arrow on the beetle's back ends up a sixth of a turn clockwise from straight up" {
+  player = resuming(:oyster, SavedGame { seed: 3, paths: [Loop.round(at(1, 1)).path] })
+  player.tab.click(css(".notebook button"))
+  beetle = Point { x: 1.3, y: 0.75 }
+  is_white = [-30.0, -90.0, -150.0].map(degrees => {
+    brightness(player.color_at(beetle + Point.at_angle(degrees.to_radians()) * 0.9))
+      == 255 + 250 + 240
+  })
+
+  expect is_white == [true, false, false]
 }
