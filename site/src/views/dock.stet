@@ -118,12 +118,8 @@ view DraftActions() {
   </button>
 }
 
-// This takes the place of "Send the beetle", so the second half of a double click mustn't press it.
 view RelaxButton() {
-  <button
-    class.primary={game.survey.is_fully_pinned()}
-    on.click={if event.click_count <= 1 { await ask_to_finish() }}
-  >
+  <button class.primary={game.survey.is_fully_pinned()} on.click={await ask_to_finish()}>
     <Icon name={icons.sparkles}/>"Relax the fabric"
   </button>
 }

@@ -38,22 +38,17 @@ pub view Stars(count: Int) {
   </span>
 }
 
-// These take the place of "Relax the fabric", so the second half of a double click mustn't press
-// them.
 pub view EndingActions(verdict: Verdict) {
   next = Pattern.all.get(Int(game.pattern) + 1)
 
   <button
     class.primary={not verdict.is_won or next is none}
-    on.click={if event.click_count <= 1 { game.start_afresh(game.pattern) }}
+    on.click={game.start_afresh(game.pattern)}
   >
     "Play again"
   </button>
   if next is some(pattern) {
-    <button
-      class.primary={verdict.is_won}
-      on.click={if event.click_count <= 1 { game.go_on_to(pattern) }}
-    >
+    <button class.primary={verdict.is_won} on.click={game.go_on_to(pattern)}>
       "Next pattern" <Icon name={icons.arrow_right}/>
     </button>
   }
