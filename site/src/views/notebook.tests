@@ -29,7 +29,6 @@ test "a reversed walk reverses the sign, and an earlier reading can be shown aga
   player.walk(ring(at(0, 0), 4.9).reversed())
   expect player.tab.texts(css(".turn")) == ["−1/6", "+1/6"]
   expect player.tab.attribute(css("li:first-child .arrow"), "transform") == "rotate(-60)"
-  expect player.tab.attribute(css(".skein div"), "style") == "width: 50%;"
   expect player.tab.texts(css(".finding b")) == ["1 cup inside", "1 cup inside"]
   expect player.tab.texts(css(".gauge b")) == ["−1/6"]
   player.tab.click(css(".notebook li:last-child button"))
@@ -61,6 +60,7 @@ test "looking at a reading doesn't throw away the loop that's being planned" {
   expect player.tab.texts(css(".gauge b")) == ["+1/6"]
   expect player.headline() == "18 steps clockwise around 7 stitches"
   expect player.tab.texts(css(".allowance small")) == ["30 walked, par 70"]
+  expect player.tab.attribute(css(".skein div"), "style") == "width: 75%;"
 }
 
 test "a full turn is shown in full, and a thumbnail shows the loop that was walked" {
