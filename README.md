@@ -29,7 +29,7 @@ and best stars are kept in the browser. "How to play" on the page lists the keys
 
 ## The rules
 
-These are **proved**, for every loop and every fabric:
+These are **proved**, for every loop and every fabric, of each call that returns:
 
 - The arrow's turn is a whole number of sixths: the sum of the distortions inside the loop, times the
   loop's direction, which is 1 or -1. Full turns are kept. "Inside" means that a line out from the
