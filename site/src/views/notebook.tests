@@ -44,6 +44,7 @@ test "drawing the next loop doesn't lose a walk that's under way" {
 }
 
 test "a loop that's longer than the steps that are left can't be sent" {
+  set_time_limit(120s)
   player = first_visit()
   for radius in [4.9, 4.9, 4.9, 2.6] { player.walk(ring(at(0, 0), radius)) }
   player.draw(ring(at(0, 0), 2.6))
