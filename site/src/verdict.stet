@@ -6,6 +6,9 @@ pub data Verdict { is_won: Bool, was_sure: Bool, was_within_par: Bool }
 
 pub fn Verdict.on(survey: Survey) -> Verdict {
   claim result.is_won == survey.is_won()
+  claim result.was_sure == (deduce(survey.pattern(), survey.readings).arrangements == 1)
+  claim result.was_within_par
+    == (survey.readings.sum(reading => reading.route.length()) <= survey.pattern().par)
 
   Verdict {
     is_won: survey.is_won(),
@@ -17,6 +20,8 @@ pub fn Verdict.on(survey: Survey) -> Verdict {
 // Each star needs the one before it, so a lucky guess earns just one, however few steps it took.
 pub fn Verdict.stars(self) -> Int {
   claim (result == 0) == not @is_won
+  claim (result == 1) == (@is_won and not @was_sure)
+  claim (result == 2) == (@is_won and @was_sure and not @was_within_par)
   claim (result == 3) == (@is_won and @was_sure and @was_within_par)
   claim if not @was_sure { result <= 1 }
 
