@@ -25,6 +25,19 @@ test "relaxing without the right number of pins asks first" {
   expect player.tab.name_of(css("canvas")) == "The fabric in its real shape"
 }
 
+test "a pin too many isn't called enough, and is warned of before the one try" {
+  player = known_oyster()
+  for stitch in [at(1, 1), at(-1, 1), at(-1, 1)] { player.tap(stitch) }
+  expect player.detail() == "Your pins are in. Relax the fabric when you're sure."
+  player.tap(at(4, 0))
+  expect player.tab.texts(css(".pin-count.over b")) == ["2 of 1"]
+  expect player.detail() == "Drag another loop, or tap a stitch to pin it."
+  player.tab.click("Relax the fabric")
+  expect player.tab.name_of(css("canvas")) == "The crochet chart"
+  player.tab.click("Give up")
+  expect player.headline() == "Not this time: you had pins to spare"
+}
+
 test "a double click on sending the beetle doesn't go on to end the survey" {
   player = known_oyster()
   for stitch in [at(1, 1), at(4, 0), at(4, 0)] { player.tap(stitch) }

@@ -78,12 +78,19 @@ pub fn Survey.next_mark(self, stitch: Stitch) -> Mark? {
 }
 
 pub fn Survey.pin_at(self, stitch: Stitch) -> Kind? {
+  claim every kind: Kind { (result == kind) == (@marks.get(stitch) == Mark.pin(kind)) }
+
   if @marks.get(stitch) is some(:pin(kind)) { kind } else { none }
 }
 
 pub fn Survey.pins_of(self, kind: Kind) -> Int { @marks.count((_, mark) => mark == :pin(kind)) }
 
+// Too many pins are no better than too few, and a cup's pin doesn't stand in for a ruffle's.
 pub fn Survey.is_fully_pinned(self) -> Bool {
+  spec cups = @marks.values().count(mark => mark == :pin(:cup))
+  spec ruffles = @marks.values().count(mark => mark == :pin(:ruffle))
+  claim result == (cups == @fabric.pattern.cups and ruffles == @fabric.pattern.ruffles)
+
   Kind.all.all(kind => @pins_of(kind) == @pattern().count_of(kind))
 }
 

@@ -51,6 +51,15 @@ test "only the right pins, and no others, win" {
   expect not wins_with([(at(0, 0), cup), (at(2, 0), ruffle), (at(4, 0), cup)])
 }
 
+test "the pins are in only when there are just as many of each kind as the pattern hides" {
+  (cups, ruffles) = (each(0..4), each(0..4))
+  var survey = Survey.of(Fabric.crocheted(:orchid, 1))
+  survey.set_mark(at(0, 0), Mark.cross)
+  for i in 0..cups { survey.set_mark(at(2 * i - 3, 1), Mark.pin(:cup)) }
+  for i in 0..ruffles { survey.set_mark(at(2 * i - 3, -1), Mark.pin(:ruffle)) }
+  expect survey.is_fully_pinned() == (cups == 1 and ruffles == 2)
+}
+
 test "nothing changes once the fabric has been seen" {
   var survey = oyster()
   expect survey.revealed() is none
