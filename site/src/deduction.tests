@@ -9,6 +9,9 @@ fn readings_of(fabric: Fabric, routes: [Loop]) -> List<Reading> {
 
 expect deduce(:acorn, []).arrangements == 19
 expect deduce(:oyster, []).arrangements == 37 * 36
+expect deduce(:hat, []).arrangements == 61 * 60 * 59 / 6
+expect deduce(:lettuce, []).arrangements == 91 * 90 * 89 / 6
+expect deduce(:orchid, []).arrangements == 61 * (60 * 59 / 2)
 expect deduce(:reef, []).arrangements == (91 * 90 / 2) * (89 * 88 / 2)
 
 test "no turn doesn't clear a loop that could hold both a cup and a ruffle" {
@@ -72,6 +75,77 @@ test "a cup and a ruffle are deduced as by trying every arrangement" (seed: Int,
 
 test "so are two cups, which can be placed in either order" (seed: Int, walks: [Walk; 4]) {
   expect agrees_with_trying_all(:pod, [:cup, :cup], 2, seed, walks)
+}
+
+// Some stitches of one kind, by their places in the chart's list, and how they turn each walk.
+data Choice { places: List<Int>, turns: List<Int> }
+
+fn choices_of(pattern: Pattern, kind: Kind, routes: [Loop]) -> List<Choice> {
+  alone = stitches_within(pattern.rounds)
+    .map(stitch => routes.map(route => fabric_with(pattern, [(stitch, kind)]).turn(route)))
+  var choices: List<Choice> = [Choice { places: [], turns: routes.map(_ => 0) }]
+  for _ in 0..pattern.count_of(kind) {
+    var longer = List<Choice>()
+    for choice in choices {
+      for place in (choice.places.last() else -1) + 1..alone.size {
+        turns = List.filled_by(routes.size, i => choice.turns[i] + alone[place][i])
+        longer.push(Choice { places: choice.places + [place], turns })
+      }
+    }
+
+    choices = longer
+  }
+
+  choices
+}
+
+// Lists every arrangement that fits, by pairing each choice of cups with the choices of ruffles
+// that make up the rest of the turns. Unlike `fitting`, this is quick enough for the largest piece.
+fn listed(pattern: Pattern, readings: [Reading]) -> Deduction {
+  (chart, routes) = (stitches_within(pattern.rounds), readings.map(reading => reading.route))
+  var by_turns = Map<List<Int>, List<List<Int>>>()
+  for choice in choices_of(pattern, :ruffle, routes) {
+    by_turns.get_or_insert(choice.turns, []).push(choice.places)
+  }
+
+  var arrangements = 0, counts = List.filled(chart.size, 0)
+  for cups in choices_of(pattern, :cup, routes) {
+    rest = List.filled_by(readings.size, i => readings[i].turn - cups.turns[i])
+    matching = by_turns.get(rest) else continue
+    for ruffles in matching {
+      if ruffles.any(place => cups.places.has(place)) { continue }
+      arrangements += 1
+      for place in cups.places { counts[place] += 1 }
+      for place in ruffles { counts[place] += 1 }
+    }
+  }
+
+  var suspects = Map<Stitch, Int>()
+  for place, count in counts {
+    if count > 0 { suspects[chart[place]] = count }
+  }
+
+  Deduction { arrangements, suspects }
+}
+
+test "every pattern is deduced as by listing its arrangements, from first loop to last" {
+  set_time_limit(120s)
+  pattern = each(Pattern.all)
+  fabric = Fabric.crocheted(pattern, 1)
+  var readings = List<Reading>()
+  closing_in = [around(stitches_within(1)).reversed(), around(stitches_within(pattern.rounds - 1))]
+  for route in closing_in + fabric.irregular.keys().map(Loop.round) {
+    readings.push(Reading { route, turn: fabric.turn(route) })
+    expect deduce(pattern, readings) == listed(pattern, readings)
+  }
+
+  expect deduce(pattern, readings).arrangements == 1
+}
+
+test "and so it is after any walks" (pattern: Pattern, seed: Int, walks: [Walk; 8]) {
+  set_time_limit(120s)
+  readings = readings_of(Fabric.crocheted(pattern, seed), routes_of(pattern, walks))
+  expect deduce(pattern, readings) == listed(pattern, readings)
 }
 
 test "an irregular stitch is never ruled out" (pattern: Pattern, seed: Int, walks: [Walk; 12]) {
