@@ -6,13 +6,29 @@ import ./patterns { Kind, Pattern }
 
 pub data Fabric { pattern: Pattern, irregular: Map<Stitch, Kind> }
 
+// It hides as many of each kind as its pattern says, and all of them are on the chart.
+pub spec fn Fabric.follows_pattern(self) -> Bool {
+  @irregular.values().count(kind => kind == :cup) == @pattern.cups
+    and @irregular.values().count(kind => kind == :ruffle) == @pattern.ruffles
+    and every stitch, _ in @irregular { stitch.round() <= @pattern.rounds }
+}
+
 // The same seed always hides the stitches in the same places, and every choice of places is as
 // likely.
 pub fn Fabric.crocheted(pattern: Pattern, seed: Int) -> Fabric {
+  claim result.pattern == pattern and result.follows_pattern()
+
   var rng = random.new(seed)
   places = rng.sample(stitches_within(pattern.rounds), pattern.cups + pattern.ruffles)
   var irregular = Map<Stitch, Kind>()
+  prove places.size == pattern.cups + pattern.ruffles
+  prove every stitch in places { stitch.round() <= pattern.rounds }
+  prove places.all_distinct(it => it)
   for i, stitch in places {
+    invariant every other, _ in irregular { places[..i].has(other) }
+    invariant irregular.values().count(kind => kind == :cup) == min(i, pattern.cups)
+    invariant irregular.values().count(kind => kind == :ruffle) == max(i - pattern.cups, 0)
+
     irregular[stitch] = if i < pattern.cups { :cup } else { :ruffle }
   }
 

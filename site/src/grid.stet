@@ -21,10 +21,25 @@ Stitch is Json
 
 // The stitches of a chart that has this many rounds about its middle one, row by row.
 pub fn stitches_within(rounds: Int) -> List<Stitch> {
+  claim every stitch: Stitch { result.has(stitch) == (stitch.round() <= rounds) }
+  claim result.all_distinct(stitch => stitch)
+  claim if rounds >= 0 { result.size > 2 * rounds }
+
   var stitches = List<Stitch>()
   for y in -rounds..=rounds {
+    invariant every it: Stitch { stitches.has(it) == (it.round() <= rounds and it.y < y) }
+    invariant stitches.all_distinct(it => it)
+
     reach = 2 * rounds - y.abs()
-    for x in -reach..=reach by 2 { stitches.push(Stitch { x, y }) }
+    for x in -reach..=reach by 2 {
+      invariant every it: Stitch {
+        stitches.has(it) == (it.round() <= rounds and (it.y < y or (it.y == y and it.x < x)))
+      }
+
+      invariant stitches.all_distinct(it => it)
+
+      stitches.push(Stitch { x, y })
+    }
   }
 
   stitches
@@ -44,6 +59,19 @@ pub fn Stitch.corners(self) -> List<Corner> {
 pub fn Stitch.neighbors(self) -> List<Stitch> {
   offsets = [(1, -1), (2, 0), (1, 1), (-1, 1), (-2, 0), (-1, -1)]
   offsets.map(((across, down)) => Stitch { x: @x + across, y: @y + down })
+}
+
+// Where an arrow key leads, on a chart of this many rounds. The rows are staggered, so going up or
+// down zigzags to stay in one column.
+pub fn Stitch.moved(self, across: Int, down: Int, rounds: Int) -> Stitch {
+  claim result == self or result.round() <= rounds
+
+  lean = if @x.floor_mod(2) == 0 { 1 } else { -1 }
+  shifts = if down == 0 { [2 * across, 0] } else { [lean, -lean] }
+  shifts
+      .map(shift => Stitch { x: @x + shift, y: @y + down })
+      .first_where(it => it.round() <= rounds)
+    else self
 }
 
 // Whether the corner's upright groove leads up the page. If not, it leads down.

@@ -26,3 +26,18 @@ test "a corner is joined to its three neighbors and to nothing else" {
     for b in corners { expect are_joined(a, b) == a.neighbors().has(b) }
   }
 }
+
+test "the arrow keys lead from the middle to every stitch of a chart" {
+  rounds = each(0..=6)
+  var reached: List<Stitch> = [Stitch { x: 0, y: 0 }], done = 0
+  while done < reached.size {
+    for (across, down) in [(-1, 0), (1, 0), (0, -1), (0, 1)] {
+      next = reached[done].moved(across, down, rounds)
+      if not reached.has(next) { reached.push(next) }
+    }
+
+    done += 1
+  }
+
+  expect Set.of(reached) == Set.of(stitches_within(rounds))
+}

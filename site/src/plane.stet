@@ -44,6 +44,8 @@ pub fn Point.kept_within(self, rounds: Int) -> Point {
 
 // The stitch that the point is on, unless that's in the border or off the fabric.
 pub fn stitch_at(point: Point, rounds: Int) -> Stitch? {
+  claim if result is some(found) { found.round() <= rounds }
+
   stitch = try stitches_within(rounds + 1).min_by(it => (middle_of(it) - point).length())
   if stitch.round() <= rounds { stitch } else { none }
 }

@@ -1,3 +1,5 @@
+import ./patterns { Pattern }
+
 test "every stitch is a regular hexagon, with its corners clockwise from the top" {
   for stitch in stitches_within(2) {
     for i, corner in stitch.corners() {
@@ -22,4 +24,14 @@ test "a point is on the stitch whose cell it's in, and the border has none" {
   expect stitch_at(Point { x: 0.9, y: 0.0 }, 2) == Stitch { x: 2, y: 0 }
   expect stitch_at(Point { x: 5.0, y: 0.0 }, 2) is none
   expect stitch_at(Point { x: 0.0, y: -90.0 }, 2) is none
+}
+
+test "every stitch of every chart can be tapped, right out to its corners" {
+  rounds = each(Pattern.all).rounds
+  for stitch in stitches_within(rounds + 1) {
+    expected = if stitches_within(rounds).has(stitch) { some(stitch) } else { none }
+    for corner in stitch.corners() {
+      expect stitch_at(middle_of(stitch).toward(place_of(corner), 0.99), rounds) == expected
+    }
+  }
 }

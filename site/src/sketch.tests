@@ -2,10 +2,11 @@ import math { tau }
 
 import ./helpers { at }
 import ./loops { Loop, Refusal }
+import ./patterns { Pattern }
 import ./plane { middle_of }
 
-fn drawn(line: [Point]) -> List<Corner> {
-  var sketch = Sketch(3, line[0])
+fn drawn(line: [Point], rounds: Int = 3) -> List<Corner> {
+  var sketch = Sketch(rounds, line[0])
   for point in line { sketch.move_to(point) }
   sketch.closed()
 }
@@ -15,10 +16,10 @@ fn arc(middle: Point, radius: F64, degrees: Int) -> List<Point> {
 }
 
 test "a small circle encloses any one stitch, even at the edge" {
-  radius = each(0.3, 1.2)
-  for stitch in stitches_within(3) {
-    route = Loop.along(drawn(arc(middle_of(stitch), radius, 360)))
-    expect route.inside(4) == [stitch] and route.direction() == 1
+  (rounds, radius) = (each(Pattern.all).rounds, each(0.3, 1.2))
+  for stitch in stitches_within(rounds) {
+    route = Loop.along(drawn(arc(middle_of(stitch), radius, 360), rounds: rounds))
+    expect route.inside(rounds + 1) == [stitch] and route.direction() == 1
   }
 }
 

@@ -6,6 +6,8 @@ import ./grid { Stitch }
 import ./loops { Loop }
 import ./patterns { Kind, Pattern }
 
+part proofs/survey
+
 pub type Objection = too_long | survey_over
 
 pub data Reading { route: Loop, turn: Int }
@@ -21,6 +23,8 @@ pub type Survey {
   pub readonly marks: Map<Stitch, Mark> = Map(),
   pub readonly is_over: Bool = false,
 }
+  // What's hidden is what the pattern says, and is on the chart, where the player can reach it.
+  claim @fabric.follows_pattern()
   // The beetle never walks further than the pattern allows.
   claim @readings.sum(reading => reading.route.length()) <= @fabric.pattern.steps
   // Every reading in the notebook is true of the fabric.
@@ -28,7 +32,11 @@ pub type Survey {
     reading.turn == reading.route.direction() * @fabric.distortion_inside(reading.route)
   }
 
-pub fn Survey.of(fabric: Fabric) -> Survey { Survey { fabric } }
+pub fn Survey.of(fabric: Fabric) -> Survey {
+  proved require fabric.follows_pattern()
+
+  Survey { fabric }
+}
 
 pub fn Survey.pattern(self) -> Pattern { @fabric.pattern }
 
@@ -124,4 +132,14 @@ pub fn Survey.is_won(self) -> Bool {
   @is_over
     and @fabric.irregular.all((stitch, kind) => @pin_at(stitch) == kind)
     and @marks.all((stitch, _) => @pin_at(stitch) == @fabric.irregular.get(stitch))
+}
+
+// A player without the right number of pins is told that they can't win, and that's never a lie.
+pub proof fn a_winner_is_fully_pinned(survey: Survey) {
+  claim if survey.is_won() { survey.is_fully_pinned() }
+
+  if survey.is_won() {
+    as_many_pins(survey.marks, survey.fabric.irregular, :cup)
+    as_many_pins(survey.marks, survey.fabric.irregular, :ruffle)
+  }
 }

@@ -42,7 +42,7 @@ pub fn press(event: KeyEvent) {
   match order {
     :move(across, down) if game.survey.is_over =>
       relaxing.turn_by(F64(across) * pixels_per_press, F64(down) * pixels_per_press)
-    :move(across, down) => @placed = moved(shown_cursor(), across, down)
+    :move(across, down) => @placed = shown_cursor().moved(across, down, game.pattern.rounds)
     _ if game.survey.is_over => return
     :toggle => game.reshape_draft(shown_cursor())
     :reverse => game.reverse_draft()
@@ -59,14 +59,6 @@ fn shown_cursor() -> Stitch {
 }
 
 fn is_on_chart(stitch: Stitch) -> Bool { stitch.round() <= game.pattern.rounds }
-
-// The rows are staggered, so going up or down zigzags to stay in one column.
-fn moved(from: Stitch, across: Int, down: Int) -> Stitch {
-  lean = if from.x.floor_mod(2) == 0 { 1 } else { -1 }
-  shifts = if down == 0 { [2 * across, 0] } else { [lean, -lean] }
-  shifts.map(shift => Stitch { x: from.x + shift, y: from.y + down }).first_where(is_on_chart)
-    else from
-}
 
 // Says where the cursor is, for someone who can't see the canvas.
 pub view CursorReport() {
