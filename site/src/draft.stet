@@ -1,10 +1,14 @@
 // A loop that the player is still thinking about. Nothing is spent until the beetle is sent.
 import ./grid { Corner, Stitch, stitches_within }
-import ./loops { Loop, Refusal }
+import ./loops { Loop, Refusal, is_closed, is_inside, meets_itself }
 
 pub type Draft = blank | ready(Loop) | tangled(List<Corner>) | empty_line
 
 pub fn Draft.along(path: [Corner]) -> Draft {
+  claim (result is :ready(_)) == (is_closed(path) and not meets_itself(path))
+  claim (result is :tangled(_)) == (is_closed(path) and meets_itself(path))
+  claim if result is :ready(route) { route.path == path }
+
   route = Loop.along(path) catch refusal {
     return if refusal == Refusal.crosses_itself { :tangled(path) } else { :empty_line }
   }
@@ -16,9 +20,31 @@ pub fn Draft.route(self) -> Loop? {
   if self is :ready(route) { route } else { none }
 }
 
+pub spec fn Draft.encloses(self, stitch: Stitch) -> Bool {
+  self is :ready(route) and is_inside(route.path, stitch)
+}
+
 // Takes the stitch into the loop or leaves it out. It's none if that would split the loop or make a
 // hole.
 pub fn Draft.toggled(self, stitch: Stitch, rounds: Int) -> Draft? {
+  claim if result is some(next) {
+    every other: Stitch {
+      if other.round() <= rounds {
+        next.encloses(other) == (@encloses(other) != (other == stitch))
+      }
+    }
+  }
+
+  // A tap on the chart never takes in a stitch that's off it.
+  claim if result is some(next) and stitch.round() <= rounds {
+    every other: Stitch {
+      if next.encloses(other) { other.round() <= rounds }
+    }
+  }
+
+  claim if result is some(:ready(after)) { after.direction() == (@route()?.direction() else 1) }
+  claim if @route() is none { result == Draft.ready(Loop.round(stitch)) }
+
   route = @route() else return Draft.ready(Loop.round(stitch))
   stitches = stitches_within(rounds).filter(it => route.encloses(it) != (it == stitch))
   if stitches.is_empty() { return Draft.blank }

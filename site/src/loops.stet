@@ -1,6 +1,7 @@
 import ./grid { Corner, Stitch, are_joined, stitches_within }
 
 part proofs/loops
+part proofs/outlines
 
 // A walk along the grooves that ends where it began, and otherwise never meets itself.
 pub type Loop { pub readonly path: List<Corner> }
@@ -127,16 +128,49 @@ fn Loop.winding_at(self, x: Int, y: Int) -> Int {
 
 // The clockwise loop round just these stitches. There's none if they're in pieces or have a hole.
 pub fn Loop.outlining(stitches: [Stitch]) -> Loop? {
+  claim if result is some(outline) {
+    outline.direction() == 1
+      and every stitch: Stitch { is_inside(outline.path, stitch) == stitches.has(stitch) }
+  }
+
+  next_corner = edge_of(stitches)
+
+  // If the edge is in several parts, this goes round one of them more than once, and is refused.
+  var path: List<Corner> = [try next_corner.keys().first()]
+  for i in 0..next_corner.size {
+    invariant path.size == i + 1
+    invariant every step in 1..path.size { next_corner.get(path[step - 1]) == path[step] }
+
+    path.push(try next_corner.get(path[i]))
+  }
+
+  outline = Loop.along(path) catch _ { return none }
+  proof goes_round_just_these(stitches, next_corner, path)
+  outline
+}
+
+// Where each corner on the edge of these stitches leads, going clockwise.
+fn edge_of(stitches: [Stitch]) -> Map<Corner, Corner> {
+  claim is_edge_of(result, stitches, stitches)
+
   var next_corner = Map<Corner, Corner>()
-  for stitch in stitches {
+  for i, stitch in stitches {
+    invariant is_edge_of(next_corner, stitches[..i], stitches)
+
     corners = stitch.corners()
     for side, neighbor in stitch.neighbors() {
+      invariant every from: Corner {
+        every to: Corner {
+          (next_corner.get(from) == to)
+            == (is_on_edge(stitches[..i], stitches, from, to)
+              or (is_on_edge([stitch], stitches, from, to) and corners[..side].has(from)))
+        }
+      }
+
+      proof leaves_corner(stitches, i, side, corners[side], corners[(side + 1) % 6], neighbor)
       if not stitches.has(neighbor) { next_corner[corners[side]] = corners[(side + 1) % 6] }
     }
   }
 
-  // If the edge is in several parts, this goes round one of them more than once, and is refused.
-  var path: List<Corner> = [try next_corner.keys().first()]
-  for i in 0..next_corner.size { path.push(try next_corner.get(path[i])) }
-  Loop.along(path) catch _ { return none }
+  next_corner
 }
