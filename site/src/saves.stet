@@ -4,7 +4,7 @@ import json { Json }
 
 import ./fabric { Fabric }
 import ./grid { Corner, Stitch }
-import ./loops { Loop }
+import ./loops { Loop, is_closed, meets_itself }
 import ./patterns { Pattern }
 import ./survey { Mark, Survey }
 
@@ -27,13 +27,54 @@ pub fn SavedGame.of(survey: Survey, seed: Int) -> SavedGame {
   SavedGame { seed, paths, marks, is_over: survey.is_over }
 }
 
+spec fn can_be_walked(paths: [List<Corner>], pattern: Pattern) -> Bool {
+  paths.sum(path => path.size - 1) <= pattern.steps
+    and every path in paths { is_closed(path) and not meets_itself(path) }
+}
+
+spec fn can_be_placed(marks: [(Stitch, Mark)], pattern: Pattern) -> Bool {
+  marks.all_distinct(it => it.0) and every it in marks { it.0.round() <= pattern.rounds }
+}
+
+spec fn paths_of(survey: Survey) -> [List<Corner>] {
+  survey.readings.map(reading => reading.route.path)
+}
+
+spec fn has_just_marks(survey: Survey, marks: [(Stitch, Mark)]) -> Bool {
+  (every it in marks { survey.marks.get(it.0) == it.1 }) and every stitch, _ in survey.marks {
+    any it in marks { it.0 == stitch }
+  }
+}
+
 pub fn SavedGame.restored(self, pattern: Pattern) -> Survey {
+  claim identical(result.secret(), Fabric.crocheted(pattern, @seed))
+  claim result.is_over == @is_over
+  claim if can_be_walked(@paths, pattern) { paths_of(result) == @paths }
+  claim if can_be_placed(@marks, pattern) { has_just_marks(result, @marks) }
+
   var survey = Survey.of(Fabric.crocheted(pattern, @seed))
-  for path in @paths {
+  spec fabric = survey.secret()
+  for i, path in @paths {
+    invariant identical(survey.secret(), fabric) and not survey.is_over and survey.marks.is_empty()
+    invariant if can_be_walked(@paths, pattern) { paths_of(survey) == @paths[..i] }
+    invariant if can_be_walked(@paths, pattern) {
+      survey.readings.sum(reading => reading.route.length()) == @paths[..i].sum(it => it.size - 1)
+    }
+
+    prove if can_be_walked(@paths, pattern) {
+      @paths[..i + 1].sum(it => it.size - 1) <= pattern.steps
+    }
+
     survey.walk(Loop.along(path)) catch _ { continue }
   }
 
-  for (stitch, mark) in @marks {
+  spec readings = survey.readings
+  for i, (stitch, mark) in @marks {
+    invariant identical(survey.secret(), fabric)
+      and not survey.is_over
+      and survey.readings == readings
+    invariant if can_be_placed(@marks, pattern) { has_just_marks(survey, @marks[..i]) }
+
     if stitch.round() <= pattern.rounds { survey.set_mark(stitch, mark) }
   }
 
@@ -43,4 +84,24 @@ pub fn SavedGame.restored(self, pattern: Pattern) -> Survey {
 
 pub fn SavedGame.is_under_way(self) -> Bool {
   not @is_over and not (@paths.is_empty() and @marks.is_empty())
+}
+
+// Any survey comes back with the same hidden stitches, readings, steps and marks.
+pub proof fn a_game_is_restored_as_it_was(survey: Survey, seed: Int) {
+  require identical(survey.secret(), Fabric.crocheted(survey.pattern(), seed))
+  claim SavedGame.of(survey, seed).restored(survey.pattern()) == survey
+
+  game = SavedGame.of(survey, seed)
+  prove can_be_walked(game.paths, survey.pattern())
+  prove can_be_placed(game.marks, survey.pattern())
+  back = game.restored(survey.pattern())
+  prove paths_of(back) == paths_of(survey)
+  prove back.readings.size == survey.readings.size
+  prove every i in 0..back.readings.size { back.readings[i].route == survey.readings[i].route }
+  prove back.readings == survey.readings
+  prove back.marks == survey.marks
+}
+
+pub proof fn a_saved_game_reads_back(basket: Workbasket) {
+  claim json.try_decode<Workbasket>(json.encode(basket)) == basket
 }

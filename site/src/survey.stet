@@ -31,6 +31,16 @@ pub type Survey {
   claim every reading in @readings {
     reading.turn == reading.route.direction() * @fabric.distortion_inside(reading.route)
   }
+  claim every stitch, _ in @marks { stitch.round() <= @fabric.pattern.rounds }
+  // No move shifts the hidden stitches, and there's no second try.
+  claim every method {
+    identical(@fabric, old @fabric) and if old @is_over { identical(self, old self) }
+  }
+  // Nothing but a walk spends steps, or gives them back.
+  claim every method except [walk] { @readings == old @readings }
+
+// What's hidden. Only a claim can call this.
+pub spec fn Survey.secret(self) -> Fabric { @fabric }
 
 pub fn Survey.of(fabric: Fabric) -> Survey {
   proved require fabric.follows_pattern()
@@ -66,6 +76,7 @@ pub fn Survey.walk(edit self, route: Loop) {
 
 // Marks are free, but they're fixed once the answer has been seen.
 pub fn Survey.set_mark(edit self, stitch: Stitch, mark: Mark?) {
+  require stitch.round() <= @fabric.pattern.rounds
   claim if old @is_over { identical(self, old self) } else { @marks.get(stitch) == mark }
   claim every other: Stitch {
     other == stitch or @marks.get(other) == old @marks.get(other)
