@@ -1,13 +1,36 @@
 import icons { Icon }
 import widgets/dialog
 
+import ./fabric
 import ./game
+import ./saves
+import ./survey
+import ./views/keys
 import ./views/book { PatternBook }
 import ./views/brief { Brief }
 import ./views/dock { Dock }
 import ./views/help { Help }
 import ./views/notebook { Notebook }
 import ./views/stage { Stage }
+
+// These cover every handler and task on the page, including any that's added later.
+//
+// Steps are spent only by sending the beetle, or by playing a saved game again.
+claim never uses survey.Survey.walk except [game.send_beetle, saves.SavedGame.restored]
+claim never uses game.send_beetle except [dock.SendButton, keys.press]
+
+// A survey is made only by opening a game, so no view can work the hidden stitches out again from
+// the seed.
+claim never uses saves.SavedGame.restored except [game.as_opened]
+claim never uses survey.Survey.of except [saves.SavedGame.restored]
+claim never uses fabric.Fabric.crocheted except [saves.SavedGame.restored]
+
+// The one try isn't spent on the wrong number of pins without a warning.
+claim never uses survey.Survey.finish except [game.finish, saves.SavedGame.restored]
+
+claim before game.finish() {
+  survey.Survey.is_fully_pinned returned true or dialog.confirm returned true
+}
 
 var is_book_open = false
 var is_help_open = false

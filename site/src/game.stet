@@ -16,7 +16,7 @@ live best_stars = storage.slot("stars", Map<Pattern, Int>())
 // The game as it was when it was opened.
 var opened = saved_or_new(@basket.value.latest)
 
-pub var survey = @opened.restored(@basket.value.latest)
+pub var survey = as_opened(@basket.value.latest)
 pub var draft = Draft.blank
 
 // The line under the pointer. The draft is left alone until it's finished, in case it's abandoned.
@@ -53,6 +53,7 @@ pub live shown_reading: Reading? = @chosen.map(index => @survey.readings[index])
 
 fn new_game() -> SavedGame { SavedGame { seed: Random.below(1_000_000_000) } }
 fn saved_or_new(pattern: Pattern) -> SavedGame { @basket.value.games.get(pattern) else new_game() }
+fn as_opened(pattern: Pattern) -> Survey { @opened.restored(pattern) }
 
 pub fn is_under_way(pattern: Pattern) -> Bool {
   @basket.value.games.get(pattern)?.is_under_way() else false
@@ -77,7 +78,7 @@ pub fn go_on_to(pattern: Pattern) {
 
 fn restore(pattern: Pattern, game: SavedGame) {
   @opened = game
-  @survey = game.restored(pattern)
+  @survey = as_opened(pattern)
   @chosen = none
   clear_draft()
 }

@@ -54,6 +54,15 @@ pub fn Player.walk(self, line: [Point]) {
   wait(4s)
 }
 
+pub fn Player.type_keys(self, keys: Str) {
+  for key in keys.words() { @tab.press_in(css("canvas"), key) }
+}
+
+pub fn Player.open(self, pattern: Pattern) {
+  @tab.click("Patterns")
+  @tab.click(css(".book button", showing: pattern.title))
+}
+
 pub fn Player.color_at(self, point: Point) -> TestColor {
   wait(300ms)
   pixel = @pixel_of(point)

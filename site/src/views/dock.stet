@@ -113,6 +113,10 @@ pub view Dock() {
 view DraftActions() {
   <button on.click={game.clear_draft()}>"Clear"</button>
   <button on.click={game.reverse_draft()}><Icon name={icons.repeat_2}/>"Reverse"</button>
+  <SendButton/>
+}
+
+view SendButton() {
   <button class="primary" disabled={not game.can_send} on.click={game.send_beetle()}>
     <Icon name={icons.bug}/>"Send the beetle"
   </button>

@@ -5,10 +5,6 @@ import ../playing { Player, known_oyster, ring }
 
 with test_tabs
 
-fn Player.type_keys(self, keys: Str) {
-  for key in keys.words() { @tab.press_in(css("canvas"), key) }
-}
-
 fn Player.report(self) -> Text { @tab.texts(css(".stage .sr-only"))[0] }
 
 test "a whole game can be won by keyboard" {

@@ -1,0 +1,101 @@
+import test_tabs { css, open_tab, wait }
+
+import ./helpers { at }
+import ./playing { Player, figure_of_eight, known_oyster, ring }
+
+with test_tabs
+
+test "with a loop waiting, nothing spends steps but sending it, and that's paid for once" {
+  set_time_limit(120s)
+  player = known_oyster()
+  player.walk(ring(at(0, 0), 1.0))
+  player.type_keys("space right space r left up down p p")
+  player.tap(at(1, 1))
+  for control in ["Reverse", css(".notebook button"), "Dim the unlikely stitches", "How to play"] {
+    player.tab.click(control)
+  }
+
+  player.tab.click("Close")
+  wait(10s)
+  expect player.steps_left() == "204"
+    and player.headline() == "12 steps clockwise around 3 stitches"
+  player.type_keys("enter enter")
+  wait(4s)
+  expect player.steps_left() == "192"
+  player.draw(figure_of_eight())
+  player.type_keys("enter escape space escape enter space")
+  player.tab.click("Clear")
+  expect player.steps_left() == "192" and player.tab.count(css(".notebook li")) == 2
+}
+
+// The cursor starts in the middle, so each of these moves to one stitch of the row below that.
+table Spot | keys: Str    | turn: Int {
+  cup      | "down"       | 1
+  ruffle   | "down left"  | -1
+  regular  | "down right" | 0
+}
+
+type Move = walk(Spot, is_reversed: Bool) | mark(Spot) | reload | look_elsewhere | change_tab
+
+// Puts the cursor back in the middle first, by tapping the border.
+fn Player.go_to(self, spot: Spot) {
+  @tap(at(8, 0))
+  @type_keys(spot.keys)
+}
+
+fn play_beside_a_tally(moves: [Move]) {
+  players = [known_oyster(), Player { tab: open_tab("/"), rounds: 3 }]
+  for player in players { player.tab.set_reduced_motion(true) }
+  var active = 0, turns = List<Text>(), taps = [0, 0, 0]
+  for move in moves {
+    player = players[active]
+    match move {
+      :walk(spot, is_reversed) => {
+        player.go_to(spot)
+        player.type_keys(if is_reversed { "space r enter" } else { "space enter" })
+        turns.insert(0, ["−1/6", "0", "+1/6"][1 + if is_reversed { -spot.turn } else { spot.turn }])
+      }
+      :mark(spot) => {
+        player.go_to(spot)
+        player.type_keys("p")
+        taps[Int(spot)] += 1
+      }
+      :reload => player.tab.reload()
+      :look_elsewhere => for pattern in [Pattern.acorn, :oyster] { player.open(pattern) }
+      :change_tab => active = 1 - active
+    }
+
+    pins = [1, 2].map(kind => "{taps.count(count => count % 4 == kind)} of 1")
+    for each_player in players {
+      expect each_player.steps_left() == "{210 - 6 * turns.size}"
+      expect each_player.tab.texts(css(".turn")) == turns
+      expect each_player.tab.texts(css(".pin-count b")) == pins
+    }
+  }
+}
+
+// A run takes seconds in Chromium, so the moves are chosen by hand and not generated.
+test "two tabs keep to a plain tally of steps, readings and pins, as they take turns" {
+  set_time_limit(120s)
+  play_beside_a_tally([
+    :walk(:cup, true),
+    :mark(:cup),
+    :reload,
+    :change_tab,
+    :mark(:ruffle),
+    :walk(:ruffle, false),
+    :look_elsewhere,
+    :change_tab,
+    :mark(:ruffle),
+    :mark(:regular),
+    :walk(:regular, false),
+    :look_elsewhere,
+    :change_tab,
+    :walk(:ruffle, true),
+    :mark(:cup),
+    :mark(:cup),
+    :reload,
+    :mark(:cup),
+    :reload,
+  ])
+}
