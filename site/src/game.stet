@@ -83,12 +83,18 @@ fn restore(pattern: Pattern, game: SavedGame) {
   clear_draft()
 }
 
+// A tab that was asleep may not have heard of another's moves. Saving over those would give back
+// their steps, or a second try, so then this move is dropped and the tab catches up.
 fn save() {
   (playing, game) = (@pattern, SavedGame.of(@survey, @opened.seed))
+  last_seen = copy @basket.value.games.get(playing)
   @basket.change(it => {
     it.latest = playing
+    if it.games.get(playing) is some(saved) and saved != last_seen { return }
     it.games[playing] = copy game
   })
+
+  catch_up()
 }
 
 // If another tab has played on in this game, the next save here mustn't undo that.

@@ -1,7 +1,10 @@
+import json
 import test_tabs { css, open_tab, wait }
 
 import ./helpers { at }
+import ./loops { Loop }
 import ./playing { Player, figure_of_eight, known_oyster, ring }
+import ./saves { Workbasket }
 
 with test_tabs
 
@@ -98,4 +101,47 @@ test "two tabs keep to a plain tally of steps, readings and pins, as they take t
     :mark(:cup),
     :reload,
   ])
+}
+
+// A tab that's frozen, or is behind the back button, isn't told of another tab's saves.
+fn Player.miss_save(self, game: SavedGame) {
+  saved = Workbasket { latest: :oyster, games: Map.of([Pattern.oyster], it => (it, game)) }
+  @tab.store(:local, "workbasket", json.encode(saved), is_heard: false)
+}
+
+test "a tab that missed a save doesn't give back its steps, or a second try" {
+  set_time_limit(120s)
+  player = known_oyster()
+  player.tab.set_reduced_motion(true)
+  is_over = each(false, true)
+  player.miss_save(SavedGame { seed: 3, paths: [Loop.round(at(1, 1)).path], is_over })
+  match each(0..4) {
+    0 => player.type_keys("p")
+    1 => player.type_keys("space enter")
+    2 => player.open(:oyster)
+    else => {
+      player.tab.click("Relax the fabric")
+      player.tab.click("Give up")
+    }
+  }
+
+  for _ in 0..2 {
+    expect player.steps_left() == "204" and player.tab.texts(css(".turn")) == ["+1/6"]
+    expect player.tab.is_visible("Play again") == is_over
+    player.tab.reload()
+  }
+}
+
+test "steps stay spent while the browser has no room to save them" {
+  player = known_oyster()
+  player.tab.set_reduced_motion(true)
+  player.tab.set_storage_full(true)
+  player.type_keys("space enter space enter p")
+  for pattern in [Pattern.acorn, :oyster] { player.open(pattern) }
+  expect player.steps_left() == "198"
+  player.tab.set_storage_full(false)
+  player.type_keys("space enter")
+  player.tab.reload()
+  expect player.steps_left() == "192"
+  expect player.tab.texts(css(".pin-count b")) == ["1 of 1", "0 of 1"]
 }
