@@ -61,8 +61,9 @@ view Page() {
 
 fn ask_to_start_afresh() {
   detail = "The stitches will be hidden in new places, and your loops and pins will be cleared."
+  opening = game.openings
   if not game.is_under_way(game.pattern)
       or await dialog.confirm("Unravel this piece?", detail: detail, accept: "Unravel") {
-    game.start_afresh(game.pattern)
+    if game.openings == opening { game.start_afresh(game.pattern) }
   }
 }

@@ -17,6 +17,11 @@ live best_stars = storage.slot("stars", Map<Pattern, Int>())
 var opened = saved_or_new(@basket.value.latest)
 
 pub var survey = as_opened(@basket.value.latest)
+
+// This goes up whenever the game is swapped, as it is when another tab plays on. A question that
+// was asked before then was about some other game.
+pub var openings = 0
+
 pub var draft = Draft.blank
 
 // The line under the pointer. The draft is left alone until it's finished, in case it's abandoned.
@@ -78,6 +83,7 @@ pub fn go_on_to(pattern: Pattern) {
 
 fn restore(pattern: Pattern, game: SavedGame) {
   @opened = game
+  @openings += 1
   @survey = as_opened(pattern)
   @chosen = none
   clear_draft()

@@ -130,6 +130,7 @@ view RelaxButton() {
 
 fn ask_to_finish() {
   detail = "Your pins don't match the number of hidden stitches, so you can't win this piece."
+  opening = game.openings
   if game.survey.is_fully_pinned()
       or await dialog.confirm(
         "Give up and look?",
@@ -137,6 +138,6 @@ fn ask_to_finish() {
         accept: "Give up",
         decline: "Keep surveying",
       ) {
-    game.finish()
+    if game.openings == opening { game.finish() }
   }
 }
