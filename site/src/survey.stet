@@ -145,6 +145,24 @@ pub fn Survey.is_won(self) -> Bool {
     and @marks.all((stitch, _) => @pin_at(stitch) == @fabric.irregular.get(stitch))
 }
 
+// Until it's over, two surveys with the same notebook and marks answer every question alike,
+// wherever their stitches are hidden. A new public method belongs in this list.
+pub proof fn gives_nothing_away(
+  a: Survey,
+  b: Survey,
+  stitch: Stitch,
+  kind: Kind,
+  reading: Reading,
+) {
+  require not a.is_over and not b.is_over and a.pattern() == b.pattern()
+  require a.readings == b.readings and identical(a.marks, b.marks)
+  claim a.revealed() is none and not a.is_won()
+  claim a.steps_walked() == b.steps_walked() and a.steps_left() == b.steps_left()
+  claim a.next_mark(stitch) == b.next_mark(stitch) and a.pin_at(stitch) == b.pin_at(stitch)
+  claim a.pins_of(kind) == b.pins_of(kind) and a.is_fully_pinned() == b.is_fully_pinned()
+  claim a.pins_explain(reading) == b.pins_explain(reading)
+}
+
 // A player without the right number of pins is told that they can't win, and that's never a lie.
 pub proof fn a_winner_is_fully_pinned(survey: Survey) {
   claim if survey.is_won() { survey.is_fully_pinned() }
