@@ -4,8 +4,11 @@
 // The search deals the cups and ruffles out to one group after another, and remembers each
 // position.
 import ./grid { Stitch, stitches_within }
+import ./loops
 import ./patterns { Pattern }
 import ./survey { Reading }
+
+part proofs/counting
 
 pub data Deduction {
   arrangements: Int,           // How many ways of placing the cups and ruffles fit every reading.
@@ -22,13 +25,51 @@ data Position { group: Int, cups: Int, ruffles: Int, owed: List<Int> }
 data Deal { cups: Int, ruffles: Int, ways: Int, next: Position }
 
 type Search { groups: List<Group>, start: Position, counted: Map<Position, Int> = Map() }
+  claim know_their_room(@groups)
+  claim every position, count in @counted { count == ways_from(@groups, position) }
 
 // How many more cups than ruffles are inside the reading's loop.
 pub fn surplus_of_cups(pattern: Pattern, reading: Reading) -> Int {
   reading.turn * reading.route.direction() / pattern.depth
 }
 
+// The plain way to count. Each stitch in turn is regular, a cup or a ruffle, and in the end none
+// may be left over or owed. A stitch is given as a row, which says whether it's inside each loop.
+pub spec fn ways_to_place(rows: [[Bool]], cups: Int, ruffles: Int, owed: [Int]) -> Int {
+  decreases rows.size
+  claim result >= 0
+  claim if cups < 0 or ruffles < 0 { result == 0 }
+
+  if rows.size == 0 {
+    return Int(cups == 0 and ruffles == 0 and owed.all(it => it == 0))
+  }
+
+  ways_to_place(rows[1..], cups, ruffles, owed)
+    + ways_to_place(rows[1..], cups - 1, ruffles, paid(owed, rows[0], 1))
+    + ways_to_place(rows[1..], cups, ruffles - 1, paid(owed, rows[0], -1))
+}
+
+// What's still owed once this many more cups than ruffles have been put in a row's loops.
+pub spec fn paid(owed: [Int], row: [Bool], surplus: Int) -> [Int] {
+  range_list(0, owed.size).map(i => if row.get(i) == true { owed[i] - surplus } else { owed[i] })
+}
+
+pub spec fn row_of(stitch: Stitch, readings: [Reading]) -> [Bool] {
+  readings.map(reading => loops.is_inside(reading.route.path, stitch))
+}
+
+pub spec fn arrangements_of(pattern: Pattern, readings: [Reading]) -> Int {
+  rows = stitches_within(pattern.rounds).map(stitch => row_of(stitch, readings))
+  ways_to_place(rows, pattern.cups, pattern.ruffles, owed_by(pattern, readings))
+}
+
+pub spec fn owed_by(pattern: Pattern, readings: [Reading]) -> [Int] {
+  readings.map(reading => reading.turn * reading.route.direction() / pattern.depth)
+}
+
 pub fn deduce(pattern: Pattern, readings: [Reading]) -> Deduction {
+  claim result.arrangements == arrangements_of(pattern, readings)
+
   var search = Search(pattern, readings)
   arrangements = search.count_from(copy search.start)
   Deduction { arrangements, suspects: search.suspects() }
@@ -43,23 +84,66 @@ pub fn Deduction.doubt(self, stitch: Stitch) -> F64 {
 }
 
 fn Search.new(pattern: Pattern, readings: [Reading]) -> Search {
+  claim is_reachable(result.groups, result.start)
+  claim ways_from(result.groups, result.start) == arrangements_of(pattern, readings)
+
   owed = readings.map(reading => surplus_of_cups(pattern, reading))
   start = Position { group: 0, cups: pattern.cups, ruffles: pattern.ruffles, owed }
-  Search { groups: groups_of(pattern, readings), start }
+  groups = groups_of(pattern, readings)
+  spec rows = stitches_within(pattern.rounds).map(stitch => row_of(stitch, readings))
+  prove start.owed == owed_by(pattern, readings)
+  prove rows.size > 0
+  prove groups.size > 0
+  proof order_is_ignored(rows_of(groups), rows, pattern.cups, pattern.ruffles, start.owed)
+  Search { groups, start }
 }
 
 fn groups_of(pattern: Pattern, readings: [Reading]) -> List<Group> {
+  claim know_their_room(result)
+  claim is_permutation(
+    rows_of(result),
+    stitches_within(pattern.rounds).map(stitch => row_of(stitch, readings)),
+  )
+
   var members = Map<List<Bool>, List<Stitch>>()
-  for stitch in stitches_within(pattern.rounds) {
-    members.get_or_insert(readings.map(reading => reading.route.encloses(stitch)), []).push(stitch)
+  chart = stitches_within(pattern.rounds)
+  spec rows = chart.map(stitch => row_of(stitch, readings))
+  for i, stitch in chart {
+    invariant every row: [Bool] {
+      members_with(members.entry_list(), row) == rows[..i].count_of(row)
+    }
+
+    is_inside = readings.map(reading => reading.route.encloses(stitch))
+    prove is_inside == rows[i]
+    prove rows[..i + 1] == rows[..i] + [rows[i]]
+    members.get_or_insert(is_inside, []).push(stitch)
   }
 
   var groups = List<Group>(), room = List.filled(readings.size, 0)
   for is_inside, stitches in members {
+    invariant know_their_room(groups.reversed()) and is_room_in(room, groups.reversed())
+    invariant every row: [Bool] {
+      rows_of(groups.reversed()).count_of(row) + members_with(_rest.entry_list(), row)
+        == rows.count_of(row)
+    }
+
+    spec (later, room_after) = (groups.reversed(), room)
     groups.push(Group { stitches, is_inside, room_after: room })
+    prove groups.reversed() == [groups[groups.size - 1]] + later
+    proof one_more_group(groups[groups.size - 1], later)
     for i in 0..room.size {
+      invariant room.size == room_after.size
+      invariant every at in 0..room.size {
+        room[at]
+          == room_after[at] + if at < i and is_inside.get(at) == true { stitches.size } else { 0 }
+      }
+
       if is_inside[i] { room[i] += stitches.size }
     }
+  }
+
+  prove every row: [Bool] {
+    rows_of(groups.reversed()).count_of(row) == rows.count_of(row)
   }
 
   groups.reversed()
@@ -67,11 +151,20 @@ fn groups_of(pattern: Pattern, readings: [Reading]) -> List<Group> {
 
 // How many ways there are to finish from this position.
 fn Search.count_from(edit self, position: Position) -> Int {
+  proved require is_reachable(@groups, position)
+  claim @groups == old @groups and result == ways_from(@groups, position)
+
   if position.group == @groups.size { return @counted_from(position) }
   if @counted.get(position) is some(count) { return count }
 
   var count = 0
-  for deal in @deals_from(position) { count += deal.ways * @count_from(deal.next) }
+  deals = @deals_from(position)
+  for i, deal in deals {
+    invariant @groups == old @groups and count == ways_by(@groups, deals[..i])
+
+    count += deal.ways * @count_from(deal.next)
+  }
+
   @counted[position] = count
   count
 }
@@ -84,12 +177,27 @@ fn Search.counted_from(self, position: Position) -> Int {
 
 // The shares that the next group could take, and still leave each reading within reach.
 fn Search.deals_from(self, position: Position) -> List<Deal> {
+  claim every deal in result { is_reachable(@groups, deal.next) }
+  claim ways_by(@groups, result) == ways_from(@groups, position)
+
   group = @groups[position.group]
+  spec hand = hand_at(@groups, position)
+  proof ways_are_dealt(@groups, position)
   size = group.stitches.size
   var deals = List<Deal>()
-  for cups in 0..=min(position.cups, size) {
-    for ruffles in 0..=min(position.ruffles, size - cups) {
+  for cups in 0..min(position.cups, size) + 1 {
+    invariant every deal in deals { is_reachable(@groups, deal.next) }
+    invariant ways_by(@groups, deals) == hand.below(cups, hand.ruffles + 1)
+
+    proof with_cups_stops(hand, cups, hand.ruffles + 1)
+    for ruffles in 0..min(position.ruffles, size - cups) + 1 {
+      invariant every deal in deals { is_reachable(@groups, deal.next) }
+      invariant ways_by(@groups, deals)
+        == hand.below(cups, hand.ruffles + 1) + hand.with_cups(cups, ruffles)
+
       next = position.after(group, cups, ruffles)
+      proof only_reach_matters(@groups, next, group.room_after)
+      prove ways_from(@groups, next) == hand.finishes(cups, ruffles)
       if next.is_within_reach(group.room_after) {
         deals.push(Deal {
           cups,
@@ -105,6 +213,11 @@ fn Search.deals_from(self, position: Position) -> List<Deal> {
 }
 
 fn Position.after(self, group: Group, cups: Int, ruffles: Int) -> Position {
+  claim result.group == @group + 1
+    and result.cups == @cups - cups
+    and result.ruffles == @ruffles - ruffles
+  claim result.owed == paid(@owed, group.is_inside, cups - ruffles)
+
   var owed = @owed
   for i in 0..owed.size {
     if group.is_inside[i] { owed[i] -= cups - ruffles }
@@ -114,6 +227,8 @@ fn Position.after(self, group: Group, cups: Int, ruffles: Int) -> Position {
 }
 
 fn Position.is_within_reach(self, room: [Int]) -> Bool {
+  claim if result { @can_reach(room) } else { @cannot_reach(room) }
+
   for i, owed in @owed {
     if not -min(@ruffles, room[i]) <= owed <= min(@cups, room[i]) { return false }
   }
@@ -142,7 +257,16 @@ fn Search.suspects(self) -> Map<Stitch, Int> {
 }
 
 fn choose(total: Int, count: Int) -> Int {
+  proved require total >= 0 and count >= 0
+  claim result == binomial(total, count)
+
   var ways = 1
-  for i in 0..count { ways = ways * (total - i) / (i + 1) }
+  for i in 0..count {
+    invariant ways == binomial(total, i)
+
+    proof next_binomial(total, i)
+    ways = ways * (total - i) / (i + 1)
+  }
+
   ways
 }
