@@ -3,12 +3,14 @@
 // Stitches that are inside just the same loops can't be told apart, so they're taken as a group.
 // The search deals the cups and ruffles out to one group after another, and remembers each
 // position.
+import ./fabric { Fabric }
 import ./grid { Stitch, stitches_within }
 import ./loops
-import ./patterns { Pattern }
+import ./patterns { Kind, Pattern }
 import ./survey { Reading }
 
 part proofs/counting
+part proofs/fitting
 
 pub data Deduction {
   arrangements: Int,           // How many ways of placing the cups and ruffles fit every reading.
@@ -73,6 +75,29 @@ pub fn deduce(pattern: Pattern, readings: [Reading]) -> Deduction {
   var search = Search(pattern, readings)
   arrangements = search.count_from(copy search.start)
   Deduction { arrangements, suspects: search.suspects() }
+}
+
+// Whether the piece could be this fabric, for all that the readings say.
+pub spec fn fits(fabric: Fabric, readings: [Reading]) -> Bool {
+  fabric.follows_pattern() and every reading in readings {
+    reading.turn == reading.route.direction() * fabric.distortion_inside(reading.route)
+  }
+}
+
+// The count never leaves out a fabric that fits, or takes two of them for one.
+pub proof fn fabrics_that_fit_are_counted(a: Fabric, b: Fabric, readings: [Reading]) {
+  require a.pattern == b.pattern and fits(a, readings) and fits(b, readings)
+  claim arrangements_of(a.pattern, readings) >= if a.irregular == b.irregular { 1 } else { 2 }
+
+  chart = stitches_within(a.pattern.rounds)
+  tallies_as_read(a, chart, readings)
+  tallies_as_read(b, chart, readings)
+  are_counted(a, b, chart, readings)
+  prove arrangements_of(a.pattern, readings) == tally(a, chart, readings).ways(chart, readings)
+  if every stitch in chart { a.irregular.get(stitch) == b.irregular.get(stitch) } {
+    prove every stitch: Stitch { a.irregular.get(stitch) == b.irregular.get(stitch) }
+    prove a.irregular == b.irregular
+  }
 }
 
 // How doubtful a stitch is, from 0 for the likeliest to 1 for one that's ruled out. Those that are

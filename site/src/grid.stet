@@ -21,14 +21,17 @@ Stitch is Json
 
 // The stitches of a chart that has this many rounds about its middle one, row by row.
 pub fn stitches_within(rounds: Int) -> List<Stitch> {
+  require 0 <= rounds < 500  // Any more would be past the range of a stitch's coordinates.
+  claim never panics
   claim every stitch: Stitch { result.has(stitch) == (stitch.round() <= rounds) }
   claim result.all_distinct(stitch => stitch)
-  claim if rounds >= 0 { result.size > 2 * rounds }
+  claim result.size > 2 * rounds
 
   var stitches = List<Stitch>()
   for y in -rounds..=rounds {
     invariant every it: Stitch { stitches.has(it) == (it.round() <= rounds and it.y < y) }
     invariant stitches.all_distinct(it => it)
+    invariant stitches.size <= 2000 * (y + rounds)
 
     reach = 2 * rounds - y.abs()
     for x in -reach..=reach by 2 {
@@ -37,6 +40,7 @@ pub fn stitches_within(rounds: Int) -> List<Stitch> {
       }
 
       invariant stitches.all_distinct(it => it)
+      invariant stitches.size <= 2000 * (y + rounds) + x + reach
 
       stitches.push(Stitch { x, y })
     }

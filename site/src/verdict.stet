@@ -1,5 +1,6 @@
 // How well a finished survey went.
-import ./deduction { deduce }
+import ./deduction { deduce, fabrics_that_fit_are_counted, fits }
+import ./fabric { Fabric }
 import ./survey { Survey }
 
 pub data Verdict { is_won: Bool, was_sure: Bool, was_within_par: Bool }
@@ -26,4 +27,14 @@ pub fn Verdict.stars(self) -> Int {
   claim if not @was_sure { result <= 1 }
 
   if not @is_won { 0 } else if not @was_sure { 1 } else if not @was_within_par { 2 } else { 3 }
+}
+
+// A coin toss never counts as sure: no other way of hiding the stitches would have read the same.
+pub proof fn being_sure_leaves_no_doubt(survey: Survey, other: Fabric) {
+  require other.pattern == survey.pattern() and fits(other, survey.readings)
+  claim if Verdict.on(survey) returns verdict {
+    not verdict.was_sure or other.irregular == survey.secret().irregular
+  }
+
+  fabrics_that_fit_are_counted(other, survey.secret(), survey.readings)
 }
