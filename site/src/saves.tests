@@ -1,3 +1,4 @@
+import ./deduction { deduce }
 import ./grid { stitches_within }
 import ./helpers { around, at }
 
@@ -15,4 +16,16 @@ test "moves that break the rules are dropped" {
   paths: List<List<Corner>> = [ring[..5], ring, ring, ring, ring, ring]
   survey = SavedGame { seed: 1, paths, marks: [(at(40, 0), Mark.cross)] }.restored(:acorn)
   expect survey.readings.size == 4 and survey.marks.is_empty()
+}
+
+// The proofs are of calls that return, and saved text may have been edited by hand.
+test "any saved game can be opened and judged, even with loops far off the chart" (
+  pattern: Pattern,
+  game: SavedGame,
+  circled: [Stitch; 3],
+) {
+  paths = game.paths + circled.map(stitch => Loop.round(stitch).path)
+  survey = SavedGame { ..game, paths }.restored(pattern)
+  expect survey.readings.size >= 3 and survey.is_over == game.is_over
+  expect deduce(pattern, survey.readings).arrangements >= 1
 }

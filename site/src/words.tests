@@ -1,4 +1,5 @@
-import ./helpers { around, at }
+import ./fabric { Fabric }
+import ./helpers { around, at, blob }
 
 const three = [at(0, 0), at(2, 0), at(1, 1)]
 
@@ -25,3 +26,30 @@ expect finding_words(:reef, Reading { route: Loop.round(at(0, 0)), turn: 0 }) ==
 expect finding_words(:reef, Reading { route: Loop.round(at(0, 0)), turn: 2 }) == "1 cup inside"
 
 expect dye_words(:orchid) == "A cup is blue, with 4 petals. A ruffle is red, with 8 petals."
+
+// A player crosses stitches off on the strength of these words, so they mustn't overstate.
+test "what the notebook says is inside a loop really is" (
+  pattern: Pattern,
+  seed: Int,
+  start: u8,
+  moves: [(u8, u8); 40],
+) {
+  fabric = Fabric.crocheted(pattern, seed)
+  outline = blob(pattern.rounds, start, moves) else return
+  inside = outline.inside(pattern.rounds).filter_map(stitch => fabric.irregular.get(stitch))
+  (cups, ruffles) = (inside.count(kind => kind == :cup), inside.count(kind => kind == :ruffle))
+  true_findings: List<Text> = match (cups, ruffles) {
+    (0, 0) => ["Nothing inside", "Nothing inside, or they cancel"]
+    (1, 1) | (2, 2) => ["Nothing inside, or they cancel"]
+    (1, 0) => ["1 cup inside", "1 more cup than ruffles"]
+    (0, 1) => ["1 ruffle inside", "1 more ruffle than cups"]
+    (2, 1) => ["1 more cup than ruffles"]
+    (1, 2) => ["1 more ruffle than cups"]
+    (_, 0) => ["{cups} cups inside"]
+    else => ["{ruffles} ruffles inside"]
+  }
+
+  for route in [outline, outline.reversed()] {
+    expect true_findings.has(finding_words(pattern, Reading { route, turn: fabric.turn(route) }))
+  }
+}
