@@ -139,7 +139,6 @@ pub fn Loop.outlining(stitches: [Stitch]) -> Loop? {
   var path: List<Corner> = [try next_corner.keys().first()]
   for i in 0..next_corner.size {
     invariant path.size == i + 1
-    invariant every step in 1..path.size { next_corner.get(path[step - 1]) == path[step] }
 
     path.push(try next_corner.get(path[i]))
   }

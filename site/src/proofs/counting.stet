@@ -22,14 +22,14 @@ proof fn any_row_can_go_first(rows: [[Bool]], at: Int, cups: Int, ruffles: Int, 
       + ways_to_place(rows.without(at), cups - 1, ruffles, paid(owed, rows[at], 1))
       + ways_to_place(rows.without(at), cups, ruffles - 1, paid(owed, rows[at], -1))
 
-  if at == 0 {
-    prove rows.without(at) == rows[1..]
-  } else {
+  if at > 0 {
     (first, row) = (rows[0], rows[at])
     prove rows.without(at)[1..] == rows[1..].without(at - 1) and rows.without(at)[0] == first
     any_row_can_go_first(rows[1..], at - 1, cups, ruffles, owed)
     any_row_can_go_first(rows[1..], at - 1, cups - 1, ruffles, paid(owed, first, 1))
     any_row_can_go_first(rows[1..], at - 1, cups, ruffles - 1, paid(owed, first, -1))
+
+    // The two rows can swap places, whichever kind each of them takes.
     pays_in_any_order(owed, first, row, 1, 1)
     pays_in_any_order(owed, first, row, 1, -1)
     pays_in_any_order(owed, first, row, -1, 1)
@@ -43,10 +43,7 @@ proof fn order_is_ignored(a: [[Bool]], b: [[Bool]], cups: Int, ruffles: Int, owe
   claim ways_to_place(a, cups, ruffles, owed) == ways_to_place(b, cups, ruffles, owed)
 
   if a.size > 0 {
-    prove b.has(a[0])
     at = b.find_where(it => it == a[0]) else 0
-    prove 0 <= at < b.size and b[at] == a[0]
-    prove is_permutation(a[1..], b.without(at))
     any_row_can_go_first(b, at, cups, ruffles, owed)
     order_is_ignored(a[1..], b.without(at), cups, ruffles, owed)
     order_is_ignored(a[1..], b.without(at), cups - 1, ruffles, paid(owed, a[0], 1))
@@ -121,13 +118,6 @@ proof fn shares_split(size: Int, cups: Int, ruffles: Int) {
     == shares(size - 1, cups, ruffles)
       + shares(size - 1, cups - 1, ruffles)
       + shares(size - 1, cups, ruffles - 1)
-
-  prove binomial(size, cups) == binomial(size - 1, cups) + binomial(size - 1, cups - 1)
-
-  if cups < size {
-    prove binomial(size - cups, ruffles)
-      == binomial(size - 1 - cups, ruffles) + binomial(size - 1 - cups, ruffles - 1)
-  }
 }
 
 proof fn exactly_splits(hand: Hand, cups: Int, ruffles: Int) {
@@ -141,9 +131,6 @@ proof fn exactly_splits(hand: Hand, cups: Int, ruffles: Int) {
   payments_add_up(hand.owed, hand.row, 0, cups - ruffles)
   payments_add_up(hand.owed, hand.row, 1, cups - ruffles - 1)
   payments_add_up(hand.owed, hand.row, -1, cups - ruffles + 1)
-  prove hand.less(0, 0).finishes(cups, ruffles) == hand.finishes(cups, ruffles)
-  prove hand.less(1, 0).finishes(cups - 1, ruffles) == hand.finishes(cups, ruffles)
-  prove hand.less(0, 1).finishes(cups, ruffles - 1) == hand.finishes(cups, ruffles)
 }
 
 proof fn with_cups_splits(hand: Hand, cups: Int, ruffles: Int) {
@@ -209,16 +196,12 @@ proof fn dealt_at_once(hand: Hand) {
   claim ways_to_place(copies(hand.row, hand.size) + hand.rest, hand.cups, hand.ruffles, hand.owed)
     == hand.below(hand.cups + 1, hand.ruffles + 1)
 
-  rows = copies(hand.row, hand.size) + hand.rest
   prove paid(hand.owed, hand.row, 0) == hand.owed
+
   if hand.size == 0 {
-    prove rows == hand.rest
     below_stops(hand, hand.cups + 1, hand.ruffles + 1)
     with_cups_stops(hand, 0, hand.ruffles + 1)
-    prove hand.with_cups(0, 1) == hand.finishes(0, 0)
-    prove hand.below(1, hand.ruffles + 1) == hand.with_cups(0, hand.ruffles + 1)
   } else {
-    prove rows[0] == hand.row and rows[1..] == copies(hand.row, hand.size - 1) + hand.rest
     dealt_at_once(hand.less(0, 0))
     dealt_at_once(hand.less(1, 0))
     dealt_at_once(hand.less(0, 1))
@@ -236,7 +219,6 @@ proof fn stays_within_reach(rows: [[Bool]], cups: Int, ruffles: Int, owed: [Int]
     or -min(ruffles, room_in(rows, reading)) <= owed[reading] <= min(cups, room_in(rows, reading))
 
   if rows.size > 0 {
-    prove room_in(rows, reading) == room_in(rows[1..], reading) + Int(rows[0].get(reading) == true)
     stays_within_reach(rows[1..], cups, ruffles, owed, reading)
     stays_within_reach(rows[1..], cups - 1, ruffles, paid(owed, rows[0], 1), reading)
     stays_within_reach(rows[1..], cups, ruffles - 1, paid(owed, rows[0], -1), reading)
@@ -293,8 +275,6 @@ proof fn ways_are_dealt(groups: [Group], position: Position) {
   spec hand = hand_at(groups, position)
   claim ways_from(groups, position) == hand.below(min(hand.cups, hand.size) + 1, hand.ruffles + 1)
 
-  prove groups[position.group..] == [groups[position.group]] + groups[position.group + 1..]
-  prove rows_of(groups[position.group..]) == copies(hand.row, hand.size) + hand.rest
   dealt_at_once(hand)
   below_stops(hand, hand.cups + 1, hand.ruffles + 1)
 }
@@ -342,7 +322,4 @@ proof fn one_more_group(group: Group, later: [Group]) {
   claim every i in 0..group.room_after.size {
     room_in(rows, i) == group.room_after[i] + if group.is_inside.get(i) == true { size } else { 0 }
   }
-
-  prove rows == copies(group.is_inside, size) + rows_of(later)
-  prove every at in 0..later.size + 1 { ([group] + later)[at + 1..] == later[at..] }
 }

@@ -80,8 +80,6 @@ proof fn sums_alike(chart: [Stitch], irregular: [Stitch], term: fn(Stitch) -> In
 
   if irregular.size > 0 {
     at = chart.find(irregular[0]) else 0
-    prove 0 <= at < chart.size and chart[at] == irregular[0]
-    distinct_without(chart, at, it => it)
     sums_alike(chart.without(at), irregular[1..], term)
   }
 }
@@ -105,9 +103,6 @@ proof fn surplus_as_read(fabric: Fabric, chart: [Stitch], reading: Reading) {
 
 proof fn counts_of_kind(irregular: Map<Stitch, Kind>, kind: Kind) {
   claim irregular.keys().sum(stitch => Int(irregular.get(stitch) == some(kind)))
-    == irregular.values().count(it => it == kind)
-
-  prove irregular.keys().count(stitch => irregular.get(stitch) == kind)
     == irregular.values().count(it => it == kind)
 }
 

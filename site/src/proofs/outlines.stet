@@ -80,8 +80,6 @@ proof fn takes_every_groove(stitches: [Stitch], next: Map<Corner, Corner>, path:
   claim follows_edge(path, stitches)
 
   starts = path[..path.size - 1]
-  prove starts.all_distinct(it => it)
-  prove every corner in starts { next.keys().has(corner) }
   pigeonhole(starts, it => it, next.keys())
   prove every corner, _ in next { starts.has(corner) }
 }
@@ -92,13 +90,6 @@ proof fn flows_along_edge(path: [Corner], stitches: [Stitch], x: Int, y: Int) {
     == one_if(covers(stitches, x - 1, y)) - one_if(covers(stitches, x, y))
 
   flows_once(path, path.size - 1, x, y, x, y + 1)
-  if -1000 <= x <= 1000 and -1000 <= y < 1000 {
-    (top, bottom) = (Corner { x, y }, Corner { x, y: y + 1 })
-    prove takes_step(path, path.size - 1, x, y, x, y + 1)
-      == is_on_edge(stitches, stitches, top, bottom)
-    prove takes_step(path, path.size - 1, x, y + 1, x, y)
-      == is_on_edge(stitches, stitches, bottom, top)
-  }
 }
 
 proof fn winds_round_the_covered(path: [Corner], stitches: [Stitch], x: Int, y: Int) {
@@ -107,6 +98,7 @@ proof fn winds_round_the_covered(path: [Corner], stitches: [Stitch], x: Int, y: 
   claim winding_of(path, x, y) == one_if(covers(stitches, x, y))
 
   if x >= max(1000, east_edge(path, path.size - 1)) {
+    // Out here there are no stitches, and no winding.
     none_in_the_east(path, path.size - 1, x, y)
   } else {
     winds_round_the_covered(path, stitches, x + 1, y)
@@ -122,12 +114,9 @@ proof fn goes_round_just_these(stitches: [Stitch], next: Map<Corner, Corner>, pa
   claim direction_of(path) == 1
   claim every stitch: Stitch { is_inside(path, stitch) == stitches.has(stitch) }
 
-  prove is_loop(path)
-
   takes_every_groove(stitches, next, path)
   prove is_on_edge(stitches, stitches, path[0], path[1])
   winds_round_the_covered(path, stitches, stitches[0].x, stitches[0].y)
-  winds_once_or_never(path, stitches[0].x, stitches[0].y)
   prove every stitch: Stitch { is_inside(path, stitch) == stitches.has(stitch) } by {
     winds_round_the_covered(path, stitches, stitch.x, stitch.y)
     winds_once_or_never(path, stitch.x, stitch.y)
