@@ -77,7 +77,6 @@ pub proof fn a_stitch_can_be_read_by_itself(fabric: Fabric, stitch: Stitch) {
   keys = fabric.irregular.keys()
   if keys.find(stitch) is some(at) {
     sum_differs_at(keys, at, other => fabric.share(ring, other), _ => 0)
-    sum_bounds(keys, _ => 0, 0, 0)
   } else {
     sum_bounds(keys, other => fabric.share(ring, other), 0, 0)
   }

@@ -29,18 +29,13 @@ pub fn stitches_within(rounds: Int) -> List<Stitch> {
 
   var stitches = List<Stitch>()
   for y in -rounds..=rounds {
-    invariant every it: Stitch { stitches.has(it) == (it.round() <= rounds and it.y < y) }
     invariant stitches.all_distinct(it => it)
-    invariant stitches.size <= 2000 * (y + rounds)
 
     reach = 2 * rounds - y.abs()
     for x in -reach..=reach by 2 {
       invariant every it: Stitch {
         stitches.has(it) == (it.round() <= rounds and (it.y < y or (it.y == y and it.x < x)))
       }
-
-      invariant stitches.all_distinct(it => it)
-      invariant stitches.size <= 2000 * (y + rounds) + x + reach
 
       stitches.push(Stitch { x, y })
     }
