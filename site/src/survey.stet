@@ -54,6 +54,7 @@ pub fn Survey.steps_walked(self) -> Int { @readings.sum(reading => reading.route
 
 pub fn Survey.steps_left(self) -> Int {
   claim result >= 0
+  claim result == @fabric.pattern.steps - @readings.sum(reading => reading.route.path.size - 1)
 
   @fabric.pattern.steps - @steps_walked()
 }
