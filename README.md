@@ -29,7 +29,7 @@ and best stars are kept in the browser. "How to play" on the page lists the keys
 
 ## The rules
 
-These are **proved**, for every loop and every fabric, of each call that returns:
+These are **proved**, for every loop, fabric and survey, of each call that returns:
 
 - The arrow's turn is a whole number of sixths: the sum of the distortions inside the loop, times the
   loop's direction, which is 1 or -1. Full turns are kept. "Inside" means that a line out from the
@@ -40,23 +40,55 @@ These are **proved**, for every loop and every fabric, of each call that returns
   Nothing else can be walked, so a path that crosses itself can't be charged for.
 - Any stitch can be enclosed by itself in six steps, and that loop turns the arrow just when the
   stitch is irregular.
+- A piece hides as many cups and ruffles as its pattern says, and all of them are on the chart.
+- A tap that reshapes a loop takes in or leaves out just that stitch of the chart, and keeps the
+  direction. When a tap is turned down is only tested.
 - A walk costs its length, and is refused just when it's too long or the survey is over. A refusal
   changes nothing. The total never passes the allowance, and every reading is true of the fabric.
+  No other move in a survey spends steps or gives them back, and none shifts a hidden stitch.
+- The pins count as in just when there are exactly as many of each kind as the pattern hides. Nobody
+  wins without that, so the warning that says so is true.
 - A survey is won just when it's over and its pins are exactly the irregular stitches, each of the
-  right kind. Its marks can't change once it's over.
+  right kind. Nothing in it can change once it's over.
+- The count of arrangements is what you'd get by trying each stitch in turn as regular, a cup and a
+  ruffle, on every pattern and after any readings.
+- A win earns one star, a second just when that count is 1, and a third just when it's within par as
+  well. The second is never earned while another way of hiding the stitches fits the readings.
+- Until it's over, a survey answers the page's questions alike wherever its stitches are hidden, if
+  the readings and marks are the same. The proof lists those questions, so a new one has to be added.
+- A survey that's saved with its seed comes back with the same hidden stitches, readings, steps and
+  marks, and is over just if it was. The saved text reads back as it was written.
+
+These are **proved or checked by the compiler for the whole page**, including any handler that's added
+later. They're at the top of `site/src/app.stet`, and rest on Stet's experimental model of a page.
+
+- A walk is made only by sending the beetle, or by playing a saved game again. Only the Send button
+  and the chart's key handler can send it.
+- A survey and its hidden stitches are made only by opening a game.
+- The fabric is relaxed only once the pins have been found to be in, or the player has said yes to
+  a question. A game that was saved as over is opened relaxed.
+
+It's **checked at run time** that a mark is put on the chart, and not off it.
 
 These are **only tested**:
 
 - That a direction of 1 is clockwise on the screen, and that a line drawn by hand becomes the loop
   that it looks like.
+- That every stitch of every chart can be tapped, circled by hand and reached with the arrow keys.
+- That a tap is turned down just when it would split the loop or make a hole.
 - That the turn agrees with an arrow that's really carried over the curved cloth, by adding up the
   angles of its triangles.
-- That a piece hides what its pattern says, and that the chart looks the same wherever that is.
-- The count of arrangements, on which the dimming and the second star rest. It's compared with trying
-  every arrangement, on two of the patterns.
+- Which stitches are dimmed. That's compared with a list of all the arrangements, on every pattern.
+- That the notebook's words are true of what's inside each loop.
+- That the page shows nothing of the hidden stitches but the readings. The same moves are played on
+  two pieces that read alike, and at six moments the test compares all the text, the classes and
+  styles outside the small drawings, and seven pixels of every stitch. The seed is in the browser's
+  storage, so someone who looks there can work the answer out.
+- That Enter is the only key that sends the beetle, that each move is saved with the right seed, and
+  that two tabs keep to one game.
 - That the allowances are fair. A simulated player is sure of the answer in time in at least 8 of 10
   games on each pattern, so an unlucky game can still come down to a guess.
-- The relaxing, the saving, and all that the page shows and does.
+- The relaxing, the keeping of best stars, and all else that the page shows and does.
 
 ## Where the brief was silent
 
@@ -65,6 +97,8 @@ These are **only tested**:
 - The arrow is shown turning evenly along the walk, so that watching it gives nothing away.
 - In three patterns each irregular stitch is two short or two over. The jester's hat makes a full turn.
 - The outer round is a border, and is always regular.
+- Tabs share each pattern's game. If one has missed another's moves, its own next move is dropped and
+  it catches up. A yes to "Give up" or "Unravel" does nothing if another tab has played meanwhile.
 - The relaxed piece keeps the chart's stitches, and resizes them until the angles around each one are
   true. So stitches swell near a cup, which real ones don't. Nothing stops the cloth from passing
   through itself.
@@ -76,6 +110,7 @@ All of it is in `site/src`.
 | | |
 |-|-|
 | The rules | `grid`, `loops`, `patterns`, `fabric`, `survey`, `deduction`, `verdict` and `saves` |
+| The longer proofs | `proofs/` |
 | Drawing a loop | `plane`, `sketch` and `draft` |
 | The real shape | `cloth`, `drape` and `space` |
 | The page's state | `game`, `hints` and `relaxing` |
