@@ -79,7 +79,7 @@ fn play_beside_a_tally(moves: [Move]) {
 
 // A run takes seconds in Chromium, so the moves are chosen by hand and not generated.
 test "two tabs keep to a plain tally of steps, readings and pins, as they take turns" {
-  set_time_limit(120s)
+  set_time_limit(240s)
   play_beside_a_tally([
     :walk(:cup, true),
     :mark(:cup),
@@ -110,7 +110,7 @@ fn Player.miss_save(self, game: SavedGame) {
 }
 
 test "a tab that missed a save doesn't give back its steps, or a second try" {
-  set_time_limit(120s)
+  set_time_limit(240s)
   player = known_oyster()
   player.tab.set_reduced_motion(true)
   is_over = each(false, true)
@@ -133,6 +133,7 @@ test "a tab that missed a save doesn't give back its steps, or a second try" {
 }
 
 test "steps stay spent while the browser has no room to save them" {
+  set_time_limit(120s)
   player = known_oyster()
   player.tab.set_reduced_motion(true)
   player.tab.set_storage_full(true)

@@ -26,6 +26,7 @@ test "relaxing without the right number of pins asks first" {
 }
 
 test "a pin too many isn't called enough, and is warned of before the one try" {
+  set_time_limit(120s)
   player = known_oyster()
   for stitch in [at(1, 1), at(-1, 1), at(-1, 1)] { player.tap(stitch) }
   expect player.detail() == "Your pins are in. Relax the fabric when you're sure."
