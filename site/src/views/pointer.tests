@@ -78,3 +78,10 @@ test "a tap that slips doesn't wipe out the loop" {
   player.draw(line_through([(3.3, 0.2), (3.8, 0.3)]))
   expect player.headline() == "18 steps clockwise around 7 stitches"
 }
+
+test "nor does one that slips across the middle of its stitch" {
+  player = first_visit()
+  player.draw(ring(at(0, 0), 2.6))
+  player.draw(line_through([(3.25, -0.03), (3.46, 0.05), (3.7, -0.03)]))
+  expect player.headline() == "18 steps clockwise around 7 stitches"
+}
