@@ -61,3 +61,26 @@ test "any scribble stays in the grooves, and ends where it began" (line: List<(i
   expect path.first() == path.last() and path.all(corner => corners.has(corner))
   for i in 1..path.size { expect path[i - 1].neighbors().has(path[i]) }
 }
+
+// A line through the middle of a stitch, as far to either side of it as `miss`, whose halfway point
+// is pushed aside by `bow`.
+fn stroke(degrees: Int, length: F64, miss: F64, bow: F64) -> List<Point> {
+  along = Point.at_angle(F64(degrees).to_radians())
+  [(-0.4, 0.0), (-0.1, bow), (0.2, bow), (0.6, 0.0)].map(
+    ((part, aside)) => along * (part * length) + along.quarter_turned() * (miss + aside)
+  )
+}
+
+test "a slip of the hand is never taken for a loop, whichever way it goes" {
+  (length, bow) = (each(0.3, 0.7, 1.2), each(0.0, 0.05, -0.15))
+  for degrees in 0..360 by 15 {
+    for miss in [0.0, 0.01, -0.03, 0.1] {
+      expect Loop.along(drawn(stroke(degrees, length, miss, bow))) fails Refusal.not_closed
+    }
+  }
+}
+
+test "nor is a straight line, however many middles it grazes" (degrees: u8, miss: i8) {
+  line = stroke(Int(degrees) * 15, 11.0, F64(miss) / 2000.0, 0.0)
+  expect Loop.along(drawn(line)) fails Refusal.not_closed
+}
