@@ -1,18 +1,24 @@
 // Turns a line that's drawn freehand into a path along the grooves.
 //
 // The path keeps to whichever corner is nearest the pointer, and takes back a step that's retraced.
-// So it passes each stitch's middle on the same side as the line does, however shaky the hand.
+// So it passes each stitch's middle on the same side as the line does, unless the line grazes it.
 import ./grid { Corner, stitches_within }
 import ./plane { Point, place_of }
 
 // A fast pointer is followed in hops of this length, so that it can't jump over a stitch.
 const hop = 0.1
 
+// A line that never takes in this much area is a stroke or a slipped tap, even if a stitch's middle
+// happens to be in the sliver. A whole stitch has an area of 2.6.
+const least_area = 0.2
+
 pub type Sketch {
   rounds: Int,
   start: Point,
   pub readonly pointer: Point,
   pub readonly trail: List<Corner>,
+  area: F64 = 0.0,  // What the line takes in, if it's closed now. Counterclockwise is negative.
+  has_gone_round: Bool = false,
 }
 
 pub fn Sketch.new(rounds: Int, start: Point) -> Sketch {
@@ -27,6 +33,11 @@ pub fn Sketch.move_to(edit self, point: Point) {
     @step_toward(@pointer.toward(point, F64(i) / F64(hops)).kept_within(@rounds))
   }
 
+  (from, to) = (@pointer - @start, point - @start)
+  @area += (from.x * to.y - from.y * to.x) / 2.0
+
+  // This is remembered, since the two halves of a figure of eight cancel.
+  if @area.abs() >= least_area { @has_gone_round = true }
   @pointer = point
 }
 
@@ -45,6 +56,8 @@ fn Sketch.step_toward(edit self, target: Point) {
 
 // The path that letting go now would give, with a straight line back to the start.
 pub fn Sketch.closed(self) -> List<Corner> {
+  if not @has_gone_round { return [@trail[0]] }
+
   var sketch = copy self
   sketch.move_to(@start)
   sketch.step_toward(place_of(@trail[0]))
