@@ -58,3 +58,11 @@ test "leaving while the beetle walks keeps that reading with its own pattern" {
   player.tab.click(css(".book button", showing: "Acorn cap"))
   expect player.tab.texts(css(".turn")) == ["+1/6"]
 }
+
+test "a double click on a pattern opens it, and pins nothing" {
+  player = first_visit()
+  player.tab.click("Patterns")
+  player.tab.double_click(css(".book button", showing: "Rose petal"))
+  expect player.tab.texts(css("h2")) == ["Find 1 ruffle"]
+  expect player.tab.texts(css(".pin-count b")) == ["0 of 1"]
+}
