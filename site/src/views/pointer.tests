@@ -1,4 +1,4 @@
-import test_tabs { TestColor, css, open_blank_tab }
+import test_tabs { TestColor, css, open_blank_tab, wait }
 
 import ../helpers { at }
 import ../playing { Player, figure_of_eight, first_visit, line_through, ring }
@@ -84,4 +84,57 @@ test "nor does one that slips across the middle of its stitch" {
   player.draw(ring(at(0, 0), 2.6))
   player.draw(line_through([(3.25, -0.03), (3.46, 0.05), (3.7, -0.03)]))
   expect player.headline() == "18 steps clockwise around 7 stitches"
+}
+
+// Presses with the mouse or a finger, on whatever is at this place in the window.
+fn Player.press_at(self, place: Point, is_finger: Bool) {
+  top = css(if @tab.count(css("dialog")) > 0 { "dialog" } else { "main" })
+  box = @tab.bounding_box(top)
+  if is_finger {
+    @tab.finger_down(top, place.x - box.x, place.y - box.y)
+    @tab.finger_up()
+  } else {
+    @tab.point_at(top, place.x - box.x, place.y - box.y)
+    @tab.pointer_down()
+    @tab.pointer_up()
+  }
+}
+
+test "the rest of a double press that closes a dialog never reaches the chart behind it" {
+  set_time_limit(240s)
+  player = Player { tab: open_blank_tab(), rounds: 2 }
+  is_finger = each(false, true)
+  if is_finger { player.tab.add_touch_screen() }
+  player.tab.visit("/")
+  player.tab.set_frame_rate(4)
+
+  // In a window of this shape, each of these buttons is over a stitch.
+  player.tab.resize(730, 950)
+  player.open(:reef)
+  wait(1s)
+  player.tap(at(0, 0))
+  for (opener, closer) in [
+    ("Relax the fabric", css("dialog button", text: "Keep surveying")),
+    ("Start afresh", css("dialog button", text: "Cancel")),
+    ("Start afresh", css("dialog button", text: "Unravel")),
+    ("Patterns", css(".book button", showing: "Rose petal")),
+  ] {
+    player.tab.click(opener)
+    wait(1s)
+    box = player.tab.bounding_box(closer)
+    place = Point { x: box.x + box.width / 2.0, y: box.y + box.height / 2.0 }
+    player.press_at(place, is_finger)
+    before = player.tab.screen()
+    wait(200ms)
+    player.press_at(place + Point { x: 2.0 }, is_finger)
+    expect player.tab.count(css("dialog")) == 0 and player.tab.screen() == before
+
+    // A press that's meant for the chart still counts, and so does a quick one after it.
+    wait(1s)
+    for _ in 0..2 {
+      pins = player.tab.texts(css(".pin-count b"))
+      player.press_at(place, is_finger)
+      expect player.tab.texts(css(".pin-count b")) != pins
+    }
+  }
 }
