@@ -6,6 +6,7 @@ import ./game
 import ./saves
 import ./survey
 import ./views/keys
+import ./views/pointer
 import ./views/book { PatternBook }
 import ./views/brief { Brief }
 import ./views/dock { Dock }
@@ -36,7 +37,7 @@ var is_book_open = false
 var is_help_open = false
 
 view Page() {
-  <main class="light">
+  <main class="light" on.pointerup={pointer.lift_elsewhere(event)}>
     <header>
       <h1>"The Crochet Surveyor"</h1>
       <button aria-label="How to play" on.click={@is_help_open = true}>

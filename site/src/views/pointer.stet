@@ -11,8 +11,28 @@ var pointers = gestures.Pointers.new()
 // Where the pointer went down, until it has moved far enough to be a drag.
 var pressed_at: Point? = none
 
+// The two halves of a double click or tap are at most this far apart.
+const double_press_milliseconds = 500.0
+const double_press_pixels = 30.0
+
+data Lift { in_window: Point, time: F64 }
+
+// The latest press that ended anywhere else on the page.
+var elsewhere: Lift? = none
+
+pub fn lift_elsewhere(event: PointerEvent) {
+  @elsewhere = Lift { in_window: in_window(event), time: event.time_stamp }
+}
+
+// If the first half of a double press closes a dialog, the second lands on the chart behind it.
+fn is_rest_of_double_press(event: PointerEvent) -> Bool {
+  @elsewhere is some(first)
+    and event.time_stamp - first.time <= double_press_milliseconds
+    and (in_window(event) - first.in_window).length() <= double_press_pixels
+}
+
 pub fn press(event: PointerEvent) {
-  if event.button != 0 { return }
+  if event.button != 0 or is_rest_of_double_press(event) { return }
   @pointers.press(event)
 
   // A second finger calls off what the first was doing.
@@ -28,6 +48,7 @@ pub fn move(event: PointerEvent) {
 }
 
 pub fn lift(event: PointerEvent) {
+  event.stop_propagation()  // The page would take it for a lift elsewhere.
   is_tap = @pointers.lift(event)
   @pressed_at = none
   if not is_tap { return game.finish_sketch() }
@@ -44,3 +65,5 @@ fn place_of(event: PointerEvent) -> Point {
   frame = Frame { width: event.width, height: event.height, rounds: game.pattern.rounds }
   frame.to_chart(Point { x: event.x, y: event.y })
 }
+
+fn in_window(event: PointerEvent) -> Point { Point { x: event.client_x, y: event.client_y } }
