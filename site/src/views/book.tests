@@ -66,3 +66,10 @@ test "a double click on a pattern opens it, and pins nothing" {
   expect player.tab.texts(css("h2")) == ["Find 1 ruffle"]
   expect player.tab.texts(css(".pin-count b")) == ["0 of 1"]
 }
+
+test "a loop that's waiting to be sent outlasts a look at another pattern" {
+  player = first_visit()
+  player.draw(ring(at(0, 0), 2.6))
+  for pattern in [Pattern.petal, :acorn] { player.open(pattern) }
+  expect player.headline() == "18 steps clockwise around 7 stitches"
+}
