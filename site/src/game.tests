@@ -161,3 +161,44 @@ test "a yes doesn't end or unravel a game that another tab began while the quest
     expect player.steps_left() == "204" and player.tab.is_visible("Relax the fabric")
   }
 }
+
+type Interruption = reload | reopen | look_elsewhere | other_tab | second_thoughts
+
+fn Player.interrupt(self, how: Interruption) {
+  match how {
+    :reload => @tab.reload()
+    :reopen => @open(:oyster)
+    :look_elsewhere => for pattern in [Pattern.acorn, :oyster] { @open(pattern) }
+    :other_tab => Player { tab: open_tab("/"), rounds: 3 }.type_keys("p p p p")
+    :second_thoughts => {
+      @tab.click("Start afresh")
+      @tab.click("Cancel")
+    }
+  }
+}
+
+// Each step is followed by the interruption, so a move that isn't saved at once shows up.
+test "all that the player has made is still there after any interruption" {
+  set_time_limit(300s)
+  how = each(Interruption.all)
+  player = known_oyster()
+  player.tab.set_reduced_motion(true)
+  for step in 0..5 {
+    match step {
+      0 => player.draw(ring(at(0, 0), 2.6))
+      1 => player.tap(at(4, 0))
+      2 => player.tab.click("Reverse")
+      3 => {
+        player.type_keys("enter")
+        player.tap(at(1, 1))
+        player.draw(ring(at(2, 0), 1.0))
+      }
+      else => player.tab.click("Clear")
+    }
+
+    before = player.tab.screen()
+    player.interrupt(how)
+    expect player.tab.screen() == before
+    wait(1s)
+  }
+}
