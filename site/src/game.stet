@@ -22,7 +22,7 @@ pub var survey = as_opened(@basket.value.latest)
 // was asked before then was about some other game.
 pub var openings = 0
 
-pub var draft = Draft.blank
+pub var draft = @opened.draft()
 
 // The line under the pointer. The draft is left alone until it's finished, in case it's abandoned.
 pub var sketch: Sketch? = none
@@ -59,6 +59,7 @@ pub live shown_reading: Reading? = @chosen.map(index => @survey.readings[index])
 fn new_game() -> SavedGame { SavedGame { seed: Random.below(1_000_000_000) } }
 fn saved_or_new(pattern: Pattern) -> SavedGame { @basket.value.games.get(pattern) else new_game() }
 fn as_opened(pattern: Pattern) -> Survey { @opened.restored(pattern) }
+fn as_saved() -> SavedGame { SavedGame.of(@survey, @opened.seed, @draft) }
 
 pub fn is_under_way(pattern: Pattern) -> Bool {
   @basket.value.games.get(pattern)?.is_under_way() else false
@@ -86,13 +87,13 @@ fn restore(pattern: Pattern, game: SavedGame) {
   @openings += 1
   @survey = as_opened(pattern)
   @chosen = none
-  clear_draft()
+  show_draft(game.draft())
 }
 
 // A tab that was asleep may not have heard of another's moves. Saving over those would give back
 // their steps, or a second try, so then this move is dropped and the tab catches up.
 fn save() {
-  (playing, game) = (@pattern, SavedGame.of(@survey, @opened.seed))
+  (playing, game) = (@pattern, as_saved())
   last_seen = copy @basket.value.games.get(playing)
   @basket.change(it => {
     it.latest = playing
@@ -106,14 +107,14 @@ fn save() {
 // If another tab has played on in this game, the next save here mustn't undo that.
 fn catch_up() {
   game = @basket.value.games.get(@pattern) else return
-  if game != SavedGame.of(@survey, @opened.seed) { restore(@pattern, game) }
+  if game != as_saved() { restore(@pattern, game) }
 }
 
 pub fn send_beetle() {
   if @sketch is not none { return }
   route = @draft.route() else return
   @survey.walk(route) catch _ { return }
-  clear_draft()
+  show_draft(:blank)
   @chosen = @survey.readings.size - 1
   @progress = if prefers_stillness() { 1.0 } else { 0.0 }
   save()
@@ -192,14 +193,19 @@ pub fn tap(stitch: Stitch) {
 pub fn finish() {
   @survey.finish()
   @chosen = none
-  clear_draft()
+  show_draft(:blank)
   save()
   (played, stars) = (@pattern, Verdict.on(@survey).stars())
   @best_stars.change(it => it[played] = max(it.get(played) else 0, stars))
 }
 
-// Anyone who has moved on to something else needn't wait for the beetle.
 fn set_draft(draft: Draft) {
+  show_draft(draft)
+  save()
+}
+
+// Anyone who has moved on to something else needn't wait for the beetle.
+fn show_draft(draft: Draft) {
   @progress = 1.0
   @draft = draft
   @sketch = none

@@ -2,6 +2,7 @@
 // done to the saved text, the survey that comes back keeps the rules.
 import json { Json }
 
+import ./draft { Draft }
 import ./fabric { Fabric }
 import ./grid { Corner, Stitch }
 import ./loops { Loop, is_closed, meets_itself }
@@ -13,6 +14,7 @@ pub data SavedGame {
   paths: List<List<Corner>> = [],
   marks: List<(Stitch, Mark)> = [],
   is_over: Bool = false,
+  waiting: List<Corner>? = none,  // A loop that has been drawn, but not yet sent.
 }
 
 // Each pattern has a game of its own, so looking at another one loses nothing.
@@ -21,10 +23,10 @@ pub data Workbasket { latest: Pattern = :acorn, games: Map<Pattern, SavedGame> =
 SavedGame is Json
 Workbasket is Json
 
-pub fn SavedGame.of(survey: Survey, seed: Int) -> SavedGame {
+pub fn SavedGame.of(survey: Survey, seed: Int, draft: Draft) -> SavedGame {
   paths = survey.readings.map(reading => reading.route.path)
   marks = survey.marks.map((stitch, mark) => (stitch, mark))
-  SavedGame { seed, paths, marks, is_over: survey.is_over }
+  SavedGame { seed, paths, marks, is_over: survey.is_over, waiting: draft.route()?.path }
 }
 
 spec fn can_be_walked(paths: [List<Corner>], pattern: Pattern) -> Bool {
@@ -82,16 +84,20 @@ pub fn SavedGame.restored(self, pattern: Pattern) -> Survey {
   survey
 }
 
+pub fn SavedGame.draft(self) -> Draft {
+  if @waiting is some(path) and not @is_over { Draft.along(path) } else { :blank }
+}
+
 pub fn SavedGame.is_under_way(self) -> Bool {
-  not @is_over and not (@paths.is_empty() and @marks.is_empty())
+  not @is_over and not (@paths.is_empty() and @marks.is_empty() and @waiting is none)
 }
 
 // Any survey comes back with the same hidden stitches, readings, steps and marks.
-pub proof fn a_game_is_restored_as_it_was(survey: Survey, seed: Int) {
+pub proof fn a_game_is_restored_as_it_was(survey: Survey, seed: Int, draft: Draft) {
   require identical(survey.secret(), Fabric.crocheted(survey.pattern(), seed))
-  claim SavedGame.of(survey, seed).restored(survey.pattern()) == survey
+  claim SavedGame.of(survey, seed, draft).restored(survey.pattern()) == survey
 
-  game = SavedGame.of(survey, seed)
+  game = SavedGame.of(survey, seed, draft)
   prove can_be_walked(game.paths, survey.pattern())
   prove can_be_placed(game.marks, survey.pattern())
   back = game.restored(survey.pattern())
@@ -100,6 +106,11 @@ pub proof fn a_game_is_restored_as_it_was(survey: Survey, seed: Int) {
   prove every i in 0..back.readings.size { back.readings[i].route == survey.readings[i].route }
   prove back.readings == survey.readings
   prove back.marks == survey.marks
+}
+
+pub proof fn a_waiting_loop_is_restored(survey: Survey, seed: Int, draft: Draft) {
+  claim SavedGame.of(survey, seed, draft).draft().route()
+    == if survey.is_over { none } else { draft.route() }
 }
 
 pub proof fn a_saved_game_reads_back(basket: Workbasket) {

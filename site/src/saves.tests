@@ -8,7 +8,8 @@ test "a game comes back from its saved text just as it was" (seed: Int, is_over:
   survey.set_mark(at(1, 1), Mark.pin(:ruffle))
   survey.set_mark(at(2, 0), Mark.cross)
   if is_over { survey.finish() }
-  expect json.decode<SavedGame>(json.encode(SavedGame.of(survey, seed))).restored(:oyster) == survey
+  expect json.decode<SavedGame>(json.encode(SavedGame.of(survey, seed, :blank))).restored(:oyster)
+    == survey
 }
 
 test "moves that break the rules are dropped" {
@@ -28,4 +29,9 @@ test "any saved game can be opened and judged, even with loops far off the chart
   survey = SavedGame { ..game, paths }.restored(pattern)
   expect survey.readings.size >= 3 and survey.is_over == game.is_over
   expect deduce(pattern, survey.readings).arrangements >= 1
+}
+
+test "a game that was saved before loops were kept waiting still opens" {
+  game = json.decode<SavedGame>(`{"seed":3,"paths":[],"marks":[],"is_over":false}`)
+  expect game == SavedGame { seed: 3 } and game.draft() == :blank
 }
