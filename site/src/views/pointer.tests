@@ -138,3 +138,11 @@ test "the rest of a double press that closes a dialog never reaches the chart be
     }
   }
 }
+
+test "a new line isn't blamed for a tap that was turned down" {
+  player = first_visit()
+  player.draw(ring(at(0, 0), 2.6))
+  player.tap(at(0, 0))
+  player.drag(ring(at(2, 0), 1.0))
+  expect player.detail() == "Let go to close the loop."
+}
