@@ -1,7 +1,7 @@
 import test_tabs { TestColor, css, open_blank_tab, wait }
 
 import ../helpers { at }
-import ../playing { Player, figure_of_eight, first_visit, line_through, ring }
+import ../playing { Player, figure_of_eight, first_visit, known_oyster, line_through, ring }
 
 with test_tabs
 
@@ -145,4 +145,28 @@ test "a new line isn't blamed for a tap that was turned down" {
   player.tap(at(0, 0))
   player.drag(ring(at(2, 0), 1.0))
   expect player.detail() == "Let go to close the loop."
+}
+
+test "once the loop has changed in any way, a refused tap has left no trace" {
+  set_time_limit(240s)
+  change = each(0..5)
+  screens = [false, true].map(is_refused => {
+    player = known_oyster()
+    player.draw(ring(at(0, 0), 2.6))
+    if is_refused { player.tap(at(0, 0)) }
+    expect player.tab.count(css(".dock .trouble")) == Int(is_refused)
+    match change {
+      0 => player.tap(at(4, 0))
+      1 => player.type_keys("r")
+      2 => player.type_keys("escape space")
+      3 => player.draw(ring(at(2, 0), 1.0))
+      else => player.drag(ring(at(2, 0), 1.0))
+    }
+
+    screen = player.tab.screen()
+    player.tab.close()
+    screen
+  })
+
+  expect screens[0] == screens[1]
 }
