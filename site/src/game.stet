@@ -144,6 +144,7 @@ pub fn choose(index: Int) {
 pub fn begin_sketch(start: Point) {
   @progress = 1.0
   @chosen = none
+  @would_split = false
   @sketch = Sketch(@pattern.rounds, start)
 }
 
