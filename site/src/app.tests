@@ -37,3 +37,10 @@ test "nothing that's clicked or typed makes the page panic" {
   tab.run_random_steps(60)
   expect tab.count(css("canvas")) == 1
 }
+
+test "a question's title is clear of its text" {
+  tab = open_tab("/")
+  tab.click("Relax the fabric")
+  wait(1s)
+  expect not tab.bounding_box(css("dialog h2")).overlaps(tab.bounding_box(css("dialog p")))
+}
