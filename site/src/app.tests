@@ -44,3 +44,21 @@ test "a question's title is clear of its text" {
   wait(1s)
   expect not tab.bounding_box(css("dialog h2")).overlaps(tab.bounding_box(css("dialog p")))
 }
+
+test "no words or buttons overlap in any dialog, on a desktop or a phone" {
+  set_time_limit(120s)
+  (width, height) = each((1280, 800), (340, 700))
+  tab = open_tab("/")
+  tab.set_frame_rate(4)
+  tab.resize(width, height)
+  tab.press_in(css("canvas"), "p")
+  tab.press_in(css("canvas"), "p")
+  for opener in ["How to play", "Patterns", "Start afresh", "Relax the fabric"] {
+    tab.click(opener)
+    wait(1s)
+    boxes = tab.bounding_boxes(css("dialog :is(h2, p, figcaption, ol > li, summary, button)"))
+    expect boxes.size >= 4
+    for i, box in boxes { expect not boxes[..i].any(other => other.overlaps(box)) }
+    tab.press("escape")
+  }
+}
