@@ -211,7 +211,8 @@ canvas.relaxed { cursor: grab }
 
 dialog { color: var(--ink); background: var(--paper) }
 dialog > header { display: flex; align-items: center; justify-content: space-between }
-dialog h2 { margin: 0; font: 700 1.5rem var(--font-heading) }
+dialog h2 { font: 700 1.5rem var(--font-heading) }
+dialog > header h2 { margin: 0 }
 
 .help { width: 40rem }
 .help ol { display: grid; gap: 0.4rem; padding-left: 1.3rem }
