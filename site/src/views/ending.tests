@@ -1,3 +1,4 @@
+import json
 import test_tabs { css, wait }
 
 import ../grid { Stitch }
@@ -5,7 +6,7 @@ import ../helpers { at }
 import ../loops { Loop }
 import ../plane { Point, middle_of }
 import ../playing { Player, known_oyster, resuming, ring }
-import ../saves { SavedGame }
+import ../saves { SavedGame, Workbasket }
 
 with test_tabs
 
@@ -68,4 +69,39 @@ test "a wrong pin loses, and the flattened fabric shows where the stitches were"
   expect blue.b > 2 * blue.r and red.r > 2 * red.b
   wrong_pin = player.color_at(middle_of(at(4, 0)) + Point { y: -0.26 })
   expect wrong_pin.r > 2 * wrong_pin.b
+}
+
+// The seed is all that decides where a pattern's stitches are hidden.
+fn Player.seed(self) -> Int {
+  basket = json.decode<Workbasket>(@tab.stored(:local, "workbasket") else panic("nothing is saved"))
+  basket.games.get(basket.latest)?.seed else panic("the open game isn't saved")
+}
+
+test "a fabric that has been seen is never dealt again" {
+  set_time_limit(120s)
+  player = known_oyster()
+  var seen: List<Int> = [player.seed()]
+  for way_on in ["Play again", "Start afresh", "Next pattern", "Play again"] {
+    for control in ["Relax the fabric", "Give up", way_on] {
+      wait(1s)
+      player.tab.click(control)
+    }
+
+    expect player.tab.is_visible("Relax the fabric") and not seen.has(player.seed())
+    seen.push(player.seed())
+  }
+}
+
+test "the next pattern is taken up where it was left, unless it's over" {
+  set_time_limit(120s)
+  is_over = each(false, true)
+  player = resuming(:pod, SavedGame { seed: 5, paths: [Loop.round(cup).path], is_over })
+  player.open(:oyster)
+  for control in ["Relax the fabric", "Give up", "Next pattern"] {
+    wait(1s)
+    player.tab.click(control)
+  }
+
+  expect player.tab.texts(css("h2")) == ["Find 2 cups"] and (player.seed() != 5) == is_over
+  expect player.steps_left() == if is_over { "300" } else { "294" }
 }

@@ -38,3 +38,15 @@ test "Escape abandons a line that's being drawn, and Enter sends nothing meanwhi
   player.tab.pointer_up()
   expect player.headline() == "Drag a loop around some stitches" and player.steps_left() == "210"
 }
+
+test "no key but Enter sends the beetle" {
+  set_time_limit(120s)
+  expect commands.filter(command => command.id == :send).map(command => command.keys) == ["enter"]
+  player = known_oyster()
+  player.draw(ring(at(0, 0), 1.0))
+  for command in commands.filter(command => command.id != :send) {
+    if not player.tab.is_visible("Send the beetle") { player.draw(ring(at(0, 0), 1.0)) }
+    player.type_keys(command.keys)
+    expect player.steps_left() == "210"
+  }
+}
