@@ -73,6 +73,10 @@ pub fn Player.headline(self) -> Text { @tab.texts(css(".dock p"))[0] }
 pub fn Player.detail(self) -> Text { @tab.texts(css(".dock p"))[1] }
 pub fn Player.steps_left(self) -> Text { @tab.texts(css("#steps-left"))[0] }
 
+pub fn Player.saved_text(self) -> Text {
+  @tab.stored(:local, "workbasket") else panic("nothing is saved")
+}
+
 // A rough clockwise circle. A radius of 1 takes in one stitch, and 2.6 takes in its neighbors too.
 pub fn ring(stitch: Stitch, radius: F64) -> List<Point> {
   List.filled_by(6, i => middle_of(stitch) + Point.at_angle(F64(i * 60 + 3).to_radians()) * radius)

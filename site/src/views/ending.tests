@@ -73,7 +73,7 @@ test "a wrong pin loses, and the flattened fabric shows where the stitches were"
 
 // The seed is all that decides where a pattern's stitches are hidden.
 fn Player.seed(self) -> Int {
-  basket = json.decode<Workbasket>(@tab.stored(:local, "workbasket") else panic("nothing is saved"))
+  basket = json.decode<Workbasket>(@saved_text())
   basket.games.get(basket.latest)?.seed else panic("the open game isn't saved")
 }
 

@@ -124,17 +124,18 @@ test "the rest of a double press that closes a dialog never reaches the chart be
     box = player.tab.bounding_box(closer)
     place = Point { x: box.x + box.width / 2.0, y: box.y + box.height / 2.0 }
     player.press_at(place, is_finger)
-    before = player.tab.screen()
+    (shown, marked) = (player.tab.screen(), player.saved_text())
     wait(200ms)
     player.press_at(place + Point { x: 2.0 }, is_finger)
-    expect player.tab.count(css("dialog")) == 0 and player.tab.screen() == before
+    expect player.tab.count(css("dialog")) == 0 and player.tab.screen() == shown
+    expect player.saved_text() == marked
 
     // A press that's meant for the chart still counts, and so does a quick one after it.
     wait(1s)
     for _ in 0..2 {
-      pins = player.tab.texts(css(".pin-count b"))
+      saved = player.saved_text()
       player.press_at(place, is_finger)
-      expect player.tab.texts(css(".pin-count b")) != pins
+      expect player.saved_text() != saved
     }
   }
 }
