@@ -3,6 +3,7 @@ import widgets/dialog
 
 import ./fabric
 import ./game
+import ./hidden
 import ./saves
 import ./survey
 import ./views/keys
@@ -25,6 +26,12 @@ claim never uses game.send_beetle except [dock.SendButton, keys.press]
 claim never uses saves.SavedGame.restored except [game.as_opened]
 claim never uses survey.Survey.of except [saves.SavedGame.restored]
 claim never uses fabric.Fabric.crocheted except [saves.SavedGame.restored]
+
+// Nothing looks at the hidden stitches but a walk that's paid for, and a survey that's over. That
+// goes for the survey's own methods too.
+claim never uses hidden.Hidden.turn except [survey.Survey.walk]
+claim never uses hidden.Hidden.uncovered except [survey.Survey.revealed]
+claim never uses hidden.Hidden.of except [survey.Survey.of]
 
 // The one try isn't spent on the wrong number of pins without a warning.
 claim never uses survey.Survey.finish except [game.finish, saves.SavedGame.restored]

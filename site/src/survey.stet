@@ -3,6 +3,7 @@ import json { Json }
 
 import ./fabric { Fabric }
 import ./grid { Stitch }
+import ./hidden { Hidden }
 import ./loops { Loop }
 import ./patterns { Kind, Pattern }
 
@@ -16,47 +17,47 @@ pub data Reading { route: Loop, turn: Int }
 pub type Mark = pin(Kind) | cross
 Mark is Json
 
-// `fabric` is private, so the page learns about it only from readings until the survey is over.
+// The page learns about the fabric only from readings, until the survey is over.
 pub type Survey {
-  fabric: Fabric,
+  hidden: Hidden,
   pub readonly readings: List<Reading> = [],
   pub readonly marks: Map<Stitch, Mark> = Map(),
   pub readonly is_over: Bool = false,
 }
   // What's hidden is what the pattern says, and is on the chart, where the player can reach it.
-  claim @fabric.follows_pattern()
+  claim @secret().follows_pattern()
   // The beetle never walks further than the pattern allows.
-  claim @readings.sum(reading => reading.route.length()) <= @fabric.pattern.steps
+  claim @readings.sum(reading => reading.route.length()) <= @secret().pattern.steps
   // Every reading in the notebook is true of the fabric.
   claim every reading in @readings {
-    reading.turn == reading.route.direction() * @fabric.distortion_inside(reading.route)
+    reading.turn == reading.route.direction() * @secret().distortion_inside(reading.route)
   }
-  claim every stitch, _ in @marks { stitch.round() <= @fabric.pattern.rounds }
+  claim every stitch, _ in @marks { stitch.round() <= @secret().pattern.rounds }
   // No move shifts the hidden stitches, and there's no second try.
   claim every method {
-    identical(@fabric, old @fabric) and if old @is_over { identical(self, old self) }
+    identical(@hidden, old @hidden) and if old @is_over { identical(self, old self) }
   }
   // Nothing but a walk spends steps, or gives them back.
   claim every method except [walk] { @readings == old @readings }
 
 // What's hidden. Only a claim can call this.
-pub spec fn Survey.secret(self) -> Fabric { @fabric }
+pub spec fn Survey.secret(self) -> Fabric { @hidden.secret() }
 
 pub fn Survey.of(fabric: Fabric) -> Survey {
   proved require fabric.follows_pattern()
 
-  Survey { fabric }
+  Survey { hidden: Hidden.of(fabric) }
 }
 
-pub fn Survey.pattern(self) -> Pattern { @fabric.pattern }
+pub fn Survey.pattern(self) -> Pattern { @hidden.pattern() }
 
 pub fn Survey.steps_walked(self) -> Int { @readings.sum(reading => reading.route.length()) }
 
 pub fn Survey.steps_left(self) -> Int {
   claim result >= 0
-  claim result == @fabric.pattern.steps - @readings.sum(reading => reading.route.path.size - 1)
+  claim result == @secret().pattern.steps - @readings.sum(reading => reading.route.path.size - 1)
 
-  @fabric.pattern.steps - @steps_walked()
+  @pattern().steps - @steps_walked()
 }
 
 // Sends the beetle round the loop, and writes down how far its arrow turned.
@@ -65,19 +66,19 @@ pub fn Survey.walk(edit self, route: Loop) {
   claim if fails { identical(self, old self) }
   claim if succeeds { @steps_left() == old @steps_left() - route.length() }
   claim if succeeds {
-    @readings == old @readings + [Reading { route, turn: @fabric.turn(route) }]
+    @readings == old @readings + [Reading { route, turn: @secret().turn(route) }]
   }
 
   claim identical(self, Survey { ..old self, readings: @readings })
 
   if @is_over { fail Objection.survey_over }
   if route.length() > @steps_left() { fail Objection.too_long }
-  @readings.push(Reading { route, turn: @fabric.turn(route) })
+  @readings.push(Reading { route, turn: @hidden.turn(route) })
 }
 
 // Marks are free, but they're fixed once the answer has been seen.
 pub fn Survey.set_mark(edit self, stitch: Stitch, mark: Mark?) {
-  require stitch.round() <= @fabric.pattern.rounds
+  require stitch.round() <= @pattern().rounds
   claim if old @is_over { identical(self, old self) } else { @marks.get(stitch) == mark }
   claim every other: Stitch {
     other == stitch or @marks.get(other) == old @marks.get(other)
@@ -109,7 +110,7 @@ pub fn Survey.pins_of(self, kind: Kind) -> Int { @marks.count((_, mark) => mark 
 pub fn Survey.is_fully_pinned(self) -> Bool {
   spec cups = @marks.values().count(mark => mark == :pin(:cup))
   spec ruffles = @marks.values().count(mark => mark == :pin(:ruffle))
-  claim result == (cups == @fabric.pattern.cups and ruffles == @fabric.pattern.ruffles)
+  claim result == (cups == @secret().pattern.cups and ruffles == @secret().pattern.ruffles)
 
   Kind.all.all(kind => @pins_of(kind) == @pattern().count_of(kind))
 }
@@ -131,23 +132,23 @@ pub fn Survey.finish(edit self) {
 }
 
 pub fn Survey.revealed(self) -> Fabric? {
-  claim result == if @is_over { some(@fabric) } else { none }
+  claim result == if @is_over { some(@secret()) } else { none }
 
-  if @is_over { @fabric } else { none }
+  if @is_over { @hidden.uncovered() } else { none }
 }
 
 // Pinning every stitch mustn't win, so a pin on a regular one counts against the player too.
 pub fn Survey.is_won(self) -> Bool {
   claim result
-    == (@is_over and every stitch: Stitch { @pin_at(stitch) == @fabric.irregular.get(stitch) })
+    == (@is_over and every stitch: Stitch { @pin_at(stitch) == @secret().irregular.get(stitch) })
 
-  @is_over
-    and @fabric.irregular.all((stitch, kind) => @pin_at(stitch) == kind)
-    and @marks.all((stitch, _) => @pin_at(stitch) == @fabric.irregular.get(stitch))
+  fabric = @revealed() else return false
+  fabric.irregular.all((stitch, kind) => @pin_at(stitch) == kind)
+    and @marks.all((stitch, _) => @pin_at(stitch) == fabric.irregular.get(stitch))
 }
 
 // Until it's over, two surveys with the same notebook and marks answer every question alike,
-// wherever their stitches are hidden. A new public method belongs in this list.
+// wherever their stitches are hidden.
 pub proof fn gives_nothing_away(
   a: Survey,
   b: Survey,
@@ -169,7 +170,7 @@ pub proof fn a_winner_is_fully_pinned(survey: Survey) {
   claim if survey.is_won() { survey.is_fully_pinned() }
 
   if survey.is_won() {
-    as_many_pins(survey.marks, survey.fabric.irregular, :cup)
-    as_many_pins(survey.marks, survey.fabric.irregular, :ruffle)
+    as_many_pins(survey.marks, survey.secret().irregular, :cup)
+    as_many_pins(survey.marks, survey.secret().irregular, :ruffle)
   }
 }
