@@ -12,6 +12,17 @@ It's written in Stet, whose pages are experimental. It has been tried only in Ch
     stet prove
     stet release        # writes the site to site/dist
 
+## Questions for the owner
+
+- **Should relaxing always ask first?** Once the pins are in, one press spends the only try, even if
+  the notebook contradicts them. That button also takes the place of "Send the beetle", so a second
+  click that comes over half a second later ends the game. Asking would cost every game a click.
+- **Should every game be solvable without a guess?** A simulated player ran out of steps before it
+  was sure in 3 of 480 games, all on the orchid and the reef. Longer allowances would make that rarer.
+- **Does it matter that a player can cheat?** The seed is in the browser's storage. And if that's
+  full, the page warns and plays on, so a reload gives back steps or a second try. It could stop
+  instead, but hiding the seed would take a server.
+
 ## How to play
 
 1. **Drag a loop** around some stitches. It snaps to the grooves between them, and each groove costs
@@ -24,8 +35,9 @@ It's written in Stet, whose pages are experimental. It has been tried only in Ch
 4. **Relax the fabric.** You get one try, with a star for being right, a second for being sure, and a
    third for keeping to par as well. Drag the piece to turn it over.
 
-There are eight patterns, and each hides its stitches in new places every time. Each pattern's game
-and best stars are kept in the browser. "How to play" on the page lists the keys.
+There are eight patterns, and each hides its stitches in new places every time. Each pattern's game,
+with any loop that's waiting, and its best stars are kept in the browser. "How to play" on the page
+lists the keys.
 
 ## The rules
 
@@ -54,10 +66,11 @@ These are **proved**, for every loop, fabric and survey, of each call that retur
   ruffle, on every pattern and after any readings.
 - A win earns one star, a second just when that count is 1, and a third just when it's within par as
   well. The second is never earned while another way of hiding the stitches fits the readings.
-- Until it's over, a survey answers the page's questions alike wherever its stitches are hidden, if
-  the readings and marks are the same. The proof lists those questions, so a new one has to be added.
+- Until it's over, a survey answers each question that it has today alike wherever its stitches are
+  hidden, if the readings and marks are the same.
 - A survey that's saved with its seed comes back with the same hidden stitches, readings, steps and
-  marks, and is over just if it was. The saved text reads back as it was written.
+  marks, and is over just if it was. So does a waiting loop, unless the survey is over. The saved text
+  reads back as it was written.
 
 These are **proved or checked by the compiler for the whole page**, including any handler that's added
 later. They're at the top of `site/src/app.stet`, and rest on Stet's experimental model of a page.
@@ -65,6 +78,9 @@ later. They're at the top of `site/src/app.stet`, and rest on Stet's experimenta
 - A walk is made only by sending the beetle, or by playing a saved game again. Only the Send button
   and the chart's key handler can send it.
 - A survey and its hidden stitches are made only by opening a game.
+- Only a walk can measure a survey's fabric, and only `Survey.revealed` can uncover it, which it does
+  just when the survey is over. This doesn't stop a new method in `hidden.stet`, or code in
+  `survey.stet` that makes a finished copy of a survey in order to look.
 - The fabric is relaxed only once the pins have been found to be in, or the player has said yes to
   a question. A game that was saved as over is opened relaxed.
 
@@ -73,7 +89,7 @@ It's **checked at run time** that a mark is put on the chart, and not off it.
 These are **only tested**:
 
 - That a direction of 1 is clockwise on the screen, and that a line drawn by hand becomes the loop
-  that it looks like.
+  that it looks like, while a straight one or a slipped tap doesn't.
 - That every stitch of every chart can be tapped, circled by hand and reached with the arrow keys.
 - That a tap is turned down just when it would split the loop or make a hole.
 - That the turn agrees with an arrow that's really carried over the curved cloth, by adding up the
@@ -84,8 +100,8 @@ These are **only tested**:
   two pieces that read alike, and at six moments the test compares all the text, the classes and
   styles outside the small drawings, and seven pixels of every stitch. The seed is in the browser's
   storage, so someone who looks there can work the answer out.
-- That Enter is the only key that sends the beetle, that each move is saved with the right seed, and
-  that two tabs keep to one game.
+- That Enter is the only key that sends the beetle, that each move is saved with the right seed, that
+  a new game gets a new seed, and that two tabs keep to one game.
 - That the allowances are fair. A simulated player is sure of the answer in time in at least 8 of 10
   games on each pattern, so an unlucky game can still come down to a guess.
 - The relaxing, the keeping of best stars, and all else that the page shows and does.
@@ -94,11 +110,14 @@ These are **only tested**:
 
 - Clockwise is positive, for the walk and for the arrow.
 - A loop that touches itself counts as crossing, since it would have to use a groove twice.
+- A drawn line has to take in about a thirteenth of a stitch's area to count as a loop.
+- The second half of a double press that began off the chart, as in a dialog, doesn't reach the chart.
 - The arrow is shown turning evenly along the walk, so that watching it gives nothing away.
 - In three patterns each irregular stitch is two short or two over. The jester's hat makes a full turn.
 - The outer round is a border, and is always regular.
-- Tabs share each pattern's game. If one has missed another's moves, its own next move is dropped and
-  it catches up. A yes to "Give up" or "Unravel" does nothing if another tab has played meanwhile.
+- Tabs share each pattern's game and its waiting loop. If one has missed another's moves, its own next
+  move is dropped and it catches up. A yes to "Give up" or "Unravel" does nothing if another tab has
+  played meanwhile.
 - The relaxed piece keeps the chart's stitches, and resizes them until the angles around each one are
   true. So stitches swell near a cup, which real ones don't. Nothing stops the cloth from passing
   through itself.
@@ -109,7 +128,7 @@ All of it is in `site/src`.
 
 | | |
 |-|-|
-| The rules | `grid`, `loops`, `patterns`, `fabric`, `survey`, `deduction`, `verdict` and `saves` |
+| The rules | `grid`, `loops`, `patterns`, `fabric`, `hidden`, `survey`, `deduction`, `verdict` and `saves` |
 | The longer proofs | `proofs/` |
 | Drawing a loop | `plane`, `sketch` and `draft` |
 | The real shape | `cloth`, `drape` and `space` |
