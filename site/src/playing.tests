@@ -48,6 +48,25 @@ pub fn Player.draw(self, line: [Point]) {
 
 pub fn Player.tap(self, stitch: Stitch) { @draw([middle_of(stitch)]) }
 
+pub fn Player.place_in_window(self, target: Str) -> Point {
+  box = @tab.bounding_box(target)
+  Point { x: box.x + box.width / 2.0, y: box.y + box.height / 2.0 }
+}
+
+// Presses with the mouse or a finger, on whatever is at this place in the window.
+pub fn Player.press_at(self, place: Point, is_finger: Bool) {
+  top = css(if @tab.count(css("dialog")) > 0 { "dialog" } else { "main" })
+  box = @tab.bounding_box(top)
+  if is_finger {
+    @tab.finger_down(top, place.x - box.x, place.y - box.y)
+    @tab.finger_up()
+  } else {
+    @tab.point_at(top, place.x - box.x, place.y - box.y)
+    @tab.pointer_down()
+    @tab.pointer_up()
+  }
+}
+
 pub fn Player.walk(self, line: [Point]) {
   @draw(line)
   @tab.click("Send the beetle")

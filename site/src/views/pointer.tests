@@ -86,20 +86,6 @@ test "nor does one that slips across the middle of its stitch" {
   expect player.headline() == "18 steps clockwise around 7 stitches"
 }
 
-// Presses with the mouse or a finger, on whatever is at this place in the window.
-fn Player.press_at(self, place: Point, is_finger: Bool) {
-  top = css(if @tab.count(css("dialog")) > 0 { "dialog" } else { "main" })
-  box = @tab.bounding_box(top)
-  if is_finger {
-    @tab.finger_down(top, place.x - box.x, place.y - box.y)
-    @tab.finger_up()
-  } else {
-    @tab.point_at(top, place.x - box.x, place.y - box.y)
-    @tab.pointer_down()
-    @tab.pointer_up()
-  }
-}
-
 test "the rest of a double press that closes a dialog never reaches the chart behind it" {
   set_time_limit(240s)
   player = Player { tab: open_blank_tab(), rounds: 2 }
@@ -121,8 +107,7 @@ test "the rest of a double press that closes a dialog never reaches the chart be
   ] {
     player.tab.click(opener)
     wait(1s)
-    box = player.tab.bounding_box(closer)
-    place = Point { x: box.x + box.width / 2.0, y: box.y + box.height / 2.0 }
+    place = player.place_in_window(closer)
     player.press_at(place, is_finger)
     (shown, marked) = (player.tab.screen(), player.saved_text())
     wait(200ms)
