@@ -4,6 +4,7 @@ import widgets/dialog
 import ./fabric
 import ./game
 import ./hidden
+import ./risk
 import ./saves
 import ./survey
 import ./views/keys
@@ -33,12 +34,10 @@ claim never uses hidden.Hidden.turn except [survey.Survey.walk]
 claim never uses hidden.Hidden.uncovered except [survey.Survey.revealed]
 claim never uses hidden.Hidden.of except [survey.Survey.of]
 
-// The one try isn't spent on the wrong number of pins without a warning.
+// The one try isn't spent without a yes, unless the notebook proves the pins right.
 claim never uses survey.Survey.finish except [game.finish, saves.SavedGame.restored]
 
-claim before game.finish() {
-  survey.Survey.is_fully_pinned returned true or dialog.confirm returned true
-}
+claim before game.finish() { risk.Risk.of returned none or dialog.confirm returned true }
 
 var is_book_open = false
 var is_help_open = false

@@ -81,3 +81,14 @@ pub proof fn a_stitch_can_be_read_by_itself(fabric: Fabric, stitch: Stitch) {
     sum_bounds(keys, other => fabric.share(ring, other), 0, 0)
   }
 }
+
+// It doesn't matter in what order the irregular stitches are listed.
+pub proof fn equal_fabrics_read_alike(a: Fabric, b: Fabric, route: Loop) {
+  require a == b
+  claim a.distortion_inside(route) == b.distortion_inside(route)
+
+  permutation_of_equal_maps(a.irregular, b.irregular)
+  prove is_permutation(a.irregular.keys(), b.irregular.keys())
+  permutation_sum(a.irregular.keys(), b.irregular.keys(), stitch => a.share(route, stitch))
+  sum_same(b.irregular.keys(), stitch => a.share(route, stitch), stitch => b.share(route, stitch))
+}

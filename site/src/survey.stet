@@ -115,14 +115,22 @@ pub fn Survey.is_fully_pinned(self) -> Bool {
   Kind.all.all(kind => @pins_of(kind) == @pattern().count_of(kind))
 }
 
-// Whether the arrow would have turned as it did, if the pins were right.
-pub fn Survey.pins_explain(self, reading: Reading) -> Bool {
+// The fabric as it would be if the pins were right.
+pub fn Survey.as_pinned(self) -> Fabric {
+  claim result.pattern == @pattern()
+  claim every stitch: Stitch { result.irregular.get(stitch) == @pin_at(stitch) }
+
   var supposed = Fabric { pattern: @pattern(), irregular: Map() }
   for stitch, mark in @marks {
     if mark is :pin(kind) { supposed.irregular[stitch] = kind }
   }
 
-  supposed.turn(reading.route) == reading.turn
+  supposed
+}
+
+// Whether the arrow would have turned as it did, if the pins were right.
+pub fn Survey.pins_explain(self, reading: Reading) -> Bool {
+  @as_pinned().turn(reading.route) == reading.turn
 }
 
 pub fn Survey.finish(edit self) {
@@ -173,4 +181,12 @@ pub proof fn a_winner_is_fully_pinned(survey: Survey) {
     as_many_pins(survey.marks, survey.secret().irregular, :cup)
     as_many_pins(survey.marks, survey.secret().irregular, :ruffle)
   }
+}
+
+// With the right number of pins, they're one of the ways that the stitches could be hidden.
+pub proof fn full_pins_follow_the_pattern(survey: Survey) {
+  claim if survey.is_fully_pinned() { survey.as_pinned().follows_pattern() }
+
+  as_many_pins(survey.marks, survey.as_pinned().irregular, :cup)
+  as_many_pins(survey.marks, survey.as_pinned().irregular, :ruffle)
 }
