@@ -14,9 +14,6 @@ It's written in Stet, whose pages are experimental. It has been tried only in Ch
 
 ## Questions for the owner
 
-- **Should relaxing always ask first?** Once the pins are in, one press spends the only try, even if
-  the notebook contradicts them. That button also takes the place of "Send the beetle", so a second
-  click that comes over half a second later ends the game. Asking would cost every game a click.
 - **Should every game be solvable without a guess?** A simulated player ran out of steps before it
   was sure in 3 of 480 games, all on the orchid and the reef. Longer allowances would make that rarer.
 - **Does it matter that a player can cheat?** The seed is in the browser's storage. And if that's
@@ -33,7 +30,8 @@ It's written in Stet, whose pages are experimental. It has been tried only in Ch
 3. **Tap a stitch to pin it,** when there's no loop waiting. Tap again for the other kind of pin, a
    cross or nothing.
 4. **Relax the fabric.** You get one try, with a star for being right, a second for being sure, and a
-   third for keeping to par as well. Drag the piece to turn it over.
+   third for keeping to par as well. It waits until the beetle is back, and asks first unless the
+   notebook proves your pins right. Drag the piece to turn it over.
 
 There are eight patterns, and each hides its stitches in new places every time. Each pattern's game,
 with any loop that's waiting, and its best stars are kept in the browser. "How to play" on the page
@@ -66,6 +64,10 @@ These are **proved**, for every loop, fabric and survey, of each call that retur
   ruffle, on every pattern and after any readings.
 - A win earns one star, a second just when that count is 1, and a third just when it's within par as
   well. The second is never earned while another way of hiding the stitches fits the readings.
+- Relaxing has a risk just when the number of pins is wrong, or else they don't explain some readings,
+  or else more than one arrangement fits, and the risk's figures are right. In the first two cases the
+  pins can't win, and in the third a win earns one star. With no risk, they win at least two. The risk
+  is the same wherever the stitches are hidden, if the readings and marks are the same.
 - Until it's over, a survey answers each question that it has today alike wherever its stitches are
   hidden, if the readings and marks are the same.
 - A survey that's saved with its seed comes back with the same hidden stitches, readings, steps and
@@ -81,8 +83,8 @@ later. They're at the top of `site/src/app.stet`, and rest on Stet's experimenta
 - Only a walk can measure a survey's fabric, and only `Survey.revealed` can uncover it, which it does
   just when the survey is over. This doesn't stop a new method in `hidden.stet`, or code in
   `survey.stet` that makes a finished copy of a survey in order to look.
-- The fabric is relaxed only once the pins have been found to be in, or the player has said yes to
-  a question. A game that was saved as over is opened relaxed.
+- The fabric is relaxed only once a survey has been found to have no risk, or the player has said yes
+  to a question. A game that was saved as over is opened relaxed.
 
 It's **checked at run time** that a mark is put on the chart, and not off it.
 
@@ -102,6 +104,8 @@ These are **only tested**:
   storage, so someone who looks there can work the answer out.
 - That Enter is the only key that sends the beetle, that each move is saved with the right seed, that
   a new game gets a new seed, and that two tabs keep to one game.
+- That the fabric can't be relaxed while the beetle walks, that the question puts the open game's risk
+  into the right words, and that declining changes nothing.
 - That the allowances are fair. A simulated player is sure of the answer in time in at least 8 of 10
   games on each pattern, so an unlucky game can still come down to a guess.
 - The relaxing, the keeping of best stars, and all else that the page shows and does.
@@ -128,7 +132,7 @@ All of it is in `site/src`.
 
 | | |
 |-|-|
-| The rules | `grid`, `loops`, `patterns`, `fabric`, `hidden`, `survey`, `deduction`, `verdict` and `saves` |
+| The rules | `grid`, `loops`, `patterns`, `fabric`, `hidden`, `survey`, `deduction`, `verdict`, `risk` and `saves` |
 | The longer proofs | `proofs/` |
 | Drawing a loop | `plane`, `sketch` and `draft` |
 | The real shape | `cloth`, `drape` and `space` |

@@ -2,6 +2,7 @@
 import ./deduction { surplus_of_cups }
 import ./loops { Loop }
 import ./patterns { Kind, Pattern }
+import ./risk { Risk }
 import ./survey { Reading, Survey }
 import ./verdict { Verdict }
 
@@ -55,6 +56,18 @@ pub fn finding_words(pattern: Pattern, reading: Reading) -> Text {
     (0, true) => "Nothing inside, or they cancel"
     (_, false) => "{count_words(count, more)} inside"
     (_, true) => "{count.with_noun("more {more.name}", "more {more.name}s")} than {fewer.name}s"
+  }
+}
+
+pub fn risk_words(risk: Risk) -> Text {
+  match risk {
+    :miscounted =>
+      "Your pins don't match the number of hidden stitches, so you can't win this piece."
+    :unexplained(count) =>
+      "Your pins don't explain {count.with_noun("reading", "readings")}, so they can't win."
+    :guess(count, steps) =>
+      "{count.with_commas()} arrangements still fit, so a right guess earns only one star. "
+        + "You have {steps} steps left."
   }
 }
 

@@ -5,7 +5,10 @@ import widgets/dialog
 import ../game
 import ../hints
 import ../loops { Loop }
-import ../words { dye_words, finding_words, goal_words, route_words, turn_words, verdict_words }
+import ../risk { Risk }
+import ../words {
+  dye_words, finding_words, goal_words, risk_words, route_words, turn_words, verdict_words,
+}
 import ./ending { EndingActions }
 
 data Prompt { headline: Text, detail: Text = "", is_trouble: Bool = false }
@@ -122,22 +125,32 @@ view SendButton() {
   </button>
 }
 
+// It takes the place of the Send button, so it waits for the beetle. Until then, its question would
+// also give away the reading.
 view RelaxButton() {
-  <button class.primary={game.survey.is_fully_pinned()} on.click={await ask_to_finish()}>
+  <button
+    class.primary={game.survey.is_fully_pinned()}
+    disabled={game.is_walking}
+    on.click={await ask_to_finish()}
+  >
     <Icon name={icons.sparkles}/>"Relax the fabric"
   </button>
 }
 
 fn ask_to_finish() {
-  detail = "Your pins don't match the number of hidden stitches, so you can't win this piece."
   opening = game.openings
-  if game.survey.is_fully_pinned()
-      or await dialog.confirm(
-        "Give up and look?",
-        detail: detail,
-        accept: "Give up",
-        decline: "Keep surveying",
-      ) {
-    if game.openings == opening { game.finish() }
+  if Risk.of(game.survey) is some(risk) {
+    (title, accept) = if risk is :guess(_, _) {
+      ("Relax on a guess?", "Take the guess")
+    } else {
+      ("Give up and look?", "Give up")
+    }
+
+    detail = risk_words(risk)
+    if not await dialog.confirm(title, detail: detail, accept: accept, decline: "Keep surveying") {
+      return
+    }
   }
+
+  if game.openings == opening { game.finish() }
 }

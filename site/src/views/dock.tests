@@ -1,12 +1,16 @@
-import test_tabs { css, wait }
+import test_tabs { css, open_tab, wait }
 
 import ../grid { Stitch }
 import ../helpers { at }
-import ../playing { Player, known_oyster, ring }
+import ../loops { Loop }
+import ../playing { Player, known_oyster, resuming, ring }
+import ../saves { SavedGame }
+import ../survey { Mark }
 
 with test_tabs
 
 const cup = at(1, 1)
+const ruffle = at(-1, 1)
 
 fn pinned(cup_at: Stitch, ruffle_at: Stitch) -> Player {
   player = known_oyster()
@@ -18,6 +22,13 @@ fn wrongly_pinned() -> Player { pinned(at(0, 0), at(2, 0)) }
 
 fn Player.question(self) -> List<Text> { @tab.texts(css("dialog :is(h2, p)")) }
 fn Player.is_over(self) -> Bool { @tab.count(css(".scorecard")) == 1 }
+
+fn guess_question(arrangements: Str, steps: Int) -> List<Text> {
+  [
+    "Relax on a guess?",
+    "{arrangements} arrangements still fit, so a right guess earns only one star. You have {steps} steps left.",
+  ]
+}
 
 test "a second click where the beetle was sent doesn't end the game" {
   set_time_limit(120s)
@@ -35,4 +46,99 @@ test "a second click where the beetle was sent doesn't end the game" {
   // With reduced motion there's no walk to wait for.
   expect player.question().is_empty() != is_still
   expect player.tab.texts(css(".turn")) == ["+1/6"] and player.steps_left() == "204"
+}
+
+test "the fabric can't be relaxed while the beetle walks, even with pins that it will prove right" {
+  player = pinned(cup, ruffle)
+  player.walk(ring(cup, 1.0))
+  player.draw(ring(ruffle, 1.0))
+  player.tab.click("Send the beetle")
+  wait(700ms)
+  expect player.tab.is_disabled("Relax the fabric")
+  player.tab.press("enter")
+  wait(4s)
+  expect not player.is_over() and player.tab.is_enabled("Relax the fabric")
+}
+
+test "pins that don't explain a reading are warned of, and declining changes nothing" {
+  set_time_limit(120s)
+  player = wrongly_pinned()
+  if each(false, true) { player.tab.click("Dim the unlikely stitches") }
+  player.walk(ring(cup, 1.0))
+  before = (player.tab.screen(), player.saved_text())
+  for is_escape in [true, false] {
+    player.tab.click("Relax the fabric")
+    expect player.question()
+      == ["Give up and look?", "Your pins don't explain 1 reading, so they can't win."]
+    if is_escape { player.tab.press("escape") } else { player.tab.click("Keep surveying") }
+    wait(1s)
+    expect (player.tab.screen(), player.saved_text()) == before and player.steps_left() == "204"
+  }
+
+  player.tab.click("Relax the fabric")
+  player.tab.click("Give up")
+  expect player.is_over() and player.stars() == 0
+}
+
+test "with nothing walked, right pins and wrong ones are asked the same question" {
+  player = if each(true, false) { pinned(cup, ruffle) } else { wrongly_pinned() }
+  player.tab.click("Relax the fabric")
+  expect player.question() == guess_question("1,332", 210)
+}
+
+test "a guess is asked about, and pins that the notebook proves right aren't" {
+  set_time_limit(180s)
+  player = pinned(cup, ruffle)
+  if each(false, true) { player.tab.click("Dim the unlikely stitches") }
+  player.walk(ring(cup, 1.0))
+  player.tab.click("Relax the fabric")
+  expect player.question() == guess_question("36", 204)
+  if each(true, false) {
+    player.tab.click("Take the guess")
+    expect player.stars() == 1
+    return
+  }
+
+  player.tab.click("Keep surveying")
+  wait(1s)
+  player.walk(ring(ruffle, 1.0))
+  player.tab.click("Relax the fabric")
+  expect player.question().is_empty() and player.stars() == 3 and player.steps_left() == "198"
+}
+
+test "the wrong number of pins is warned of before the readings that they don't explain" {
+  paths = [cup, ruffle, at(4, 0)].map(stitch => Loop.round(stitch).path)
+  player = resuming(:oyster, SavedGame { seed: 3, paths, marks: [(at(0, 0), Mark.pin(:cup))] })
+  player.tab.click("Relax the fabric")
+  expect player.question() == [
+    "Give up and look?",
+    "Your pins don't match the number of hidden stitches, so you can't win this piece.",
+  ]
+  player.tab.press("escape")
+  wait(1s)
+  for _ in 0..2 { player.tap(at(2, 0)) }
+  player.tab.click("Relax the fabric")
+  expect player.question()[1] == "Your pins don't explain 2 readings, so they can't win."
+}
+
+test "pressing Enter again and again on the Send button never ends the game" {
+  set_time_limit(120s)
+  player = wrongly_pinned()
+  player.tab.set_reduced_motion(each(false, true))
+  player.draw(ring(cup, 1.0))
+  player.tab.focus("Send the beetle")
+  for _ in 0..6 {
+    player.tab.press("enter")
+    wait(700ms)
+  }
+
+  expect not player.is_over() and player.steps_left() == "204"
+}
+
+test "a yes to a guess does nothing if another tab has played meanwhile" {
+  player = pinned(cup, ruffle)
+  player.tab.click("Relax the fabric")
+  Player { tab: open_tab("/"), rounds: 3 }.type_keys("space enter")
+  player.tab.click("Take the guess")
+  expect not player.is_over() and player.steps_left() == "204"
 }

@@ -18,8 +18,6 @@ fn Player.pin_and_relax(self, cup_at: Stitch, ruffle_at: Stitch) {
   @tab.click("Relax the fabric")
 }
 
-fn Player.stars(self) -> Int { @tab.count(css(".scorecard li.earned")) }
-
 // The survey has gone round the cup this many times, and once round the ruffle.
 fn after_walks(count: Int) -> Player {
   paths = List.filled(count, Loop.round(cup).path) + [Loop.round(ruffle).path]
@@ -55,12 +53,14 @@ test "a guess earns one star if it's right" {
   player = known_oyster()
   player.walk(ring(cup, 1.0))
   player.pin_and_relax(cup, ruffle)
+  player.tab.click("Take the guess")
   expect player.headline() == "A lucky guess, but right!" and player.stars() == 1
 }
 
 test "a wrong pin loses, and the flattened fabric shows where the stitches were" {
   player = after_walks(1)
   player.pin_and_relax(cup, at(4, 0))
+  player.tab.click("Give up")
   expect player.headline() == "Not this time: you found 1 of 2" and player.stars() == 0
   player.tab.type("How relaxed the fabric is", "0")
   wait(2s)

@@ -58,6 +58,7 @@ fn looks_through_a_game(seed: Int) -> List<Look> {
   looks.push(player.look())
 
   player.tab.click("Relax the fabric")
+  player.tab.click("Take the guess")
   looks.push(player.look())
   player.tab.close()
   looks
