@@ -156,3 +156,29 @@ test "once the loop has changed in any way, a refused tap has left no trace" {
 
   expect screens[0] == screens[1]
 }
+
+const shaped_words = "22 steps counterclockwise around 8 stitches"
+
+fn with_a_shaped_loop() -> Player {
+  player = known_oyster()
+  player.draw(ring(at(0, 0), 2.6).reversed())
+  player.tap(at(4, 0))
+  expect player.headline() == shaped_words
+  player
+}
+
+test "a line that crosses itself doesn't wipe out the waiting loop" {
+  set_time_limit(120s)
+  player = with_a_shaped_loop()
+  for _ in 0..2 { player.draw(figure_of_eight()) }
+  player.tab.press("enter")
+  expect player.headline() == "That loop crosses itself"
+  match each(0..3) {
+    0 => player.tap(at(0, 0))
+    1 => player.tab.press("escape")
+    else => player.tab.reload()
+  }
+
+  expect player.headline() == shaped_words and player.steps_left() == "210"
+  expect player.tab.texts(css(".pin-count b")) == ["0 of 1", "0 of 1"]
+}
