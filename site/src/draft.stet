@@ -20,6 +20,20 @@ pub fn Draft.route(self) -> Loop? {
   if self is :ready(route) { route } else { none }
 }
 
+// The loop that the player has made and not yet sent.
+pub fn Draft.waiting(self) -> Loop? { @route() }
+
+// What's left when the player lets go of a new line. A tap that slips makes a short line, which
+// mustn't wipe out the loop that it was meant to reshape.
+pub fn Draft.redrawn(self, path: [Corner]) -> Draft {
+  spec is_loop = is_closed(path) and not meets_itself(path)
+  claim if is_loop { result.route()?.path == path } else { result.waiting() == @waiting() }
+  claim (result is :tangled(_)) == (is_closed(path) and meets_itself(path))
+
+  line = Draft.along(path)
+  if line == :empty_line and self is :ready(_) { self } else { line }
+}
+
 pub spec fn Draft.encloses(self, stitch: Stitch) -> Bool {
   self is :ready(route) and is_inside(route.path, stitch)
 }

@@ -154,12 +154,8 @@ pub fn extend_sketch(point: Point) {
 
 pub fn abandon_sketch() { @sketch = none }
 
-// A tap that slips makes a short line, which mustn't wipe out the loop that it was meant to
-// reshape.
 pub fn finish_sketch() {
-  if @sketch is none { return }
-  if @shown_draft == :empty_line and @draft is :ready(_) { return abandon_sketch() }
-  set_draft(copy @shown_draft)
+  if @sketch is some(sketch) { set_draft(@draft.redrawn(sketch.closed())) }
 }
 
 pub fn clear_draft() { set_draft(:blank) }

@@ -26,7 +26,7 @@ Workbasket is Json
 pub fn SavedGame.of(survey: Survey, seed: Int, draft: Draft) -> SavedGame {
   paths = survey.readings.map(reading => reading.route.path)
   marks = survey.marks.map((stitch, mark) => (stitch, mark))
-  SavedGame { seed, paths, marks, is_over: survey.is_over, waiting: draft.route()?.path }
+  SavedGame { seed, paths, marks, is_over: survey.is_over, waiting: draft.waiting()?.path }
 }
 
 spec fn can_be_walked(paths: [List<Corner>], pattern: Pattern) -> Bool {
@@ -110,7 +110,7 @@ pub proof fn a_game_is_restored_as_it_was(survey: Survey, seed: Int, draft: Draf
 
 pub proof fn a_waiting_loop_is_restored(survey: Survey, seed: Int, draft: Draft) {
   claim SavedGame.of(survey, seed, draft).draft().route()
-    == if survey.is_over { none } else { draft.route() }
+    == if survey.is_over { none } else { draft.waiting() }
 }
 
 pub proof fn a_saved_game_reads_back(basket: Workbasket) {

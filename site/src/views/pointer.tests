@@ -2,6 +2,7 @@ import test_tabs { TestColor, css, open_blank_tab, wait }
 
 import ../helpers { at }
 import ../playing { Player, figure_of_eight, first_visit, known_oyster, line_through, ring }
+import ../patterns { Pattern }
 
 with test_tabs
 
@@ -181,4 +182,33 @@ test "a line that crosses itself doesn't wipe out the waiting loop" {
 
   expect player.headline() == shaped_words and player.steps_left() == "210"
   expect player.tab.texts(css(".pin-count b")) == ["0 of 1", "0 of 1"]
+}
+
+test "whatever follows a refused line, the loop and the steps are as they were" {
+  set_time_limit(300s)
+  player = with_a_shaped_loop()
+  for sequel in 0..8 {
+    player.draw(figure_of_eight())
+    player.type_keys("enter r")
+    expect player.headline() == "That loop crosses itself"
+    expect not player.tab.is_visible("Send the beetle")
+    match sequel {
+      0 => player.tap(at(4, 0))  // This would have taken the stitch out of the loop.
+      1 => player.tap(at(8, 0))  // This is on the border.
+      2 => player.type_keys("space")
+      3 => player.draw(line_through([(3.3, 0.2), (3.8, 0.3)]))
+      4 => for pattern in [Pattern.acorn, :oyster] { player.open(pattern) }
+      else => {
+        if sequel == 5 { player.tab.press("escape") }
+        player.drag(if sequel == 7 { ring(at(0, 0), 1.0) } else { figure_of_eight() })
+        player.tab.press("escape")
+        player.tab.pointer_up()
+      }
+    }
+
+    wait(1s)
+    expect player.headline() == shaped_words and player.tab.is_enabled("Send the beetle")
+    expect player.steps_left() == "210"
+      and player.tab.texts(css(".pin-count b")) == ["0 of 1", "0 of 1"]
+  }
 }
