@@ -53,6 +53,8 @@ These are **proved**, for every loop, fabric and survey, of each call that retur
 - A piece hides as many cups and ruffles as its pattern says, and all of them are on the chart.
 - A tap that reshapes a loop takes in or leaves out just that stitch of the chart, and keeps the
   direction. When a tap is turned down is only tested.
+- A line that isn't a loop leaves the waiting loop as it was, and so does clearing that line away. One
+  that is a loop replaces it. Which keys and taps clear the line is only tested.
 - A walk costs its length, and is refused just when it's too long or the survey is over. A refusal
   changes nothing. The total never passes the allowance, and every reading is true of the fabric.
   No other move in a survey spends steps or gives them back, and none shifts a hidden stitch.
@@ -115,6 +117,9 @@ These are **only tested**:
 - Clockwise is positive, for the walk and for the arrow.
 - A loop that touches itself counts as crossing, since it would have to use a groove twice.
 - A drawn line has to take in about a thirteenth of a stitch's area to count as a loop.
+- A crossed line is shown in front of the waiting loop, which can't be sent or changed meanwhile. Escape,
+  Space or a tap anywhere on the canvas clears just that line, and so does Escape while it's being
+  drawn. The line itself isn't saved.
 - The second half of a double press that began off the chart, as in a dialog, doesn't reach the chart.
 - The arrow is shown turning evenly along the walk, so that watching it gives nothing away.
 - In three patterns each irregular stitch is two short or two over. The jester's hat makes a full turn.

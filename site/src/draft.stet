@@ -2,36 +2,51 @@
 import ./grid { Corner, Stitch, stitches_within }
 import ./loops { Loop, Refusal, is_closed, is_inside, meets_itself }
 
-pub type Draft = blank | ready(Loop) | tangled(List<Corner>) | empty_line
+// A line that crosses itself is shown in front of the loop that was waiting, which is kept.
+pub type Draft = blank | ready(Loop) | tangled(path: List<Corner>, kept: Loop?) | empty_line
 
 pub fn Draft.along(path: [Corner]) -> Draft {
   claim (result is :ready(_)) == (is_closed(path) and not meets_itself(path))
-  claim (result is :tangled(_)) == (is_closed(path) and meets_itself(path))
+  claim (result is :tangled(_, _)) == (is_closed(path) and meets_itself(path))
   claim if result is :ready(route) { route.path == path }
 
   route = Loop.along(path) catch refusal {
-    return if refusal == Refusal.crosses_itself { :tangled(path) } else { :empty_line }
+    return if refusal == Refusal.crosses_itself { :tangled(path, none) } else { :empty_line }
   }
 
   :ready(route)
 }
 
+// The loop that's showing, and so can be changed or sent.
 pub fn Draft.route(self) -> Loop? {
   if self is :ready(route) { route } else { none }
 }
 
-// The loop that the player has made and not yet sent.
-pub fn Draft.waiting(self) -> Loop? { @route() }
+// The loop that the player has made and not yet sent, even if a refused line is in front of it.
+pub fn Draft.waiting(self) -> Loop? {
+  if self is :tangled(_, kept) { kept } else { @route() }
+}
+
+// Clears away any refused line, and nothing else.
+pub fn Draft.tidied(self) -> Draft {
+  claim result.route() == @waiting()
+
+  if @waiting() is some(route) { :ready(route) } else { :blank }
+}
 
 // What's left when the player lets go of a new line. A tap that slips makes a short line, which
-// mustn't wipe out the loop that it was meant to reshape.
+// isn't worth a warning if there's a loop to go back to.
 pub fn Draft.redrawn(self, path: [Corner]) -> Draft {
   spec is_loop = is_closed(path) and not meets_itself(path)
   claim if is_loop { result.route()?.path == path } else { result.waiting() == @waiting() }
-  claim (result is :tangled(_)) == (is_closed(path) and meets_itself(path))
+  claim (result is :tangled(_, _)) == (is_closed(path) and meets_itself(path))
 
   line = Draft.along(path)
-  if line == :empty_line and self is :ready(_) { self } else { line }
+  match line {
+    :tangled(_, _) => :tangled(path, @waiting())
+    :empty_line if @waiting() is not none => @tidied()
+    else => line
+  }
 }
 
 pub spec fn Draft.encloses(self, stitch: Stitch) -> Bool {

@@ -160,11 +160,19 @@ pub fn finish_sketch() {
 
 pub fn clear_draft() { set_draft(:blank) }
 
+// If a refused line is showing, or is being drawn over, only that goes.
+pub fn clear_line_or_draft() {
+  if @shown_draft is :ready(_) and @draft is :ready(_) { clear_draft() } else { clear_line() }
+}
+
+fn clear_line() { set_draft(@draft.tidied()) }
+
 pub fn reverse_draft() {
   if @draft.route() is some(route) { set_draft(:ready(route.reversed())) }
 }
 
 pub fn reshape_draft(stitch: Stitch) {
+  if @draft is :tangled(_, some(_)) { return clear_line() }
   if @draft.route() is none { @chosen = none }
   if @draft.toggled(stitch, @pattern.rounds) is some(draft) {
     set_draft(draft)
@@ -178,13 +186,11 @@ pub fn mark(stitch: Stitch) {
   save()
 }
 
-// A tap on a refused line only clears it away.
-pub fn tap(stitch: Stitch) {
-  match @draft {
-    :ready(_) => reshape_draft(stitch)
-    :blank => mark(stitch)
-    :tangled(_) | :empty_line => clear_draft()
-  }
+// While a refused line shows, a tap only clears it away, even one that misses the chart.
+pub fn tap(target: Stitch?) {
+  if @draft is :tangled(_, _) | :empty_line { return clear_line() }
+  stitch = target else return
+  if @draft is :ready(_) { reshape_draft(stitch) } else { mark(stitch) }
 }
 
 pub fn finish() {

@@ -15,7 +15,7 @@ const red = "#ff5040"
 pub fn paint_draft(pen: Pen, draft: Draft, rounds: Int) {
   match draft {
     :ready(route) => paint_loop(pen, route, rounds, white)
-    :tangled(path) => paint_tangle(pen, path)
+    :tangled(path, _) => paint_tangle(pen, path)
     :blank | :empty_line => return
   }
 }

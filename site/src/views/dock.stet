@@ -15,11 +15,7 @@ data Prompt { headline: Text, detail: Text = "", is_trouble: Bool = false }
 
 live prompt = match game.shown_draft {
   :ready(route) => draft_prompt(route)
-  :tangled(_) => Prompt {
-    headline: "That loop crosses itself",
-    detail: "The beetle won't walk a groove twice. No steps were spent, so draw another.",
-    is_trouble: true,
-  }
+  :tangled(_, _) => tangle_prompt()
   :empty_line => Prompt {
     headline: "Go all the way around",
     detail: "A loop has to enclose at least one stitch.",
@@ -69,6 +65,12 @@ fn advice() -> Str {
   }
 
   "Drag another loop, or tap a stitch to pin it."
+}
+
+fn tangle_prompt() -> Prompt {
+  var detail = "The beetle won't walk a groove twice. No steps were spent, so draw another."
+  if game.draft.waiting() is not none { detail += " Your earlier loop is kept: tap to get it back." }
+  Prompt { headline: "That loop crosses itself", detail, is_trouble: true }
 }
 
 fn draft_prompt(route: Loop) -> Prompt {

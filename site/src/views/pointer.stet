@@ -52,7 +52,7 @@ pub fn lift(event: PointerEvent) {
   is_tap = @pointers.lift(event)
   @pressed_at = none
   if not is_tap { return game.finish_sketch() }
-  if stitch_at(place_of(event), game.pattern.rounds) is some(stitch) { game.tap(stitch) }
+  game.tap(stitch_at(place_of(event), game.pattern.rounds))
 }
 
 pub fn cancel(event: PointerEvent) {

@@ -7,6 +7,7 @@ import ../patterns { Pattern }
 with test_tabs
 
 const thread_white = TestColor { r: 255, g: 250, b: 240, a: 255 }
+const crossing_words = "The beetle won't walk a groove twice. No steps were spent, so draw another."
 
 test "a drag lays a thread in the grooves, and says what it would cost" {
   player = first_visit()
@@ -26,6 +27,7 @@ test "a loop that crosses itself is refused without charge, and so is a plain st
   player = first_visit()
   player.draw(figure_of_eight())
   expect player.headline() == "That loop crosses itself"
+  expect player.detail() == crossing_words
   expect player.tab.count(css(".dock button.primary")) == 0
   player.draw(line_through([(-3.0, 0.4), (3.0, 0.9)]))
   expect player.headline() == "Go all the way around"
@@ -174,6 +176,7 @@ test "a line that crosses itself doesn't wipe out the waiting loop" {
   for _ in 0..2 { player.draw(figure_of_eight()) }
   player.tab.press("enter")
   expect player.headline() == "That loop crosses itself"
+  expect player.detail() == "{crossing_words} Your earlier loop is kept: tap to get it back."
   match each(0..3) {
     0 => player.tap(at(0, 0))
     1 => player.tab.press("escape")
@@ -211,4 +214,12 @@ test "whatever follows a refused line, the loop and the steps are as they were" 
     expect player.steps_left() == "210"
       and player.tab.texts(css(".pin-count b")) == ["0 of 1", "0 of 1"]
   }
+}
+
+test "a good loop replaces the one that was kept behind a refused line" {
+  player = with_a_shaped_loop()
+  player.draw(figure_of_eight())
+  player.draw(ring(at(0, 0), 1.0))
+  player.tab.reload()
+  expect player.headline() == "6 steps clockwise around 1 stitch"
 }
