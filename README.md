@@ -105,7 +105,7 @@ These are **only tested**:
   styles outside the small drawings, and seven pixels of every stitch. The seed is in the browser's
   storage, so someone who looks there can work the answer out.
 - That Enter is the only key that sends the beetle, that each move is saved with the right seed, that
-  a new game gets a new seed, and that two tabs keep to one game.
+  a new game gets a new seed, and that two tabs keep to one game and say when a move is dropped.
 - That the fabric can't be relaxed while the beetle walks, that the question puts the open game's risk
   into the right words, and that declining changes nothing.
 - That the allowances are fair. A simulated player is sure of the answer in time in at least 8 of 10
@@ -125,8 +125,9 @@ These are **only tested**:
 - In three patterns each irregular stitch is two short or two over. The jester's hat makes a full turn.
 - The outer round is a border, and is always regular.
 - Tabs share each pattern's game and its waiting loop. If one has missed another's moves, its own next
-  move is dropped and it catches up. A yes to "Give up" or "Unravel" does nothing if another tab has
-  played meanwhile.
+  move is dropped and it catches up. It says so until the player's next move, which choosing a reading
+  or declining a question isn't. A yes to any question does nothing if another tab has played
+  meanwhile.
 - The relaxed piece keeps the chart's stitches, and resizes them until the angles around each one are
   true. So stitches swell near a cup, which real ones don't. Nothing stops the cloth from passing
   through itself.

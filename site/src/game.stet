@@ -30,6 +30,9 @@ pub var sketch: Sketch? = none
 // Whether the latest try at reshaping the draft was turned down.
 pub var would_split = false
 
+// Whether the player's latest move was dropped, because another tab had played on.
+pub var was_move_dropped = false
+
 // The reading that's picked out in the notebook and on the chart.
 pub var chosen: Int? = none
 
@@ -70,6 +73,7 @@ pub fn stars_of(pattern: Pattern) -> Int { @best_stars.value.get(pattern) else 0
 pub fn open(pattern: Pattern) {
   restore(pattern, saved_or_new(pattern))
   save()
+  @was_move_dropped = false  // Even if this tab had to catch up, the game did open.
 }
 
 pub fn start_afresh(pattern: Pattern) {
@@ -79,7 +83,11 @@ pub fn start_afresh(pattern: Pattern) {
 
 // A game that's under way is taken up again, but one that's over is replaced.
 pub fn go_on_to(pattern: Pattern) {
-  if is_under_way(pattern) { open(pattern) } else { start_afresh(pattern) }
+  if is_under_way(pattern) { return open(pattern) }
+  start_afresh(pattern)
+
+  // If another tab had begun it after all, then it has been taken up, which is what was asked for.
+  if not @survey.is_over { @was_move_dropped = false }
 }
 
 fn restore(pattern: Pattern, game: SavedGame) {
@@ -102,6 +110,7 @@ fn save() {
   })
 
   catch_up()
+  @was_move_dropped = as_saved() != game
 }
 
 // If another tab has played on in this game, the next save here mustn't undo that.
@@ -145,6 +154,7 @@ pub fn begin_sketch(start: Point) {
   @progress = 1.0
   @chosen = none
   @would_split = false
+  @was_move_dropped = false
   @sketch = Sketch(@pattern.rounds, start)
 }
 
@@ -178,6 +188,7 @@ pub fn reshape_draft(stitch: Stitch) {
     set_draft(draft)
   } else {
     @would_split = true
+    @was_move_dropped = false
   }
 }
 

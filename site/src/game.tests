@@ -3,8 +3,9 @@ import test_tabs { css, open_tab, wait }
 
 import ./helpers { at }
 import ./loops { Loop }
-import ./playing { Player, figure_of_eight, known_oyster, ring }
+import ./playing { Player, figure_of_eight, known_oyster, resuming, ring }
 import ./saves { Workbasket }
+import ./survey { Mark }
 
 with test_tabs
 
@@ -103,6 +104,8 @@ test "two tabs keep to a plain tally of steps, readings and pins, as they take t
   ])
 }
 
+const dropped_words = "The game was played on in another tab, so this move wasn't made"
+
 // A tab that's frozen, or is behind the back button, isn't told of another tab's saves.
 fn Player.miss_save(self, game: SavedGame) {
   saved = Workbasket { latest: :oyster, games: Map.of([Pattern.oyster], it => (it, game)) }
@@ -113,9 +116,9 @@ test "a tab that missed a save doesn't give back its steps, or a second try" {
   set_time_limit(240s)
   player = known_oyster()
   player.tab.set_reduced_motion(true)
-  is_over = each(false, true)
+  (is_over, move) = (each(false, true), each(0..4))
   player.miss_save(SavedGame { seed: 3, paths: [Loop.round(at(1, 1)).path], is_over })
-  match each(0..4) {
+  match move {
     0 => player.type_keys("p")
     1 => player.type_keys("space enter")
     2 => player.open(:oyster)
@@ -125,11 +128,60 @@ test "a tab that missed a save doesn't give back its steps, or a second try" {
     }
   }
 
+  // Opening a pattern drops nothing.
+  expect (player.headline() == dropped_words) == (move != 2)
   for _ in 0..2 {
     expect player.steps_left() == "204" and player.tab.texts(css(".turn")) == ["+1/6"]
     expect player.tab.is_visible("Play again") == is_over
     player.tab.reload()
   }
+}
+
+test "a move that's dropped is explained, until the next move" {
+  player = known_oyster()
+  player.miss_save(SavedGame { seed: 3, paths: [Loop.round(at(1, 1)).path] })
+  player.tap(at(0, 0))
+  wait(1m)
+  player.tab.click(css(".notebook button"))
+  player.tab.click("Relax the fabric")
+  player.tab.press("escape")
+  expect player.headline() == dropped_words and player.steps_left() == "204"
+  expect player.tab.texts(css(".pin-count b")) == ["0 of 1", "0 of 1"]
+  wait(1s)
+  player.tap(at(0, 0))
+  expect player.tab.texts(css(".pin-count b")) == ["1 of 1", "0 of 1"]
+  expect not player.tab.screen().contains("another tab")
+}
+
+test "any move puts that message away, and hearing of another tab's doesn't bring it up" {
+  set_time_limit(180s)
+  player = known_oyster()
+  Player { tab: open_tab("/"), rounds: 3 }.type_keys("space")
+  expect player.headline() == "6 steps clockwise around 1 stitch"
+  for move in 0..5 {
+    marks = [(at(2 * move - 4, 0), Mark.cross)]
+    player.miss_save(SavedGame { seed: 3, marks, waiting: Loop.round(at(0, 0)).path })
+    player.tab.click("Reverse")
+    expect player.headline() == dropped_words
+    expect player.detail() == "6 steps clockwise around 1 stitch"
+    match move {
+      0 => player.tap(at(2, 0))
+      1 => player.tap(at(4, 0))  // This is turned down, since it would be an island.
+      2 => player.tab.click("Reverse")
+      3 => player.draw(ring(at(2, 0), 1.0))
+      else => player.drag(ring(at(2, 0), 1.0))
+    }
+
+    expect not player.tab.screen().contains("another tab")
+    wait(1s)
+  }
+}
+
+test "going on to a pattern that another tab has begun isn't a dropped move" {
+  player = resuming(:petal, SavedGame { seed: 1, is_over: true })
+  player.miss_save(SavedGame { seed: 3, paths: [Loop.round(at(1, 1)).path] })
+  player.tab.click("Next pattern")
+  expect player.steps_left() == "204" and player.headline() == "Find 1 cup and 1 ruffle"
 }
 
 test "steps stay spent while the browser has no room to save them" {
@@ -138,6 +190,7 @@ test "steps stay spent while the browser has no room to save them" {
   player.tab.set_reduced_motion(true)
   player.tab.set_storage_full(true)
   player.type_keys("space enter space enter p")
+  expect player.headline() != dropped_words
   for pattern in [Pattern.acorn, :oyster] { player.open(pattern) }
   expect player.steps_left() == "198"
   player.tab.set_storage_full(false)

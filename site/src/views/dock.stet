@@ -13,7 +13,17 @@ import ./ending { EndingActions }
 
 data Prompt { headline: Text, detail: Text = "", is_trouble: Bool = false }
 
-live prompt = match game.shown_draft {
+live prompt = if game.was_move_dropped {
+  Prompt {
+    headline: "The game was played on in another tab, so this move wasn't made",
+    detail: @usual_prompt.headline,
+    is_trouble: true,
+  }
+} else {
+  @usual_prompt
+}
+
+live usual_prompt = match game.shown_draft {
   :ready(route) => draft_prompt(route)
   :tangled(_, _) => tangle_prompt()
   :empty_line => Prompt {
