@@ -141,7 +141,7 @@ All of it is in `site/src`.
 | The rules | `grid`, `loops`, `patterns`, `fabric`, `hidden`, `survey`, `deduction`, `verdict`, `risk` and `saves` |
 | The longer proofs | `proofs/` |
 | Drawing a loop | `plane`, `sketch` and `draft` |
-| The real shape | `cloth`, `drape` and `space` |
+| The real shape | `cloth`, `drape`, `space` and `spotting` |
 | The page's state | `game`, `hints` and `relaxing` |
 | What's shown | `app`, `words`, `views/` for the markup and input, and `paint/` for the canvas |
 

@@ -8,6 +8,8 @@ pub data Point { x: F64 = 0.0, y: F64 = 0.0 }
 pub Point is vector
 
 pub fn Point.length(self) -> F64 { @x.hypot(@y) }
+pub fn Point.dot(self, other: Point) -> F64 { @x * other.x + @y * other.y }
+pub fn Point.cross(self, other: Point) -> F64 { @x * other.y - @y * other.x }
 pub fn Point.angle(self) -> F64 { @y.atan2(@x) }
 pub fn Point.at_angle(angle: F64) -> Point { Point { x: angle.cos(), y: angle.sin() } }
 pub fn Point.quarter_turned(self) -> Point { Point { x: -@y, y: @x } }
@@ -31,6 +33,7 @@ pub fn Frame.scale(self) -> F64 {
   min(@width / (4.0 * half_width * rounds + 2.4), @height / (2.0 * row_height * rounds + 3.0))
 }
 
+pub fn Frame.side(self) -> F64 { min(@width, @height) }
 pub fn Frame.middle(self) -> Point { Point { x: @width / 2.0, y: @height / 2.0 } }
 pub fn Frame.to_pixel(self, point: Point) -> Point { point * @scale() + @middle() }
 pub fn Frame.to_chart(self, pixel: Point) -> Point { (pixel - @middle()) * (1.0 / @scale()) }

@@ -7,10 +7,12 @@ import ../loops { Loop }
 import ../patterns { Kind, Pattern }
 import ../plane { Frame, Point }
 import ../space { Pose, Vector }
+import ../spotting { is_uncovered, spots_in_sight }
 import ../survey { Mark }
 import ./marks { paint_pin_head }
 import ./pen { Pen, ink, join }
 import ./petals { petal_picture, place_petal }
+import ./spots { paint_outline }
 import ./threads { gold, shadow, white }
 import ./yarns { Yarn, border_yarn, yarn_of_kind, yarn_of_round }
 
@@ -59,12 +61,26 @@ pub fn paint_sculpture(
   viewing = Viewing { pattern, frame, places: fitted(sculpture, frame) }
   pen.line_cap = :round
   pen.line_join = :round
-  for (part, _) in viewing.parts_of(sculpture).sorted_by(it => it.1) {
+  parts = viewing.parts_of(sculpture).sorted_by(it => it.1).map(it => it.0)
+  for part in parts {
     pen.reset_transform()
     match part {
       :flower(index) => viewing.paint_flower(pen, sculpture.cloth.flowers[index], edit petals)
       :pin(foot, head, kind) => viewing.paint_pin(pen, foot, head, kind)
       :strand(from, to) => viewing.paint_strand(pen, from, to)
+    }
+  }
+
+  pen.reset_transform()
+  viewing.paint_spots(pen, sculpture.cloth, parts)
+}
+
+// The outlines go over the fabric, but under the heads of the pins that stand in front of it.
+fn Viewing.paint_spots(self, pen: Pen, cloth: Cloth, parts: [Part]) {
+  for spot in spots_in_sight(cloth, @places, @frame) { paint_outline(pen, @frame, spot) }
+  for part in parts {
+    if part is :pin(_, head, kind) and is_uncovered(head, cloth, @places) {
+      paint_pin_head(pen, @pixel(head), @pin_radius(), kind)
     }
   }
 }
@@ -81,7 +97,7 @@ fn fitted(sculpture: Sculpture, frame: Frame) -> List<Vector> {
   // The margin leaves room for pins. The limit stops a piece from swelling when it's seen end on.
   margin = 3.0 * frame.scale()
   reach = places.map(place => place.length()).max() else 1.0
-  limit = 0.66 * min(frame.width, frame.height) / reach
+  limit = 0.66 * frame.side() / reach
   filling =
     min((frame.width - margin) / (high.x - low.x), (frame.height - margin) / (high.y - low.y))
   scale = frame.scale() + (min(filling, limit) - frame.scale()) * sculpture.zoom
@@ -129,7 +145,10 @@ fn Viewing.paint_flower(self, pen: Pen, flower: Flower, edit petals: Petals) {
   for at in tips.sorted_by(it => on_rim(rim, it, halves).z) {
     tip = on_rim(rim, at, halves)
     across = on_rim(rim, at + 1, halves) - on_rim(rim, at - 1, halves)
-    picture = petals.picture(yarn, light_on((tip - middle).cross(across).unit()))
+    light = light_on((tip - middle).cross(across).unit())
+
+    // In shadow, a ruffle's red would be lost among the pinks.
+    picture = petals.picture(yarn, if flower.petals > 6 { max(light, 1.0) } else { light })
     place_petal(pen, picture, @pixel(middle), @pixel(tip), across.flattened())
   }
 }
@@ -180,8 +199,10 @@ fn Viewing.paint_pin(self, pen: Pen, foot: Vector, head: Vector, kind: Kind) {
   join(pen, [@pixel(foot), @pixel(head)])
   ink(pen, 0.12 * @frame.scale(), shadow)
   ink(pen, 0.06 * @frame.scale(), white)
-  paint_pin_head(pen, @pixel(head), 0.36 * @frame.scale(), kind)
+  paint_pin_head(pen, @pixel(head), @pin_radius(), kind)
 }
+
+fn Viewing.pin_radius(self) -> F64 { 0.36 * @frame.scale() }
 
 fn Viewing.paint_strand(self, pen: Pen, from: Vector, to: Vector) {
   join(pen, [@pixel(from), @pixel(to)])
