@@ -31,7 +31,8 @@ It's written in Stet, whose pages are experimental. It has been tried only in Ch
    cross or nothing.
 4. **Relax the fabric.** You get one try, with a star for being right, a second for being sure, and a
    third for keeping to par as well. It waits until the beetle is back, and asks first unless the
-   notebook proves your pins right. Drag the piece to turn it over.
+   notebook proves your pins right. Each cup and ruffle in sight is outlined, with a line to a close-up
+   in which its petals can be counted. Drag the piece to turn it over.
 
 There are eight patterns, and each hides its stitches in new places every time. Each pattern's game,
 with any loop that's waiting, and its best stars are kept in the browser. "How to play" on the page
@@ -110,6 +111,8 @@ These are **only tested**:
   into the right words, and that declining changes nothing.
 - That the allowances are fair. A simulated player is sure of the answer in time in at least 8 of 10
   games on each pattern, so an unlucky game can still come down to a guess.
+- That the cups and ruffles in sight are outlined, that a close-up has its stitch's petals, and that it
+  hides no pin, outline or other close-up.
 - The relaxing, the keeping of best stars, and all else that the page shows and does.
 
 ## Where the brief was silent

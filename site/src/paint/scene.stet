@@ -6,6 +6,7 @@ import ../grid { Corner, Stitch }
 import ../loops { Loop }
 import ../patterns { Pattern }
 import ../plane { Frame }
+import ../spotting { Layout }
 import ../survey { Mark, Reading }
 import ./beetle { paint_walker }
 import ./chart { chart_picture }
@@ -35,6 +36,7 @@ pub type Painter {
   pub readonly frame: Frame,
   chart: HTMLCanvasElement,
   petals: Petals = Petals(),
+  layout: Layout = Layout(),
 }
 
 pub fn Painter.new(pattern: Pattern, frame: Frame) -> Painter {
@@ -44,7 +46,7 @@ pub fn Painter.new(pattern: Pattern, frame: Frame) -> Painter {
 pub fn Painter.paint(edit self, pen: Pen, scene: Scene) {
   pen.reset()
   if scene.sculpture is some(sculpture) {
-    paint_sculpture(pen, @frame, @pattern, sculpture, edit @petals)
+    paint_sculpture(pen, @frame, @pattern, sculpture, scene.fuzz, edit @petals, edit @layout)
   }
 
   if scene.fuzz > 0.0 { @paint_chart(pen, scene) }

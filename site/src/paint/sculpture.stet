@@ -7,12 +7,12 @@ import ../loops { Loop }
 import ../patterns { Kind, Pattern }
 import ../plane { Frame, Point }
 import ../space { Pose, Vector }
-import ../spotting { is_uncovered, spots_in_sight }
+import ../spotting { Circle, Layout, is_uncovered, spots_in_sight }
 import ../survey { Mark }
 import ./marks { paint_pin_head }
 import ./pen { Pen, ink, join }
 import ./petals { petal_picture, place_petal }
-import ./spots { paint_outline }
+import ./spots { paint_close_up, paint_outline }
 import ./threads { gold, shadow, white }
 import ./yarns { Yarn, border_yarn, yarn_of_kind, yarn_of_round }
 
@@ -56,7 +56,9 @@ pub fn paint_sculpture(
   frame: Frame,
   pattern: Pattern,
   sculpture: Sculpture,
+  fuzz: F64,
   edit petals: Petals,
+  edit layout: Layout,
 ) {
   viewing = Viewing { pattern, frame, places: fitted(sculpture, frame) }
   pen.line_cap = :round
@@ -72,17 +74,35 @@ pub fn paint_sculpture(
   }
 
   pen.reset_transform()
-  viewing.paint_spots(pen, sculpture.cloth, parts)
+  pen.global_alpha = 1.0 - fuzz
+  viewing.paint_spots(pen, sculpture.cloth, parts, edit layout)
 }
 
 // The outlines go over the fabric, but under the heads of the pins that stand in front of it.
-fn Viewing.paint_spots(self, pen: Pen, cloth: Cloth, parts: [Part]) {
-  for spot in spots_in_sight(cloth, @places, @frame) { paint_outline(pen, @frame, spot) }
+fn Viewing.paint_spots(self, pen: Pen, cloth: Cloth, parts: [Part], edit layout: Layout) {
+  spots = spots_in_sight(cloth, @places, @frame)
+  pins = @pins_in_front(cloth, parts)
+  close_ups = layout.place(spots, pins.map(pin => pin.0), @frame)
+  for i, spot in spots { paint_outline(pen, @frame, spot, close_ups[i]) }
+  for (head, kind) in pins {
+    paint_pin_head(pen, head.middle + @frame.middle(), head.radius, kind)
+  }
+
+  for i, spot in spots {
+    yarn = yarn_of_flower(@pattern, spot.flower)
+    paint_close_up(pen, @frame, close_ups[i], spot.flower.petals, yarn)
+  }
+}
+
+fn Viewing.pins_in_front(self, cloth: Cloth, parts: [Part]) -> List<(Circle, Kind)> {
+  var pins = List<(Circle, Kind)>()
   for part in parts {
     if part is :pin(_, head, kind) and is_uncovered(head, cloth, @places) {
-      paint_pin_head(pen, @pixel(head), @pin_radius(), kind)
+      pins.push((Circle { middle: head.flattened(), radius: @pin_radius() }, kind))
     }
   }
+
+  pins
 }
 
 // Turns the piece to its pose, and centers and scales it so that all of it shows.
