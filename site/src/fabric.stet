@@ -89,6 +89,5 @@ pub proof fn equal_fabrics_read_alike(a: Fabric, b: Fabric, route: Loop) {
 
   permutation_of_equal_maps(a.irregular, b.irregular)
   prove is_permutation(a.irregular.keys(), b.irregular.keys())
-  permutation_sum(a.irregular.keys(), b.irregular.keys(), stitch => a.share(route, stitch))
   sum_same(b.irregular.keys(), stitch => a.share(route, stitch), stitch => b.share(route, stitch))
 }

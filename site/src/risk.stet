@@ -44,8 +44,6 @@ pub proof fn no_risk_is_a_sure_win(survey: Survey) {
 
   if Risk.of(survey) returns risk and risk is none and survey.as_pinned() returns pinned {
     full_pins_follow_the_pattern(survey)
-    prove pinned.follows_pattern()
-    prove fits(pinned, survey.readings)
     fabrics_that_fit_are_counted(pinned, survey.secret(), survey.readings)
     prove pinned.irregular == survey.secret().irregular
     prove every stitch: Stitch { ended(survey).pin_at(stitch) == pinned.irregular.get(stitch) }

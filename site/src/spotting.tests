@@ -1,4 +1,3 @@
-import ./fabric { Fabric }
 import ./grid { Stitch }
 import ./helpers { at, fabric_with }
 

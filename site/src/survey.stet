@@ -170,7 +170,7 @@ pub proof fn gives_nothing_away(
   claim a.steps_walked() == b.steps_walked() and a.steps_left() == b.steps_left()
   claim a.next_mark(stitch) == b.next_mark(stitch) and a.pin_at(stitch) == b.pin_at(stitch)
   claim a.pins_of(kind) == b.pins_of(kind) and a.is_fully_pinned() == b.is_fully_pinned()
-  claim a.pins_explain(reading) == b.pins_explain(reading)
+  claim a.as_pinned() == b.as_pinned() and a.pins_explain(reading) == b.pins_explain(reading)
 }
 
 // A player without the right number of pins is told that they can't win, and that's never a lie.
