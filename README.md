@@ -12,13 +12,17 @@ It's written in Stet, whose pages are experimental. It has been tried only in Ch
     stet prove
     stet release        # writes the site to site/dist
 
-## Questions for the owner
+## Limits
 
-- **Should every game be solvable without a guess?** A simulated player ran out of steps before it
-  was sure in 3 of 480 games, all on the orchid and the reef. Longer allowances would make that rarer.
-- **Does it matter that a player can cheat?** The seed is in the browser's storage. And if that's
-  full, the page warns and plays on, so a reload gives back steps or a second try. It could stop
-  instead, but hiding the seed would take a server.
+- **A game may come down to a guess.** A simulated player ran out of steps before it was sure in 3 of
+  480 games, all on the orchid and the reef. The allowances and pars are meant to be as they are.
+- **A player can cheat,** which doesn't matter in a puzzle for one. The seed is in the browser's
+  storage. If that's full, the page warns and plays on, so a reload gives back steps or a second try.
+- **The relaxed cloth is approximate.** A thread can end up as much as 27% longer or shorter than it
+  should be, and nothing stops the cloth from passing through itself. That figure is measured, and not
+  proved. In 20,000 pieces of each, the worst thread was 26.2% off on the reef and 24.0% on the orchid,
+  and a typical piece's worst was about 13%. In 2,000 of each other pattern, none was over 14% off. In
+  all of them, over nine threads in ten were within 3%.
 
 ## How to play
 
@@ -132,8 +136,8 @@ These are **only tested**:
   or declining a question isn't. A yes to any question does nothing if another tab has played
   meanwhile.
 - The relaxed piece keeps the chart's stitches, and resizes them until the angles around each one are
-  true. So stitches swell near a cup, which real ones don't. Nothing stops the cloth from passing
-  through itself.
+  true. So stitches swell near a cup and shrink near a ruffle, which real ones don't. A close-up is a
+  drawing of the stitch laid flat.
 
 ## The code
 

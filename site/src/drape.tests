@@ -27,15 +27,25 @@ test "regular fabric lies flat, a cup makes a cone and a ruffle makes a saddle" 
   expect [1, 2, 4, 5].all(tip => saddle[tip] < -0.5)
 }
 
+fn strains_in(drape: Drape) -> List<F64> {
+  drape.threads.map(
+    it => ((drape.places[it.to] - drape.places[it.from]).length() / it.length - 1.0).abs()
+  )
+}
+
 test "every pattern comes to rest with its threads near their real lengths" {
   pattern = each(Pattern.all)
   for seed in 0..3 {
     drape = settled(Cloth.of(Fabric.crocheted(pattern, seed)))
-    strains = drape.threads.map(
-      it => ((drape.places[it.to] - drape.places[it.from]).length() / it.length - 1.0).abs()
-    )
+    strains = strains_in(drape)
     expect strains.all(strain => strain < 0.15)
     expect strains.count(strain => strain > 0.03) < strains.size / 10
     expect drape.speeds.all(speed => speed.length() < 0.005)
   }
+}
+
+// These were the worst of the first 20,000 seeds.
+test "the most strained pieces known keep to the limit that the README gives" {
+  (pattern, seed) = each((Pattern.reef, 2897), (Pattern.orchid, 5591))
+  expect strains_in(settled(Cloth.of(Fabric.crocheted(pattern, seed)))).all(strain => strain < 0.27)
 }

@@ -191,6 +191,7 @@ test "steps stay spent while the browser has no room to save them" {
   player.tab.set_storage_full(true)
   player.type_keys("space enter space enter p")
   expect player.headline() != dropped_words
+  expect player.tab.screen().contains("Your changes couldn't be saved on this device.")
   for pattern in [Pattern.acorn, :oyster] { player.open(pattern) }
   expect player.steps_left() == "198"
   player.tab.set_storage_full(false)
