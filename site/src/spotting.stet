@@ -99,15 +99,15 @@ pub fn Layout.place(edit self, spots: [Spot], pins: [Circle], frame: Frame) -> L
     radius: corner_radius * side,
   })
 
-  obstacles = spots.map(spot => spot.bounds) + pins + corners
+  var taken = spots.map(spot => spot.bounds) + pins + corners
   var close_ups = List<Circle>()
   for spot in spots {
     choices = choices_around(spot.bounds, @offsets.get(spot.flower.stitch), frame)
-    taken = obstacles + close_ups
     best = choices.min_by(
       it => (it.crowding(taken, clearance * side), (it.middle - choices[0].middle).length())
-    )
-    close_ups.push(best else panic("there are no choices"))
+    ) else panic("there are no choices")
+    taken.push(best)
+    close_ups.push(best)
   }
 
   @offsets.clear()
