@@ -124,9 +124,9 @@ These are **only tested**:
 - Clockwise is positive, for the walk and for the arrow.
 - A loop that touches itself counts as crossing, since it would have to use a groove twice.
 - A drawn line has to take in about a thirteenth of a stitch's area to count as a loop.
-- A crossed line is shown in front of the waiting loop, which can't be sent or changed meanwhile. Escape,
-  Space or a tap anywhere on the canvas clears just that line, and so does Escape while it's being
-  drawn. The line itself isn't saved.
+- A crossed line is shown in front of the waiting loop, which can't be sent or changed meanwhile.
+  Escape, Space or a tap anywhere on the canvas clears just that line, and so does Escape while it's
+  being drawn. The line itself isn't saved.
 - The second half of a double press that began off the chart, as in a dialog, doesn't reach the chart.
 - The arrow is shown turning evenly along the walk, so that watching it gives nothing away.
 - In three patterns each irregular stitch is two short or two over. The jester's hat makes a full turn.

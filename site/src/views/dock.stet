@@ -79,7 +79,10 @@ fn advice() -> Str {
 
 fn tangle_prompt() -> Prompt {
   var detail = "The beetle won't walk a groove twice. No steps were spent, so draw another."
-  if game.draft.waiting() is not none { detail += " Your earlier loop is kept: tap to get it back." }
+  if game.draft.waiting() is not none {
+    detail += " Your earlier loop is kept: tap to get it back."
+  }
+
   Prompt { headline: "That loop crosses itself", detail, is_trouble: true }
 }
 
