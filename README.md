@@ -38,6 +38,16 @@ It's written in Stet, whose pages are experimental. It has been tried only in Ch
    notebook proves your pins right. Each cup and ruffle in sight is outlined, with a line to a close-up
    in which its petals can be counted. Drag the piece to turn it over.
 
+The page also helps you to choose a loop:
+
+- **A forecast** of the waiting loop gives each turn that the arrow could come back with, and in how
+  many of the arrangements that still fit. It's free, ignores pins and crosses, and has its own switch.
+- **A loop that can teach nothing,** because only one turn is possible, is sent only after a question.
+- **A suggestion** becomes the waiting loop. A game that has shown one earns two stars at most, so the
+  first one asks. There's none if one arrangement fits, or else if fewer than six steps are left.
+- **The notebook** says how many arrangements fitted before and after each walk, and marks those that
+  taught nothing. Once the game is over, it says what was really inside each loop.
+
 There are eight patterns, and each hides its stitches in new places every time. Each pattern's game,
 with any loop that's waiting, and its best stars are kept in the browser. "How to play" on the page
 lists the keys.
@@ -125,8 +135,9 @@ These are **only tested**:
 - A loop that touches itself counts as crossing, since it would have to use a groove twice.
 - A drawn line has to take in about a thirteenth of a stitch's area to count as a loop.
 - A crossed line is shown in front of the waiting loop, which can't be sent or changed meanwhile.
-  Escape, Space or a tap anywhere on the canvas clears just that line, and so does Escape while it's
-  being drawn. The line itself isn't saved.
+  Escape, Space or a tap anywhere on the canvas clears just that line. The line itself isn't saved.
+- Escape during any drag abandons just that line, and keeps the waiting loop.
+- "Play again" and "Next pattern" wait for a second after the fabric is relaxed.
 - The second half of a double press that began off the chart, as in a dialog, doesn't reach the chart.
 - The arrow is shown turning evenly along the walk, so that watching it gives nothing away.
 - In three patterns each irregular stitch is two short or two over. The jester's hat makes a full turn.
