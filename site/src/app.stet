@@ -43,7 +43,7 @@ var is_book_open = false
 var is_help_open = false
 
 view Page() {
-  <main class="light" on.pointerup={pointer.lift_elsewhere(event)}>
+  <main class="light" on.pointerup={pointer.lift_elsewhere(event)} on.keydown.escape={pointer.escape()}>
     <header>
       <h1>"The Crochet Surveyor"</h1>
       <button aria-label="How to play" on.click={@is_help_open = true}>

@@ -170,12 +170,12 @@ pub fn finish_sketch() {
 
 pub fn clear_draft() { set_draft(:blank) }
 
-// If a refused line is showing, or is being drawn over, only that goes.
+// If a refused line is showing, only that goes.
 pub fn clear_line_or_draft() {
-  if @shown_draft is :ready(_) and @draft is :ready(_) { clear_draft() } else { clear_line() }
+  if @draft is :ready(_) { clear_draft() } else { clear_line() }
 }
 
-fn clear_line() { set_draft(@draft.tidied()) }
+pub fn clear_line() { set_draft(@draft.tidied()) }
 
 pub fn reverse_draft() {
   if @draft.route() is some(route) { set_draft(:ready(route.reversed())) }

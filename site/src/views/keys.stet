@@ -5,6 +5,7 @@ import ../game
 import ../grid { Stitch }
 import ../hints
 import ../relaxing
+import ./pointer
 
 pub type Order = move(across: Int, down: Int) | toggle | reverse | send | clear | mark
 
@@ -16,7 +17,7 @@ pub const commands: List<Command<Order>> = [
   Command { id: :toggle, label: "Take a stitch in or out of the loop", keys: "space" },
   Command { id: :reverse, label: "Reverse the loop", keys: "r" },
   Command { id: :send, label: "Send the beetle", keys: "enter" },
-  Command { id: :clear, label: "Clear a refused line, or else the loop", keys: "escape" },
+  Command { id: :clear, label: "Abandon a line, or else clear the loop", keys: "escape" },
   Command { id: :mark, label: "Pin or cross off a stitch", keys: "p" },
 ]
 
@@ -47,6 +48,7 @@ pub fn press(event: KeyEvent) {
     :toggle => game.reshape_draft(shown_cursor())
     :reverse => game.reverse_draft()
     :send => game.send_beetle()
+    :clear if pointer.is_down => return  // The page abandons the line.
     :clear => game.clear_line_or_draft()
     :mark => game.mark(shown_cursor())
   }

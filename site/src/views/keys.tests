@@ -36,7 +36,24 @@ test "Escape abandons a line that's being drawn, and Enter sends nothing meanwhi
   player.tab.press("escape")
   player.point_at(ring(at(0, 0), 2.6)[0])
   player.tab.pointer_up()
-  expect player.headline() == "Drag a loop around some stitches" and player.steps_left() == "210"
+  expect player.headline() == "6 steps clockwise around 1 stitch" and player.steps_left() == "210"
+}
+
+test "the waiting loop outlasts any number of Escapes during a drag, but not one after it" {
+  player = known_oyster()
+  player.draw(ring(at(0, 0), 2.6))
+  player.drag(ring(at(4, 0), 1.0))
+  expect player.headline() == "6 steps clockwise around 1 stitch"
+  for _ in 0..2 {
+    player.tab.press("escape")
+    expect player.headline() == "18 steps clockwise around 7 stitches"
+  }
+
+  player.tab.pointer_up()
+  player.tab.reload()
+  expect player.headline() == "18 steps clockwise around 7 stitches"
+  player.type_keys("escape")
+  expect player.headline() == "Drag a loop around some stitches"
 }
 
 test "no key but Enter sends the beetle" {

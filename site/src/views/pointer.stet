@@ -11,6 +11,9 @@ var pointers = gestures.Pointers.new()
 // Where the pointer went down, until it has moved far enough to be a drag.
 var pressed_at: Point? = none
 
+// A drag goes on until it's let go, even if its line has been abandoned.
+pub live is_down = @pointers.count() > 0
+
 // The two halves of a double click or tap are at most this far apart.
 const double_press_milliseconds = 500.0
 const double_press_pixels = 30.0
@@ -59,6 +62,11 @@ pub fn cancel(event: PointerEvent) {
   @pointers.cancel(event)
   @pressed_at = none
   game.abandon_sketch()
+}
+
+// The whole page listens for this, since a finger that drags doesn't give the chart the focus.
+pub fn escape() {
+  if @is_down and not game.survey.is_over { game.clear_line() }
 }
 
 fn place_of(event: PointerEvent) -> Point {

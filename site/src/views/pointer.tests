@@ -64,12 +64,17 @@ test "a touch that's interrupted leaves the loop that was there before" {
   player.tab.finger_up()
   player.touch(ring(at(0, 0), 2.6), 1)
   expect player.headline() == "18 steps clockwise around 7 stitches"
-  if each(true, false) {
-    player.tab.cancel_touch()
-  } else {
-    player.touch(ring(at(2, 0), 2.6), 2)
-    player.tab.finger_up(finger: 2)
-    player.tab.finger_up()
+  match each(0..3) {
+    0 => player.tab.cancel_touch()
+    1 => {
+      player.touch(ring(at(2, 0), 2.6), 2)
+      player.tab.finger_up(finger: 2)
+      player.tab.finger_up()
+    }
+    else => {
+      player.tab.press_in("Reverse", "escape")  // The chart needn't have the focus.
+      player.tab.finger_up()
+    }
   }
 
   expect player.headline() == "6 steps clockwise around 1 stitch"
