@@ -167,5 +167,7 @@ fn ask_to_finish() {
     }
   }
 
-  if game.openings == opening { game.finish() }
+  if game.openings != opening { return }
+  game.finish()
+  ending.linger()
 }

@@ -38,17 +38,29 @@ pub view Stars(count: Int) {
   </span>
 }
 
+// The ways on take the place of the Relax button, so they let a second click on that go by.
+pub action linger() {
+  restart if running
+
+  await sleep(1s)
+}
+
 pub view EndingActions(verdict: Verdict) {
   next = Pattern.all.get(Int(game.pattern) + 1)
 
   <button
     class.primary={not verdict.is_won or next is none}
+    disabled={linger.running}
     on.click={game.start_afresh(game.pattern)}
   >
     "Play again"
   </button>
   if next is some(pattern) {
-    <button class.primary={verdict.is_won} on.click={game.go_on_to(pattern)}>
+    <button
+      class.primary={verdict.is_won}
+      disabled={linger.running}
+      on.click={game.go_on_to(pattern)}
+    >
       "Next pattern" <Icon name={icons.arrow_right}/>
     </button>
   }

@@ -29,6 +29,7 @@ test "being sure in exactly par earns three stars, which a worse game doesn't ta
   player.pin_and_relax(cup, ruffle)
   expect player.headline() == "Pinned down, beyond all doubt!" and player.stars() == 3
   expect player.tab.texts(css(".scorecard li"))[2] == "…in 150 steps or fewer (you took 150)"
+  wait(1s)
   player.tab.click("Play again")
   expect player.steps_left() == "210"
   player.tab.click("Relax the fabric")
@@ -44,9 +45,31 @@ test "one walk over par earns two stars, and the next pattern follows" {
   player = after_walks(25)
   player.pin_and_relax(cup, ruffle)
   expect player.stars() == 2
+  wait(1s)
   player.tab.click("Next pattern")
   expect player.tab.texts(css("h2")) == ["Find 2 cups"] and player.steps_left() == "300"
   expect player.tab.name_of(css("canvas")) == "The crochet chart"
+}
+
+test "a second click where the fabric was relaxed doesn't leave the piece" {
+  set_time_limit(120s)
+  player = known_oyster()
+  if each(false, true) { player.tab.resize(390, 800) }
+  player.draw(ring(at(0, 0), 2.6))
+  player.tab.click("Clear")
+  wait(1s)
+  for stitch in [cup, ruffle] { player.walk(ring(stitch, 1.0)) }
+  for stitch in [cup, ruffle, ruffle] { player.tap(stitch) }
+  place = player.place_in_window("Relax the fabric")
+  player.press_at(place, false)
+  wait(700ms)
+  player.press_at(place, false)
+  wait(250ms)
+  expect player.tab.is_disabled("Play again") and player.tab.is_disabled("Next pattern")
+  expect player.tab.name_of(css("canvas")) == "The fabric in its real shape" and player.stars() == 3
+  wait(100ms)
+  player.press_at(place, false)
+  expect player.tab.texts(css("h2")) == ["Find 2 cups"]
 }
 
 test "a guess earns one star if it's right" {
