@@ -77,6 +77,14 @@ pub fn deduce(pattern: Pattern, readings: [Reading]) -> Deduction {
   Deduction { arrangements, suspects: search.suspects() }
 }
 
+// Just the count, which is quicker.
+pub fn count_arrangements(pattern: Pattern, readings: [Reading]) -> Int {
+  claim result == arrangements_of(pattern, readings)
+
+  var search = Search(pattern, readings)
+  search.count_from(copy search.start)
+}
+
 // Whether the piece could be this fabric, for all that the readings say.
 pub spec fn fits(fabric: Fabric, readings: [Reading]) -> Bool {
   fabric.follows_pattern() and every reading in readings {

@@ -1,5 +1,5 @@
 import ./fabric { Fabric }
-import ./helpers { around, at, blob, fabric_with }
+import ./helpers { Walk, around, at, fabric_with, routes_of }
 import ./loops { Loop }
 import ./patterns { Kind }
 
@@ -42,15 +42,6 @@ fn fitting(fabric: Fabric, kinds: [Kind], readings: [Reading]) -> List<Fabric> {
   }
 
   found
-}
-
-data Walk { start: u8, moves: [(u8, u8); 14], is_reversed: Bool }
-
-fn routes_of(pattern: Pattern, walks: [Walk]) -> List<Loop> {
-  walks.filter_map(walk => {
-    route = try blob(pattern.rounds, walk.start, walk.moves)
-    if walk.is_reversed { route.reversed() } else { route }
-  })
 }
 
 fn agrees_with_trying_all(

@@ -24,3 +24,12 @@ pub fn blob(rounds: Int, start: u8, moves: [(u8, u8)]) -> Loop? {
 
   Loop.outlining(patch)
 }
+
+pub data Walk { start: u8, moves: [(u8, u8); 14], is_reversed: Bool }
+
+pub fn routes_of(pattern: Pattern, walks: [Walk]) -> List<Loop> {
+  walks.filter_map(walk => {
+    route = try blob(pattern.rounds, walk.start, walk.moves)
+    if walk.is_reversed { route.reversed() } else { route }
+  })
+}
