@@ -23,8 +23,8 @@ main {
   grid-template:
     "header brief" auto
     "stage brief" auto
-    "stage notebook" minmax(0, 1fr)
-    "dock notebook" auto
+    "stage desk" minmax(0, 1fr)
+    "dock desk" auto
     / minmax(0, 1fr) 24rem;
   height: 100dvh;
   min-height: 34rem;
@@ -148,7 +148,7 @@ canvas.relaxed { cursor: grab }
 .pin-count.full { color: #1c6b3c }
 .pin-count.over { color: var(--ruffle) }
 
-.hints label { font-size: 0.85rem; font-weight: 400; color: var(--faded-ink) }
+:is(.hints, .outlook) label { font-size: 0.85rem; font-weight: 400; color: var(--faded-ink) }
 
 :is(.allowance, .hints) p { margin: 0 0 0.3rem; color: var(--faded-ink) }
 :is(.allowance, .hints) b { font: 700 1.5rem/1 var(--font-heading); color: var(--ink) }
@@ -172,10 +172,24 @@ canvas.relaxed { cursor: grab }
   transition: width 0.3s;
 }
 
+/* The forecast and the notebook share what room is left, so neither can move the chart. */
+
+.desk { grid-area: desk; display: flex; flex-direction: column; overflow-y: auto; background: var(--paper) }
+
+.outlook { grid-area: outlook; position: relative; padding: 0.6rem 1.4rem; border-top: 2px dashed var(--rule); background: var(--paper) }
+.forecast.on { height: 4.7rem }
+.forecast > p { margin: 0; padding-top: 1.2rem; font: italic 0.95rem/1.3 var(--font-heading); text-align: center; color: var(--faded-ink) }
+.forecast ul { display: flex; justify-content: center; height: 4.7rem; margin: 0; padding: 0 }
+.forecast li { flex: 0 1 5.5rem; display: flex; flex-direction: column-reverse; align-items: center; margin: 0; line-height: 1.3 }
+.forecast b { align-self: stretch; border-top: 1px solid #b9a880; font-size: 0.85rem; text-align: center }
+.forecast small { font-size: 0.74rem; color: var(--ink) }
+.forecast .bar { width: 70%; min-height: 2px; border-radius: 3px 3px 0 0; background: #2d8291 }
+
 /* The notebook */
 
 .notebook {
   grid-area: notebook;
+  flex: 1 0 5rem;
   overflow-y: auto;
   border-top: 2px dashed var(--rule);
   background: var(--paper);
@@ -254,7 +268,7 @@ dialog > header h2 { margin: 0 }
 
 @media (max-width: 46rem) {
   main {
-    grid-template: "header" auto "stage" auto "dock" auto "brief" auto "notebook" 1fr / minmax(0, 1fr);
+    grid-template: "header" auto "stage" auto "dock" auto "outlook" auto "brief" auto "notebook" 1fr / minmax(0, 1fr);
     height: auto;
     min-height: 100dvh;
   }
@@ -263,6 +277,8 @@ dialog > header h2 { margin: 0 }
   h1 { font-size: 1.2rem }
   .stage { height: min(98vw, 66dvh) }
   .gauge { right: 0.6rem }
+  .desk { display: contents }
+  .outlook { border-top: none; border-bottom: 2px dashed var(--rule) }
   .dock { height: auto; min-height: 9rem; margin: 0 0.6rem 0.6rem }
 }
 

@@ -14,6 +14,7 @@ import ./views/brief { Brief }
 import ./views/dock { Dock }
 import ./views/help { Help }
 import ./views/notebook { Notebook }
+import ./views/outlook { Outlook }
 import ./views/stage { Stage }
 
 // These cover every handler and task on the page, including any that's added later.
@@ -43,7 +44,11 @@ var is_book_open = false
 var is_help_open = false
 
 view Page() {
-  <main class="light" on.pointerup={pointer.lift_elsewhere(event)} on.keydown.escape={pointer.escape()}>
+  <main
+    class="light"
+    on.pointerup={pointer.lift_elsewhere(event)}
+    on.keydown.escape={pointer.escape()}
+  >
     <header>
       <h1>"The Crochet Surveyor"</h1>
       <button aria-label="How to play" on.click={@is_help_open = true}>
@@ -59,7 +64,10 @@ view Page() {
     <Brief/>
     <Stage/>
     <Dock/>
-    <Notebook/>
+    <div class="desk">
+      if not game.survey.is_over { <Outlook/> }
+      <Notebook/>
+    </div>
     if @is_book_open { <PatternBook on.close={@is_book_open = false}/> }
     if @is_help_open { <Help on.close={@is_help_open = false}/> }
     <dialog.ConfirmDialog/>

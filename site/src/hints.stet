@@ -2,13 +2,16 @@
 import storage
 
 import ./deduction { deduce }
+import ./forecast { Outcome, forecast }
 import ./game
 import ./grid { Stitch, stitches_within }
 import ./survey { Reading }
 
 live shading = storage.slot("shading", true)
+live forecasting = storage.slot("forecasting", true)
 
 pub live is_shading = @shading.value
+pub live is_forecasting = @forecasting.value
 pub live deduction = deduce(game.pattern, game.readings)
 
 pub live doubts: Map<Stitch, F64> = if @is_shading {
@@ -17,7 +20,16 @@ pub live doubts: Map<Stitch, F64> = if @is_shading {
   Map()
 }
 
+// There are none while another line is in front of the waiting loop, since they'd seem to be its.
+pub live outcomes: List<Outcome> =
+  if @is_forecasting and game.sketch is none and game.draft.route() is some(route) {
+    forecast(game.pattern, game.readings, route)
+  } else {
+    []
+  }
+
 pub fn set_shading(is_on: Bool) { @shading.set(is_on) }
+pub fn set_forecasting(is_on: Bool) { @forecasting.set(is_on) }
 
 // Until all the pins are in, there's nothing to disagree with.
 pub fn is_at_odds(reading: Reading) -> Bool {

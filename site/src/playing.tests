@@ -91,6 +91,7 @@ pub fn Player.color_at(self, point: Point) -> TestColor {
 pub fn Player.headline(self) -> Text { @tab.texts(css(".dock p"))[0] }
 pub fn Player.detail(self) -> Text { @tab.texts(css(".dock p"))[1] }
 pub fn Player.steps_left(self) -> Text { @tab.texts(css("#steps-left"))[0] }
+pub fn Player.forecast(self) -> List<Text> { @tab.texts(css(".forecast li")) }
 pub fn Player.stars(self) -> Int { @tab.count(css(".scorecard li.earned")) }
 
 pub fn Player.saved_text(self) -> Text {
