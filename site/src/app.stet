@@ -2,6 +2,7 @@ import icons { Icon }
 import widgets/dialog
 
 import ./fabric
+import ./forecast
 import ./game
 import ./hidden
 import ./risk
@@ -22,6 +23,11 @@ import ./views/stage { Stage }
 // Steps are spent only by sending the beetle, or by playing a saved game again.
 claim never uses survey.Survey.walk except [game.send_beetle, saves.SavedGame.restored]
 claim never uses game.send_beetle except [dock.SendButton, keys.press]
+
+// They aren't spent on a reading that's certain, without a yes.
+claim before game.send_beetle() {
+  forecast.certain_turn returned none or dialog.confirm returned true
+}
 
 // A survey is made only by opening a game, so no view can work the hidden stitches out again from
 // the seed.

@@ -17,3 +17,9 @@ pub fn forecast(pattern: Pattern, readings: [Reading], route: Loop) -> List<Outc
 
   if route.direction() == 1 { outcomes } else { outcomes.reversed() }
 }
+
+// The turn that the arrow is sure to come back with, if the loop can teach nothing.
+pub fn certain_turn(pattern: Pattern, readings: [Reading], route: Loop) -> Int? {
+  [only] = forecast(pattern, readings, route) else return none
+  only.turn
+}

@@ -1,10 +1,8 @@
-import json
 import test_tabs { css, open_tab, wait }
 
 import ./helpers { at }
 import ./loops { Loop }
-import ./playing { Player, figure_of_eight, known_oyster, resuming, ring }
-import ./saves { Workbasket }
+import ./playing { Player, dropped_words, figure_of_eight, known_oyster, resuming, ring }
 import ./survey { Mark }
 
 with test_tabs
@@ -50,13 +48,16 @@ fn Player.go_to(self, spot: Spot) {
 fn play_beside_a_tally(moves: [Move]) {
   players = [known_oyster(), Player { tab: open_tab("/"), rounds: 3 }]
   for player in players { player.tab.set_reduced_motion(true) }
-  var active = 0, turns = List<Text>(), taps = [0, 0, 0]
+  var active = 0, turns = List<Text>(), taps = [0, 0, 0], read = Set<Spot>()
   for move in moves {
     player = players[active]
     match move {
       :walk(spot, is_reversed) => {
         player.go_to(spot)
         player.type_keys(if is_reversed { "space r enter" } else { "space enter" })
+        is_known = read.has(spot) or (read.has(:cup) and read.has(:ruffle))
+        if is_known { player.tab.click("Walk anyway") }
+        read.add(spot)
         turns.insert(0, ["−1/6", "0", "+1/6"][1 + if is_reversed { -spot.turn } else { spot.turn }])
       }
       :mark(spot) => {
@@ -102,14 +103,6 @@ test "two tabs keep to a plain tally of steps, readings and pins, as they take t
     :mark(:cup),
     :reload,
   ])
-}
-
-const dropped_words = "The game was played on in another tab, so this move wasn't made"
-
-// A tab that's frozen, or is behind the back button, isn't told of another tab's saves.
-fn Player.miss_save(self, game: SavedGame) {
-  saved = Workbasket { latest: :oyster, games: Map.of([Pattern.oyster], it => (it, game)) }
-  @tab.store(:local, "workbasket", json.encode(saved), is_heard: false)
 }
 
 test "a tab that missed a save doesn't give back its steps, or a second try" {
@@ -189,13 +182,16 @@ test "steps stay spent while the browser has no room to save them" {
   player = known_oyster()
   player.tab.set_reduced_motion(true)
   player.tab.set_storage_full(true)
-  player.type_keys("space enter space enter p")
+  player.type_keys("space enter space enter")
+  player.tab.click("Walk anyway")
+  player.type_keys("p")
   expect player.headline() != dropped_words
   expect player.tab.screen().contains("Your changes couldn't be saved on this device.")
   for pattern in [Pattern.acorn, :oyster] { player.open(pattern) }
   expect player.steps_left() == "198"
   player.tab.set_storage_full(false)
   player.type_keys("space enter")
+  player.tab.click("Walk anyway")
   player.tab.reload()
   expect player.steps_left() == "192"
   expect player.tab.texts(css(".pin-count b")) == ["1 of 1", "0 of 1"]

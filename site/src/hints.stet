@@ -21,12 +21,13 @@ pub live doubts: Map<Stitch, F64> = if @is_shading {
 }
 
 // There are none while another line is in front of the waiting loop, since they'd seem to be its.
-pub live outcomes: List<Outcome> =
-  if @is_forecasting and game.sketch is none and game.draft.route() is some(route) {
-    forecast(game.pattern, game.readings, route)
-  } else {
-    []
-  }
+pub live outcomes: List<Outcome> = if @is_forecasting
+    and game.sketch is none
+    and game.draft.route() is some(route) {
+  forecast(game.pattern, game.readings, route)
+} else {
+  []
+}
 
 pub fn set_shading(is_on: Bool) { @shading.set(is_on) }
 pub fn set_forecasting(is_on: Bool) { @forecasting.set(is_on) }

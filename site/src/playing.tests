@@ -73,6 +73,14 @@ pub fn Player.walk(self, line: [Point]) {
   wait(4s)
 }
 
+// This is for a loop whose reading is certain, which is asked about.
+pub fn Player.walk_anyway(self, line: [Point]) {
+  @draw(line)
+  @tab.click("Send the beetle")
+  @tab.click("Walk anyway")
+  wait(4s)
+}
+
 pub fn Player.type_keys(self, keys: Str) {
   for key in keys.words() { @tab.press_in(css("canvas"), key) }
 }
@@ -92,10 +100,19 @@ pub fn Player.headline(self) -> Text { @tab.texts(css(".dock p"))[0] }
 pub fn Player.detail(self) -> Text { @tab.texts(css(".dock p"))[1] }
 pub fn Player.steps_left(self) -> Text { @tab.texts(css("#steps-left"))[0] }
 pub fn Player.forecast(self) -> List<Text> { @tab.texts(css(".forecast li")) }
+pub fn Player.question(self) -> List<Text> { @tab.texts(css("dialog :is(h2, p)")) }
 pub fn Player.stars(self) -> Int { @tab.count(css(".scorecard li.earned")) }
 
 pub fn Player.saved_text(self) -> Text {
   @tab.stored(:local, "workbasket") else panic("nothing is saved")
+}
+
+pub const dropped_words = "The game was played on in another tab, so this move wasn't made"
+
+// A tab that's frozen, or is behind the back button, isn't told of another tab's saves.
+pub fn Player.miss_save(self, game: SavedGame) {
+  saved = Workbasket { latest: :oyster, games: Map.of([Pattern.oyster], it => (it, game)) }
+  @tab.store(:local, "workbasket", json.encode(saved), is_heard: false)
 }
 
 // A rough clockwise circle. A radius of 1 takes in one stitch, and 2.6 takes in its neighbors too.

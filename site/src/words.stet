@@ -59,6 +59,11 @@ pub fn finding_words(pattern: Pattern, reading: Reading) -> Text {
   }
 }
 
+pub fn certainty_words(turn: Int, route: Loop) -> Text {
+  "The arrow is sure to come back with a turn of {turn_figure(turn)}. "
+    + "The walk would cost {route.length()} steps."
+}
+
 pub fn risk_words(risk: Risk) -> Text {
   match risk {
     :miscounted =>

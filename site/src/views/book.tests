@@ -34,8 +34,8 @@ test "starting afresh asks before it throws work away" {
 test "two tabs share one allowance" {
   (first, second) = (first_visit(), first_visit())
   first.walk(ring(at(0, 0), 2.6))
-  second.walk(ring(at(0, 0), 1.0))
-  expect first.steps_left() == "96" and second.steps_left() == "96"
+  second.walk_anyway(ring(at(0, 0), 2.6))  // It knows the reading from the first tab.
+  expect first.steps_left() == "84" and second.steps_left() == "84"
   expect first.tab.texts(css(".notebook li")) == second.tab.texts(css(".notebook li"))
 }
 
@@ -51,6 +51,7 @@ test "leaving while the beetle walks keeps that reading with its own pattern" {
   player = first_visit()
   player.draw(ring(at(0, 0), 4.9))
   player.tab.click("Send the beetle")
+  player.tab.click("Walk anyway")
   player.tab.click("Patterns")
   player.tab.click(css(".book button", showing: "Rose petal"))
   expect player.headline() == "Drag a loop around some stitches" and player.steps_left() == "150"

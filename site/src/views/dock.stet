@@ -9,6 +9,7 @@ import ../risk { Risk }
 import ../words {
   dye_words, finding_words, goal_words, risk_words, route_words, turn_words, verdict_words,
 }
+import ./asking
 import ./ending { EndingActions }
 
 data Prompt { headline: Text, detail: Text = "", is_trouble: Bool = false }
@@ -135,7 +136,7 @@ view DraftActions() {
 }
 
 view SendButton() {
-  <button class="primary" disabled={not game.can_send} on.click={game.send_beetle()}>
+  <button class="primary" disabled={not game.can_send} on.click={asking.send()}>
     <Icon name={icons.bug}/>"Send the beetle"
   </button>
 }

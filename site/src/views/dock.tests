@@ -20,7 +20,6 @@ fn pinned(cup_at: Stitch, ruffle_at: Stitch) -> Player {
 
 fn wrongly_pinned() -> Player { pinned(at(0, 0), at(2, 0)) }
 
-fn Player.question(self) -> List<Text> { @tab.texts(css("dialog :is(h2, p)")) }
 fn Player.is_over(self) -> Bool { @tab.count(css(".scorecard")) == 1 }
 
 fn guess_question(arrangements: Str, steps: Int) -> List<Text> {

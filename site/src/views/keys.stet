@@ -5,6 +5,7 @@ import ../game
 import ../grid { Stitch }
 import ../hints
 import ../relaxing
+import ./asking
 import ./pointer
 
 pub type Order = move(across: Int, down: Int) | toggle | reverse | send | clear | mark
@@ -47,7 +48,7 @@ pub fn press(event: KeyEvent) {
     _ if game.survey.is_over => return
     :toggle => game.reshape_draft(shown_cursor())
     :reverse => game.reverse_draft()
-    :send => game.send_beetle()
+    :send => asking.send()
     :clear if pointer.is_down => return  // The page abandons the line.
     :clear => game.clear_line_or_draft()
     :mark => game.mark(shown_cursor())

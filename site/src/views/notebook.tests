@@ -13,6 +13,7 @@ test "a walk is paid for, and its turn is noted once the beetle is back" {
   player = first_visit()
   player.draw(ring(at(0, 0), 4.9))
   player.tab.click("Send the beetle")
+  player.tab.click("Walk anyway")
   wait(1s)
   expect player.steps_left() == "90" and player.tab.count(css(".notebook li")) == 0
   expect player.headline() == "The beetle is walking…"
@@ -25,8 +26,8 @@ test "a walk is paid for, and its turn is noted once the beetle is back" {
 
 test "a reversed walk reverses the sign, and an earlier reading can be shown again" {
   player = first_visit()
-  player.walk(ring(at(0, 0), 4.9))
-  player.walk(ring(at(0, 0), 4.9).reversed())
+  player.walk_anyway(ring(at(0, 0), 4.9))
+  player.walk_anyway(ring(at(0, 0), 4.9).reversed())
   expect player.tab.texts(css(".turn")) == ["−1/6", "+1/6"]
   expect player.tab.attribute(css("li:first-child .arrow"), "transform") == "rotate(-60)"
   expect player.tab.texts(css(".finding b")) == ["1 cup inside", "1 cup inside"]
@@ -39,6 +40,7 @@ test "drawing the next loop doesn't lose a walk that's under way" {
   player = first_visit()
   player.draw(ring(at(0, 0), 4.9))
   player.tab.click("Send the beetle")
+  player.tab.click("Walk anyway")
   player.walk(ring(at(0, 0), 2.6))
   expect player.tab.count(css(".notebook li")) == 2 and player.steps_left() == "72"
 }
@@ -46,7 +48,8 @@ test "drawing the next loop doesn't lose a walk that's under way" {
 test "a loop that's longer than the steps that are left can't be sent" {
   set_time_limit(120s)
   player = first_visit()
-  for radius in [4.9, 4.9, 4.9, 2.6] { player.walk(ring(at(0, 0), radius)) }
+  for _ in 0..3 { player.walk_anyway(ring(at(0, 0), 4.9)) }
+  player.walk(ring(at(0, 0), 2.6))
   player.draw(ring(at(0, 0), 2.6))
   expect player.detail() == "That's too far, with 12 steps left."
   expect player.tab.is_disabled("Send the beetle")
@@ -54,7 +57,7 @@ test "a loop that's longer than the steps that are left can't be sent" {
 
 test "looking at a reading doesn't throw away the loop that's being planned" {
   player = first_visit()
-  player.walk(ring(at(0, 0), 4.9))
+  player.walk_anyway(ring(at(0, 0), 4.9))
   player.draw(ring(at(0, 0), 2.6))
   expect player.tab.count(css(".gauge")) == 0
   player.tab.click(css(".notebook button"))
@@ -66,7 +69,7 @@ test "looking at a reading doesn't throw away the loop that's being planned" {
 
 test "a full turn is shown in full, and a thumbnail shows the loop that was walked" {
   player = resuming(:hat, SavedGame { seed: 2 })
-  player.walk(ring(at(0, 0), 9.0))
+  player.walk_anyway(ring(at(0, 0), 9.0))
   expect player.headline() == "The arrow turned a full 6/6 clockwise, with the walk"
   expect player.tab.attribute(css(".gauge .arrow"), "transform") == "rotate(360)"
   player.walk(ring(at(2, 0), 1.0))

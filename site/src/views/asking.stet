@@ -1,0 +1,22 @@
+// The moves that a button and a key share, and that may have to ask first.
+import widgets/dialog
+
+import ../forecast { certain_turn }
+import ../game
+import ../words { certainty_words }
+
+pub action send() {
+  skip if running
+
+  route = game.draft.route() else return
+  if not game.can_send { return }
+  opening = game.openings
+  if certain_turn(game.pattern, game.readings, route) is some(turn) {
+    (title, detail) = ("Walk a loop that can teach nothing?", certainty_words(turn, route))
+    if not await dialog.confirm(title, detail: detail, accept: "Walk anyway", decline: "Not now") {
+      return
+    }
+  }
+
+  if game.openings == opening { game.send_beetle() }
+}
