@@ -3,6 +3,8 @@
 // Stitches that are inside just the same loops can't be told apart, so they're taken as a group.
 // The search deals the cups and ruffles out to one group after another, and remembers each
 // position.
+import random
+
 import ./fabric { Fabric }
 import ./grid { Stitch, stitches_within }
 import ./loops
@@ -25,6 +27,9 @@ data Group { stitches: List<Stitch>, is_inside: List<Bool>, room_after: List<Int
 data Position { group: Int, cups: Int, ruffles: Int, owed: List<Int> }
 
 data Deal { cups: Int, ruffles: Int, ways: Int, next: Position }
+
+// A fabric that's being sampled, and which of the ways to finish from its position it will take.
+data Draw { fabric: Int, rank: Int }
 
 type Search { groups: List<Group>, start: Position, counted: Map<Position, Int> = Map() }
   claim know_their_room(@groups)
@@ -83,6 +88,44 @@ pub fn count_arrangements(pattern: Pattern, readings: [Reading]) -> Int {
 
   var search = Search(pattern, readings)
   search.count_from(copy search.start)
+}
+
+// Some fabrics that fit the readings, drawn so that every arrangement is as likely. The same
+// readings always give the same ones.
+pub fn sample_fabrics(pattern: Pattern, readings: [Reading], count: Size) -> List<Fabric> {
+  var search = Search(pattern, readings), rng = random.new(0)
+  arrangements = search.count_from(copy search.start)
+  var fabrics = List.filled(count, Fabric { pattern, irregular: Map() })
+  draws = List.filled_by(count, fabric => Draw { fabric, rank: rng.below(arrangements) })
+  var reached = Map.of([search.start], position => (position, draws))
+  for group in search.groups {
+    var next = Map<Position, List<Draw>>()
+    for position, waiting in reached {
+      var first = 0
+      for deal in search.deals_from(position) {
+        finishes = search.counted_from(deal.next)
+        dealt = waiting.filter(draw => first <= draw.rank < first + deal.ways * finishes)
+        if not dealt.is_empty() {
+          onward = dealt.map(draw => Draw { ..draw, rank: (draw.rank - first) % finishes })
+          next.get_or_insert(deal.next, []).append(onward)
+        }
+
+        for draw in dealt { deal.place(group, edit fabrics[draw.fabric], edit rng) }
+        first += deal.ways * finishes
+      }
+    }
+
+    reached = next
+  }
+
+  fabrics
+}
+
+fn Deal.place(self, group: Group, edit fabric: Fabric, edit rng: random.Rng) {
+  if @cups + @ruffles == 0 { return }
+  for i, stitch in rng.sample(group.stitches, @cups + @ruffles) {
+    fabric.irregular[stitch] = if i < @cups { :cup } else { :ruffle }
+  }
 }
 
 // Whether the piece could be this fabric, for all that the readings say.

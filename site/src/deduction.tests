@@ -151,3 +151,32 @@ test "a stitch that's certain casts no doubt on the others" {
   deduction = deduce(:pod, readings_of(fabric, [Loop.round(at(0, 0)), Loop.round(at(2, 0))]))
   expect [0, 2, 4, 6].map(x => deduction.doubt(at(x, 0))) == [0.0, 1.0, 0.0, 0.0]
 }
+
+test "a sampled fabric follows its pattern, and fits the readings" (
+  pattern: Pattern,
+  seed: Int,
+  walks: [Walk; 6],
+) {
+  routes = routes_of(pattern, walks)
+  readings = readings_of(Fabric.crocheted(pattern, seed), routes)
+  for fabric in sample_fabrics(pattern, readings, 10) {
+    expect readings_of(fabric, routes) == readings
+    for kind in Kind.all {
+      expect fabric.irregular.count((_, it) => it == kind) == pattern.count_of(kind)
+    }
+  }
+}
+
+test "each arrangement is sampled about as often" {
+  hidden = fabric_with(:oyster, [(at(0, 0), :cup), (at(2, 0), :ruffle)])
+  readings = readings_of(hidden, [around(stitches_within(1)), around(stitches_within(2))])
+  all = fitting(fabric_with(:oyster, []), [:cup, :ruffle], readings)
+  expect all.size == 7 * 6 + 12 * 11 + 18 * 17
+
+  var counts = Map<List<Stitch>, Int>()
+  for fabric in sample_fabrics(:oyster, readings, 200 * all.size) {
+    counts.get_or_insert(fabric.irregular.keys().sorted_by(it => Int(fabric.irregular[it])), 0) += 1
+  }
+
+  expect counts.size == all.size and counts.all((_, count) => 140 < count < 260)
+}
