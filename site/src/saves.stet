@@ -15,6 +15,7 @@ pub data SavedGame {
   marks: List<(Stitch, Mark)> = [],
   is_over: Bool = false,
   waiting: List<Corner>? = none,  // A loop that has been drawn, but not yet sent.
+  is_helped: Bool = false,
 }
 
 // Each pattern has a game of its own, so looking at another one loses nothing.
@@ -26,7 +27,8 @@ Workbasket is Json
 pub fn SavedGame.of(survey: Survey, seed: Int, draft: Draft) -> SavedGame {
   paths = survey.readings.map(reading => reading.route.path)
   marks = survey.marks.map((stitch, mark) => (stitch, mark))
-  SavedGame { seed, paths, marks, is_over: survey.is_over, waiting: draft.waiting()?.path }
+  waiting = draft.waiting()?.path
+  SavedGame { seed, paths, marks, is_over: survey.is_over, waiting, is_helped: survey.is_helped }
 }
 
 spec fn can_be_walked(paths: [List<Corner>], pattern: Pattern) -> Bool {
@@ -50,7 +52,7 @@ spec fn has_just_marks(survey: Survey, marks: [(Stitch, Mark)]) -> Bool {
 
 pub fn SavedGame.restored(self, pattern: Pattern) -> Survey {
   claim identical(result.secret(), Fabric.crocheted(pattern, @seed))
-  claim result.is_over == @is_over
+  claim result.is_over == @is_over and result.is_helped == @is_helped
   claim if can_be_walked(@paths, pattern) { paths_of(result) == @paths }
   claim if can_be_placed(@marks, pattern) { has_just_marks(result, @marks) }
 
@@ -80,6 +82,7 @@ pub fn SavedGame.restored(self, pattern: Pattern) -> Survey {
     if stitch.round() <= pattern.rounds { survey.set_mark(stitch, mark) }
   }
 
+  if @is_helped { survey.accept_help() }
   if @is_over { survey.finish() }
   survey
 }
@@ -89,10 +92,11 @@ pub fn SavedGame.draft(self) -> Draft {
 }
 
 pub fn SavedGame.is_under_way(self) -> Bool {
-  not @is_over and not (@paths.is_empty() and @marks.is_empty() and @waiting is none)
+  is_untouched = @paths.is_empty() and @marks.is_empty() and @waiting is none and not @is_helped
+  not @is_over and not is_untouched
 }
 
-// Any survey comes back with the same hidden stitches, readings, steps and marks.
+// Any survey comes back with the same hidden stitches, readings, steps, marks and help.
 pub proof fn a_game_is_restored_as_it_was(survey: Survey, seed: Int, draft: Draft) {
   require identical(survey.secret(), Fabric.crocheted(survey.pattern(), seed))
   claim SavedGame.of(survey, seed, draft).restored(survey.pattern()) == survey

@@ -2,11 +2,16 @@ import ./deduction { deduce }
 import ./grid { stitches_within }
 import ./helpers { around, at }
 
-test "a game comes back from its saved text just as it was" (seed: Int, is_over: Bool) {
+test "a game comes back from its saved text just as it was" (
+  seed: Int,
+  is_over: Bool,
+  is_helped: Bool,
+) {
   var survey = Survey.of(Fabric.crocheted(:oyster, seed))
   survey.walk(around(stitches_within(2)).reversed())
   survey.set_mark(at(1, 1), Mark.pin(:ruffle))
   survey.set_mark(at(2, 0), Mark.cross)
+  if is_helped { survey.accept_help() }
   if is_over { survey.finish() }
   expect json.decode<SavedGame>(json.encode(SavedGame.of(survey, seed, :blank))).restored(:oyster)
     == survey
@@ -34,4 +39,10 @@ test "any saved game can be opened and judged, even with loops far off the chart
 test "a game that was saved before loops were kept waiting still opens" {
   game = json.decode<SavedGame>(`{"seed":3,"paths":[],"marks":[],"is_over":false}`)
   expect game == SavedGame { seed: 3 } and game.draft() == :blank
+}
+
+test "a game that was saved before there were suggestions carries on, unhelped" {
+  text = `{"seed":3,"paths":[],"marks":[[{"x":0,"y":0},"cross"]],"is_over":false,"waiting":null}`
+  survey = json.decode<SavedGame>(text).restored(:oyster)
+  expect survey.marks.size == 1 and not survey.is_helped
 }

@@ -27,6 +27,14 @@ pub fn Obstacle.of(survey: Survey) -> Obstacle? {
   if survey.steps_left() < 6 { Obstacle.too_few_steps } else { none }
 }
 
+// This is the only way to a suggestion, so there's none without the survey's counting as helped.
+pub fn take_suggestion(edit survey: Survey) -> Loop {
+  require not survey.is_over
+
+  survey.accept_help()
+  suggestion_for(survey.pattern(), survey.readings, survey.steps_left())
+}
+
 // Any two arrangements differ at some stitch, so without an obstacle there's always a loop.
 fn suggestion_for(pattern: Pattern, readings: [Reading], steps_left: Int) -> Loop {
   route = Loop.outlining(best_patch(pattern, readings, steps_left)) else panic("a band is whole")

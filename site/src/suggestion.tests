@@ -10,7 +10,8 @@ fn after_walks(pattern: Pattern, seed: Int, routes: [Loop]) -> Survey {
 }
 
 fn suggested(survey: Survey) -> Loop {
-  suggestion_for(survey.pattern(), survey.readings, survey.steps_left())
+  var helped = copy survey
+  take_suggestion(edit helped)
 }
 
 // The survey of a player who follows suggestions for as long as there are any.
@@ -64,4 +65,10 @@ test "each band is as long as its outline" {
   for band in bands_among(chart.filter(it => (it.x + 2 * it.y) % 5 == 0), 66) {
     expect Loop.outlining(chart.filter(it => band.has(it)))?.length() == band.length()
   }
+}
+
+test "taking a suggestion counts as help, and spends nothing" {
+  var survey = after_walks(:oyster, 3, [])
+  _ = take_suggestion(edit survey)
+  expect survey.is_helped and survey.steps_left() == 210
 }

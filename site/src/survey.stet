@@ -23,6 +23,7 @@ pub type Survey {
   pub readonly readings: List<Reading> = [],
   pub readonly marks: Map<Stitch, Mark> = Map(),
   pub readonly is_over: Bool = false,
+  pub readonly is_helped: Bool = false,  // Whether a loop has been suggested.
 }
   // What's hidden is what the pattern says, and is on the chart, where the player can reach it.
   claim @secret().follows_pattern()
@@ -39,6 +40,9 @@ pub type Survey {
   }
   // Nothing but a walk spends steps, or gives them back.
   claim every method except [walk] { @readings == old @readings }
+  // Help is never forgotten, and no other move counts as help.
+  claim every method { @is_helped or not old @is_helped }
+  claim every method except [accept_help] { @is_helped == old @is_helped }
 
 // What's hidden. Only a claim can call this.
 pub spec fn Survey.secret(self) -> Fabric { @hidden.secret() }
@@ -131,6 +135,12 @@ pub fn Survey.as_pinned(self) -> Fabric {
 // Whether the arrow would have turned as it did, if the pins were right.
 pub fn Survey.pins_explain(self, reading: Reading) -> Bool {
   @as_pinned().turn(reading.route) == reading.turn
+}
+
+pub fn Survey.accept_help(edit self) {
+  claim identical(self, Survey { ..old self, is_helped: old @is_helped or not old @is_over })
+
+  if not @is_over { @is_helped = true }
 }
 
 pub fn Survey.finish(edit self) {

@@ -31,3 +31,13 @@ test "the third star is lost by the least that a walk can go over par" {
   expect verdict_after(rings + [Loop.round(cup), pair], cup).stars() == 3
   expect verdict_after(rings + [around(stitches_within(1))], cup).stars() == 2
 }
+
+test "help costs the third star, and no other" {
+  var survey = Survey.of(fabric_with(:acorn, [(cup, :cup)]))
+  survey.accept_help()
+  is_sure = each(true, false)
+  if is_sure { survey.walk(Loop.round(cup)) }
+  survey.set_mark(cup, Mark.pin(:cup))
+  survey.finish()
+  expect Verdict.on(survey).stars() == if is_sure { 2 } else { 1 }
+}
