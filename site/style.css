@@ -148,6 +148,7 @@ canvas.relaxed { cursor: grab }
 .pin-count.full { color: #1c6b3c }
 .pin-count.over { color: var(--ruffle) }
 
+.hints > small { display: block; margin-bottom: 0.3rem; color: var(--faded-ink) }
 :is(.hints, .outlook) label { font-size: 0.85rem; font-weight: 400; color: var(--faded-ink) }
 
 :is(.allowance, .hints) p { margin: 0 0 0.3rem; color: var(--faded-ink) }
@@ -159,6 +160,7 @@ canvas.relaxed { cursor: grab }
 .scorecard { display: grid; gap: 0.25rem; margin: 0; padding: 0; font-size: 0.9rem }
 .scorecard li { display: flex; align-items: center; gap: 0.5rem; margin: 0; color: var(--faded-ink) }
 .scorecard li.earned { font-weight: 600; color: var(--ink) }
+.remark { margin: -0.5rem 0 0; font-size: 0.85rem; color: var(--faded-ink) }
 
 .stars { display: flex; justify-content: center; margin-top: 0.2rem }
 .star { display: flex; color: #b9a880 }

@@ -7,6 +7,7 @@ import ./game
 import ./hidden
 import ./risk
 import ./saves
+import ./suggestion
 import ./survey
 import ./views/keys
 import ./views/pointer
@@ -28,6 +29,12 @@ claim never uses game.send_beetle except [dock.SendButton, keys.press]
 claim before game.send_beetle() {
   forecast.certain_turn returned none or dialog.confirm returned true
 }
+
+// A suggestion is taken only for the game that's being played, and the first one needs a yes.
+claim never uses suggestion.take_suggestion except [game.suggest]
+claim never uses survey.Survey.accept_help except [game.suggest, saves.SavedGame.restored]
+
+claim before game.suggest() { game.is_helped returned true or dialog.confirm returned true }
 
 // A survey is made only by opening a game, so no view can work the hidden stitches out again from
 // the seed.

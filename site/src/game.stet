@@ -7,6 +7,7 @@ import ./patterns { Pattern }
 import ./plane { Point }
 import ./saves { SavedGame, Workbasket }
 import ./sketch { Sketch }
+import ./suggestion { Obstacle, take_suggestion }
 import ./survey { Reading, Survey }
 import ./verdict { Verdict }
 
@@ -33,6 +34,10 @@ pub var would_split = false
 // Whether the player's latest move was dropped, because another tab had played on.
 pub var was_move_dropped = false
 
+// What came of asking for a suggestion. It's kept until the next move.
+pub type Reply = suggested | refused(Obstacle)
+pub var reply: Reply? = none
+
 // The reading that's picked out in the notebook and on the chart.
 pub var chosen: Int? = none
 
@@ -51,6 +56,10 @@ pub live is_walking = @progress < 1.0
 
 pub live can_send =
   @sketch is none and (@draft.route()?.length() else Int.max_value()) <= @survey.steps_left()
+
+// Until the beetle is back, the answer would give away its reading.
+pub live can_ask =
+  @sketch is none and @draft.waiting() is none and not @is_walking and not @survey.is_over
 
 // A walk is recorded as it begins, but its result is kept from the notebook until the beetle is
 // back.
@@ -142,11 +151,26 @@ task walk_the_loop {
   }
 }
 
+pub fn is_helped() -> Bool { @survey.is_helped }
+
+// The loop and the help are saved together, so if the move is dropped, neither is left.
+pub fn suggest() {
+  @chosen = none
+  set_draft(:ready(take_suggestion(edit @survey)))
+  if not @was_move_dropped { @reply = Reply.suggested }
+}
+
+pub fn refuse_to_suggest(obstacle: Obstacle) {
+  @reply = Reply.refused(obstacle)
+  @was_move_dropped = false
+}
+
 pub fn prefers_stillness() -> Bool { Window.matches_media("(prefers-reduced-motion: reduce)") }
 
 // Choosing a reading again puts it away. A draft stays, so that the two can be compared.
 pub fn choose(index: Int) {
   @progress = 1.0
+  @reply = none
   @chosen = if @chosen == index { none } else { index }
 }
 
@@ -155,6 +179,7 @@ pub fn begin_sketch(start: Point) {
   @chosen = none
   @would_split = false
   @was_move_dropped = false
+  @reply = none
   @sketch = Sketch(@pattern.rounds, start)
 }
 
@@ -194,6 +219,7 @@ pub fn reshape_draft(stitch: Stitch) {
 
 pub fn mark(stitch: Stitch) {
   @survey.set_mark(stitch, @survey.next_mark(stitch))
+  @reply = none
   save()
 }
 
@@ -224,4 +250,5 @@ fn show_draft(draft: Draft) {
   @draft = draft
   @sketch = none
   @would_split = false
+  @reply = none
 }

@@ -1,8 +1,10 @@
 // How the page puts things into words.
 import ./deduction { surplus_of_cups }
+import ./grid { Stitch }
 import ./loops { Loop }
 import ./patterns { Kind, Pattern }
 import ./risk { Risk }
+import ./suggestion { Obstacle }
 import ./survey { Reading, Survey }
 import ./verdict { Verdict }
 
@@ -29,6 +31,21 @@ pub fn way_words(sign: Int) -> Str {
 pub fn route_words(pattern: Pattern, route: Loop) -> Text {
   stitches = route.inside(pattern.rounds).size.with_noun("stitch", "stitches")
   "{route.length()} steps {way_words(route.direction())} around {stitches}"
+}
+
+// Where the stitches from one to another of the same row are, counting from the top left.
+pub fn run_words(pattern: Pattern, first: Stitch, last: Stitch) -> Text {
+  from = (first.x + 2 * pattern.rounds - first.y.abs()) / 2 + 1
+  to = from + (last.x - first.x) / 2
+  row = "Row {first.y + pattern.rounds + 1}"
+  if from == to { "{row}, stitch {from}" } else { "{row}, stitches {from} to {to}" }
+}
+
+// This is for a loop that has no gap in any row, as a suggestion hasn't.
+pub fn extent_words(pattern: Pattern, route: Loop) -> Text {
+  var rows = Map<Int, List<Stitch>>()
+  for stitch in route.inside(pattern.rounds) { rows.get_or_insert(stitch.y, []).push(stitch) }
+  rows.map((_, row) => run_words(pattern, row[0], row[row.size - 1])).join(". ")
 }
 
 // Clockwise is positive. The fraction is never reduced, so that the sixths can be counted.
@@ -62,6 +79,11 @@ pub fn finding_words(pattern: Pattern, reading: Reading) -> Text {
 pub fn certainty_words(turn: Int, route: Loop) -> Text {
   "The arrow is sure to come back with a turn of {turn_figure(turn)}. "
     + "The walk would cost {route.length()} steps."
+}
+
+pub table obstacle_words(obstacle: Obstacle) -> Str {
+  :already_sure  => "Only one arrangement fits, so there's no loop to suggest"
+  :too_few_steps => "Too few steps are left to suggest a loop"
 }
 
 pub fn risk_words(risk: Risk) -> Text {

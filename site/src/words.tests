@@ -25,6 +25,8 @@ expect finding_words(:reef, clockwise(-4)) == "2 ruffles inside"
 expect finding_words(:reef, Reading { route: Loop.round(at(0, 0)), turn: 0 }) == "Nothing inside"
 expect finding_words(:reef, Reading { route: Loop.round(at(0, 0)), turn: 2 }) == "1 cup inside"
 
+expect extent_words(:oyster, around(three)) == "Row 4, stitches 4 to 5. Row 5, stitch 4"
+
 expect dye_words(:orchid) == "A cup is blue, with 4 petals. A ruffle is red, with 8 petals."
 
 // A player crosses stitches off on the strength of these words, so they mustn't overstate.

@@ -3,6 +3,7 @@ import widgets/dialog
 
 import ../forecast { certain_turn }
 import ../game
+import ../suggestion { Obstacle }
 import ../words { certainty_words }
 
 pub action send() {
@@ -19,4 +20,21 @@ pub action send() {
   }
 
   if game.openings == opening { game.send_beetle() }
+}
+
+pub action suggest() {
+  skip if running
+
+  if not game.can_ask { return }
+  if Obstacle.of(game.survey) is some(obstacle) { return game.refuse_to_suggest(obstacle) }
+  opening = game.openings
+  if not game.is_helped() {
+    title = "Give up the third star?"
+    detail = "A game in which a suggestion has been shown earns two stars at most."
+    if not await dialog.confirm(title, detail: detail, accept: "Show a loop", decline: "Not now") {
+      return
+    }
+  }
+
+  if game.openings == opening { game.suggest() }
 }

@@ -2,7 +2,7 @@
 import ../game
 import ../hints
 import ../patterns { Kind, Pattern }
-import ../words { goal_words, kind_words }
+import ../words { goal_words, kind_words, obstacle_words }
 import ./ending { Scorecard }
 
 pub view Brief() {
@@ -42,6 +42,9 @@ view Hints() {
       <b id="arrangements">{count.with_commas()}</b>
       if count == 1 { " arrangement fits your readings" } else { " arrangements still fit" }
     </p>
+    if count > 1 and game.survey.steps_left() < 6 and not game.is_walking {
+      <small>"{obstacle_words(:too_few_steps)}."</small>
+    }
     <label>
       <input
         type="checkbox"

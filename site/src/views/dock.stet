@@ -7,7 +7,7 @@ import ../hints
 import ../loops { Loop }
 import ../risk { Risk }
 import ../words {
-  dye_words, finding_words, goal_words, risk_words, route_words, turn_words, verdict_words,
+  dye_words, finding_words, goal_words, obstacle_words, risk_words, route_words, turn_words, verdict_words,
 }
 import ./asking
 import ./ending { EndingActions }
@@ -25,6 +25,8 @@ live prompt = if game.was_move_dropped {
 }
 
 live usual_prompt = match game.shown_draft {
+  _ if game.reply is some(:refused(obstacle)) =>
+    Prompt { headline: obstacle_words(obstacle), detail: advice() }
   :ready(route) => draft_prompt(route)
   :tangled(_, _) => tangle_prompt()
   :empty_line => Prompt {
@@ -123,6 +125,7 @@ pub view Dock() {
       } else if game.draft is :ready(_) {
         <DraftActions/>
       } else {
+        <SuggestButton/>
         <RelaxButton/>
       }
     </div>
@@ -138,6 +141,12 @@ view DraftActions() {
 view SendButton() {
   <button class="primary" disabled={not game.can_send} on.click={asking.send()}>
     <Icon name={icons.bug}/>"Send the beetle"
+  </button>
+}
+
+view SuggestButton() {
+  <button disabled={not game.can_ask} on.click={asking.suggest()}>
+    <Icon name={icons.lightbulb}/>"Suggest a loop"
   </button>
 }
 

@@ -14,6 +14,9 @@ pub view Scorecard(verdict: Verdict) {
     <Award is_earned={verdict.stars() >= 2} label="…with readings that leave no doubt"/>
     <Award is_earned={verdict.stars() >= 3} label="…in {par} steps or fewer (you took {walked})"/>
   </ul>
+  if verdict.was_helped {
+    <p class="remark">"A suggestion was shown, so this game earns two stars at most."</p>
+  }
 }
 
 view Award(is_earned: Bool, label: Str) {

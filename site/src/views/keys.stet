@@ -5,10 +5,11 @@ import ../game
 import ../grid { Stitch }
 import ../hints
 import ../relaxing
+import ../words { extent_words, run_words }
 import ./asking
 import ./pointer
 
-pub type Order = move(across: Int, down: Int) | toggle | reverse | send | clear | mark
+pub type Order = move(across: Int, down: Int) | toggle | reverse | send | clear | mark | suggest
 
 pub const commands: List<Command<Order>> = [
   Command { id: :move(-1, 0), label: "Move left", keys: "left" },
@@ -20,6 +21,7 @@ pub const commands: List<Command<Order>> = [
   Command { id: :send, label: "Send the beetle", keys: "enter" },
   Command { id: :clear, label: "Abandon a line, or else clear the loop", keys: "escape" },
   Command { id: :mark, label: "Pin or cross off a stitch", keys: "p" },
+  Command { id: :suggest, label: "Suggest a loop", keys: "s" },
 ]
 
 // Once the fabric has relaxed, an arrow key turns it as far as a drag of this many pixels.
@@ -52,6 +54,7 @@ pub fn press(event: KeyEvent) {
     :clear if pointer.is_down => return  // The page abandons the line.
     :clear => game.clear_line_or_draft()
     :mark => game.mark(shown_cursor())
+    :suggest => asking.suggest()
   }
 }
 
@@ -63,17 +66,21 @@ fn shown_cursor() -> Stitch {
 
 fn is_on_chart(stitch: Stitch) -> Bool { stitch.round() <= game.pattern.rounds }
 
-// Says where the cursor is, for someone who can't see the canvas.
+// Says where the cursor is, and a loop that's just been suggested, for someone who can't see the
+// canvas.
 pub view CursorReport() {
   <p class="sr-only" aria-live="polite">
     if @cursor is some(stitch) { {report_on(stitch)} }
   </p>
+  <p class="sr-only" aria-live="polite">
+    if game.reply is some(:suggested) and game.draft.route() is some(route) {
+      "The suggested loop takes in: {extent_words(game.pattern, route)}."
+    }
+  </p>
 }
 
 fn report_on(stitch: Stitch) -> Text {
-  rounds = game.pattern.rounds
-  along = (stitch.x + 2 * rounds - stitch.y.abs()) / 2
-  var facts: List<Text> = ["Row {stitch.y + rounds + 1}, stitch {along + 1}"]
+  var facts: List<Text> = [run_words(game.pattern, stitch, stitch)]
   if game.draft.route()?.encloses(stitch) == true { facts.push("in the loop") }
   if hints.doubts.get(stitch) == 1.0 { facts.push("ruled out") }
   if game.survey.pin_at(stitch) is some(kind) { facts.push("pinned as a {kind.name}") }
