@@ -220,6 +220,8 @@ canvas.relaxed { cursor: grab }
 
 .finding { flex: 1; display: grid; font-size: 0.92rem; line-height: 1.3 }
 .finding small { font-size: 0.74rem; color: var(--faded-ink) }
+.finding mark { padding: 0 0.35rem; border-radius: 1rem; font-weight: 600; white-space: nowrap; color: var(--ink); background: var(--rule) }
+.finding .contents { font-weight: 600; color: #1a5661 }
 .finding .at-odds { font-weight: 600; color: var(--ruffle) }
 .turn { flex: none; display: grid; width: 2.1rem; font-size: 0.8rem; font-weight: 700; text-align: center }
 

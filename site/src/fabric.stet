@@ -57,6 +57,12 @@ pub fn Fabric.turn(self, route: Loop) -> Int {
   @irregular.keys().sum(stitch => route.winding(stitch) * @distortion_at(stitch))
 }
 
+pub fn Fabric.count_inside(self, route: Loop, kind: Kind) -> Int {
+  claim result == @irregular.count((stitch, it) => it == kind and is_inside(route.path, stitch))
+
+  @irregular.count((stitch, it) => it == kind and route.encloses(stitch))
+}
+
 pub proof fn reversing_a_walk_reverses_the_turn(fabric: Fabric, route: Loop) {
   claim fabric.turn(route.reversed()) == -fabric.turn(route)
 

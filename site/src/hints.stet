@@ -5,6 +5,7 @@ import ./deduction { deduce }
 import ./forecast { Outcome, forecast }
 import ./game
 import ./grid { Stitch, stitches_within }
+import ./lessons { lessons_of }
 import ./survey { Reading }
 
 live shading = storage.slot("shading", true)
@@ -13,6 +14,7 @@ live forecasting = storage.slot("forecasting", true)
 pub live is_shading = @shading.value
 pub live is_forecasting = @forecasting.value
 pub live deduction = deduce(game.pattern, game.readings)
+pub live lessons = lessons_of(game.pattern, game.readings)
 
 pub live doubts: Map<Stitch, F64> = if @is_shading {
   Map.of(stitches_within(game.pattern.rounds), stitch => (stitch, @deduction.doubt(stitch)))

@@ -1,6 +1,8 @@
 // How the page puts things into words.
 import ./deduction { surplus_of_cups }
+import ./fabric { Fabric }
 import ./grid { Stitch }
+import ./lessons { Lesson }
 import ./loops { Loop }
 import ./patterns { Kind, Pattern }
 import ./risk { Risk }
@@ -74,6 +76,18 @@ pub fn finding_words(pattern: Pattern, reading: Reading) -> Text {
     (_, false) => "{count_words(count, more)} inside"
     (_, true) => "{count.with_noun("more {more.name}", "more {more.name}s")} than {fewer.name}s"
   }
+}
+
+pub fn lesson_words(lesson: Lesson) -> Text {
+  noun = if lesson.before == 1 { "arrangement" } else { "arrangements" }
+  "From {lesson.before.with_commas()} {noun} to {lesson.after.with_commas()}"
+}
+
+// What was really inside a loop.
+pub fn contents_words(fabric: Fabric, route: Loop) -> Text {
+  counts = fabric.pattern.kinds().map(kind => (fabric.count_inside(route, kind), kind))
+  verb = if counts is [(1, _)] { "was" } else { "were" }
+  "{counts.map(((count, kind)) => count_words(count, kind)).join(" and ")} {verb} inside"
 }
 
 pub fn certainty_words(turn: Int, route: Loop) -> Text {

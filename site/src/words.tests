@@ -1,5 +1,5 @@
 import ./fabric { Fabric }
-import ./helpers { around, at, blob }
+import ./helpers { around, at, blob, fabric_with }
 
 const three = [at(0, 0), at(2, 0), at(1, 1)]
 
@@ -26,6 +26,13 @@ expect finding_words(:reef, Reading { route: Loop.round(at(0, 0)), turn: 0 }) ==
 expect finding_words(:reef, Reading { route: Loop.round(at(0, 0)), turn: 2 }) == "1 cup inside"
 
 expect extent_words(:oyster, around(three)) == "Row 4, stitches 4 to 5. Row 5, stitch 4"
+
+expect lesson_words(Lesson { before: 1, after: 1, steps: 6 }) == "From 1 arrangement to 1"
+
+const two_cups = fabric_with(:pod, [(at(0, 0), :cup), (at(2, 0), :cup)])
+
+expect contents_words(two_cups, around(three).reversed()) == "2 cups were inside"
+expect contents_words(two_cups, Loop.round(at(2, 0))) == "1 cup was inside"
 
 expect dye_words(:orchid) == "A cup is blue, with 4 petals. A ruffle is red, with 8 petals."
 

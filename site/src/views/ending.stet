@@ -2,12 +2,15 @@
 import icons { Icon }
 
 import ../game
+import ../hints
+import ../lessons { wasted_steps }
 import ../patterns { Pattern }
 import ../relaxing
 import ../verdict { Verdict }
 
 pub view Scorecard(verdict: Verdict) {
   (walked, par) = (game.survey.steps_walked(), game.pattern.par)
+  wasted = wasted_steps(hints.lessons)
 
   <ul class="scorecard">
     <Award is_earned={verdict.stars() >= 1} label="Pin every irregular stitch"/>
@@ -17,6 +20,7 @@ pub view Scorecard(verdict: Verdict) {
   if verdict.was_helped {
     <p class="remark">"A suggestion was shown, so this game earns two stars at most."</p>
   }
+  if wasted > 0 { <p class="remark">"{wasted} steps taught nothing."</p> }
 }
 
 view Award(is_earned: Bool, label: Str) {

@@ -2,10 +2,11 @@
 import ../game
 import ../grid { stitches_within }
 import ../hints
+import ../lessons { Lesson }
 import ../loops { Loop }
 import ../plane { place_of }
 import ../survey { Reading }
-import ../words { finding_words, route_words, turn_figure }
+import ../words { contents_words, finding_words, lesson_words, route_words, turn_figure }
 import ./dial { Dial, svg_points }
 
 live chart_edge =
@@ -24,18 +25,25 @@ pub view Notebook() {
     }
     <ol reversed>
       for i, reading in reverse game.readings key i {
-        <li><Entry index={i} reading={reading}/></li>
+        <li><Entry index={i} reading={reading} lesson={hints.lessons[i]}/></li>
       }
     </ol>
   </section>
 }
 
-view Entry(index: Int, reading: Reading) {
+view Entry(index: Int, reading: Reading, lesson: Lesson) {
   <button class="plain" aria-pressed={game.chosen == index} on.click={game.choose(index)}>
     <Thumbnail route={reading.route}/>
     <span class="finding">
       <b>{finding_words(game.pattern, reading)}</b>
       <small>{route_words(game.pattern, reading.route)}</small>
+      <small class="lesson">
+        {lesson_words(lesson)}
+        if lesson.taught_nothing() { " " <mark>"Taught nothing"</mark> }
+      </small>
+      if game.survey.revealed() is some(fabric) {
+        <small class="contents">{contents_words(fabric, reading.route)}</small>
+      }
       if hints.is_at_odds(reading) {
         <small class="at-odds">"Your pins don't explain this"</small>
       }

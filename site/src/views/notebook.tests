@@ -1,9 +1,10 @@
 import test_tabs { css, wait }
 
-import ../helpers { at }
+import ../grid { stitches_within }
+import ../helpers { around, at }
 import ../loops { Loop }
 import ../plane { Point }
-import ../playing { brightness, first_visit, resuming, ring }
+import ../playing { brightness, first_visit, known_oyster, resuming, ring }
 import ../saves { SavedGame }
 
 with test_tabs
@@ -19,8 +20,11 @@ test "a walk is paid for, and its turn is noted once the beetle is back" {
   expect player.headline() == "The beetle is walking…"
   wait(3s)
   expect player.headline() == "The arrow turned 1/6 clockwise, with the walk"
-  expect player.tab.texts(css(".finding > *"))
-    == ["1 cup inside", "30 steps clockwise around 19 stitches"]
+  expect player.tab.texts(css(".finding > *")) == [
+    "1 cup inside",
+    "30 steps clockwise around 19 stitches",
+    "From 19 arrangements to 19 Taught nothing",
+  ]
   expect player.tab.attribute(css(".gauge .arrow"), "transform") == "rotate(60)"
 }
 
@@ -89,4 +93,49 @@ test "the arrow on the beetle's back ends up a sixth of a turn clockwise from st
   })
 
   expect is_white == [true, false, false]
+}
+
+test "each entry says what it taught, and once the game is over, what was inside" {
+  set_time_limit(120s)
+  player = known_oyster()
+  player.walk(ring(at(0, 0), 2.6))
+  player.walk(ring(at(1, 1), 1.0))
+  player.walk_anyway(ring(at(4, 0), 1.0))
+  player.walk(ring(at(-1, 1), 1.0))
+  lessons: List<Text> = [
+    "From 6 arrangements to 1",
+    "From 6 arrangements to 6 Taught nothing",
+    "From 912 arrangements to 6",
+    "From 1,332 arrangements to 912",
+  ]
+
+  expect player.tab.texts(css(".lesson")) == lessons and player.tab.count(css(".contents")) == 0
+  expect player.tab.texts(css(".finding b"))[3] == "Nothing inside, or they cancel"
+  player.type_keys("s")
+  expect player.headline() == "Only one arrangement fits, so there's no loop to suggest"
+  for stitch in [at(1, 1), at(-1, 1), at(-1, 1)] { player.tap(stitch) }
+  player.tab.click("Relax the fabric")
+  for _ in 0..2 {
+    expect player.stars() == 3 and player.tab.texts(css(".remark")) == ["6 steps taught nothing."]
+    expect player.tab.texts(css(".lesson")) == lessons
+    expect player.tab.texts(css(".contents")) == [
+      "0 cups and 1 ruffle were inside",
+      "0 cups and 0 ruffles were inside",
+      "1 cup and 0 ruffles were inside",
+      "1 cup and 1 ruffle were inside",
+    ]
+    player.tab.reload()
+  }
+}
+
+test "the scorecard adds up the steps that taught nothing, if there were any" {
+  (cup, seven) = (Loop.round(at(1, 1)), around(stitches_within(1)))
+  (routes, remarks): (List<Loop>, List<Text>) = match each(0..3) {
+    0 => ([], [])
+    1 => ([seven, cup], [])
+    else => ([seven, seven.reversed(), cup, cup], ["24 steps taught nothing."])
+  }
+
+  player = resuming(:oyster, SavedGame { seed: 3, paths: routes.map(it => it.path), is_over: true })
+  expect player.tab.count(css(".scorecard")) == 1 and player.tab.texts(css(".remark")) == remarks
 }
