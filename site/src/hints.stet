@@ -5,7 +5,7 @@ import ./deduction { deduce }
 import ./forecast { Outcome, forecast }
 import ./game
 import ./grid { Stitch, stitches_within }
-import ./lessons { lessons_of }
+import ./lessons { History }
 import ./survey { Reading }
 
 live shading = storage.slot("shading", true)
@@ -14,7 +14,18 @@ live forecasting = storage.slot("forecasting", true)
 pub live is_shading = @shading.value
 pub live is_forecasting = @forecasting.value
 pub live deduction = deduce(game.pattern, game.readings)
-pub live lessons = lessons_of(game.pattern, game.readings)
+
+// This only saves counting again. The lessons are right whichever notebook it was made for.
+var last_history = History(:acorn)
+
+live history = @last_history.updated(game.pattern, game.readings)
+pub live lessons = @history.lessons
+
+task keep_history {
+  restart on @history
+
+  @last_history = @history
+}
 
 pub live doubts: Map<Stitch, F64> = if @is_shading {
   Map.of(stitches_within(game.pattern.rounds), stitch => (stitch, @deduction.doubt(stitch)))
