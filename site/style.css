@@ -233,7 +233,8 @@ dialog h2 { font: 700 1.5rem var(--font-heading) }
 dialog > header h2 { margin: 0 }
 
 .help { width: 40rem }
-.help ol { display: grid; gap: 0.4rem; padding-left: 1.3rem }
+.help h3 { font: 700 1.15rem var(--font-heading) }
+.help :is(ol, ul) { display: grid; gap: 0.4rem; padding-left: 1.3rem }
 .help li { margin: 0 }
 
 .specimens { display: grid; grid-template-columns: repeat(3, 1fr); gap: 0.6rem }

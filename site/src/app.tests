@@ -22,6 +22,15 @@ test "the help shows which way each kind of stitch turns the arrow" {
   expect tab.count(css("dialog")) == 0
 }
 
+test "the help explains how to choose a loop" {
+  tab = open_tab("/")
+  tab.click("How to play")
+  tab.click(css("summary"))
+  for words in ["forecast", "teaches nothing", "two stars", "before and after", "Suggest a loop"] {
+    expect tab.has_text(css("dialog"), words)
+  }
+}
+
 test "the page fits a phone" {
   tab = open_tab("/")
   tab.resize(340, 700)
@@ -53,10 +62,12 @@ test "no words or buttons overlap in any dialog, on a desktop or a phone" {
   tab.resize(width, height)
   tab.press_in(css("canvas"), "p")
   tab.press_in(css("canvas"), "p")
-  for opener in ["How to play", "Patterns", "Start afresh", "Relax the fabric"] {
+  for opener in ["How to play", "Patterns", "Start afresh", "Relax the fabric", "Suggest a loop"] {
     tab.click(opener)
     wait(1s)
-    boxes = tab.bounding_boxes(css("dialog :is(h2, p, figcaption, ol > li, summary, button)"))
+    boxes = tab.bounding_boxes(
+      css("dialog :is(h2, h3, p, figcaption, ol > li, .help > ul > li, summary, button)")
+    )
     expect boxes.size >= 4
     for i, box in boxes { expect not boxes[..i].any(other => other.overlaps(box)) }
     tab.press("escape")

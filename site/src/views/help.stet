@@ -24,6 +24,8 @@ pub view Help(on.close) {
       <Specimen kind="ruffle" petals={7} caption="A ruffle turns it against the walk"/>
     </div>
     <Steps/>
+    <h3>"Choosing a loop"</h3>
+    <Choosing/>
     <details>
       <summary>"Keys, while the chart has the focus"</summary>
       <shortcuts.Sheet commands={keys.commands}/>
@@ -65,4 +67,29 @@ view Steps() {
       "keeping to par as well."
     </li>
   </ol>
+}
+
+view Choosing() {
+  <ul>
+    <li>
+      <b>"Look at the forecast."</b>
+      " It shows each turn that your loop could give, and in how many of the arrangements that still "
+      "fit. Even bars mean that any answer rules out a lot, and one tall bar that you'll probably "
+      "learn little. It's free, and ignores your pins and crosses."
+    </li>
+    <li>
+      <b>"A loop with only one turn teaches nothing,"</b>
+      " so you're asked before the beetle walks it."
+    </li>
+    <li>
+      <b>"Ask for a suggestion"</b>
+      " when no loop is waiting, by the button or the S key. Reshape it, clear it or send it. A game "
+      "in which one has been shown earns two stars at most."
+    </li>
+    <li>
+      <b>"Look back in the notebook."</b>
+      " Each entry says how many arrangements fitted before and after it, and whether it taught "
+      "nothing. Once the game is over, it also says what was really inside."
+    </li>
+  </ul>
 }

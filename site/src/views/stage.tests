@@ -52,6 +52,12 @@ fn looks_through_a_game(seed: Int) -> List<Look> {
   player.type_keys("left space")
   looks.push(player.look())
 
+  // The loop gives way to a suggestion.
+  player.type_keys("escape s")
+  looks.push(player.look())
+  player.tab.click("Show a loop")
+  looks.push(player.look())
+
   // The pins are right on the first piece and wrong on the second, whose cup is crossed off.
   player.tab.click("Dim the unlikely stitches")
   player.type_keys("escape right p p p left p left p p")
