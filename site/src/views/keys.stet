@@ -42,7 +42,7 @@ pub live cursor: Stitch? = if @placed is some(stitch)
 pub fn hide_cursor() { @placed = none }
 
 pub fn press(event: KeyEvent) {
-  order = @listener.press(event, commands) else return
+  order = order_of(event) else return
   match order {
     :move(across, down) if game.survey.is_over =>
       relaxing.turn_by(F64(across) * pixels_per_press, F64(down) * pixels_per_press)
@@ -57,6 +57,9 @@ pub fn press(event: KeyEvent) {
     :suggest => asking.suggest()
   }
 }
+
+// This stands apart so that the proofs about the page needn't look into the list of keys.
+fn order_of(event: KeyEvent) -> Order? { @listener.press(event, commands) }
 
 fn shown_cursor() -> Stitch {
   stitch = @cursor else Stitch { x: 0, y: 0 }
