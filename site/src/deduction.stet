@@ -7,12 +7,13 @@ import random
 
 import ./fabric { Fabric }
 import ./grid { Stitch, stitches_within }
-import ./loops
+import ./loops { Loop }
 import ./patterns { Kind, Pattern }
 import ./survey { Reading }
 
 part proofs/counting
 part proofs/fitting
+part proofs/splitting
 
 pub data Deduction {
   arrangements: Int,           // How many ways of placing the cups and ruffles fit every reading.

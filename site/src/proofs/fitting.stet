@@ -89,6 +89,8 @@ proof fn surplus_as_read(fabric: Fabric, chart: [Stitch], reading: Reading) {
   require reading.turn == reading.route.direction() * fabric.distortion_inside(reading.route)
   claim chart.sum(stitch => surplus_at(fabric, stitch, reading))
     == reading.turn * reading.route.direction() / fabric.pattern.depth
+  claim fabric.distortion_inside(reading.route)
+    == fabric.pattern.depth * chart.sum(stitch => surplus_at(fabric, stitch, reading))
 
   keys = fabric.irregular.keys()
   sums_alike(chart, keys, stitch => surplus_at(fabric, stitch, reading))

@@ -7,7 +7,8 @@ import ../hints
 import ../loops { Loop }
 import ../risk { Risk }
 import ../words {
-  dye_words, finding_words, goal_words, obstacle_words, risk_words, route_words, turn_words, verdict_words,
+  dye_words, finding_words, goal_words, obstacle_words, risk_words, route_words, turn_words,
+  verdict_words,
 }
 import ./asking
 import ./ending { EndingActions }
@@ -25,8 +26,10 @@ live prompt = if game.was_move_dropped {
 }
 
 live usual_prompt = match game.shown_draft {
-  _ if game.reply is some(:refused(obstacle)) =>
-    Prompt { headline: obstacle_words(obstacle), detail: advice() }
+  _ if game.reply is some(:refused(obstacle)) => Prompt {
+    headline: obstacle_words(obstacle),
+    detail: advice(),
+  }
   :ready(route) => draft_prompt(route)
   :tangled(_, _) => tangle_prompt()
   :empty_line => Prompt {
