@@ -1,5 +1,5 @@
 // What each walk taught, going by the notebook alone.
-import ./deduction { count_arrangements }
+import ./deduction { arrangements_of, count_arrangements }
 import ./patterns { Pattern }
 import ./survey { Reading }
 
@@ -14,16 +14,33 @@ pub type History {
   readings: List<Reading> = [],
   pub readonly lessons: List<Lesson> = [],
 }
+  claim @lessons.size == @readings.size and are_lessons_of(@lessons, @pattern, @readings)
+
+spec fn are_lessons_of(lessons: [Lesson], pattern: Pattern, readings: [Reading]) -> Bool {
+  lessons.size <= readings.size and every i in 0..lessons.size {
+    lessons[i].before == arrangements_of(pattern, readings[..i])
+      and lessons[i].after == arrangements_of(pattern, readings[..i + 1])
+      and lessons[i].steps == readings[i].route.length()
+  }
+}
 
 pub fn History.new(pattern: Pattern) -> History { History { pattern } }
 
 // Counting takes a while on the largest pieces, so if this notebook has only grown, what's known of
 // it is kept.
 pub fn History.updated(self, pattern: Pattern, readings: [Reading]) -> History {
+  claim result.lessons.size == readings.size and are_lessons_of(result.lessons, pattern, readings)
+
   known = @readings.size
   has_grown = pattern == @pattern and known <= readings.size and readings[..known] == @readings
   var lessons: List<Lesson> = if has_grown { @lessons } else { [] }
+  prove if has_grown {
+    every i in 0..known + 1 { readings[..i] == @readings[..i] }
+  }
+
   for i in lessons.size..readings.size {
+    invariant lessons.size == i and are_lessons_of(lessons, pattern, readings)
+
     before = if i == 0 { count_arrangements(pattern, readings[..0]) } else { lessons[i - 1].after }
     after = count_arrangements(pattern, readings[..i + 1])
     lessons.push(Lesson { before, after, steps: readings[i].route.length() })

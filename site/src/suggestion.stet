@@ -2,7 +2,7 @@
 //
 // It tries many loops on a sample of the arrangements that fit, and takes the one that would tell
 // the most for its length.
-import ./deduction { count_arrangements, sample_fabrics }
+import ./deduction { arrangements_of, count_arrangements, sample_fabrics }
 import ./fabric { Fabric }
 import ./forecast { forecast }
 import ./grid { Stitch, stitches_within }
@@ -23,6 +23,10 @@ const expected_bits = List.filled_by(sample_size + 1, count => {
 pub type Obstacle = already_sure | too_few_steps
 
 pub fn Obstacle.of(survey: Survey) -> Obstacle? {
+  spec is_sure = arrangements_of(survey.pattern(), survey.readings) == 1
+  claim (result is some(:already_sure)) == is_sure
+  claim (result is some(:too_few_steps)) == (not is_sure and survey.steps_left() < 6)
+
   if count_arrangements(survey.pattern(), survey.readings) == 1 { return Obstacle.already_sure }
   if survey.steps_left() < 6 { Obstacle.too_few_steps } else { none }
 }
@@ -30,9 +34,21 @@ pub fn Obstacle.of(survey: Survey) -> Obstacle? {
 // This is the only way to a suggestion, so there's none without the survey's counting as helped.
 pub fn take_suggestion(edit survey: Survey) -> Loop {
   require not survey.is_over
+  claim survey.is_helped and survey.readings == old survey.readings
+  claim result == suggestion_for(survey.pattern(), survey.readings, survey.steps_left())
+  claim result.direction() == 1 and result.length() <= survey.steps_left()
+  claim forecast(survey.pattern(), survey.readings, result).size >= 2
 
   survey.accept_help()
   suggestion_for(survey.pattern(), survey.readings, survey.steps_left())
+}
+
+// Neither the hidden stitches, the marks nor any earlier help makes a difference to the answer.
+pub proof fn a_suggestion_gives_nothing_away(a: Survey, b: Survey) {
+  require a.pattern() == b.pattern() and a.readings == b.readings
+  claim Obstacle.of(a) == Obstacle.of(b)
+  claim suggestion_for(a.pattern(), a.readings, a.steps_left())
+    == suggestion_for(b.pattern(), b.readings, b.steps_left())
 }
 
 // Any two arrangements differ at some stitch, so without an obstacle there's always a loop.
