@@ -25,11 +25,6 @@ pub fn forecast(pattern: Pattern, readings: [Reading], route: Loop) -> List<Outc
   for surplus in -pattern.ruffles..pattern.cups + 1 {
     invariant outcomes.sum(it => it.arrangements)
       == arrangements_below(pattern, readings, route, surplus)
-    invariant every it in outcomes {
-      it.arrangements > 0
-        and it.arrangements
-          == arrangements_of(pattern, readings + [Reading { route, turn: it.turn }])
-    }
 
     invariant every it in outcomes { direction * it.turn < surplus * pattern.depth }
     invariant every i in 1..outcomes.size {

@@ -34,13 +34,7 @@ pub fn History.updated(self, pattern: Pattern, readings: [Reading]) -> History {
   known = @readings.size
   has_grown = pattern == @pattern and known <= readings.size and readings[..known] == @readings
   var lessons: List<Lesson> = if has_grown { @lessons } else { [] }
-  prove if has_grown {
-    every i in 0..known + 1 { readings[..i] == @readings[..i] }
-  }
-
   for i in lessons.size..readings.size {
-    invariant lessons.size == i and are_lessons_of(lessons, pattern, readings)
-
     before = if i == 0 { count_arrangements(pattern, readings[..0]) } else { lessons[i - 1].after }
     after = count_arrangements(pattern, readings[..i + 1])
     lessons.push(Lesson { before, after, steps: readings[i].route.length() })

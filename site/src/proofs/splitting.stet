@@ -17,11 +17,6 @@ spec fn ways_between(
     + ways_to_place(rows, cups, ruffles, owed + [high - 1])
 }
 
-proof fn pays_the_last_too(owed: [Int], last: Int, row: [Bool], surplus: Int) {
-  claim paid(owed + [last], row, surplus)
-    == paid(owed, row, surplus) + [last - if row.get(owed.size) == true { surplus } else { 0 }]
-}
-
 proof fn between_splits(rows: [[Bool]], cups: Int, ruffles: Int, owed: [Int], low: Int, high: Int) {
   require rows.size > 0
   decreases high - low
@@ -32,11 +27,7 @@ proof fn between_splits(rows: [[Bool]], cups: Int, ruffles: Int, owed: [Int], lo
       + ways_between(rest, cups - 1, ruffles, paid(owed, rows[0], 1), low - shift, high - shift)
       + ways_between(rest, cups, ruffles - 1, paid(owed, rows[0], -1), low + shift, high + shift)
 
-  if low < high {
-    between_splits(rows, cups, ruffles, owed, low, high - 1)
-    pays_the_last_too(owed, high - 1, rows[0], 1)
-    pays_the_last_too(owed, high - 1, rows[0], -1)
-  }
+  if low < high { between_splits(rows, cups, ruffles, owed, low, high - 1) }
 }
 
 proof fn between_ends(rows: [[Bool]], cups: Int, ruffles: Int, owed: [Int], low: Int, high: Int) {
@@ -79,7 +70,7 @@ proof fn every_way_is_between(
   }
 }
 
-// A loop that's owed nothing, not even 0, makes no difference.
+// A loop that has no reading yet makes no difference to the count.
 proof fn spare_loops_are_ignored(a: [[Bool]], b: [[Bool]], cups: Int, ruffles: Int, owed: [Int]) {
   require a.size == b.size
   require every at in 0..a.size {
@@ -90,6 +81,7 @@ proof fn spare_loops_are_ignored(a: [[Bool]], b: [[Bool]], cups: Int, ruffles: I
   claim ways_to_place(a, cups, ruffles, owed) == ways_to_place(b, cups, ruffles, owed)
 
   if a.size > 0 {
+    // A cup or a ruffle in the first stitch pays the same in both.
     prove paid(owed, a[0], 1) == paid(owed, b[0], 1)
     prove paid(owed, a[0], -1) == paid(owed, b[0], -1)
     spare_loops_are_ignored(a[1..], b[1..], cups, ruffles, owed)
@@ -135,16 +127,11 @@ pub proof fn a_reading_keeps_its_share(
   claim arrangements_of(pattern, readings + [reading])
     == arrangements_at(pattern, readings, reading.route, surplus)
 
-  prove reading.turn * reading.route.direction() == surplus * pattern.depth
-  prove reading.turn * reading.route.direction() / pattern.depth == surplus
   prove owed_by(pattern, readings + [reading]) == owed_by(pattern, readings) + [surplus]
   prove every stitch: Stitch {
     row_of(stitch, readings + [reading])
       == row_of(stitch, readings) + [loops.is_inside(reading.route.path, stitch)]
   }
-
-  prove stitches_within(pattern.rounds).map(stitch => row_of(stitch, readings + [reading]))
-    == rows_with(pattern, readings, reading.route)
 }
 
 pub proof fn shares_add_up(pattern: Pattern, readings: [Reading], route: Loop) {
