@@ -17,7 +17,25 @@ It's written in Stet, whose pages are experimental. It has been tried only in Ch
 - **A game may come down to a guess.** A simulated player ran out of steps before it was sure in 3 of
   480 games, all on the orchid and the reef. The allowances and pars are meant to be as they are.
 - **A player can cheat,** which doesn't matter in a puzzle for one. The seed is in the browser's
-  storage. If that's full, the page warns and plays on, so a reload gives back steps or a second try.
+  storage. If that's full, the page warns and plays on, so a reload gives back steps, a second try
+  or the star that a suggestion cost.
+- **Suggestions are good, and not the best possible.** A player who only follows them can still run out
+  of steps. These are the rates over seeds 0 to 1,999 of each pattern:
+
+  | Pattern | Sure within the allowance | Mean steps | Allowance |
+  |-|-:|-:|-:|
+  | Acorn cap | 100% | 49 | 120 |
+  | Rose petal | 100% | 76 | 150 |
+  | Oyster shell | 99.95% | 122 | 210 |
+  | Pea pod | 100% | 150 | 300 |
+  | Jester's hat | 100% | 188 | 320 |
+  | Lettuce leaf | 100% | 240 | 420 |
+  | Orchid | 99.5% | 208 | 350 |
+  | Coral reef | 98.9% | 320 | 520 |
+
+- **Counting takes longer after many overlapping loops.** On the reef, in Chromium on a desktop
+  processor, a new forecast usually took 5 to 20 ms and a suggestion 60 to 110 ms. On the hardest of 200
+  random notebooks, they took up to 75 ms and 270 ms. Neither has been timed on a phone.
 - **The relaxed cloth is approximate.** A thread can end up as much as 27% longer or shorter than it
   should be, and nothing stops the cloth from passing through itself. That figure is measured, and not
   proved. In 20,000 pieces of each, the worst thread was 26.2% off on the reef and 24.0% on the orchid,
@@ -34,9 +52,9 @@ It's written in Stet, whose pages are experimental. It has been tried only in Ch
 3. **Tap a stitch to pin it,** when there's no loop waiting. Tap again for the other kind of pin, a
    cross or nothing.
 4. **Relax the fabric.** You get one try, with a star for being right, a second for being sure, and a
-   third for keeping to par as well. It waits until the beetle is back, and asks first unless the
-   notebook proves your pins right. Each cup and ruffle in sight is outlined, with a line to a close-up
-   in which its petals can be counted. Drag the piece to turn it over.
+   third for keeping to par as well, with no suggestion. It waits until the beetle is back, and asks
+   first unless the notebook proves your pins right. Each cup and ruffle in sight is outlined, with a
+   line to a close-up in which its petals can be counted. Drag the piece to turn it over.
 
 The page also helps you to choose a loop:
 
@@ -79,8 +97,21 @@ These are **proved**, for every loop, fabric and survey, of each call that retur
   right kind. Nothing in it can change once it's over.
 - The count of arrangements is what you'd get by trying each stitch in turn as regular, a cup and a
   ruffle, on every pattern and after any readings.
-- A win earns one star, a second just when that count is 1, and a third just when it's within par as
-  well. The second is never earned while another way of hiding the stitches fits the readings.
+- A win earns one star, a second just when that count is 1, and a third just when it's within par and
+  unhelped as well. The second is never earned while another way of hiding the stitches fits the
+  readings.
+- A forecast goes from the lowest turn to the highest, and has no turn that no arrangement gives. Its
+  counts add up to the arrangements that fit. Wherever the stitches are hidden, the walk reads one of
+  its turns, and leaves just the number that was forecast. A turn is called certain just when the walk
+  will rule nothing out, and is then the one that it reads. It's worked out from the pattern, the
+  readings and the loop alone.
+- A suggestion is refused just when one arrangement fits, or else fewer than six steps are left, and
+  for the right one of those reasons. Both that and the loop depend on the pattern and the readings
+  alone. The loop is clockwise.
+- Taking a suggestion makes a survey helped, and spends no steps. No move undoes that, and a helped
+  survey never earns three stars.
+- Each notebook entry's two counts are the arrangements that fit the readings before it, and those up
+  to it. The count of cups or ruffles inside a loop is right.
 - Relaxing has a risk just when the number of pins is wrong, or else they don't explain some readings,
   or else more than one arrangement fits, and the risk's figures are right. In the first two cases the
   pins can't win, and in the third a win earns one star. With no risk, they win at least two. The risk
@@ -88,14 +119,18 @@ These are **proved**, for every loop, fabric and survey, of each call that retur
 - Until it's over, a survey answers each question that it has today alike wherever its stitches are
   hidden, if the readings and marks are the same.
 - A survey that's saved with its seed comes back with the same hidden stitches, readings, steps and
-  marks, and is over just if it was. So does a waiting loop, unless the survey is over. The saved text
-  reads back as it was written.
+  marks, and is over or helped just if it was. So does a waiting loop, unless the survey is over. The
+  saved text reads back as it was written.
 
 These are **proved or checked by the compiler for the whole page**, including any handler that's added
 later. They're at the top of `site/src/app.stet`, and rest on Stet's experimental model of a page.
 
 - A walk is made only by sending the beetle, or by playing a saved game again. Only the Send button
   and the chart's key handler can send it.
+- The beetle is sent only once a loop has been found to have no certain turn, or the player has said
+  yes to a question.
+- A suggestion is taken only once the game has been found to be helped already, or the player has said
+  yes to a question. Nothing else makes a game helped, but opening one that was saved so.
 - A survey and its hidden stitches are made only by opening a game.
 - Only a walk can measure a survey's fabric, and only `Survey.revealed` can uncover it, which it does
   just when the survey is over. This doesn't stop a new method in `hidden.stet`, or code in
@@ -103,7 +138,11 @@ later. They're at the top of `site/src/app.stet`, and rest on Stet's experimenta
 - The fabric is relaxed only once a survey has been found to have no risk, or the player has said yes
   to a question. A game that was saved as over is opened relaxed.
 
-It's **checked at run time** that a mark is put on the chart, and not off it.
+These are **checked at run time**, on every call:
+
+- A mark is put on the chart, and not off it.
+- A suggestion fits in the steps left, and has at least two possible turns. That one is always found is
+  only tested.
 
 These are **only tested**:
 
@@ -116,15 +155,23 @@ These are **only tested**:
 - Which stitches are dimmed. That's compared with a list of all the arrangements, on every pattern.
 - That the notebook's words are true of what's inside each loop.
 - That the page shows nothing of the hidden stitches but the readings. The same moves are played on
-  two pieces that read alike, and at six moments the test compares all the text, the classes and
-  styles outside the small drawings, and seven pixels of every stitch. The seed is in the browser's
-  storage, so someone who looks there can work the answer out.
+  two pieces that read alike, and at eight moments the test compares all the text, the classes and
+  styles outside the small drawings, and seven pixels of every stitch. Those include a forecast, a
+  suggestion and its question. The seed is in the browser's storage, so someone who looks there can
+  work the answer out.
 - That Enter is the only key that sends the beetle, that each move is saved with the right seed, that
   a new game gets a new seed, and that two tabs keep to one game and say when a move is dropped.
 - That the fabric can't be relaxed while the beetle walks, that the question puts the open game's risk
   into the right words, and that declining changes nothing.
 - That the allowances are fair. A simulated player is sure of the answer in time in at least 8 of 10
   games on each pattern, so an unlucky game can still come down to a guess.
+- That following suggestions makes a player sure in at least 27 of 30 games on each pattern.
+- That the forecast and the questions are about the open game's waiting loop, and that the forecast
+  neither moves nor covers the chart.
+- That the open game is the one that's marked as helped, and stays so through a reload and in another
+  tab, and when a suggestion can be asked for.
+- The steps that taught nothing, and that Escape in a drag or a second click on "Relax the fabric"
+  loses nothing.
 - That the cups and ruffles in sight are outlined, that a close-up has its stitch's petals, and that it
   hides no pin, outline or other close-up.
 - The relaxing, the keeping of best stars, and all else that the page shows and does.
@@ -137,6 +184,12 @@ These are **only tested**:
 - A crossed line is shown in front of the waiting loop, which can't be sent or changed meanwhile.
   Escape, Space or a tap anywhere on the canvas clears just that line. The line itself isn't saved.
 - Escape during any drag abandons just that line, and keeps the waiting loop.
+- There's no forecast while a line is being drawn. On a phone the forecast is just under the buttons,
+  and otherwise it's above the notebook.
+- A loop that's too long is forecast, but isn't asked about, since it can't be sent.
+- A loop that's kept behind a refused line counts as waiting, so there's no suggestion then.
+- A helped game counts as under way, even if its suggestion was cleared.
+- With fewer than six steps left, the page says that there's no suggestion before it's asked, too.
 - "Play again" and "Next pattern" wait for a second after the fabric is relaxed.
 - The second half of a double press that began off the chart, as in a dialog, doesn't reach the chart.
 - The arrow is shown turning evenly along the walk, so that watching it gives nothing away.
@@ -157,6 +210,7 @@ All of it is in `site/src`.
 | | |
 |-|-|
 | The rules | `grid`, `loops`, `patterns`, `fabric`, `hidden`, `survey`, `deduction`, `verdict`, `risk` and `saves` |
+| Choosing a loop | `forecast`, `suggestion` and `lessons` |
 | The longer proofs | `proofs/` |
 | Drawing a loop | `plane`, `sketch` and `draft` |
 | The real shape | `cloth`, `drape`, `space` and `spotting` |
@@ -165,5 +219,5 @@ All of it is in `site/src`.
 
 Of Stet's own parts, the page uses the look, icons, dialog, shortcuts and extra/gestures. It leaves
 extra/zoomable, since the fabric is turned in space and not panned, and extra/data_table, since the
-notebook is a list of buttons with nothing to sort or filter. It leaves toasts too, because each
-message belongs beside the buttons that answer it.
+notebook is a list of buttons with nothing to sort or filter, and the forecast is a row of bars. It
+leaves toasts too, because each message belongs beside the buttons that answer it.

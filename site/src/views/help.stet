@@ -64,7 +64,7 @@ view Steps() {
     <li>
       <b>"Relax the fabric."</b>
       " You get one try. There's a star for being right, a second for being sure, and a third for "
-      "keeping to par as well."
+      "keeping to par as well, with no suggestion."
     </li>
   </ol>
 }
