@@ -66,6 +66,18 @@ The page also helps you to choose a loop:
 - **The notebook** says how many arrangements fitted before and after each walk, and marks those that
   taught nothing. Once the game is over, it says what was really inside each loop.
 
+**Undo,** or Ctrl+Z (⌘Z on a Mac) while no dialog is open, takes back the latest move, and then the one
+before that. It puts the pins, the crosses and the waiting loop as they were, and never changes
+another pattern's game. It's free, there's no redo, and it's disabled during a drag.
+
+- Only what changed the game is a move. While a refused line shows, Undo just clears that line.
+- It's saved like any move, and dropped like any move if another tab has played on unheard.
+- What could be taken back is forgotten on a reload, on opening or starting a game, and when another
+  tab plays on in this one.
+- **It can't take back what the player has learned,** since steps are never given back, there's one
+  try, and a helped game never earns three stars. So Undo stops at the latest walk, and is disabled once
+  the fabric is relaxed. It takes away a suggested loop, but the game still counts as helped.
+
 There are eight patterns, and each hides its stitches in new places every time. Each pattern's game,
 with any loop that's waiting, and its best stars are kept in the browser. "How to play" on the page
 lists the keys.
@@ -192,6 +204,7 @@ These are **only tested**:
 - With fewer than six steps left, the page says that there's no suggestion before it's asked, too.
 - "Play again" and "Next pattern" wait for a second after the fabric is relaxed.
 - The second half of a double press that began off the chart, as in a dialog, doesn't reach the chart.
+- Drawing the waiting loop again, the same way round, isn't a move to undo, wherever the line begins.
 - The arrow is shown turning evenly along the walk, so that watching it gives nothing away.
 - In three patterns each irregular stitch is two short or two over. The jester's hat makes a full turn.
 - The outer round is a border, and is always regular.
