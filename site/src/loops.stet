@@ -61,6 +61,12 @@ pub fn Loop.reversed(self) -> Loop {
   Loop { path: @path.reversed() }
 }
 
+// Whether the two follow the same grooves the same way round, wherever each begins.
+pub fn Loop.goes_like(self, other: Loop) -> Bool {
+  start = @path.find(other.path[0]) else return false
+  @path[start..] + @path[1..=start] == other.path
+}
+
 // How many of the path's first steps cut the line that runs due east from the square (x, y).
 pub spec fn cuts(path: [Corner], steps: Int, x: Int, y: Int) -> Int {
   if not 0 < steps < path.size { return 0 }

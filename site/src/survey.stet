@@ -94,6 +94,13 @@ pub fn Survey.set_mark(edit self, stitch: Stitch, mark: Mark?) {
   if mark is some(chosen) { @marks[stitch] = chosen } else { _ = @marks.swap_remove(stitch) }
 }
 
+pub fn Survey.set_marks(edit self, marks: Map<Stitch, Mark>) {
+  require marks.all((stitch, _) => stitch.round() <= @pattern().rounds)
+  claim identical(self, if old @is_over { old self } else { Survey { ..old self, marks } })
+
+  if not @is_over { @marks = marks }
+}
+
 // The mark that a tap would put on the stitch: each pin that the pattern needs, a cross, and
 // nothing.
 pub fn Survey.next_mark(self, stitch: Stitch) -> Mark? {
