@@ -119,6 +119,7 @@ canvas.relaxed { cursor: grab }
 :is(.dock, main > header) button { color: var(--paper); background: none; box-shadow: none; outline-color: var(--gold) }
 :is(.dock, main > header) button:enabled:hover { background: rgb(255 255 255 / 0.12) }
 .dock button { min-height: 2.75rem; border: 1px solid rgb(250 244 230 / 0.35) }
+.dock .undo { flex: none; flex-direction: column; gap: 0; width: 2.9rem; padding: 0; font-size: 0.75rem; line-height: 1.3 }
 .dock button.primary { border-color: transparent; font-weight: 600; color: #2b1f05; background: var(--gold) }
 .dock button.primary:enabled:hover { background: #ffe099 }
 
@@ -267,8 +268,15 @@ dialog > header h2 { margin: 0 }
 @media (max-width: 72rem) {
   main { grid-template-columns: minmax(0, 1fr) 21rem }
   main > header .wide-only { display: none }
-  .dock { flex-direction: column; align-items: stretch; height: 9.5rem; padding: 0.7rem 0.8rem }
+  .dock { display: grid; grid-template: minmax(0, 1fr) auto / auto minmax(0, 1fr); align-items: start; column-gap: 0.6rem; height: 9.5rem; padding: 0.7rem 0.8rem }
+  .dock .actions { grid-column: 1 / -1 }
   .dock .actions > :last-child { flex: 1 }
+}
+
+/* The words share their row with Undo, and still have to fit above the other buttons. */
+@media (max-width: 52rem) {
+  .dock p { font-size: 0.82rem }
+  .dock p:first-child { font-size: 0.95rem }
 }
 
 @media (max-width: 46rem) {
@@ -288,5 +296,5 @@ dialog > header h2 { margin: 0 }
 }
 
 @media (max-width: 24rem) {
-  .dock button svg { display: none }
+  .dock .actions svg { display: none }
 }

@@ -27,6 +27,8 @@ pub fn Draft.waiting(self) -> Loop? {
   if self is :tangled(_, kept) { kept } else { @route() }
 }
 
+pub fn Draft.is_refused_line(self) -> Bool { self is :tangled(_, _) | :empty_line }
+
 // Clears away any refused line, and nothing else.
 pub fn Draft.tidied(self) -> Draft {
   claim result.route() == @waiting()

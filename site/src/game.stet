@@ -5,6 +5,7 @@ import ./draft { Draft }
 import ./grid { Stitch }
 import ./patterns { Pattern }
 import ./plane { Point }
+import ./position { Past, Position }
 import ./saves { SavedGame, Workbasket }
 import ./sketch { Sketch }
 import ./suggestion { Obstacle, take_suggestion }
@@ -24,6 +25,9 @@ pub var survey = as_opened(@basket.value.latest)
 pub var openings = 0
 
 pub var draft = @opened.draft()
+
+// The moves that can be taken back. They all came after the latest walk.
+var past = Past()
 
 // The line under the pointer. The draft is left alone until it's finished, in case it's abandoned.
 pub var sketch: Sketch? = none
@@ -61,6 +65,8 @@ pub live can_send =
 pub live can_ask =
   @sketch is none and @draft.waiting() is none and not @is_walking and not @survey.is_over
 
+pub live has_something_to_undo = @draft.is_refused_line() or @past.has_move()
+
 // A walk is recorded as it begins, but its result is kept from the notebook until the beetle is
 // back.
 pub live readings: List<Reading> =
@@ -72,6 +78,7 @@ fn new_game() -> SavedGame { SavedGame { seed: Random.below(1_000_000_000) } }
 fn saved_or_new(pattern: Pattern) -> SavedGame { @basket.value.games.get(pattern) else new_game() }
 fn as_opened(pattern: Pattern) -> Survey { @opened.restored(pattern) }
 fn as_saved() -> SavedGame { SavedGame.of(@survey, @opened.seed, @draft) }
+fn position_now() -> Position { Position.of(@survey, @draft) }
 
 pub fn is_under_way(pattern: Pattern) -> Bool {
   @basket.value.games.get(pattern)?.is_under_way() else false
@@ -103,6 +110,7 @@ fn restore(pattern: Pattern, game: SavedGame) {
   @opened = game
   @openings += 1
   @survey = as_opened(pattern)
+  @past = Past()
   @chosen = none
   show_draft(game.draft())
 }
@@ -132,6 +140,7 @@ pub fn send_beetle() {
   if @sketch is not none { return }
   route = @draft.route() else return
   @survey.walk(route) catch _ { return }
+  @past = Past()
   show_draft(:blank)
   @chosen = @survey.readings.size - 1
   @progress = if prefers_stillness() { 1.0 } else { 0.0 }
@@ -218,20 +227,30 @@ pub fn reshape_draft(stitch: Stitch) {
 }
 
 pub fn mark(stitch: Stitch) {
+  before = position_now()
   @survey.set_mark(stitch, @survey.next_mark(stitch))
+  @past.note(before, position_now())
   @reply = none
   save()
 }
 
 // While a refused line shows, a tap only clears it away, even one that misses the chart.
 pub fn tap(target: Stitch?) {
-  if @draft is :tangled(_, _) | :empty_line { return clear_line() }
+  if @draft.is_refused_line() { return clear_line() }
   stitch = target else return
   if @draft is :ready(_) { reshape_draft(stitch) } else { mark(stitch) }
 }
 
+pub fn undo() {
+  if @draft.is_refused_line() { return clear_line() }
+  if not @past.has_move() { return }
+  show_draft(@past.take_back(edit @survey, @draft))
+  save()
+}
+
 pub fn finish() {
   @survey.finish()
+  @past = Past()
   @chosen = none
   show_draft(:blank)
   save()
@@ -240,7 +259,9 @@ pub fn finish() {
 }
 
 fn set_draft(draft: Draft) {
+  before = position_now()
   show_draft(draft)
+  @past.note(before, position_now())
   save()
 }
 

@@ -101,6 +101,7 @@ pub fn Player.detail(self) -> Text { @tab.texts(css(".dock p"))[1] }
 pub fn Player.steps_left(self) -> Text { @tab.texts(css("#steps-left"))[0] }
 pub fn Player.forecast(self) -> List<Text> { @tab.texts(css(".forecast li")) }
 pub fn Player.question(self) -> List<Text> { @tab.texts(css("dialog :is(h2, p)")) }
+pub fn Player.pin_counts(self) -> List<Text> { @tab.texts(css(".pin-count b")) }
 pub fn Player.stars(self) -> Int { @tab.count(css(".scorecard li.earned")) }
 
 pub fn Player.saved_text(self) -> Text {

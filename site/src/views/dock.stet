@@ -12,6 +12,7 @@ import ../words {
 }
 import ./asking
 import ./ending { EndingActions }
+import ./undoing { UndoButton }
 
 data Prompt { headline: Text, detail: Text = "", is_trouble: Bool = false }
 
@@ -118,6 +119,7 @@ fn draft_prompt(route: Loop) -> Prompt {
 
 pub view Dock() {
   <div class="dock">
+    <UndoButton/>
     <div role="status" class.trouble={@prompt.is_trouble}>
       <p>{@prompt.headline}</p>
       <p>{@prompt.detail}</p>

@@ -13,6 +13,7 @@ var pressed_at: Point? = none
 
 // A drag goes on until it's let go, even if its line has been abandoned.
 pub live is_down = @pointers.count() > 0
+pub live is_dragging = @is_down and @pressed_at is none
 
 // The two halves of a double click or tap are at most this far apart.
 const double_press_milliseconds = 500.0

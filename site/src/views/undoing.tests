@@ -1,0 +1,218 @@
+import json
+import test_tabs { css, open_tab, wait }
+
+import ../grid { Stitch }
+import ../helpers { at }
+import ../playing { Player, dropped_words, figure_of_eight, known_oyster, line_through, ring }
+import ../saves { SavedGame, Workbasket }
+import ../survey { Mark }
+import ../plane { Point }
+import ../patterns { Kind, Pattern }
+
+with test_tabs
+
+const seven_words = "18 steps clockwise around 7 stitches"
+const untouched_words = "Drag a loop around some stitches"
+
+fn the_seven() -> List<Point> { ring(at(0, 0), 2.6) }
+
+fn Player.saved_game(self, pattern: Pattern = :oyster) -> SavedGame {
+  json.decode<Workbasket>(@saved_text()).games.get(pattern) else panic("that game isn't saved")
+}
+
+fn cups_at(stitches: [Stitch]) -> List<(Stitch, Mark)> { stitches.map(it => (it, Mark.pin(:cup))) }
+
+test "each tap on a stitch is taken back in turn, and saved" {
+  player = known_oyster()
+  expect player.tab.is_disabled("Undo")
+  for _ in 0..4 { player.tap(at(0, 0)) }
+  for mark in [Mark.cross, :pin(:ruffle), :pin(:cup)] {
+    player.tab.click("Undo")
+    expect player.saved_game().marks == [(at(0, 0), mark)]
+    expect player.pin_counts() == Kind.all.map(kind => "{Int(mark == :pin(kind))} of 1")
+  }
+
+  player.tab.click("Undo")
+  expect player.saved_game() == SavedGame { seed: 3 } and player.headline() == untouched_words
+  expect player.tab.is_disabled("Undo")
+}
+
+test "a loop comes back from being cleared, reversed and reshaped, with its forecast" {
+  player = known_oyster()
+  player.draw(the_seven())
+  player.tap(at(4, 0))
+  player.tab.click("Reverse")
+  player.tab.click("Clear")
+  for words in [
+    "22 steps counterclockwise around 8 stitches",
+    "22 steps clockwise around 8 stitches",
+    seven_words,
+  ] {
+    player.tab.click("Undo")
+    expect player.headline() == words
+  }
+
+  expect player.forecast() == ["−1/6 in 210", "0 in 912", "+1/6 in 210"]
+}
+
+test "a refused line is cleared first, and neither it, a refused tap nor a switch is a move" {
+  player = known_oyster()
+  player.tap(at(1, 1))
+  player.draw(the_seven())
+  player.tap(at(0, 0))
+  player.tab.click("Forecast the arrow's turn")
+  wait(1s)
+  player.draw(figure_of_eight())
+  player.tab.click("Undo")
+  expect player.headline() == seven_words
+  player.tab.click("Undo")
+  expect player.saved_game() == SavedGame { seed: 3, marks: cups_at([at(1, 1)]) }
+  expect player.headline() == "Find 1 cup and 1 ruffle"
+  player.tab.click("Undo")
+  expect player.headline() == untouched_words and player.tab.is_disabled("Undo")
+  expect not player.tab.is_checked("Forecast the arrow's turn")
+}
+
+test "a refused line can be cleared with no move before it" {
+  player = known_oyster()
+  player.draw(
+    if each(true, false) { figure_of_eight() } else { line_through([(-3.0, 0.4), (3.0, 0.9)]) }
+  )
+  expect player.headline() != untouched_words
+  player.tab.click("Undo")
+  expect player.headline() == untouched_words and player.tab.is_disabled("Undo")
+}
+
+test "Undo waits for a drag, and what leaves the game as it was isn't a move" {
+  set_time_limit(120s)
+  player = known_oyster()
+  player.walk(ring(at(4, 0), 1.0))
+  player.draw(the_seven())
+  player.drag(ring(at(4, 0), 1.0))
+  expect player.tab.is_disabled("Undo")
+  player.tab.press("escape")
+  expect player.tab.is_disabled("Undo")
+  player.tab.pointer_up()
+  player.draw(line_through([(3.3, 0.2), (3.8, 0.3)]))
+  player.draw(the_seven()[3..] + the_seven()[..3])
+  for control in [css(".notebook button"), "Dim the unlikely stitches", "Start afresh", "Cancel"] {
+    player.tab.click(control)
+  }
+
+  expect player.headline() == seven_words
+  player.tab.click("Undo")
+  expect player.saved_game().waiting is none and player.tab.is_disabled("Undo")
+}
+
+test "a pin too many is taken back after a walk, but the walk isn't" {
+  player = known_oyster()
+  player.walk(the_seven())
+  expect player.tab.is_disabled("Undo")
+  for stitch in [at(1, 1), at(4, 0)] { player.tap(stitch) }
+  expect player.pin_counts() == ["2 of 1", "0 of 1"]
+  player.tab.click("Undo")
+  expect player.saved_game().marks == cups_at([at(1, 1)])
+  expect player.pin_counts() == ["1 of 1", "0 of 1"]
+  player.tab.click("Undo")
+  expect player.tab.is_disabled("Undo") and player.pin_counts() == ["0 of 1", "0 of 1"]
+  expect player.steps_left() == "192" and player.tab.texts(css(".turn")) == ["0"]
+}
+
+test "a suggested loop is taken back, and so are the moves before it, but the help isn't" {
+  player = known_oyster()
+  player.type_keys("p s")
+  player.tab.click("Show a loop")
+  player.tab.click("Undo")
+  expect player.saved_game() == SavedGame { seed: 3, marks: cups_at([at(0, 0)]), is_helped: true }
+  player.tab.click("Undo")
+  expect player.saved_game() == SavedGame { seed: 3, is_helped: true }
+  expect player.tab.is_disabled("Undo")
+}
+
+test "nothing can be taken back once the fabric is relaxed" {
+  player = known_oyster()
+  player.tap(at(0, 0))
+  player.tab.click("Relax the fabric")
+  player.tab.click("Give up")
+  wait(1s)
+  player.tap(at(2, 0))
+  expect player.tab.is_disabled("Undo")
+}
+
+test "each opening of a game forgets its moves, and another pattern's game is left alone" {
+  player = known_oyster()
+  player.tap(at(0, 0))
+  player.open(:petal)
+  expect player.tab.is_disabled("Undo")
+  wait(1s)
+  player.tap(at(2, 0))
+  expect player.pin_counts() == ["1 of 1"]
+  player.tab.click("Undo")
+  expect player.pin_counts() == ["0 of 1"] and player.saved_game(pattern: :petal).marks.is_empty()
+  player.open(:oyster)
+  expect player.saved_game().marks == cups_at([at(0, 0)]) and player.tab.is_disabled("Undo")
+  expect player.pin_counts() == ["1 of 1", "0 of 1"]
+}
+
+test "starting afresh forgets the moves" {
+  player = known_oyster()
+  player.tap(at(0, 0))
+  player.tab.click("Start afresh")
+  player.tab.click("Unravel")
+  expect player.tab.is_disabled("Undo")
+}
+
+test "an undo is dropped if another tab has played on unheard" {
+  player = known_oyster()
+  player.tap(at(0, 0))
+  player.miss_save(SavedGame { seed: 3, marks: cups_at([at(0, 0), at(1, 1)]) })
+  player.tab.click("Undo")
+  expect player.headline() == dropped_words and player.pin_counts() == ["2 of 1", "0 of 1"]
+  expect player.saved_game().marks == cups_at([at(0, 0), at(1, 1)])
+  expect player.tab.is_disabled("Undo")
+}
+
+test "another tab's move in this game forgets the moves, but one in another game doesn't" {
+  set_time_limit(120s)
+  player = known_oyster()
+  other = Player { tab: open_tab("/"), rounds: 3 }
+  player.type_keys("p")
+  other.type_keys("right p")
+  expect player.tab.is_disabled("Undo")
+  other.tab.click("Undo")
+  expect player.pin_counts() == ["1 of 1", "0 of 1"] and player.tab.is_disabled("Undo")
+  player.type_keys("p")
+  other.open(:petal)
+  other.type_keys("p")
+  petal = other.saved_game(pattern: :petal)
+  player.tab.click("Undo")
+  expect player.pin_counts() == ["1 of 1", "0 of 1"] and other.pin_counts() == ["1 of 1"]
+  expect player.saved_game(pattern: :petal) == petal
+}
+
+// Each state has other buttons, and the last two have the longest messages.
+test "the button stays put, and covers and shifts nothing, in a window of any shape" {
+  set_time_limit(180s)
+  (width, height) = each((1280, 800), (1160, 700), (740, 900), (390, 800), (340, 700))
+  player = known_oyster()
+  player.tab.resize(width, height)
+  places = player.tab.bounding_boxes(css("canvas, .undo"))
+  for state in 0..4 {
+    match state {
+      0 => player.tap(at(0, 0))
+      1 => player.draw(the_seven())
+      2 => player.draw(figure_of_eight())
+      else => {
+        player.miss_save(SavedGame { seed: 3, waiting: player.saved_game().waiting })
+        player.tab.click("Undo")
+      }
+    }
+
+    expect player.tab.bounding_boxes(css("canvas, .undo")) == places
+    expect not player.tab.overflows_horizontally(css("html, .dock"))
+    boxes = player.tab.bounding_boxes(css("canvas, .dock :is(p, button)"))
+    for i, box in boxes { expect not boxes[..i].any(other => other.overlaps(box)) }
+  }
+
+  expect places[1].width >= 44.0 and places[1].height >= 44.0
+}
