@@ -11,6 +11,7 @@ import ./suggestion
 import ./survey
 import ./views/keys
 import ./views/pointer
+import ./views/undoing
 import ./views/book { PatternBook }
 import ./views/brief { Brief }
 import ./views/dock { Dock }
@@ -60,6 +61,7 @@ view Page() {
   <main
     class="light"
     on.pointerup={pointer.lift_elsewhere(event)}
+    on.keydown={undoing.press(event)}
     on.keydown.escape={pointer.escape()}
   >
     <header>

@@ -48,6 +48,15 @@ pub fn Player.draw(self, line: [Point]) {
 
 pub fn Player.tap(self, stitch: Stitch) { @draw([middle_of(stitch)]) }
 
+// Drags a finger along the line, and doesn't lift it.
+pub fn Player.touch(self, line: [Point], finger: Int) {
+  start = @pixel_of(line[0])
+  @tab.finger_down(css("canvas"), start.x, start.y, finger: finger)
+  for pixel in line[1..].map(point => @pixel_of(point)) {
+    @tab.finger_move(css("canvas"), pixel.x, pixel.y, finger: finger)
+  }
+}
+
 pub fn Player.place_in_window(self, target: Str) -> Point {
   box = @tab.bounding_box(target)
   Point { x: box.x + box.width / 2.0, y: box.y + box.height / 2.0 }

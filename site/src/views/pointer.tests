@@ -47,14 +47,6 @@ test "tapping reshapes a loop and keeps its direction, but can't make a hole or 
   expect player.headline() == "22 steps counterclockwise around 7 stitches"
 }
 
-fn Player.touch(self, line: [Point], finger: Int) {
-  start = @pixel_of(line[0])
-  @tab.finger_down(css("canvas"), start.x, start.y, finger: finger)
-  for pixel in line[1..].map(point => @pixel_of(point)) {
-    @tab.finger_move(css("canvas"), pixel.x, pixel.y, finger: finger)
-  }
-}
-
 test "a touch that's interrupted leaves the loop that was there before" {
   set_time_limit(120s)
   player = Player { tab: open_blank_tab(), rounds: 2 }

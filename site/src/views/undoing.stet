@@ -1,10 +1,23 @@
 // Taking a move back.
 import icons { Icon }
+import widgets/shortcuts { Command }
 
 import ../game
 import ./pointer
 
+pub const command = Command { id: true, label: "Undo", keys: "mod+z" }
+
+var listener = shortcuts.Listener()
+
 live can_undo = game.has_something_to_undo and not pointer.is_dragging
+
+// The whole page listens for this, apart from its dialogs.
+pub fn press(event: KeyEvent) {
+  if is_undo_key(event) and @can_undo { game.undo() }
+}
+
+// This stands apart so that the proofs about the page needn't look into the list of keys.
+fn is_undo_key(event: KeyEvent) -> Bool { @listener.press(event, [command]) is not none }
 
 // It stands apart from the buttons that come and go, so that a run of presses never lands on one.
 pub view UndoButton() {

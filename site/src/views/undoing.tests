@@ -216,3 +216,89 @@ test "the button stays put, and covers and shifts nothing, in a window of any sh
 
   expect places[1].width >= 44.0 and places[1].height >= 44.0
 }
+
+test "the key brings back a loop that was drawn over, and a reload forgets the rest" {
+  player = known_oyster()
+  player.draw(the_seven())
+  player.draw(ring(at(4, 0), 1.0))
+  player.tab.click("How to play")
+  expect player.tab.has_text(css("dialog"), "Undo")
+  expect player.tab.texts(css("dialog p kbd kbd")) == ["Ctrl", "Z"]
+  player.tab.press("ctrl+z")
+  player.tab.click("Close")
+  for key in ["z", "ctrl+shift+z", "ctrl+y"] { player.tab.press(key) }
+  expect player.headline() == "6 steps clockwise around 1 stitch"
+  player.tab.press(each("ctrl+z", "meta+z"))
+  expect player.headline() == seven_words
+  player.tab.reload()
+  expect player.headline() == seven_words and player.tab.is_disabled("Undo")
+}
+
+test "the key does nothing behind a dialog, even after a press on it or outside it" {
+  set_time_limit(120s)
+  player = known_oyster()
+  player.tap(at(0, 0))
+  saved = player.saved_text()
+  for opener in ["How to play", "Patterns", "Start afresh", "Relax the fabric", "Suggest a loop"] {
+    player.tab.click(opener)
+    wait(1s)
+    player.tab.press("ctrl+z")
+    player.tab.click(css("dialog h2"))
+    player.tab.press("ctrl+z")
+    if player.tab.count(css("dialog.confirm")) == 1 {
+      player.tab.point_at(css("dialog"), -20.0, -20.0)
+      player.tab.pointer_down()
+      player.tab.pointer_up()
+      player.tab.press("ctrl+z")
+    }
+
+    for _ in 0..3 {
+      player.tab.press("tab")
+      player.tab.press("ctrl+z")
+    }
+
+    expect player.tab.count(css("dialog")) == 1 and player.saved_text() == saved
+    player.tab.press("escape")
+  }
+
+  player.tab.press("ctrl+z")
+  expect player.headline() == untouched_words
+}
+
+test "the key takes back one move wherever the focus is, but none during a drag" {
+  player = known_oyster()
+  player.type_keys("p p p space")
+  player.drag(the_seven())
+  player.tab.press("ctrl+z")
+  expect player.headline() == seven_words
+  player.tab.pointer_up()
+  player.tab.press("ctrl+z")
+  expect player.headline() == "6 steps clockwise around 1 stitch"
+  player.tab.press_in("Reverse", "ctrl+z")  // This takes the button away.
+  expect player.saved_game() == SavedGame { seed: 3, marks: [(at(0, 0), :cross)] }
+  player.tab.press("ctrl+z")
+  expect player.pin_counts() == ["0 of 1", "1 of 1"]
+  player.tab.press_in("Dim the unlikely stitches", "ctrl+z")
+  expect player.pin_counts() == ["1 of 1", "0 of 1"]
+
+  // A finger's drag leaves the focus where it was, on a button that has been disabled.
+  player.tab.click("Undo")
+  player.touch(the_seven(), 1)
+  player.tab.finger_up()
+  expect player.headline() == seven_words
+  player.tab.press("ctrl+z")
+  expect player.headline() == untouched_words
+}
+
+test "the key gives back neither a walk that's under way nor the one try" {
+  player = known_oyster()
+  player.type_keys("p space enter ctrl+z ctrl+z")
+  wait(4s)
+  expect player.steps_left() == "204" and player.pin_counts() == ["1 of 1", "0 of 1"]
+  player.type_keys("p")
+  player.tab.click("Relax the fabric")
+  player.tab.click("Give up")
+  saved = player.saved_text()
+  player.type_keys("ctrl+z")
+  expect player.saved_text() == saved and player.saved_game().is_over
+}
