@@ -38,8 +38,8 @@ pub var would_split = false
 // Whether the player's latest move was dropped, because another tab had played on.
 pub var was_move_dropped = false
 
-// What came of asking for a suggestion. It's kept until the next move.
-pub type Reply = suggested | refused(Obstacle)
+// What came of asking for a suggestion, or of a run of undos. It's kept until the next move.
+pub type Reply = suggested | refused(Obstacle) | took_back(moves: Int)
 pub var reply: Reply? = none
 
 // The reading that's picked out in the notebook and on the chart.
@@ -244,8 +244,10 @@ pub fn tap(target: Stitch?) {
 pub fn undo() {
   if @draft.is_refused_line() { return clear_line() }
   if not @past.has_move() { return }
+  earlier = if @reply is some(:took_back(moves)) { moves } else { 0 }
   show_draft(@past.take_back(edit @survey, @draft))
   save()
+  if not @was_move_dropped { @reply = Reply.took_back(earlier + 1) }
 }
 
 pub fn finish() {

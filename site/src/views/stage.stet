@@ -11,6 +11,7 @@ import ./dial { Dial }
 import ./ending { FlatnessSlider }
 import ./keys { CursorReport }
 import ./pointer
+import ./undoing { UndoReport }
 
 live scene = Scene {
   doubts: hints.doubts,
@@ -30,6 +31,7 @@ pub view Stage() {
   <div class="stage">
     <Canvas/>
     <CursorReport/>
+    <UndoReport/>
     <p class="tally narrow-only" aria-hidden="true">
       <b>{game.survey.steps_left()}</b>" steps left"
     </p>

@@ -25,3 +25,10 @@ pub view UndoButton() {
     <Icon name={icons.undo_2}/>"Undo"
   </button>
 }
+
+// A screen reader says only what has changed, so this counts the moves.
+pub view UndoReport() {
+  <p class="sr-only" aria-live="polite" aria-atomic="true">
+    if game.reply is some(:took_back(moves)) { "{moves.with_noun("move", "moves")} taken back." }
+  </p>
+}

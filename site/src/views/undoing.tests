@@ -302,3 +302,27 @@ test "the key gives back neither a walk that's under way nor the one try" {
   player.type_keys("ctrl+z")
   expect player.saved_text() == saved and player.saved_game().is_over
 }
+
+fn Player.announcements(self) -> List<Text> {
+  @tab.texts(css(".stage [aria-live]")).filter(text => not text.is_empty())
+}
+
+test "a screen reader hears of each move that's taken back, and not of a cleared line or a dropped undo" {
+  player = known_oyster()
+  for _ in 0..4 { player.tap(at(0, 0)) }
+  for words in ["1 move taken back.", "2 moves taken back."] {
+    player.tab.click("Undo")
+    expect player.announcements() == [words]
+  }
+
+  player.tap(at(2, 0))
+  expect player.announcements().is_empty()
+  player.tab.press("ctrl+z")
+  expect player.announcements() == ["1 move taken back."]
+  player.draw(figure_of_eight())
+  player.tab.click("Undo")
+  expect player.announcements().is_empty()
+  player.miss_save(SavedGame { seed: 3, marks: cups_at([at(1, 1)]) })
+  player.tab.click("Undo")
+  expect player.announcements().is_empty() and player.headline() == dropped_words
+}
