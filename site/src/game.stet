@@ -120,12 +120,10 @@ fn restore(pattern: Pattern, game: SavedGame) {
 fn save() {
   (playing, game) = (@pattern, as_saved())
   last_seen = copy @basket.value.games.get(playing)
-  @basket.change(it => {
-    it.latest = playing
-    if it.games.get(playing) is some(saved) and saved != last_seen { return }
-    it.games[playing] = copy game
-  })
+  is_stored = @basket.change(it => it.store(playing, game, last_seen))
 
+  // The other tab may have left the game just as this move would, with nothing to catch up on.
+  if not is_stored { @past = Past() }
   catch_up()
   @was_move_dropped = as_saved() != game
 }

@@ -248,7 +248,11 @@ test "all that the player has made is still there after any interruption" {
 
     before = player.tab.screen()
     player.interrupt(how)
-    expect player.tab.screen() == before
+
+    // Only what could be taken back is forgotten.
+    undo_button = if how == :second_thoughts { "[Undo]" } else { "[Undo, disabled]" }
+    expect before.contains("[Undo]")
+      and player.tab.screen() == before.replace("[Undo]", undo_button)
     wait(1s)
   }
 }

@@ -24,6 +24,25 @@ pub data Workbasket { latest: Pattern = :acorn, games: Map<Pattern, SavedGame> =
 SavedGame is Json
 Workbasket is Json
 
+// Returns false, and keeps the saved game, if that has changed since it was last seen.
+pub fn Workbasket.store(
+  edit self,
+  pattern: Pattern,
+  game: SavedGame,
+  last_seen: SavedGame?,
+) -> Bool {
+  claim result == (old @games.get(pattern) is none or old @games.get(pattern) == last_seen)
+  claim @games.get(pattern) == if result { some(game) } else { old @games.get(pattern) }
+  claim every other: Pattern {
+    other == pattern or @games.get(other) == old @games.get(other)
+  }
+
+  @latest = pattern
+  if @games.get(pattern) is some(saved) and saved != last_seen { return false }
+  @games[pattern] = game
+  true
+}
+
 pub fn SavedGame.of(survey: Survey, seed: Int, draft: Draft) -> SavedGame {
   paths = survey.readings.map(reading => reading.route.path)
   marks = survey.marks.map((stitch, mark) => (stitch, mark))

@@ -326,3 +326,11 @@ test "a screen reader hears of each move that's taken back, and not of a cleared
   player.tab.click("Undo")
   expect player.announcements().is_empty() and player.headline() == dropped_words
 }
+
+test "the moves are forgotten even if the other tab's unheard move left just what this one would" {
+  player = known_oyster()
+  for stitch in [at(0, 0), at(1, 1)] { player.tap(stitch) }
+  player.miss_save(SavedGame { seed: 3, marks: cups_at([at(0, 0)]) })
+  player.tab.click("Undo")
+  expect player.pin_counts() == ["1 of 1", "0 of 1"] and player.tab.is_disabled("Undo")
+}
