@@ -133,6 +133,11 @@ These are **proved**, for every loop, fabric and survey, of each call that retur
 - A survey that's saved with its seed comes back with the same hidden stitches, readings, steps and
   marks, and is over or helped just if it was. So does a waiting loop, unless the survey is over. The
   saved text reads back as it was written.
+- Taking back a move that has just been noted leaves the pins, the crosses and the waiting loop, with
+  its direction, exactly as they were. Taking back any move leaves the readings, the steps, the help,
+  the ending and the hidden stitches alone. Which moves are noted, and a run of undos, are only tested.
+- Saving one pattern's game, after an undo or any other move, changes no other pattern's. It's turned
+  down just when the saved game isn't the one that was last seen.
 
 These are **proved or checked by the compiler for the whole page**, including any handler that's added
 later. They're at the top of `site/src/app.stet`, and rest on Stet's experimental model of a page.
@@ -182,6 +187,11 @@ These are **only tested**:
   neither moves nor covers the chart.
 - That the open game is the one that's marked as helped, and stays so through a reload and in another
   tab, and when a suggestion can be asked for.
+- That a run of undos goes back through all that the player saw, which is compared with a plain list,
+  and that the page notes each move and nothing else. That the moves are forgotten at a walk, at the
+  ending and whenever the game is swapped, so that none is put back on another pattern.
+- When the Undo button and its key work, what a screen reader is given, and that the button neither
+  moves nor covers the chart.
 - The steps that taught nothing, and that Escape in a drag or a second click on "Relax the fabric"
   loses nothing.
 - That the cups and ruffles in sight are outlined, that a close-up has its stitch's petals, and that it
@@ -205,6 +215,8 @@ These are **only tested**:
 - "Play again" and "Next pattern" wait for a second after the fabric is relaxed.
 - The second half of a double press that began off the chart, as in a dialog, doesn't reach the chart.
 - Drawing the waiting loop again, the same way round, isn't a move to undo, wherever the line begins.
+- Undo keeps its place at the left of the strip under the chart. A screen reader hears how many moves
+  have been taken back in a row. There's no limit to them.
 - The arrow is shown turning evenly along the walk, so that watching it gives nothing away.
 - In three patterns each irregular stitch is two short or two over. The jester's hat makes a full turn.
 - The outer round is a border, and is always regular.
@@ -222,7 +234,7 @@ All of it is in `site/src`.
 
 | | |
 |-|-|
-| The rules | `grid`, `loops`, `patterns`, `fabric`, `hidden`, `survey`, `deduction`, `verdict`, `risk` and `saves` |
+| The rules | `grid`, `loops`, `patterns`, `fabric`, `hidden`, `survey`, `deduction`, `verdict`, `risk`, `position` and `saves` |
 | Choosing a loop | `forecast`, `suggestion` and `lessons` |
 | The longer proofs | `proofs/` |
 | Drawing a loop | `plane`, `sketch` and `draft` |
@@ -230,7 +242,7 @@ All of it is in `site/src`.
 | The page's state | `game`, `hints` and `relaxing` |
 | What's shown | `app`, `words`, `views/` for the markup and input, and `paint/` for the canvas |
 
-Of Stet's own parts, the page uses the look, icons, dialog, shortcuts and extra/gestures. It leaves
-extra/zoomable, since the fabric is turned in space and not panned, and extra/data_table, since the
-notebook is a list of buttons with nothing to sort or filter, and the forecast is a row of bars. It
-leaves toasts too, because each message belongs beside the buttons that answer it.
+Of Stet's own parts, the page uses the look, icons, dialog, shortcuts, extra/gestures and extra/undo.
+It leaves extra/zoomable, since the fabric is turned in space and not panned, and extra/data_table,
+since the notebook is a list of buttons with nothing to sort or filter, and the forecast is a row of
+bars. It leaves toasts too, because each message belongs beside the buttons that answer it.
