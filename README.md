@@ -84,76 +84,86 @@ lists the keys.
 
 ## The rules
 
-These are **proved**, for every loop, fabric and survey, of each call that returns:
+These are **proved** of the game's rules, for every loop and every way of hiding the stitches, unless
+the code crashes or never ends. They share one gap. It's only tested that the page gives the rules the
+right game and loop, shows their answers, and never goes back to an earlier copy of a game. So it's only
+tested that the Undo button, a reload or a second tab can't give back steps, a star or the one try.
 
-- The arrow's turn is a whole number of sixths: the sum of the distortions inside the loop, times the
-  loop's direction, which is 1 or -1. Full turns are kept. "Inside" means that a line out from the
-  stitch crosses the loop an odd number of times, so this takes the Jordan curve theorem for the
-  chart, which is in `site/src/proofs/loops.stet`.
+*Loops and the arrow*
+
+- The arrow's turn is a whole number of sixths: the sum of the distortions inside the loop, with the
+  sign reversed for a loop that goes the other way. Full turns are kept. A stitch is "inside" if a line
+  out from it crosses the loop an odd number of times.
 - Walking a loop backward reverses the sign.
-- A path is accepted as a loop just when it follows the grooves, closes, and never meets itself.
-  Nothing else can be walked, so a path that crosses itself can't be charged for.
+- A path along the grooves is accepted just when it closes and never meets itself. Nothing else can be
+  walked or charged for. Snapping a drawn line to the grooves is only tested, and drops a crossing
+  whose curl holds no stitch's middle.
 - Any stitch can be enclosed by itself in six steps, and that loop turns the arrow just when the
   stitch is irregular.
-- A piece hides as many cups and ruffles as its pattern says, and all of them are on the chart.
-- A tap that reshapes a loop takes in or leaves out just that stitch of the chart, and keeps the
-  direction. When a tap is turned down is only tested.
+- A tap that reshapes a loop takes in or leaves out just that stitch, and keeps the direction. When a
+  tap is turned down is only tested.
 - A line that isn't a loop leaves the waiting loop as it was, and so does clearing that line away. One
   that is a loop replaces it. Which keys and taps clear the line is only tested.
-- A walk costs its length, and is refused just when it's too long or the survey is over. A refusal
-  changes nothing. The total never passes the allowance, and every reading is true of the fabric.
-  No other move in a survey spends steps or gives them back, and none shifts a hidden stitch.
-- The pins count as in just when there are exactly as many of each kind as the pattern hides. Nobody
-  wins without that, so the warning that says so is true.
-- A survey is won just when it's over and its pins are exactly the irregular stitches, each of the
-  right kind. Nothing in it can change once it's over.
-- The count of arrangements is what you'd get by trying each stitch in turn as regular, a cup and a
-  ruffle, on every pattern and after any readings.
-- A win earns one star, a second just when that count is 1, and a third just when it's within par and
-  unhelped as well. The second is never earned while another way of hiding the stitches fits the
-  readings.
-- A forecast goes from the lowest turn to the highest, and has no turn that no arrangement gives. Its
-  counts add up to the arrangements that fit. Wherever the stitches are hidden, the walk reads one of
-  its turns, and leaves just the number that was forecast. A turn is called certain just when the walk
-  will rule nothing out, and is then the one that it reads. It's worked out from the pattern, the
-  readings and the loop alone.
-- A suggestion is refused just when one arrangement fits, or else fewer than six steps are left, and
-  for the right one of those reasons. Both that and the loop depend on the pattern and the readings
-  alone. The loop is clockwise.
-- Taking a suggestion makes a survey helped, and spends no steps. No move undoes that, and a helped
-  survey never earns three stars.
-- Each notebook entry's two counts are the arrangements that fit the readings before it, and those up
-  to it. The count of cups or ruffles inside a loop is right.
-- Relaxing has a risk just when the number of pins is wrong, or else they don't explain some readings,
-  or else more than one arrangement fits, and the risk's figures are right. In the first two cases the
-  pins can't win, and in the third a win earns one star. With no risk, they win at least two. The risk
-  is the same wherever the stitches are hidden, if the readings and marks are the same.
-- Until it's over, a survey answers each question that it has today alike wherever its stitches are
-  hidden, if the readings and marks are the same.
-- A survey that's saved with its seed comes back with the same hidden stitches, readings, steps and
-  marks, and is over or helped just if it was. So does a waiting loop, unless the survey is over. The
-  saved text reads back as it was written.
-- Taking back a move that has just been noted leaves the pins, the crosses and the waiting loop, with
-  its direction, exactly as they were. Taking back any move leaves the readings, the steps, the help,
-  the ending and the hidden stitches alone. Which moves are noted, and a run of undos, are only tested.
-- Saving one pattern's game, after an undo or any other move, changes no other pattern's. It's turned
-  down just when the saved game isn't the one that was last seen.
 
-These are **proved or checked by the compiler for the whole page**, including any handler that's added
-later. They're at the top of `site/src/app.stet`, and rest on Stet's experimental model of a page.
+*Steps, pins and stars*
+
+- A piece hides as many cups and ruffles as its pattern says, all on the chart, and no move shifts them.
+- A walk costs its length, and is refused just when it's too long or the game is over. A refusal
+  changes nothing. The total never passes the allowance, and every reading is true of the fabric.
+  No other move spends steps or gives them back.
+- The pins count as in just when there are exactly as many of each kind as the pattern hides. Nobody
+  wins without that.
+- A game is won just when it's over and its pins are exactly the irregular stitches, each of the right
+  kind. Once it's over, no move changes it.
+- A win earns one star, a second just when only one arrangement fits, and a third just when it's also
+  within par and had no suggestion. The second is never earned while the stitches could be elsewhere.
+- The warning before relaxing is true, and so are its figures. It's for the first of these that applies:
+  the number of pins is wrong, so they can't win; they don't explain some readings, so they can't win;
+  or several arrangements fit, so a win earns one star. If none applies, the pins win at least two stars.
+
+*Counts, forecasts and suggestions*
+
+- The count of arrangements that fit is what you'd get by trying each stitch in turn as regular, a cup
+  and a ruffle.
+- A notebook entry's two counts are the arrangements that fitted before that walk and after it. Its
+  count of the cups and ruffles that were inside is right.
+- A forecast lists just the turns that could come back, from the lowest to the highest, and its counts
+  add up to the arrangements that fit. The walk reads one of those turns, and leaves just as many
+  arrangements as were forecast for it.
+- A turn is called certain just when the walk will rule nothing out, and the walk then reads that turn.
+- There's no suggestion just when only one arrangement fits, or else fewer than six steps are left, and
+  the right one of those reasons is given. A suggested loop is clockwise.
+- Taking a suggestion spends no steps, and makes the game count as helped. No move undoes that, and a
+  helped game never earns three stars.
+- Only the readings give the hidden stitches away. Until the game is over, two pieces with the same
+  readings, pins and crosses get the same forecasts, suggestions, warnings and counts of pins and steps.
+
+*Undo and saving*
+
+- An undo straight after a move puts the pins, the crosses and the waiting loop, with its direction,
+  exactly as they were. What counts as a move, and several undos in a row, are only tested.
+- No undo changes the readings, the steps, the help, the ending or the hidden stitches.
+- A saved game comes back with the same hidden stitches, readings, steps, pins and crosses, and is over
+  or helped just if it was. Its waiting loop comes back too, unless the game is over. The saved text
+  reads back as it was written.
+- Saving one pattern's game changes no other pattern's. A save is turned down just when it would
+  overwrite a version of the game other than the one that the tab last saw.
+
+These are **proved or checked by the compiler for the whole page**, including any code that's added
+later. They're at the top of `site/src/app.stet`, and rest on Stet's experimental model of a page. Three
+of them need a check or a yes to come first. That it was the right question, about the open game and its
+waiting loop, is only tested.
 
 - A walk is made only by sending the beetle, or by playing a saved game again. Only the Send button
-  and the chart's key handler can send it.
-- The beetle is sent only once a loop has been found to have no certain turn, or the player has said
-  yes to a question.
-- A suggestion is taken only once the game has been found to be helped already, or the player has said
-  yes to a question. Nothing else makes a game helped, but opening one that was saved so.
-- A survey and its hidden stitches are made only by opening a game.
-- Only a walk can measure a survey's fabric, and only `Survey.revealed` can uncover it, which it does
-  just when the survey is over. This doesn't stop a new method in `hidden.stet`, or code in
-  `survey.stet` that makes a finished copy of a survey in order to look.
-- The fabric is relaxed only once a survey has been found to have no risk, or the player has said yes
-  to a question. A game that was saved as over is opened relaxed.
+  and a key on the chart can send it.
+- The beetle is sent only after a check that the loop can teach something, or a yes.
+- A suggestion is taken only after a check that the game is already helped, or a yes. Nothing else makes
+  a game helped, but opening one that was saved so.
+- The fabric is relaxed only after a check that there's nothing to warn of, or a yes. A game that was
+  saved as over is opened relaxed.
+- Stitches are hidden only when a game is opened.
+- Only a walk measures the hidden stitches, and they're uncovered only once the game is over. New code
+  in `hidden.stet` or `survey.stet` could get around this.
 
 These are **checked at run time**, on every call:
 
@@ -163,7 +173,7 @@ These are **checked at run time**, on every call:
 
 These are **only tested**:
 
-- That a direction of 1 is clockwise on the screen, and that a line drawn by hand becomes the loop
+- That the rules' clockwise is clockwise on the screen, and that a line drawn by hand becomes the loop
   that it looks like, while a straight one or a slipped tap doesn't.
 - That every stitch of every chart can be tapped, circled by hand and reached with the arrow keys.
 - That a tap is turned down just when it would split the loop or make a hole.
@@ -178,7 +188,7 @@ These are **only tested**:
   work the answer out.
 - That Enter is the only key that sends the beetle, that each move is saved with the right seed, that
   a new game gets a new seed, and that two tabs keep to one game and say when a move is dropped.
-- That the fabric can't be relaxed while the beetle walks, that the question puts the open game's risk
+- That the fabric can't be relaxed while the beetle walks, that the question puts the open game's warning
   into the right words, and that declining changes nothing.
 - That the allowances are fair. A simulated player is sure of the answer in time in at least 8 of 10
   games on each pattern, so an unlucky game can still come down to a guess.
@@ -236,7 +246,7 @@ All of it is in `site/src`.
 |-|-|
 | The rules | `grid`, `loops`, `patterns`, `fabric`, `hidden`, `survey`, `deduction`, `verdict`, `risk`, `position` and `saves` |
 | Choosing a loop | `forecast`, `suggestion` and `lessons` |
-| The longer proofs | `proofs/` |
+| The longer proofs | `proofs/`, where `loops` has the Jordan curve theorem for the chart |
 | Drawing a loop | `plane`, `sketch` and `draft` |
 | The real shape | `cloth`, `drape`, `space` and `spotting` |
 | The page's state | `game`, `hints` and `relaxing` |
