@@ -44,3 +44,53 @@ emulated. No real phone, other browser or screen reader was used.
   during a drag, and Ctrl+Z behind dialogs, with Caps Lock and on other keyboard layouts.
 - Windows from 320 to 1,920 pixels wide, and 50 long notebooks on the reef, of up to 75 walks. No move
   there took over 0.1 s.
+
+## 2027-01-09, at af88275
+
+A second look at the same code, in places that the first left out. Its bug and its questions still stand.
+
+### Bugs
+
+1. **If the browser restarts its graphics, the chart vanishes and doesn't come back.**
+   - Input: a new oyster shell with seed 3, at 1280 by 800. Pin (1, 1). Restart Chromium's graphics
+     process, as a driver's reset would. I forced that with the DevTools command `Browser.crashGpuProcess`,
+     so I can't say how often players meet it. The canvas gets `contextlost`, and then `contextrestored`.
+   - Right: the chart and the pin show again, since the browser has given the canvas back and the game is
+     still open. SPEC.md has the player see the chart, and it can't be played without.
+   - Seen, in every try: the canvas is empty, with no message, and still is 35 seconds later. The next move
+     brings back the pin and the loop, but no stitches behind them. Nor does a walk, choosing the pattern
+     again, or "Start afresh," which gives up the game for nothing. A relaxed piece vanishes too, and
+     after a drag it's bare hexagons with no petals. A reload, a resize or another pattern mends the
+     chart, and the saved game is unharmed.
+2. **On a narrow phone, "Send the beetle" runs off the screen.** This only looks wrong, as it can still be
+   tapped.
+   - Input: a touch screen of 320 by 568. Draw around the oyster shell's middle seven.
+   - Right: the three buttons fit in their strip, as they do in a window of that size with a mouse. The
+     README and the ticket have the page work on a phone.
+   - Seen: the button's label is cut off, and the page scrolls 21 pixels sideways. At 360 by 640 with the
+     browser's text at 20 pixels, it reads "Send the b" and the page scrolls 64 pixels. At 740 by 360 with
+     ordinary text, it sticks 14 pixels out of the strip.
+
+### For the owner to decide
+
+- **A reload opens the pattern that any tab played last.** Play the oyster shell in one tab and then the
+  rose petal in another. Reloading the first shows the rose petal. Neither game is lost.
+- **With forced colors, as in a high-contrast theme, the forecast has no bars,** and nor do the steps left.
+  Their figures still show.
+- **A circle that runs on past its start can be refused as crossing itself.** That was 14 of 583 rough
+  ovals, each of which ran on by a tenth of a turn or more. It costs nothing.
+
+### What else was tried
+
+All of it was on the built page, in Chromium, and none of it showed a bug. Touch, the pen and key repeat
+were emulated. No real phone, other browser or screen reader was used.
+
+- The other 569 ovals, drawn both ways and over the chart's edge. Each took in just the stitches that the
+  line went round, leaving aside any whose middle it grazed. A scribble of 60 laps took 60 ms a move.
+- 195 notebook entries on all the patterns, six of them full turns. Each one's turn and words agreed with
+  what the ending said was inside, and were the same after a reload. I also looked at 24 relaxed pieces.
+- A double press on "Next pattern" when that has a loop waiting, and on "Send the beetle" with reduced
+  motion. A held Enter on "Send the beetle," "Relax the fabric," "Start afresh" and a loop that can teach
+  nothing, and on "Suggest a loop" in a helped game.
+- A pen, a long press, a drag that's let go outside the window, and a dialog that opens during a drag.
+- Storage that's blocked, dark mode, and eleven window sizes with three sizes of text.
