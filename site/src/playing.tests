@@ -94,6 +94,17 @@ pub fn Player.type_keys(self, keys: Str) {
   for key in keys.words() { @tab.press_in(css("canvas"), key) }
 }
 
+// Holds a key down until it has repeated this often, a tenth of a second apart, and lets go.
+pub fn Player.hold(self, key: Str, repeats: Int) {
+  @tab.key_down(key)
+  for _ in 0..repeats {
+    wait(100ms)
+    @tab.key_repeat(key)
+  }
+
+  @tab.key_up(key)
+}
+
 pub fn Player.open(self, pattern: Pattern) {
   @tab.click("Patterns")
   @tab.click(css(".book button", showing: pattern.title))
