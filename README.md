@@ -188,6 +188,7 @@ These are **only tested**:
   work the answer out.
 - That Enter is the only key that sends the beetle, that each move is saved with the right seed, that
   a new game gets a new seed, and that two tabs keep to one game and say when a move is dropped.
+- That the Enter that answers a question doesn't go on to send the beetle, held or pressed twice.
 - That the fabric can't be relaxed while the beetle walks, that the question puts the open game's warning
   into the right words, and that declining changes nothing.
 - That the allowances are fair. A simulated player is sure of the answer in time in at least 8 of 10
@@ -224,6 +225,8 @@ These are **only tested**:
 - With fewer than six steps left, the page says that there's no suggestion before it's asked, too.
 - "Play again" and "Next pattern" wait for a second after the fabric is relaxed.
 - The second half of a double press that began off the chart, as in a dialog, doesn't reach the chart.
+- For half a second after Enter answers a question, Enter neither sends the beetle nor asks whether to,
+  on the chart or on the Send button. Any other press counts, and so does a click or Space on that button.
 - Drawing the waiting loop again, the same way round, isn't a move to undo, wherever the line begins.
 - Undo keeps its place at the left of the strip under the chart. A screen reader hears how many moves
   have been taken back in a row. There's no limit to them.

@@ -1,3 +1,4 @@
+import browser
 import icons { Icon }
 import widgets/dialog
 
@@ -11,6 +12,7 @@ import ./suggestion
 import ./survey
 import ./views/keys
 import ./views/pointer
+import ./views/presses
 import ./views/undoing
 import ./views/book { PatternBook }
 import ./views/brief { Brief }
@@ -60,6 +62,7 @@ var is_help_open = false
 view Page() {
   <main
     class="light"
+    on.mount={presses.listen(element)}
     on.pointerup={pointer.lift_elsewhere(event)}
     on.keydown={undoing.press(event)}
     on.keydown.escape={pointer.escape()}

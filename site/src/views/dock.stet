@@ -12,6 +12,7 @@ import ../words {
 }
 import ./asking
 import ./ending { EndingActions }
+import ./presses
 import ./undoing { UndoButton }
 
 data Prompt { headline: Text, detail: Text = "", is_trouble: Bool = false }
@@ -144,7 +145,12 @@ view DraftActions() {
 }
 
 view SendButton() {
-  <button class="primary" disabled={not game.can_send} on.click={asking.send()}>
+  <button
+    class="primary"
+    disabled={not game.can_send}
+    on.keydown={if presses.is_rest_of_answer(event) { event.prevent_default() }}
+    on.click={asking.send()}
+  >
     <Icon name={icons.bug}/>"Send the beetle"
   </button>
 }

@@ -8,6 +8,7 @@ import ../relaxing
 import ../words { extent_words, run_words }
 import ./asking
 import ./pointer
+import ./presses
 
 pub type Order = move(across: Int, down: Int) | toggle | reverse | send | clear | mark | suggest
 
@@ -50,6 +51,7 @@ pub fn press(event: KeyEvent) {
     _ if game.survey.is_over => return
     :toggle => game.reshape_draft(shown_cursor())
     :reverse => game.reverse_draft()
+    :send if event.repeat or presses.is_rest_of_answer(event) => return
     :send => asking.send()
     :clear if pointer.is_down => return  // The page abandons the line.
     :clear => game.clear_line_or_draft()

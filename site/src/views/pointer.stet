@@ -16,7 +16,7 @@ pub live is_down = @pointers.count() > 0
 pub live is_dragging = @is_down and @pressed_at is none
 
 // The two halves of a double click or tap are at most this far apart.
-const double_press_milliseconds = 500.0
+pub const double_press_milliseconds = 500.0
 const double_press_pixels = 30.0
 
 data Lift { in_window: Point, time: F64 }
