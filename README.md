@@ -8,7 +8,7 @@ work out where the irregular stitches are. Then the fabric relaxes into its real
 It's written in Stet, whose pages are experimental. It has been tried only in Chromium.
 
     stet run --watch    # serves the page, and needs Node 22.15 or later
-    stet test           # needs Chromium
+    stet test --scripts # needs Chromium, and the scripts in test/ need Python
     stet prove
     stet release        # writes the site to site/dist
 
@@ -207,6 +207,8 @@ These are **only tested**:
   loses nothing.
 - That the cups and ruffles in sight are outlined, that a close-up has its stitch's petals, and that it
   hides no pin, outline or other close-up.
+- That once the browser gives back a canvas that it took away, the whole picture returns by itself, with
+  the game unchanged. One script restarts Chromium's graphics, and another loses each kind of canvas in turn.
 - The relaxing, the keeping of best stars, and all else that the page shows and does.
 
 ## Where the brief was silent
@@ -243,7 +245,7 @@ These are **only tested**:
 
 ## The code
 
-All of it is in `site/src`.
+All of it is in `site/src`. The scripts in `test/` drive the built page, where a page test can't.
 
 | | |
 |-|-|

@@ -3,6 +3,7 @@ import browser
 import math { tau }
 
 import ../plane { Frame, Point }
+import ./canvases { pen_on }
 
 pub type Pen = CanvasRenderingContext2D
 
@@ -11,7 +12,7 @@ pub fn spare_pen(width: F64, height: F64) -> Pen {
   canvas = document.create_element("canvas")
   canvas.width = width
   canvas.height = height
-  canvas.get_context("2d") else panic("a new canvas has no 2D context")
+  pen_on(canvas) else panic("a new canvas has no 2D context")
 }
 
 // Makes the pen draw in the chart's units.

@@ -43,6 +43,12 @@ pub fn Painter.new(pattern: Pattern, frame: Frame) -> Painter {
   Painter { pattern, frame, chart: chart_picture(pattern, frame) }
 }
 
+// The layout is kept, so that the close-ups stay where they were.
+pub fn Painter.renew_pictures(edit self) {
+  @chart = chart_picture(@pattern, @frame)
+  @petals = Petals()
+}
+
 pub fn Painter.paint(edit self, pen: Pen, scene: Scene) {
   pen.reset()
   if scene.sculpture is some(sculpture) {

@@ -3,6 +3,7 @@ import browser
 
 import ../game
 import ../hints
+import ../paint/canvases
 import ../paint/scene { Painter, Scene }
 import ../plane { Frame }
 import ../relaxing
@@ -66,12 +67,18 @@ view Canvas() {
 }
 
 fn keep_painted(canvas: HTMLCanvasElement) {
-  pen = canvas.get_context("2d") else return
-  var painter = fitted_painter(canvas), painted: Scene? = none
+  pen = canvases.pen_on(canvas) else return
+  var painter = fitted_painter(canvas), painted: Scene? = none, wipes_seen = canvases.wipes
   loop {
     _ = await Window.next_frame()
     if painter.frame != frame_of(canvas) or painter.pattern != game.pattern {
       painter = fitted_painter(canvas)
+      painted = none
+    }
+
+    if wipes_seen != canvases.wipes {
+      wipes_seen = canvases.wipes
+      painter.renew_pictures()
       painted = none
     }
 
