@@ -1,7 +1,7 @@
 import test_tabs { css, wait }
 
 import ../helpers { at }
-import ../playing { Player, known_oyster, ring }
+import ../playing { Player, figure_of_eight, known_oyster, ring }
 
 with test_tabs
 
@@ -66,4 +66,34 @@ test "no key but Enter sends the beetle" {
     player.type_keys(command.keys)
     expect player.steps_left() == "210"
   }
+}
+
+test "a held Escape declines a question or clears a refused line, and leaves the loop waiting" {
+  set_time_limit(120s)
+  seven_words = "18 steps clockwise around 7 stitches"
+  player = known_oyster()
+  player.walk(ring(at(0, 0), 2.6))
+  player.draw(ring(at(0, 0), 2.6))
+  player.type_keys("enter")
+  expect player.question()[0] == "Walk a loop that can teach nothing?"
+  player.hold("escape", 5)
+  expect player.question().is_empty()
+  expect player.headline() == seven_words and player.steps_left() == "192"
+  wait(1s)
+  player.draw(figure_of_eight())
+  expect player.headline() == "That loop crosses itself"
+  player.hold("escape", 5)
+  expect player.headline() == seven_words
+  player.tab.press("escape")
+  expect not player.tab.is_visible("Send the beetle")
+}
+
+test "P, Space and R act once when they're held, and an arrow goes on" {
+  player = known_oyster()
+  player.tab.focus(css("canvas"))
+  for key in ["p", "space", "r"] { player.hold(key, 1) }
+  expect player.report() == "Row 4, stitch 4, in the loop, pinned as a cup"
+  expect player.headline() == "6 steps counterclockwise around 1 stitch"
+  player.hold("right", 1)
+  expect player.report() == "Row 4, stitch 6"
 }
