@@ -2,8 +2,10 @@ import test_tabs { css, wait }
 
 import ../helpers { at }
 import ../loops { Loop }
-import ../playing { Player, resuming }
+import ../playing { Player, figure_of_eight, known_oyster, resuming, ring }
 import ../saves { SavedGame }
+import ./keys
+import ./undoing
 
 with test_tabs
 
@@ -79,4 +81,81 @@ test "that half second holds back no other press, and follows no other way of an
   }
 
   expect player.is_sent()
+}
+
+// Each of these leaves moves to take back.
+type Situation = pinning | loop_waiting | refused_line
+
+fn in_situation(situation: Situation) -> Player {
+  player = known_oyster()
+  player.type_keys("p right p")
+  if situation != :pinning { player.type_keys("space") }
+  if situation == :refused_line { player.draw(figure_of_eight()) }
+  player
+}
+
+fn Player.state(self) -> (Text, Text) { (@tab.screen(), @saved_text()) }
+
+// The keys come from the page's own lists, so a new one is tried too.
+test "no key but an arrow does anything more for being held, wherever the focus goes meanwhile" {
+  set_time_limit(300s)
+  once = keys.commands.filter(it => it.id is not :move(_, _)).map(it => it.keys)
+  (situation, shortcut) = (each(Situation.all), each(once + [undoing.command.keys]))
+  player = in_situation(situation)
+  chord = shortcut.replace("mod", "ctrl").split('+').list()
+  player.tab.focus(css("canvas"))
+  for key in chord { player.tab.key_down(key) }
+  key = chord[chord.size - 1]
+  wait(4s)
+  before = player.state()
+  for place in ["canvas", ".actions > :last-child", ".hints input"] {
+    if player.question().is_empty() { player.tab.focus(css(place)) }
+    player.tab.key_repeat(key)
+    expect player.state() == before
+  }
+
+  player.tab.key_up(key)
+  expect player.state() == before
+}
+
+test "a Space that's held on the chart presses no button that it's let go on" {
+  player = known_oyster()
+  player.tab.focus(css("canvas"))
+  player.tab.key_down("space")
+  player.tab.focus(each("Send the beetle", "Undo"))
+  player.tab.key_repeat("space")
+  player.tab.key_up("space")
+  expect player.headline() == "6 steps clockwise around 1 stitch"
+}
+
+test "a key that's held on a button presses it once" {
+  player = in_situation(:pinning)
+  player.tab.focus("Undo")
+  player.hold(each("enter", "space"), 3)
+  expect player.pin_counts() == ["1 of 1", "0 of 1"]
+}
+
+test "an Escape that's still held ends no drag and closes no dialog that began later" {
+  player = known_oyster()
+  player.tab.key_down("escape")
+  player.drag(ring(at(0, 0), 2.6))
+  player.tab.key_repeat("escape")
+  player.tab.pointer_up()
+  expect player.headline() == "18 steps clockwise around 7 stitches"
+  player.tab.click(each("How to play", "Start afresh"))
+  player.tab.key_repeat("escape")
+  expect player.tab.count(css("dialog")) == 1
+}
+
+test "a held Space scrolls the page, except on the chart" {
+  player = known_oyster()
+  player.tab.resize(360, 400)
+  is_on_chart = each(true, false)
+  if is_on_chart { player.tab.focus(css("canvas")) }
+  player.tab.key_down("space")
+  wait(1s)
+  top = player.tab.bounding_box(css("main")).y
+  player.tab.key_repeat("space")
+  wait(1s)
+  expect (player.tab.bounding_box(css("main")).y == top) == is_on_chart
 }
