@@ -80,7 +80,7 @@ another pattern's game. It's free, there's no redo, and it's disabled during a d
 
 There are eight patterns, and each hides its stitches in new places every time. Each pattern's game,
 with any loop that's waiting, and its best stars are kept in the browser. "How to play" on the page
-lists the keys.
+lists the keys. A key that's held acts once, though the arrows, Tab, scrolling and the slider repeat.
 
 ## The rules
 
@@ -188,7 +188,8 @@ These are **only tested**:
   work the answer out.
 - That Enter is the only key that sends the beetle, that each move is saved with the right seed, that
   a new game gets a new seed, and that two tabs keep to one game and say when a move is dropped.
-- That the Enter that answers a question doesn't go on to send the beetle, held or pressed twice.
+- That a held key makes one move at most, and that the Enter that answers a question doesn't go on to
+  send the beetle, held or pressed twice.
 - That the fabric can't be relaxed while the beetle walks, that the question puts the open game's warning
   into the right words, and that declining changes nothing.
 - That the allowances are fair. A simulated player is sure of the answer in time in at least 8 of 10

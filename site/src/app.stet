@@ -65,7 +65,7 @@ view Page() {
     on.mount={presses.listen(element)}
     on.pointerup={pointer.lift_elsewhere(event)}
     on.keydown={undoing.press(event)}
-    on.keydown.escape={pointer.escape()}
+    on.keydown.escape={pointer.escape(event)}
   >
     <header>
       <h1>"The Crochet Surveyor"</h1>

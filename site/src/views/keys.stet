@@ -48,10 +48,10 @@ pub fn press(event: KeyEvent) {
     :move(across, down) if game.survey.is_over =>
       relaxing.turn_by(F64(across) * pixels_per_press, F64(down) * pixels_per_press)
     :move(across, down) => @placed = shown_cursor().moved(across, down, game.pattern.rounds)
-    _ if game.survey.is_over => return
+    _ if event.repeat or game.survey.is_over => return
     :toggle => game.reshape_draft(shown_cursor())
     :reverse => game.reverse_draft()
-    :send if event.repeat or presses.is_rest_of_answer(event) => return
+    :send if presses.is_rest_of_answer(event) => return
     :send => asking.send()
     :clear if pointer.is_down => return  // The page abandons the line.
     :clear => game.clear_line_or_draft()

@@ -66,8 +66,8 @@ pub fn cancel(event: PointerEvent) {
 }
 
 // The whole page listens for this, since a finger that drags doesn't give the chart the focus.
-pub fn escape() {
-  if @is_down and not game.survey.is_over { game.clear_line() }
+pub fn escape(event: KeyEvent) {
+  if @is_down and not event.repeat and not game.survey.is_over { game.clear_line() }
 }
 
 fn place_of(event: PointerEvent) -> Point {

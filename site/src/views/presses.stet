@@ -10,9 +10,17 @@ var answered_at: F64? = none
 pub fn listen(page: HTMLElement) { page.on_keydown(event => hear(event), capture: true) }
 
 fn hear(event: KeyboardEvent) {
-  if event.key == "Enter" and not event.repeat and is_on(event, "[role=alertdialog] button") {
+  if event.repeat {
+    if would_act_again(event) { event.prevent_default() }
+  } else if event.key == "Enter" and is_on(event, "[role=alertdialog] button") {
     @answered_at = window.performance.now()  // In a page test, the event has another clock.
   }
+}
+
+// The browser would close a dialog that has opened since the key went down, or press a control that
+// has got the focus since. Stet already stops a held Enter from doing that.
+fn would_act_again(event: KeyboardEvent) -> Bool {
+  event.key == "Escape" or (event.key == " " and is_on(event, "button, summary, [role=switch]"))
 }
 
 fn is_on(event: KeyboardEvent, selector: Str) -> Bool {

@@ -13,7 +13,7 @@ live can_undo = game.has_something_to_undo and not pointer.is_dragging
 
 // The whole page listens for this, apart from its dialogs.
 pub fn press(event: KeyEvent) {
-  if is_undo_key(event) and @can_undo { game.undo() }
+  if is_undo_key(event) and not event.repeat and @can_undo { game.undo() }
 }
 
 // This stands apart so that the proofs about the page needn't look into the list of keys.
