@@ -1,6 +1,6 @@
 // Helpers that play the page as a person would.
 import json
-import test_tabs { BrowserTab, TestColor, css, open_tab, wait }
+import test_tabs { BrowserTab, TestColor, css, open_blank_tab, open_tab, wait }
 
 import ./grid { Stitch }
 import ./patterns { Pattern }
@@ -15,8 +15,10 @@ pub fn first_visit() -> Player {
   Player { tab, rounds: 2 }
 }
 
-pub fn resuming(pattern: Pattern, game: SavedGame) -> Player {
-  tab = open_tab("/")
+pub fn resuming(pattern: Pattern, game: SavedGame, has_touch_screen: Bool = false) -> Player {
+  tab = open_blank_tab()
+  if has_touch_screen { tab.add_touch_screen() }
+  tab.visit("/")
   basket = Workbasket { latest: pattern, games: Map.of([pattern], it => (it, game)) }
   tab.store(:local, "workbasket", json.encode(basket), is_heard: false)
   tab.reload()

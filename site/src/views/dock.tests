@@ -1,4 +1,4 @@
-import test_tabs { css, open_tab, wait }
+import test_tabs { BoundingBox, css, open_tab, wait }
 
 import ../grid { Stitch }
 import ../helpers { at }
@@ -140,4 +140,41 @@ test "a yes to a guess does nothing if another tab has played meanwhile" {
   Player { tab: open_tab("/"), rounds: 3 }.type_keys("space enter")
   player.tab.click("Take the guess")
   expect not player.is_over() and player.steps_left() == "204"
+}
+
+fn Player.expect_buttons_to_fit(self) {
+  strip = @tab.bounding_box(css(".dock"))
+  for box in @tab.bounding_boxes(css(".dock button")) {
+    expect strip.x <= box.x and box.x + box.width <= strip.x + strip.width
+    expect strip.y <= box.y and box.y + box.height <= strip.y + strip.height and box.height >= 44.0
+  }
+
+  expect not @tab.overflows_horizontally(css("html, .dock button"))
+}
+
+// The window scrolls to a button that's pressed, so this is measured from the top of the page.
+fn Player.chart_box(self) -> BoundingBox {
+  box = @tab.bounding_box(css("canvas"))
+  BoundingBox { ..box, y: box.y - @tab.bounding_box(css("main")).y }
+}
+
+test "the buttons fit in their strip on a small touch screen, and the chart stays put" {
+  set_time_limit(120s)
+  (width, height) = each((320, 568), (360, 640), (740, 360))
+  player = resuming(:oyster, SavedGame { seed: 3 }, has_touch_screen: true)
+  player.tab.resize(width, height)
+  chart = player.chart_box()
+  player.expect_buttons_to_fit()
+  player.touch(ring(at(0, 0), 2.6), 1)
+  player.tab.finger_up()
+  player.expect_buttons_to_fit()
+  expect player.chart_box() == chart
+  player.tab.tap("Send the beetle")
+  expect player.headline() == "The beetle is walking…" and player.chart_box() == chart
+  player.expect_buttons_to_fit()
+  wait(4s)
+  player.tab.tap("Relax the fabric")
+  player.tab.tap("Give up")
+  expect player.is_over()
+  player.expect_buttons_to_fit()
 }
