@@ -204,6 +204,9 @@ These are **only tested**:
   ending and whenever the game is swapped, so that none is put back on another pattern.
 - When the Undo button and its key work, what a screen reader is given, and that the button neither
   moves nor covers the chart.
+- That the strip's buttons are whole, inside it and at least 44 pixels high, that the chart stays put as they
+  come and go, and that the page doesn't scroll sideways. That's in windows from 320 pixels wide, and from
+  360 with the browser's text at 20 pixels. Where there's no room, a button's label takes two lines.
 - The steps that taught nothing, and that Escape in a drag or a second click on "Relax the fabric"
   loses nothing.
 - That the cups and ruffles in sight are outlined, that a close-up has its stitch's petals, and that it

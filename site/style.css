@@ -277,6 +277,9 @@ dialog > header h2 { margin: 0 }
 @media (max-width: 52rem) {
   .dock p { font-size: 0.82rem }
   .dock p:first-child { font-size: 0.95rem }
+
+  /* If the labels still don't fit in a row, they wrap. Two lines make a button no higher. */
+  .dock .actions button { flex-shrink: 1; padding-inline: 0.5rem; line-height: 1.15; white-space: normal }
 }
 
 @media (max-width: 46rem) {
@@ -297,4 +300,5 @@ dialog > header h2 { margin: 0 }
 
 @media (max-width: 24rem) {
   .dock .actions svg { display: none }
+  .dock .actions button { padding-inline: 0.35rem }
 }
