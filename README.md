@@ -7,10 +7,10 @@ work out where the irregular stitches are. Then the fabric relaxes into its real
 
 It's written in Stet, whose pages are experimental. It has been tried only in Chromium.
 
-    stet run --watch    # serves the page, and needs Node 22.15 or later
-    stet test --scripts # needs Chromium, and the scripts in test/ need Python
+    stet run --watch     # serves the page, and needs Node 22.15 or later
+    stet test --scripts  # needs Chromium, and the scripts in test/ need Python 3.10 or later
     stet prove
-    stet release        # writes the site to site/dist
+    stet release         # writes the site to site/dist
 
 ## Limits
 
@@ -243,6 +243,9 @@ These are **only tested**:
   move is dropped and it catches up. It says so until the player's next move, which choosing a reading
   or declining a question isn't. A yes to any question does nothing if another tab has played
   meanwhile.
+- A reload opens the pattern that any tab played last, which needn't be the one that this tab had open.
+- A save that can't be read starts a new game.
+- Forced colors, as in a high-contrast theme, leave the forecast its figures but no bars.
 - The relaxed piece keeps the chart's stitches, and resizes them until the angles around each one are
   true. So stitches swell near a cup and shrink near a ruffle, which real ones don't. A close-up is a
   drawing of the stitch laid flat.
