@@ -1,8 +1,13 @@
-import test_tabs { css, open_tab, wait }
+import test_tabs { css, wait }
 
 import ./helpers { at }
 import ./loops { Loop }
-import ./playing { Player, dropped_words, figure_of_eight, known_oyster, resuming, ring }
+import ./patterns { Pattern }
+import ./playing {
+  Player, another_tab, cup, dropped_words, figure_of_eight, known_oyster, resuming, ring, ruffle,
+  the_seven,
+}
+import ./saves { SavedGame }
 import ./survey { Mark }
 
 with test_tabs
@@ -46,7 +51,7 @@ fn Player.go_to(self, spot: Spot) {
 }
 
 fn play_beside_a_tally(moves: [Move]) {
-  players = [known_oyster(), Player { tab: open_tab("/"), rounds: 3 }]
+  players = [known_oyster(), another_tab()]
   for player in players { player.tab.set_reduced_motion(true) }
   var active = 0, turns = List<Text>(), taps = [0, 0, 0], read = Set<Spot>()
   for move in moves {
@@ -74,7 +79,7 @@ fn play_beside_a_tally(moves: [Move]) {
     for each_player in players {
       expect each_player.steps_left() == "{210 - 6 * turns.size}"
       expect each_player.tab.texts(css(".turn")) == turns
-      expect each_player.tab.texts(css(".pin-count b")) == pins
+      expect each_player.pin_counts() == pins
     }
   }
 }
@@ -139,17 +144,17 @@ test "a move that's dropped is explained, until the next move" {
   player.tab.click("Relax the fabric")
   player.tab.press("escape")
   expect player.headline() == dropped_words and player.steps_left() == "204"
-  expect player.tab.texts(css(".pin-count b")) == ["0 of 1", "0 of 1"]
+  expect player.pin_counts() == ["0 of 1", "0 of 1"]
   wait(1s)
   player.tap(at(0, 0))
-  expect player.tab.texts(css(".pin-count b")) == ["1 of 1", "0 of 1"]
+  expect player.pin_counts() == ["1 of 1", "0 of 1"]
   expect not player.tab.screen().contains("another tab")
 }
 
 test "any move puts that message away, and hearing of another tab's doesn't bring it up" {
   set_time_limit(180s)
   player = known_oyster()
-  Player { tab: open_tab("/"), rounds: 3 }.type_keys("space")
+  another_tab().type_keys("space")
   expect player.headline() == "6 steps clockwise around 1 stitch"
   for move in 0..5 {
     marks = [(at(2 * move - 4, 0), Mark.cross)]
@@ -194,7 +199,7 @@ test "steps stay spent while the browser has no room to save them" {
   player.tab.click("Walk anyway")
   player.tab.reload()
   expect player.steps_left() == "192"
-  expect player.tab.texts(css(".pin-count b")) == ["1 of 1", "0 of 1"]
+  expect player.pin_counts() == ["1 of 1", "0 of 1"]
 }
 
 test "a yes doesn't end or unravel a game that another tab began while the question was up" {
@@ -219,7 +224,7 @@ fn Player.interrupt(self, how: Interruption) {
     :reload => @tab.reload()
     :reopen => @open(:oyster)
     :look_elsewhere => for pattern in [Pattern.acorn, :oyster] { @open(pattern) }
-    :other_tab => Player { tab: open_tab("/"), rounds: 3 }.type_keys("p p p p")
+    :other_tab => another_tab().type_keys("p p p p")
     :second_thoughts => {
       @tab.click("Start afresh")
       @tab.click("Cancel")
@@ -235,7 +240,7 @@ test "all that the player has made is still there after any interruption" {
   player.tab.set_reduced_motion(true)
   for step in 0..5 {
     match step {
-      0 => player.draw(ring(at(0, 0), 2.6))
+      0 => player.draw(the_seven())
       1 => player.tap(at(4, 0))
       2 => player.tab.click("Reverse")
       3 => {

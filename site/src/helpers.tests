@@ -13,16 +13,21 @@ pub fn around(stitches: [Stitch]) -> Loop {
   Loop.outlining(stitches) else panic("these stitches have no outline")
 }
 
-// Grows a patch by one neighbor for each move, and gives its outline unless it has a hole.
-pub fn blob(rounds: Int, start: u8, moves: [(u8, u8)]) -> Loop? {
-  chart = stitches_within(rounds)
-  var patch: List<Stitch> = [chart[start % chart.size]]
+// Grows a patch by one neighbor for each move.
+pub fn patch_from(start: Stitch, rounds: Int, moves: [(u8, u8)]) -> List<Stitch> {
+  var patch: List<Stitch> = [start]
   for (from, side) in moves {
     next = patch[from % patch.size].neighbors()[side % 6]
     if next.round() <= rounds and not patch.has(next) { patch.push(next) }
   }
 
-  Loop.outlining(patch)
+  patch
+}
+
+// The outline of such a patch, unless it has a hole.
+pub fn blob(rounds: Int, start: u8, moves: [(u8, u8)]) -> Loop? {
+  chart = stitches_within(rounds)
+  Loop.outlining(patch_from(chart[start % chart.size], rounds, moves))
 }
 
 pub data Walk { start: u8, moves: [(u8, u8); 14], is_reversed: Bool }

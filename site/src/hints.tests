@@ -3,7 +3,7 @@ import test_tabs { css }
 import ./helpers { at }
 import ./loops { Loop }
 import ./plane { Point, middle_of }
-import ./playing { brightness, known_oyster, resuming, ring }
+import ./playing { brightness, cup, known_oyster, resuming, ring, the_seven }
 import ./saves { SavedGame }
 
 with test_tabs
@@ -11,7 +11,7 @@ with test_tabs
 test "a cup and a ruffle cancel, and are then found one at a time" {
   player = known_oyster()
   expect player.tab.texts(css(".hints p")) == ["1,332 arrangements still fit"]
-  player.walk(ring(at(0, 0), 2.6))
+  player.walk(the_seven())
   expect player.headline() == "The arrow came back unturned"
   expect player.tab.texts(css("#arrangements")) == ["912"]
   player.walk(ring(at(1, 1), 1.0))
@@ -29,7 +29,7 @@ test "stitches are dimmed as they grow unlikely, unless that's switched off" {
   player = known_oyster()
   (near, far) = (middle_of(at(-2, 0)) + Point { x: 0.5 }, middle_of(at(-4, 0)) + Point { x: 0.5 })
   (near_color, far_color) = (player.color_at(near), player.color_at(far))
-  player.walk(ring(at(0, 0), 2.6))
+  player.walk(the_seven())
   expect brightness(player.color_at(near)) < brightness(near_color)
   expect player.color_at(far) == far_color
   player.walk(ring(at(1, 1), 1.0))
@@ -45,25 +45,25 @@ test "taps put in a cup's pin, a ruffle's and a cross, and then take it out" {
   head = middle_of(at(2, 0)) + Point { y: -0.38 }
   bare = player.color_at(head)
   player.tap(at(2, 0))
-  expect player.tab.texts(css(".pin-count b")) == ["1 of 1", "0 of 1"]
+  expect player.pin_counts() == ["1 of 1", "0 of 1"]
   expect player.color_at(head).b > 200 and player.color_at(head).r < 60
   player.tap(at(2, 0))
   player.tab.reload()
-  expect player.tab.texts(css(".pin-count b")) == ["0 of 1", "1 of 1"]
+  expect player.pin_counts() == ["0 of 1", "1 of 1"]
   expect player.color_at(head).r > 200 and player.color_at(head).b < 60
   player.tap(at(2, 0))
-  expect player.tab.texts(css(".pin-count b")) == ["0 of 1", "0 of 1"]
+  expect player.pin_counts() == ["0 of 1", "0 of 1"]
   player.tap(at(2, 0))
   player.tap(at(8, 0))
   expect player.color_at(head) == bare and player.steps_left() == "210"
-  expect player.tab.texts(css(".pin-count b")) == ["0 of 1", "0 of 1"]
+  expect player.pin_counts() == ["0 of 1", "0 of 1"]
 }
 
 test "a reading that the pins don't explain is pointed out" {
   player = known_oyster()
-  player.walk(ring(at(0, 0), 2.6))
+  player.walk(the_seven())
   player.walk(ring(at(1, 1), 1.0))
-  for stitch in [at(1, 1), at(4, 0), at(4, 0)] { player.tap(stitch) }
+  player.pin(cup, at(4, 0))
   expect player.tab.count(css(".at-odds")) == 1
   expect player.tab.count(css(".notebook li:last-child .at-odds")) == 1
   expect player.detail() == "1 cup inside. Your pins don't explain every reading."

@@ -1,3 +1,5 @@
+import ./helpers { patch_from }
+
 fn corners(places: [(Int, Int)]) -> List<Corner> { places.map(((x, y)) => Corner { x, y }) }
 
 const middle = Stitch { x: 0, y: 0 }
@@ -35,12 +37,7 @@ test "stitches that are apart, or that have a hole, have no outline" {
 }
 
 test "an outline encloses just its stitches, whichever way it's walked" (moves: List<(u8, u8)>) {
-  var patch: List<Stitch> = [middle]
-  for (from, side) in moves {
-    next = patch[from % patch.size].neighbors()[side % 6]
-    if next.round() <= 4 and not patch.has(next) { patch.push(next) }
-  }
-
+  patch = patch_from(middle, 4, moves)
   outline = Loop.outlining(patch) else return
   expect outline.direction() == 1 and outline.reversed().direction() == -1
   for stitch in stitches_within(5) {

@@ -1,30 +1,40 @@
 // Helpers that play the page as a person would.
 import json
-import test_tabs { BrowserTab, TestColor, css, open_blank_tab, open_tab, wait }
+import test_tabs { BoundingBox, BrowserTab, TestColor, css, open_blank_tab, open_tab, wait }
 
 import ./grid { Stitch }
+import ./helpers { at }
 import ./patterns { Pattern }
 import ./plane { Frame, Point, middle_of }
 import ./saves { SavedGame, Workbasket }
 
 pub data Player { tab: BrowserTab, rounds: Int }
 
-pub fn first_visit() -> Player {
-  tab = open_tab("/")
+pub fn first_visit(has_touch_screen: Bool = false) -> Player {
+  tab = open_blank_tab()
+  if has_touch_screen { tab.add_touch_screen() }
+  tab.visit("/")
   tab.set_frame_rate(4)
   Player { tab, rounds: 2 }
 }
 
 pub fn resuming(pattern: Pattern, game: SavedGame, has_touch_screen: Bool = false) -> Player {
-  tab = open_blank_tab()
-  if has_touch_screen { tab.add_touch_screen() }
-  tab.visit("/")
+  tab = first_visit(has_touch_screen: has_touch_screen).tab
   basket = Workbasket { latest: pattern, games: Map.of([pattern], it => (it, game)) }
   tab.store(:local, "workbasket", json.encode(basket), is_heard: false)
   tab.reload()
   tab.set_frame_rate(4)
   Player { tab, rounds: pattern.rounds }
 }
+
+// An oyster shell, with its irregular stitches side by side in the row below the middle.
+pub fn known_oyster() -> Player { resuming(:oyster, SavedGame { seed: 3 }) }
+
+pub const cup = at(1, 1)
+pub const ruffle = at(-1, 1)
+
+// A second tab on the oyster shell that the first has open.
+pub fn another_tab() -> Player { Player { tab: open_tab("/"), rounds: Pattern.oyster.rounds } }
 
 pub fn Player.pixel_of(self, point: Point) -> Point {
   box = @tab.bounding_box(css("canvas"))
@@ -92,6 +102,22 @@ pub fn Player.walk_anyway(self, line: [Point]) {
   wait(4s)
 }
 
+pub fn Player.pin(self, cup_at: Stitch, ruffle_at: Stitch) {
+  for stitch in [cup_at, ruffle_at, ruffle_at] { @tap(stitch) }
+}
+
+pub fn Player.pin_wrongly(self) { @pin(at(0, 0), at(2, 0)) }
+
+pub fn Player.pin_and_relax(self, ruffle_at: Stitch = ruffle) {
+  @pin(cup, ruffle_at)
+  @tab.click("Relax the fabric")
+}
+
+pub fn Player.give_up(self) {
+  @tab.click("Relax the fabric")
+  @tab.click("Give up")
+}
+
 pub fn Player.type_keys(self, keys: Str) {
   for key in keys.words() { @tab.press_in(css("canvas"), key) }
 }
@@ -118,6 +144,12 @@ pub fn Player.color_at(self, point: Point) -> TestColor {
   @tab.color_at(css("canvas"), pixel.x, pixel.y)
 }
 
+// The window scrolls to a button that's pressed, so this is measured from the top of the page.
+pub fn Player.chart_box(self) -> BoundingBox {
+  box = @tab.bounding_box(css("canvas"))
+  BoundingBox { ..box, y: box.y - @tab.bounding_box(css("main")).y }
+}
+
 pub fn Player.headline(self) -> Text { @tab.texts(css(".dock p"))[0] }
 pub fn Player.detail(self) -> Text { @tab.texts(css(".dock p"))[1] }
 pub fn Player.steps_left(self) -> Text { @tab.texts(css("#steps-left"))[0] }
@@ -125,11 +157,20 @@ pub fn Player.forecast(self) -> List<Text> { @tab.texts(css(".forecast li")) }
 pub fn Player.question(self) -> List<Text> { @tab.texts(css("dialog :is(h2, p)")) }
 pub fn Player.pin_counts(self) -> List<Text> { @tab.texts(css(".pin-count b")) }
 pub fn Player.stars(self) -> Int { @tab.count(css(".scorecard li.earned")) }
+pub fn Player.is_over(self) -> Bool { @tab.count(css(".scorecard")) == 1 }
 
 pub fn Player.saved_text(self) -> Text {
   @tab.stored(:local, "workbasket") else panic("nothing is saved")
 }
 
+// With no pattern, it's the game that was played last.
+pub fn Player.saved_game(self, pattern: Pattern? = none) -> SavedGame {
+  basket = json.decode<Workbasket>(@saved_text())
+  basket.games.get(pattern else basket.latest) else panic("that game isn't saved")
+}
+
+pub const untouched_words = "Drag a loop around some stitches"
+pub const seven_words = "18 steps clockwise around 7 stitches"
 pub const dropped_words = "The game was played on in another tab, so this move wasn't made"
 
 // A tab that's frozen, or is behind the back button, isn't told of another tab's saves.
@@ -143,13 +184,13 @@ pub fn ring(stitch: Stitch, radius: F64) -> List<Point> {
   List.filled_by(6, i => middle_of(stitch) + Point.at_angle(F64(i * 60 + 3).to_radians()) * radius)
 }
 
+// A line around the middle seven stitches.
+pub fn the_seven() -> List<Point> { ring(at(0, 0), 2.6) }
+
 pub fn line_through(places: [(F64, F64)]) -> List<Point> { places.map(((x, y)) => Point { x, y }) }
 
 pub fn figure_of_eight() -> List<Point> {
   line_through([(-3.2, -2.0), (3.2, 2.2), (3.2, -2.0), (-3.2, 2.2)])
 }
-
-// This one has its cup at (1, 1), and its ruffle beside that at (-1, 1).
-pub fn known_oyster() -> Player { resuming(:oyster, SavedGame { seed: 3 }) }
 
 pub fn brightness(color: TestColor) -> Int { color.r + color.g + color.b }

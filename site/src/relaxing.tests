@@ -2,15 +2,10 @@ import test_tabs { css, wait }
 
 import ./helpers { at }
 import ./plane { Point, middle_of }
-import ./playing { Player, known_oyster, line_through, resuming, ring }
+import ./playing { Player, cup, known_oyster, line_through, resuming, ring, ruffle, the_seven }
 import ./saves { SavedGame }
 
 with test_tabs
-
-fn Player.give_up(self) {
-  @tab.click("Relax the fabric")
-  @tab.click("Give up")
-}
 
 fn Player.colors_across(self) -> List<Int> {
   [-4.0, -2.0, 0.5, 2.0, 4.0].map(x => @color_at(Point { x, y: 0.5 }).g)
@@ -28,7 +23,7 @@ test "relaxing without the right number of pins asks first" {
 test "a pin too many isn't called enough, and is warned of before the one try" {
   set_time_limit(120s)
   player = known_oyster()
-  for stitch in [at(1, 1), at(-1, 1), at(-1, 1)] { player.tap(stitch) }
+  player.pin(cup, ruffle)
   expect player.detail() == "Your pins are in. Relax the fabric when you're sure."
   player.tap(at(4, 0))
   expect player.tab.texts(css(".pin-count.over b")) == ["2 of 1"]
@@ -41,7 +36,7 @@ test "a pin too many isn't called enough, and is warned of before the one try" {
 
 test "a double click on sending the beetle doesn't go on to end the survey" {
   player = known_oyster()
-  for stitch in [at(1, 1), at(4, 0), at(4, 0)] { player.tap(stitch) }
+  player.pin(cup, at(4, 0))
   player.draw(ring(at(0, 0), 1.0))
   player.tab.double_click("Send the beetle")
   expect player.steps_left() == "204" and player.tab.is_visible("Relax the fabric")
@@ -55,10 +50,10 @@ test "the relaxed fabric can be turned over, but not drawn on or pinned" {
   expect player.colors_across() == before
   player.draw(line_through([(0.0, 0.0), (2.0, 1.0), (4.0, 0.0)]))
   expect player.colors_across() != before
-  player.draw(ring(at(0, 0), 2.6))
+  player.draw(the_seven())
   player.tap(at(0, 0))
   expect not player.tab.is_visible("Send the beetle")
-  expect player.tab.texts(css(".pin-count b")) == ["0 of 1", "0 of 1"]
+  expect player.pin_counts() == ["0 of 1", "0 of 1"]
 }
 
 test "the chart is the same wherever the stitches are hidden" {

@@ -1,11 +1,13 @@
-import json
-import test_tabs { css, open_tab, wait }
+import test_tabs { css, wait }
 
-import ../grid { Corner, stitches_within }
+import ../grid { stitches_within }
 import ../helpers { around, at }
 import ../loops { Loop }
-import ../playing { Player, dropped_words, figure_of_eight, known_oyster, resuming, ring }
-import ../saves { SavedGame, Workbasket }
+import ../playing {
+  Player, another_tab, dropped_words, figure_of_eight, known_oyster, resuming, ring, seven_words,
+  the_seven, untouched_words,
+}
+import ../saves { SavedGame }
 
 with test_tabs
 
@@ -19,7 +21,7 @@ fn certain_question(turn: Str, steps: Int) -> List<Text> {
 test "a loop that can teach nothing is asked about, even with the forecast off" {
   set_time_limit(120s)
   player = known_oyster()
-  player.walk(ring(at(0, 0), 2.6))
+  player.walk(the_seven())
   player.walk(ring(at(1, 1), 1.0))
   player.tab.click("Forecast the arrow's turn")
   wait(1s)
@@ -60,7 +62,7 @@ test "a yes to that walk does nothing if another tab has played meanwhile" {
   (player, is_heard) = (resuming(:oyster, game), each(true, false))
   player.tab.click("Send the beetle")
   if is_heard {
-    Player { tab: open_tab("/"), rounds: 3 }.type_keys("p")
+    another_tab().type_keys("p")
   } else {
     player.miss_save(SavedGame { ..game, marks: [(at(0, 0), :pin(:cup))] })
   }
@@ -68,7 +70,7 @@ test "a yes to that walk does nothing if another tab has played meanwhile" {
   player.tab.click("Walk anyway")
   wait(4s)
   expect player.steps_left() == "210" and (player.headline() == dropped_words) != is_heard
-  expect player.tab.texts(css(".pin-count b")) == ["1 of 1", "0 of 1"]
+  expect player.pin_counts() == ["1 of 1", "0 of 1"]
 }
 
 const star_question: List<Text> = [
@@ -78,20 +80,11 @@ const star_question: List<Text> = [
 
 const helped_words = "A suggestion was shown, so this game earns two stars at most."
 
-fn Player.waiting_path(self) -> List<Corner>? {
-  json.decode<Workbasket>(@saved_text()).games.get(:oyster)?.waiting
-}
-
 fn Player.take_first_suggestion(self) {
   @tab.click("Suggest a loop")
   expect @question() == star_question
   @tab.click("Show a loop")
   wait(1s)
-}
-
-fn Player.pin_and_relax(self) {
-  for stitch in [at(1, 1), at(-1, 1), at(-1, 1)] { @tap(stitch) }
-  @tab.click("Relax the fabric")
 }
 
 fn Player.win_in_twelve_steps(self) {
@@ -103,12 +96,12 @@ test "a suggestion waits like any loop, is the same on another piece, and costs 
   set_time_limit(180s)
   other = resuming(:oyster, SavedGame { seed: 4 })
   other.take_first_suggestion()
-  path = other.waiting_path() else panic("no loop is waiting")
+  path = other.saved_game().waiting else panic("no loop is waiting")
   other.tab.close()
 
   player = known_oyster()
   player.take_first_suggestion()
-  expect player.waiting_path() == path and Loop.along(path).direction() == 1
+  expect player.saved_game().waiting == path and Loop.along(path).direction() == 1
   expect player.headline().starts_with("{path.size - 1} steps clockwise")
   expect player.steps_left() == "210" and player.forecast().size >= 2
   expect player.tab.texts(css(".stage [aria-live]"))[1]
@@ -116,7 +109,7 @@ test "a suggestion waits like any loop, is the same on another piece, and costs 
   player.tab.click("Clear")
   player.tab.reload()
   player.type_keys("s")
-  expect player.question().is_empty() and player.waiting_path() == path
+  expect player.question().is_empty() and player.saved_game().waiting == path
   player.type_keys("escape")
   player.win_in_twelve_steps()
   expect player.stars() == 2 and player.steps_left() == "198"
@@ -134,7 +127,7 @@ test "declining a suggestion keeps the third star, and a helped game doesn't tak
   player = known_oyster()
   player.type_keys("s")
   if each(true, false) { player.tab.press("escape") } else { player.tab.click("Not now") }
-  expect player.headline() == "Drag a loop around some stitches"
+  expect player.headline() == untouched_words
   wait(1s)
   player.win_in_twelve_steps()
   expect player.stars() == 3 and not player.tab.is_visible(helped_words)
@@ -148,7 +141,7 @@ test "declining a suggestion keeps the third star, and a helped game doesn't tak
 test "there's no suggestion over a waiting loop, in a drag, during a walk or after the game" {
   set_time_limit(120s)
   player = resuming(:oyster, SavedGame { seed: 3, is_helped: true })
-  player.drag(ring(at(0, 0), 2.6))
+  player.drag(the_seven())
   player.tab.press("s")
   player.tab.pointer_up()
   player.type_keys("s")
@@ -156,7 +149,7 @@ test "there's no suggestion over a waiting loop, in a drag, during a walk or aft
   player.type_keys("s")
   expect player.tab.is_disabled("Suggest a loop")
   player.type_keys("escape")
-  expect player.headline() == "18 steps clockwise around 7 stitches"
+  expect player.headline() == seven_words
   player.type_keys("enter s")
   expect player.headline() == "The beetle is walking…" and player.tab.is_disabled("Suggest a loop")
   wait(4s)
@@ -164,12 +157,11 @@ test "there's no suggestion over a waiting loop, in a drag, during a walk or aft
   // A refused line with nothing behind it is no obstacle.
   player.draw(figure_of_eight())
   player.type_keys("s")
-  expect player.waiting_path() is not none
+  expect player.saved_game().waiting is not none
   player.type_keys("escape")
-  player.tab.click("Relax the fabric")
-  player.tab.click("Give up")
+  player.give_up()
   player.type_keys("s")
-  expect player.waiting_path() is none and not player.tab.is_visible("Suggest a loop")
+  expect player.saved_game().waiting is none and not player.tab.is_visible("Suggest a loop")
 }
 
 test "when one arrangement fits, the page says so, and that costs no star" {
@@ -177,7 +169,7 @@ test "when one arrangement fits, the page says so, and that costs no star" {
   player = resuming(:oyster, SavedGame { seed: 3, paths })
   player.tab.click("Suggest a loop")
   expect player.headline() == "Only one arrangement fits, so there's no loop to suggest"
-  expect player.question().is_empty() and player.waiting_path() is none
+  expect player.question().is_empty() and player.saved_game().waiting is none
   wait(1s)
   player.tap(at(4, 0))
   expect player.headline() == "Find 1 cup and 1 ruffle"
@@ -211,14 +203,14 @@ test "a yes to a suggestion does nothing if another tab has played meanwhile" {
   player = known_oyster()
   player.tab.click("Suggest a loop")
   if each(true, false) {
-    Player { tab: open_tab("/"), rounds: 3 }.type_keys("down space enter")
+    another_tab().type_keys("down space enter")
   } else {
     player.miss_save(SavedGame { seed: 3, paths: [Loop.round(at(1, 1)).path] })
   }
 
   always(() => not player.tab.is_visible("Send the beetle"), () => player.tab.click("Show a loop"))
   wait(1s)
-  expect player.steps_left() == "204" and player.waiting_path() is none
+  expect player.steps_left() == "204" and player.saved_game().waiting is none
   player.walk(ring(at(-1, 1), 1.0))
   player.pin_and_relax()
   expect player.stars() == 3
@@ -234,7 +226,7 @@ test "once another tab has shown a suggestion, this one can't earn three stars, 
 
   player = resuming(:oyster, game)
   if each(true, false) {
-    other = Player { tab: open_tab("/"), rounds: 3 }
+    other = another_tab()
     other.take_first_suggestion()
     other.tab.click("Clear")
     player.walk(ring(at(-1, 1), 1.0))

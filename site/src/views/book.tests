@@ -1,13 +1,14 @@
 import test_tabs { css }
 
 import ../helpers { at }
-import ../playing { first_visit, ring }
+import ../patterns { Pattern }
+import ../playing { first_visit, ring, seven_words, the_seven, untouched_words }
 
 with test_tabs
 
 test "a game outlasts a reload and a look at another pattern" {
   player = first_visit()
-  player.walk(ring(at(0, 0), 2.6))
+  player.walk(the_seven())
   notebook = player.tab.texts(css(".notebook li"))
   player.tab.click("Patterns")
   player.tab.click(css(".book button", showing: "Coral reef"))
@@ -22,7 +23,7 @@ test "a game outlasts a reload and a look at another pattern" {
 
 test "starting afresh asks before it throws work away" {
   player = first_visit()
-  player.walk(ring(at(0, 0), 2.6))
+  player.walk(the_seven())
   player.tab.click("Start afresh")
   player.tab.click("Cancel")
   expect player.steps_left() == "102"
@@ -33,8 +34,8 @@ test "starting afresh asks before it throws work away" {
 
 test "two tabs share one allowance" {
   (first, second) = (first_visit(), first_visit())
-  first.walk(ring(at(0, 0), 2.6))
-  second.walk_anyway(ring(at(0, 0), 2.6))  // It knows the reading from the first tab.
+  first.walk(the_seven())
+  second.walk_anyway(the_seven())  // It knows the reading from the first tab.
   expect first.steps_left() == "84" and second.steps_left() == "84"
   expect first.tab.texts(css(".notebook li")) == second.tab.texts(css(".notebook li"))
 }
@@ -54,7 +55,7 @@ test "leaving while the beetle walks keeps that reading with its own pattern" {
   player.tab.click("Walk anyway")
   player.tab.click("Patterns")
   player.tab.click(css(".book button", showing: "Rose petal"))
-  expect player.headline() == "Drag a loop around some stitches" and player.steps_left() == "150"
+  expect player.headline() == untouched_words and player.steps_left() == "150"
   player.tab.click("Patterns")
   player.tab.click(css(".book button", showing: "Acorn cap"))
   expect player.tab.texts(css(".turn")) == ["+1/6"]
@@ -65,12 +66,12 @@ test "a double click on a pattern opens it, and pins nothing" {
   player.tab.click("Patterns")
   player.tab.double_click(css(".book button", showing: "Rose petal"))
   expect player.tab.texts(css("h2")) == ["Find 1 ruffle"]
-  expect player.tab.texts(css(".pin-count b")) == ["0 of 1"]
+  expect player.pin_counts() == ["0 of 1"]
 }
 
 test "a loop that's waiting to be sent outlasts a look at another pattern" {
   player = first_visit()
-  player.draw(ring(at(0, 0), 2.6))
+  player.draw(the_seven())
   for pattern in [Pattern.petal, :acorn] { player.open(pattern) }
-  expect player.headline() == "18 steps clockwise around 7 stitches"
+  expect player.headline() == seven_words
 }

@@ -1,26 +1,12 @@
-import test_tabs { BoundingBox, css, open_tab, wait }
+import test_tabs { css, wait }
 
-import ../grid { Stitch }
 import ../helpers { at }
 import ../loops { Loop }
-import ../playing { Player, known_oyster, resuming, ring }
+import ../playing { Player, another_tab, cup, known_oyster, resuming, ring, ruffle, the_seven }
 import ../saves { SavedGame }
 import ../survey { Mark }
 
 with test_tabs
-
-const cup = at(1, 1)
-const ruffle = at(-1, 1)
-
-fn pinned(cup_at: Stitch, ruffle_at: Stitch) -> Player {
-  player = known_oyster()
-  for stitch in [cup_at, ruffle_at, ruffle_at] { player.tap(stitch) }
-  player
-}
-
-fn wrongly_pinned() -> Player { pinned(at(0, 0), at(2, 0)) }
-
-fn Player.is_over(self) -> Bool { @tab.count(css(".scorecard")) == 1 }
 
 fn guess_question(arrangements: Str, steps: Int) -> List<Text> {
   [
@@ -32,7 +18,8 @@ fn guess_question(arrangements: Str, steps: Int) -> List<Text> {
 test "a second click where the beetle was sent doesn't end the game" {
   set_time_limit(120s)
   is_still = each(false, true)
-  player = wrongly_pinned()
+  player = known_oyster()
+  player.pin_wrongly()
   player.tab.set_reduced_motion(is_still)
   player.draw(ring(cup, 1.0))
   place = player.place_in_window("Send the beetle")
@@ -48,7 +35,8 @@ test "a second click where the beetle was sent doesn't end the game" {
 }
 
 test "the fabric can't be relaxed while the beetle walks, even with pins that it will prove right" {
-  player = pinned(cup, ruffle)
+  player = known_oyster()
+  player.pin(cup, ruffle)
   player.walk(ring(cup, 1.0))
   player.draw(ring(ruffle, 1.0))
   player.tab.click("Send the beetle")
@@ -61,7 +49,8 @@ test "the fabric can't be relaxed while the beetle walks, even with pins that it
 
 test "pins that don't explain a reading are warned of, and declining changes nothing" {
   set_time_limit(120s)
-  player = wrongly_pinned()
+  player = known_oyster()
+  player.pin_wrongly()
   if each(false, true) { player.tab.click("Dim the unlikely stitches") }
   player.walk(ring(cup, 1.0))
   before = (player.tab.screen(), player.saved_text())
@@ -74,20 +63,21 @@ test "pins that don't explain a reading are warned of, and declining changes not
     expect (player.tab.screen(), player.saved_text()) == before and player.steps_left() == "204"
   }
 
-  player.tab.click("Relax the fabric")
-  player.tab.click("Give up")
+  player.give_up()
   expect player.is_over() and player.stars() == 0
 }
 
 test "with nothing walked, right pins and wrong ones are asked the same question" {
-  player = if each(true, false) { pinned(cup, ruffle) } else { wrongly_pinned() }
+  player = known_oyster()
+  if each(true, false) { player.pin(cup, ruffle) } else { player.pin_wrongly() }
   player.tab.click("Relax the fabric")
   expect player.question() == guess_question("1,332", 210)
 }
 
 test "a guess is asked about, and pins that the notebook proves right aren't" {
   set_time_limit(180s)
-  player = pinned(cup, ruffle)
+  player = known_oyster()
+  player.pin(cup, ruffle)
   if each(false, true) { player.tab.click("Dim the unlikely stitches") }
   player.walk(ring(cup, 1.0))
   player.tab.click("Relax the fabric")
@@ -122,7 +112,8 @@ test "the wrong number of pins is warned of before the readings that they don't 
 
 test "pressing Enter again and again on the Send button never ends the game" {
   set_time_limit(120s)
-  player = wrongly_pinned()
+  player = known_oyster()
+  player.pin_wrongly()
   player.tab.set_reduced_motion(each(false, true))
   player.draw(ring(cup, 1.0))
   player.tab.focus("Send the beetle")
@@ -135,9 +126,10 @@ test "pressing Enter again and again on the Send button never ends the game" {
 }
 
 test "a yes to a guess does nothing if another tab has played meanwhile" {
-  player = pinned(cup, ruffle)
+  player = known_oyster()
+  player.pin(cup, ruffle)
   player.tab.click("Relax the fabric")
-  Player { tab: open_tab("/"), rounds: 3 }.type_keys("space enter")
+  another_tab().type_keys("space enter")
   player.tab.click("Take the guess")
   expect not player.is_over() and player.steps_left() == "204"
 }
@@ -152,12 +144,6 @@ fn Player.expect_buttons_to_fit(self) {
   expect not @tab.overflows_horizontally(css("html, .dock button"))
 }
 
-// The window scrolls to a button that's pressed, so this is measured from the top of the page.
-fn Player.chart_box(self) -> BoundingBox {
-  box = @tab.bounding_box(css("canvas"))
-  BoundingBox { ..box, y: box.y - @tab.bounding_box(css("main")).y }
-}
-
 test "the buttons fit in their strip on a small touch screen, and the chart stays put" {
   set_time_limit(120s)
   (width, height) = each((320, 568), (360, 640), (740, 360))
@@ -165,7 +151,7 @@ test "the buttons fit in their strip on a small touch screen, and the chart stay
   player.tab.resize(width, height)
   chart = player.chart_box()
   player.expect_buttons_to_fit()
-  player.touch(ring(at(0, 0), 2.6), 1)
+  player.touch(the_seven(), 1)
   player.tab.finger_up()
   player.expect_buttons_to_fit()
   expect player.chart_box() == chart

@@ -1,22 +1,12 @@
-import json
 import test_tabs { css, wait }
 
-import ../grid { Stitch }
 import ../helpers { at }
 import ../loops { Loop }
 import ../plane { Point, middle_of }
-import ../playing { Player, known_oyster, resuming, ring }
-import ../saves { SavedGame, Workbasket }
+import ../playing { Player, cup, known_oyster, resuming, ring, ruffle, the_seven }
+import ../saves { SavedGame }
 
 with test_tabs
-
-const cup = at(1, 1)
-const ruffle = at(-1, 1)
-
-fn Player.pin_and_relax(self, cup_at: Stitch, ruffle_at: Stitch) {
-  for stitch in [cup_at, ruffle_at, ruffle_at] { @tap(stitch) }
-  @tab.click("Relax the fabric")
-}
 
 // The survey has gone round the cup this many times, and once round the ruffle.
 fn after_walks(count: Int) -> Player {
@@ -26,14 +16,13 @@ fn after_walks(count: Int) -> Player {
 
 test "being sure in exactly par earns three stars, which a worse game doesn't take away" {
   player = after_walks(24)
-  player.pin_and_relax(cup, ruffle)
+  player.pin_and_relax()
   expect player.headline() == "Pinned down, beyond all doubt!" and player.stars() == 3
   expect player.tab.texts(css(".scorecard li"))[2] == "…in 150 steps or fewer (you took 150)"
   wait(1s)
   player.tab.click("Play again")
   expect player.steps_left() == "210"
-  player.tab.click("Relax the fabric")
-  player.tab.click("Give up")
+  player.give_up()
   player.tab.reload()
   expect player.headline() == "Not this time: you found 0 of 2"
   player.tab.click("Patterns")
@@ -43,7 +32,7 @@ test "being sure in exactly par earns three stars, which a worse game doesn't ta
 
 test "one walk over par earns two stars, and the next pattern follows" {
   player = after_walks(25)
-  player.pin_and_relax(cup, ruffle)
+  player.pin_and_relax()
   expect player.stars() == 2
   wait(1s)
   player.tab.click("Next pattern")
@@ -55,11 +44,11 @@ test "a second click where the fabric was relaxed doesn't leave the piece" {
   set_time_limit(120s)
   player = known_oyster()
   if each(false, true) { player.tab.resize(390, 800) }
-  player.draw(ring(at(0, 0), 2.6))
+  player.draw(the_seven())
   player.tab.click("Clear")
   wait(1s)
   for stitch in [cup, ruffle] { player.walk(ring(stitch, 1.0)) }
-  for stitch in [cup, ruffle, ruffle] { player.tap(stitch) }
+  player.pin(cup, ruffle)
   place = player.place_in_window("Relax the fabric")
   player.press_at(place, false)
   wait(700ms)
@@ -75,14 +64,14 @@ test "a second click where the fabric was relaxed doesn't leave the piece" {
 test "a guess earns one star if it's right" {
   player = known_oyster()
   player.walk(ring(cup, 1.0))
-  player.pin_and_relax(cup, ruffle)
+  player.pin_and_relax()
   player.tab.click("Take the guess")
   expect player.headline() == "A lucky guess, but right!" and player.stars() == 1
 }
 
 test "a wrong pin loses, and the flattened fabric shows where the stitches were" {
   player = after_walks(1)
-  player.pin_and_relax(cup, at(4, 0))
+  player.pin_and_relax(ruffle_at: at(4, 0))
   player.tab.click("Give up")
   expect player.headline() == "Not this time: you found 1 of 2" and player.stars() == 0
   player.tab.type("How relaxed the fabric is", "0")
@@ -95,23 +84,18 @@ test "a wrong pin loses, and the flattened fabric shows where the stitches were"
 }
 
 // The seed is all that decides where a pattern's stitches are hidden.
-fn Player.seed(self) -> Int {
-  basket = json.decode<Workbasket>(@saved_text())
-  basket.games.get(basket.latest)?.seed else panic("the open game isn't saved")
-}
-
 test "a fabric that has been seen is never dealt again" {
   set_time_limit(120s)
   player = known_oyster()
-  var seen: List<Int> = [player.seed()]
+  var seen: List<Int> = [player.saved_game().seed]
   for way_on in ["Play again", "Start afresh", "Next pattern", "Play again"] {
     for control in ["Relax the fabric", "Give up", way_on] {
       wait(1s)
       player.tab.click(control)
     }
 
-    expect player.tab.is_visible("Relax the fabric") and not seen.has(player.seed())
-    seen.push(player.seed())
+    expect player.tab.is_visible("Relax the fabric") and not seen.has(player.saved_game().seed)
+    seen.push(player.saved_game().seed)
   }
 }
 
@@ -125,6 +109,7 @@ test "the next pattern is taken up where it was left, unless it's over" {
     player.tab.click(control)
   }
 
-  expect player.tab.texts(css("h2")) == ["Find 2 cups"] and (player.seed() != 5) == is_over
+  expect player.tab.texts(css("h2")) == ["Find 2 cups"]
+    and (player.saved_game().seed != 5) == is_over
   expect player.steps_left() == if is_over { "300" } else { "294" }
 }

@@ -1,7 +1,9 @@
 import test_tabs { css, wait }
 
 import ../helpers { at }
-import ../playing { Player, figure_of_eight, known_oyster, ring }
+import ../playing {
+  Player, figure_of_eight, known_oyster, ring, seven_words, the_seven, untouched_words,
+}
 
 with test_tabs
 
@@ -31,29 +33,29 @@ test "the cursor stops at the edges" {
 test "Escape abandons a line that's being drawn, and Enter sends nothing meanwhile" {
   player = known_oyster()
   player.draw(ring(at(0, 0), 1.0))
-  player.drag(ring(at(0, 0), 2.6))
+  player.drag(the_seven())
   player.tab.press("enter")
   player.tab.press("escape")
-  player.point_at(ring(at(0, 0), 2.6)[0])
+  player.point_at(the_seven()[0])
   player.tab.pointer_up()
   expect player.headline() == "6 steps clockwise around 1 stitch" and player.steps_left() == "210"
 }
 
 test "the waiting loop outlasts any number of Escapes during a drag, but not one after it" {
   player = known_oyster()
-  player.draw(ring(at(0, 0), 2.6))
+  player.draw(the_seven())
   player.drag(ring(at(4, 0), 1.0))
   expect player.headline() == "6 steps clockwise around 1 stitch"
   for _ in 0..2 {
     player.tab.press("escape")
-    expect player.headline() == "18 steps clockwise around 7 stitches"
+    expect player.headline() == seven_words
   }
 
   player.tab.pointer_up()
   player.tab.reload()
-  expect player.headline() == "18 steps clockwise around 7 stitches"
+  expect player.headline() == seven_words
   player.type_keys("escape")
-  expect player.headline() == "Drag a loop around some stitches"
+  expect player.headline() == untouched_words
 }
 
 test "no key but Enter sends the beetle" {
@@ -70,10 +72,9 @@ test "no key but Enter sends the beetle" {
 
 test "a held Escape declines a question or clears a refused line, and leaves the loop waiting" {
   set_time_limit(120s)
-  seven_words = "18 steps clockwise around 7 stitches"
   player = known_oyster()
-  player.walk(ring(at(0, 0), 2.6))
-  player.draw(ring(at(0, 0), 2.6))
+  player.walk(the_seven())
+  player.draw(the_seven())
   player.type_keys("enter")
   expect player.question()[0] == "Walk a loop that can teach nothing?"
   player.hold("escape", 5)

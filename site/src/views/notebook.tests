@@ -4,7 +4,9 @@ import ../grid { stitches_within }
 import ../helpers { around, at }
 import ../loops { Loop }
 import ../plane { Point }
-import ../playing { brightness, first_visit, known_oyster, resuming, ring }
+import ../playing {
+  brightness, cup, first_visit, known_oyster, resuming, ring, seven_words, the_seven,
+}
 import ../saves { SavedGame }
 
 with test_tabs
@@ -45,7 +47,7 @@ test "drawing the next loop doesn't lose a walk that's under way" {
   player.draw(ring(at(0, 0), 4.9))
   player.tab.click("Send the beetle")
   player.tab.click("Walk anyway")
-  player.walk(ring(at(0, 0), 2.6))
+  player.walk(the_seven())
   expect player.tab.count(css(".notebook li")) == 2 and player.steps_left() == "72"
 }
 
@@ -53,8 +55,8 @@ test "a loop that's longer than the steps that are left can't be sent" {
   set_time_limit(120s)
   player = first_visit()
   for _ in 0..3 { player.walk_anyway(ring(at(0, 0), 4.9)) }
-  player.walk(ring(at(0, 0), 2.6))
-  player.draw(ring(at(0, 0), 2.6))
+  player.walk(the_seven())
+  player.draw(the_seven())
   expect player.detail() == "That's too far, with 12 steps left."
   expect player.tab.is_disabled("Send the beetle")
 }
@@ -62,11 +64,11 @@ test "a loop that's longer than the steps that are left can't be sent" {
 test "looking at a reading doesn't throw away the loop that's being planned" {
   player = first_visit()
   player.walk_anyway(ring(at(0, 0), 4.9))
-  player.draw(ring(at(0, 0), 2.6))
+  player.draw(the_seven())
   expect player.tab.count(css(".gauge")) == 0
   player.tab.click(css(".notebook button"))
   expect player.tab.texts(css(".gauge b")) == ["+1/6"]
-  expect player.headline() == "18 steps clockwise around 7 stitches"
+  expect player.headline() == seven_words
   expect player.tab.texts(css(".allowance small")) == ["30 walked, par 70"]
   expect player.tab.attribute(css(".skein div"), "style") == "width: 75%;"
 }
@@ -98,7 +100,7 @@ test "the arrow on the beetle's back ends up a sixth of a turn clockwise from st
 test "each entry says what it taught, and once the game is over, what was inside" {
   set_time_limit(120s)
   player = known_oyster()
-  player.walk(ring(at(0, 0), 2.6))
+  player.walk(the_seven())
   player.walk(ring(at(1, 1), 1.0))
   player.walk_anyway(ring(at(4, 0), 1.0))
   player.walk(ring(at(-1, 1), 1.0))
@@ -113,8 +115,7 @@ test "each entry says what it taught, and once the game is over, what was inside
   expect player.tab.texts(css(".finding b"))[3] == "Nothing inside, or they cancel"
   player.type_keys("s")
   expect player.headline() == "Only one arrangement fits, so there's no loop to suggest"
-  for stitch in [at(1, 1), at(-1, 1), at(-1, 1)] { player.tap(stitch) }
-  player.tab.click("Relax the fabric")
+  player.pin_and_relax()
   for _ in 0..2 {
     expect player.stars() == 3 and player.tab.texts(css(".remark")) == ["6 steps taught nothing."]
     expect player.tab.texts(css(".lesson")) == lessons
@@ -129,11 +130,11 @@ test "each entry says what it taught, and once the game is over, what was inside
 }
 
 test "the scorecard adds up the steps that taught nothing, if there were any" {
-  (cup, seven) = (Loop.round(at(1, 1)), around(stitches_within(1)))
+  (one, seven) = (Loop.round(cup), around(stitches_within(1)))
   (routes, remarks): (List<Loop>, List<Text>) = match each(0..3) {
     0 => ([], [])
-    1 => ([seven, cup], [])
-    else => ([seven, seven.reversed(), cup, cup], ["24 steps taught nothing."])
+    1 => ([seven, one], [])
+    else => ([seven, seven.reversed(), one, one], ["24 steps taught nothing."])
   }
 
   player = resuming(:oyster, SavedGame { seed: 3, paths: routes.map(it => it.path), is_over: true })

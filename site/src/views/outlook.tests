@@ -1,7 +1,7 @@
 import test_tabs { css, wait }
 
 import ../helpers { at }
-import ../playing { Player, figure_of_eight, known_oyster, resuming, ring }
+import ../playing { figure_of_eight, known_oyster, resuming, ring, the_seven }
 import ../saves { SavedGame }
 
 with test_tabs
@@ -13,7 +13,7 @@ test "the waiting loop is forecast for free, with or without pins, and the walk 
   player = known_oyster()
   if each(false, true) { player.type_keys("p right p p left left p p p") }
   expect player.forecast().is_empty()
-  player.draw(ring(at(0, 0), 2.6))
+  player.draw(the_seven())
   expect player.forecast() == of_the_seven and player.steps_left() == "210"
   player.tab.click("Send the beetle")
   expect player.forecast().is_empty()
@@ -48,7 +48,7 @@ test "a loop around a whole jester's hat has just one turn" {
 
 test "the forecast follows a reshaping, and there's none behind another line" {
   player = known_oyster()
-  player.draw(ring(at(0, 0), 2.6))
+  player.draw(the_seven())
   player.tap(at(4, 0))
   of_eight: List<Text> = ["−1/6 in 232", "0 in 868", "+1/6 in 232"]
   expect player.forecast() == of_eight
@@ -62,7 +62,7 @@ test "the forecast follows a reshaping, and there's none behind another line" {
 
 test "the forecast has a switch of its own, which is remembered" {
   player = known_oyster()
-  player.draw(ring(at(0, 0), 2.6))
+  player.draw(the_seven())
   for is_on in [false, true] {
     player.tab.click(switch)
     player.tab.reload()
@@ -77,18 +77,12 @@ test "a forecast doesn't move or cover the chart, and its figures fit, in a wind
   (width, height) = each((1280, 800), (844, 390), (340, 700))
   player = resuming(:reef, SavedGame { seed: 1 })
   player.tab.resize(width, height)
-  chart = player.chart_place()
+  chart = player.chart_box()
   player.draw(ring(at(0, 0), 6.0))
-  expect player.forecast().size == 5 and player.chart_place() == chart
+  expect player.forecast().size == 5 and player.chart_box() == chart
   expect not player.tab.overflows_horizontally(css("html"))
   boxes = player.tab.bounding_boxes(css("canvas, .outlook :is(label, b, small, .bar)"))
   for i, box in boxes { expect not boxes[..i].any(other => other.overlaps(box)) }
   player.tab.click(switch)
-  expect player.forecast().is_empty() and player.chart_place() == chart
-}
-
-// This is measured from the top of the page, which a click may scroll.
-fn Player.chart_place(self) -> [F64; 4] {
-  (chart, page) = (@tab.bounding_box(css("canvas")), @tab.bounding_box(css("main")))
-  [chart.x - page.x, chart.y - page.y, chart.width, chart.height]
+  expect player.forecast().is_empty() and player.chart_box() == chart
 }

@@ -1,8 +1,11 @@
-import test_tabs { TestColor, css, open_blank_tab, wait }
+import test_tabs { TestColor, css, wait }
 
 import ../helpers { at }
-import ../playing { Player, figure_of_eight, first_visit, known_oyster, line_through, ring }
 import ../patterns { Pattern }
+import ../plane { Point }
+import ../playing {
+  Player, figure_of_eight, first_visit, known_oyster, line_through, ring, seven_words, the_seven,
+}
 
 with test_tabs
 
@@ -13,8 +16,8 @@ test "a drag lays a thread in the grooves, and says what it would cost" {
   player = first_visit()
   groove = Point { x: 2.598, y: 0.0 }
   expect player.color_at(groove) != thread_white
-  player.draw(ring(at(0, 0), 2.6))
-  expect player.headline() == "18 steps clockwise around 7 stitches"
+  player.draw(the_seven())
+  expect player.headline() == seven_words
   expect player.color_at(groove) == thread_white
   player.tab.click("Reverse")
   expect player.headline() == "18 steps counterclockwise around 7 stitches"
@@ -36,7 +39,7 @@ test "a loop that crosses itself is refused without charge, and so is a plain st
 
 test "tapping reshapes a loop and keeps its direction, but can't make a hole or an island" {
   player = first_visit()
-  player.draw(ring(at(0, 0), 2.6).reversed())
+  player.draw(the_seven().reversed())
   player.tap(at(0, 0))
   expect player.detail() == "A loop has to stay in one piece, with no holes."
   player.tap(at(4, 0))
@@ -49,13 +52,11 @@ test "tapping reshapes a loop and keeps its direction, but can't make a hole or 
 
 test "a touch that's interrupted leaves the loop that was there before" {
   set_time_limit(120s)
-  player = Player { tab: open_blank_tab(), rounds: 2 }
-  player.tab.add_touch_screen()
-  player.tab.visit("/")
+  player = first_visit(has_touch_screen: true)
   player.touch(ring(at(0, 0), 1.0), 1)
   player.tab.finger_up()
-  player.touch(ring(at(0, 0), 2.6), 1)
-  expect player.headline() == "18 steps clockwise around 7 stitches"
+  player.touch(the_seven(), 1)
+  expect player.headline() == seven_words
   match each(0..3) {
     0 => player.tab.cancel_touch()
     1 => {
@@ -74,25 +75,22 @@ test "a touch that's interrupted leaves the loop that was there before" {
 
 test "a tap that slips doesn't wipe out the loop" {
   player = first_visit()
-  player.draw(ring(at(0, 0), 2.6))
+  player.draw(the_seven())
   player.draw(line_through([(3.3, 0.2), (3.8, 0.3)]))
-  expect player.headline() == "18 steps clockwise around 7 stitches"
+  expect player.headline() == seven_words
 }
 
 test "nor does one that slips across the middle of its stitch" {
   player = first_visit()
-  player.draw(ring(at(0, 0), 2.6))
+  player.draw(the_seven())
   player.draw(line_through([(3.25, -0.03), (3.46, 0.05), (3.7, -0.03)]))
-  expect player.headline() == "18 steps clockwise around 7 stitches"
+  expect player.headline() == seven_words
 }
 
 test "the rest of a double press that closes a dialog never reaches the chart behind it" {
   set_time_limit(240s)
-  player = Player { tab: open_blank_tab(), rounds: 2 }
   is_finger = each(false, true)
-  if is_finger { player.tab.add_touch_screen() }
-  player.tab.visit("/")
-  player.tab.set_frame_rate(4)
+  player = first_visit(has_touch_screen: is_finger)
 
   // In a window of this shape, each of these buttons is over a stitch.
   player.tab.resize(730, 950)
@@ -127,7 +125,7 @@ test "the rest of a double press that closes a dialog never reaches the chart be
 
 test "a new line isn't blamed for a tap that was turned down" {
   player = first_visit()
-  player.draw(ring(at(0, 0), 2.6))
+  player.draw(the_seven())
   player.tap(at(0, 0))
   player.drag(ring(at(2, 0), 1.0))
   expect player.detail() == "Let go to close the loop."
@@ -138,7 +136,7 @@ test "once the loop has changed in any way, a refused tap has left no trace" {
   change = each(0..5)
   screens = [false, true].map(is_refused => {
     player = known_oyster()
-    player.draw(ring(at(0, 0), 2.6))
+    player.draw(the_seven())
     if is_refused { player.tap(at(0, 0)) }
     expect player.tab.count(css(".dock .trouble")) == Int(is_refused)
     match change {
@@ -161,7 +159,7 @@ const shaped_words = "22 steps counterclockwise around 8 stitches"
 
 fn with_a_shaped_loop() -> Player {
   player = known_oyster()
-  player.draw(ring(at(0, 0), 2.6).reversed())
+  player.draw(the_seven().reversed())
   player.tap(at(4, 0))
   expect player.headline() == shaped_words
   player
@@ -181,7 +179,7 @@ test "a line that crosses itself doesn't wipe out the waiting loop" {
   }
 
   expect player.headline() == shaped_words and player.steps_left() == "210"
-  expect player.tab.texts(css(".pin-count b")) == ["0 of 1", "0 of 1"]
+  expect player.pin_counts() == ["0 of 1", "0 of 1"]
 }
 
 test "whatever follows a refused line, the loop and the steps are as they were" {
@@ -208,8 +206,7 @@ test "whatever follows a refused line, the loop and the steps are as they were" 
 
     wait(1s)
     expect player.headline() == shaped_words and player.tab.is_enabled("Send the beetle")
-    expect player.steps_left() == "210"
-      and player.tab.texts(css(".pin-count b")) == ["0 of 1", "0 of 1"]
+    expect player.steps_left() == "210" and player.pin_counts() == ["0 of 1", "0 of 1"]
   }
 }
 

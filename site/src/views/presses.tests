@@ -2,7 +2,7 @@ import test_tabs { css, wait }
 
 import ../helpers { at }
 import ../loops { Loop }
-import ../playing { Player, figure_of_eight, known_oyster, resuming, ring }
+import ../playing { Player, figure_of_eight, known_oyster, resuming, seven_words, the_seven }
 import ../saves { SavedGame }
 import ./keys
 import ./undoing
@@ -138,10 +138,10 @@ test "a key that's held on a button presses it once" {
 test "an Escape that's still held ends no drag and closes no dialog that began later" {
   player = known_oyster()
   player.tab.key_down("escape")
-  player.drag(ring(at(0, 0), 2.6))
+  player.drag(the_seven())
   player.tab.key_repeat("escape")
   player.tab.pointer_up()
-  expect player.headline() == "18 steps clockwise around 7 stitches"
+  expect player.headline() == seven_words
   player.tab.click(each("How to play", "Start afresh"))
   player.tab.key_repeat("escape")
   expect player.tab.count(css("dialog")) == 1

@@ -3,9 +3,8 @@
 import test_tabs { TestColor, css, wait }
 
 import ../grid { stitches_within }
-import ../helpers { at }
-import ../plane { Point, middle_of }
-import ../playing { Player, resuming, ring }
+import ../plane { middle_of }
+import ../playing { Player, resuming, ring, the_seven }
 import ../saves { SavedGame }
 
 with test_tabs
@@ -39,7 +38,7 @@ fn looks_through_a_game(seed: Int) -> List<Look> {
   var looks: List<Look> = [player.look()]
 
   // A loop is being drawn, is being walked, and has been read.
-  player.drag(ring(at(0, 0), 2.6))
+  player.drag(the_seven())
   looks.push(player.look())
   player.tab.pointer_up()
   player.type_keys("enter down space right space enter")

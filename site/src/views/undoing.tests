@@ -1,24 +1,16 @@
-import json
-import test_tabs { css, open_tab, wait }
+import test_tabs { css, wait }
 
 import ../grid { Stitch }
 import ../helpers { at }
-import ../playing { Player, dropped_words, figure_of_eight, known_oyster, line_through, ring }
-import ../saves { SavedGame, Workbasket }
+import ../patterns { Kind }
+import ../playing {
+  Player, another_tab, dropped_words, figure_of_eight, known_oyster, line_through, ring,
+  seven_words, the_seven, untouched_words,
+}
+import ../saves { SavedGame }
 import ../survey { Mark }
-import ../plane { Point }
-import ../patterns { Kind, Pattern }
 
 with test_tabs
-
-const seven_words = "18 steps clockwise around 7 stitches"
-const untouched_words = "Drag a loop around some stitches"
-
-fn the_seven() -> List<Point> { ring(at(0, 0), 2.6) }
-
-fn Player.saved_game(self, pattern: Pattern = :oyster) -> SavedGame {
-  json.decode<Workbasket>(@saved_text()).games.get(pattern) else panic("that game isn't saved")
-}
 
 fn cups_at(stitches: [Stitch]) -> List<(Stitch, Mark)> { stitches.map(it => (it, Mark.pin(:cup))) }
 
@@ -132,8 +124,7 @@ test "a suggested loop is taken back, and so are the moves before it, but the he
 test "nothing can be taken back once the fabric is relaxed" {
   player = known_oyster()
   player.tap(at(0, 0))
-  player.tab.click("Relax the fabric")
-  player.tab.click("Give up")
+  player.give_up()
   wait(1s)
   player.tap(at(2, 0))
   expect player.tab.is_disabled("Undo")
@@ -175,7 +166,7 @@ test "an undo is dropped if another tab has played on unheard" {
 test "another tab's move in this game forgets the moves, but one in another game doesn't" {
   set_time_limit(120s)
   player = known_oyster()
-  other = Player { tab: open_tab("/"), rounds: 3 }
+  other = another_tab()
   player.type_keys("p")
   other.type_keys("right p")
   expect player.tab.is_disabled("Undo")
@@ -296,8 +287,7 @@ test "the key gives back neither a walk that's under way nor the one try" {
   wait(4s)
   expect player.steps_left() == "204" and player.pin_counts() == ["1 of 1", "0 of 1"]
   player.type_keys("p")
-  player.tab.click("Relax the fabric")
-  player.tab.click("Give up")
+  player.give_up()
   saved = player.saved_text()
   player.type_keys("ctrl+z")
   expect player.saved_text() == saved and player.saved_game().is_over
