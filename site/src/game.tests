@@ -110,24 +110,23 @@ test "two tabs keep to a plain tally of steps, readings and pins, as they take t
   ])
 }
 
+type Attempt = pin | walk | reopen | give_up
+
 test "a tab that missed a save doesn't give back its steps, or a second try" {
   set_time_limit(240s)
   player = known_oyster()
   player.tab.set_reduced_motion(true)
-  (is_over, move) = (each(false, true), each(0..4))
+  (is_over, attempt) = (each(false, true), each(Attempt.all))
   player.miss_save(SavedGame { seed: 3, paths: [Loop.round(at(1, 1)).path], is_over })
-  match move {
-    0 => player.type_keys("p")
-    1 => player.type_keys("space enter")
-    2 => player.open(:oyster)
-    else => {
-      player.tab.click("Relax the fabric")
-      player.tab.click("Give up")
-    }
+  match attempt {
+    :pin => player.type_keys("p")
+    :walk => player.type_keys("space enter")
+    :reopen => player.open(:oyster)
+    :give_up => player.give_up()
   }
 
   // Opening a pattern drops nothing.
-  expect (player.headline() == dropped_words) == (move != 2)
+  expect (player.headline() == dropped_words) == (attempt != :reopen)
   for _ in 0..2 {
     expect player.steps_left() == "204" and player.tab.texts(css(".turn")) == ["+1/6"]
     expect player.tab.is_visible("Play again") == is_over
@@ -151,23 +150,25 @@ test "a move that's dropped is explained, until the next move" {
   expect not player.tab.screen().contains("another tab")
 }
 
+type NextMove = reshape | refused_tap | reverse | draw | begin_to_draw
+
 test "any move puts that message away, and hearing of another tab's doesn't bring it up" {
   set_time_limit(180s)
   player = known_oyster()
   another_tab().type_keys("space")
   expect player.headline() == "6 steps clockwise around 1 stitch"
-  for move in 0..5 {
-    marks = [(at(2 * move - 4, 0), Mark.cross)]
+  for i, move in NextMove.all {
+    marks = [(at(2 * i - 4, 0), Mark.cross)]
     player.miss_save(SavedGame { seed: 3, marks, waiting: Loop.round(at(0, 0)).path })
     player.tab.click("Reverse")
     expect player.headline() == dropped_words
     expect player.detail() == "6 steps clockwise around 1 stitch"
     match move {
-      0 => player.tap(at(2, 0))
-      1 => player.tap(at(4, 0))  // This is turned down, since it would be an island.
-      2 => player.tab.click("Reverse")
-      3 => player.draw(ring(at(2, 0), 1.0))
-      else => player.drag(ring(at(2, 0), 1.0))
+      :reshape => player.tap(at(2, 0))
+      :refused_tap => player.tap(at(4, 0))  // It would be an island.
+      :reverse => player.tab.click("Reverse")
+      :draw => player.draw(ring(at(2, 0), 1.0))
+      :begin_to_draw => player.drag(ring(at(2, 0), 1.0))
     }
 
     expect not player.tab.screen().contains("another tab")
@@ -232,23 +233,25 @@ fn Player.interrupt(self, how: Interruption) {
   }
 }
 
+type Step = draw | reshape | reverse | walk_pin_and_draw | clear
+
 // Each step is followed by the interruption, so a move that isn't saved at once shows up.
 test "all that the player has made is still there after any interruption" {
   set_time_limit(300s)
   how = each(Interruption.all)
   player = known_oyster()
   player.tab.set_reduced_motion(true)
-  for step in 0..5 {
+  for step in Step.all {
     match step {
-      0 => player.draw(the_seven())
-      1 => player.tap(at(4, 0))
-      2 => player.tab.click("Reverse")
-      3 => {
+      :draw => player.draw(the_seven())
+      :reshape => player.tap(at(4, 0))
+      :reverse => player.tab.click("Reverse")
+      :walk_pin_and_draw => {
         player.type_keys("enter")
         player.tap(at(1, 1))
         player.draw(ring(at(2, 0), 1.0))
       }
-      else => player.tab.click("Clear")
+      :clear => player.tab.click("Clear")
     }
 
     before = player.tab.screen()

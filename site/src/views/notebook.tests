@@ -129,12 +129,14 @@ test "each entry says what it taught, and once the game is over, what was inside
   }
 }
 
+type Notes = empty | all_useful | with_repeats
+
 test "the scorecard adds up the steps that taught nothing, if there were any" {
   (one, seven) = (Loop.round(cup), around(stitches_within(1)))
-  (routes, remarks): (List<Loop>, List<Text>) = match each(0..3) {
-    0 => ([], [])
-    1 => ([seven, one], [])
-    else => ([seven, seven.reversed(), one, one], ["24 steps taught nothing."])
+  (routes, remarks): (List<Loop>, List<Text>) = match each(Notes.all) {
+    :empty => ([], [])
+    :all_useful => ([seven, one], [])
+    :with_repeats => ([seven, seven.reversed(), one, one], ["24 steps taught nothing."])
   }
 
   player = resuming(:oyster, SavedGame { seed: 3, paths: routes.map(it => it.path), is_over: true })

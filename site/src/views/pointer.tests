@@ -50,6 +50,8 @@ test "tapping reshapes a loop and keeps its direction, but can't make a hole or 
   expect player.headline() == "22 steps counterclockwise around 7 stitches"
 }
 
+type Interruption = canceled | second_finger | escape
+
 test "a touch that's interrupted leaves the loop that was there before" {
   set_time_limit(120s)
   player = first_visit(has_touch_screen: true)
@@ -57,14 +59,14 @@ test "a touch that's interrupted leaves the loop that was there before" {
   player.tab.finger_up()
   player.touch(the_seven(), 1)
   expect player.headline() == seven_words
-  match each(0..3) {
-    0 => player.tab.cancel_touch()
-    1 => {
+  match each(Interruption.all) {
+    :canceled => player.tab.cancel_touch()
+    :second_finger => {
       player.touch(ring(at(2, 0), 2.6), 2)
       player.tab.finger_up(finger: 2)
       player.tab.finger_up()
     }
-    else => {
+    :escape => {
       player.tab.press_in("Reverse", "escape")  // The chart needn't have the focus.
       player.tab.finger_up()
     }
@@ -131,20 +133,22 @@ test "a new line isn't blamed for a tap that was turned down" {
   expect player.detail() == "Let go to close the loop."
 }
 
+type Change = reshape | reverse | clear_and_remake | draw | begin_to_draw
+
 test "once the loop has changed in any way, a refused tap has left no trace" {
   set_time_limit(240s)
-  change = each(0..5)
+  change = each(Change.all)
   screens = [false, true].map(is_refused => {
     player = known_oyster()
     player.draw(the_seven())
     if is_refused { player.tap(at(0, 0)) }
     expect player.tab.count(css(".dock .trouble")) == Int(is_refused)
     match change {
-      0 => player.tap(at(4, 0))
-      1 => player.type_keys("r")
-      2 => player.type_keys("escape space")
-      3 => player.draw(ring(at(2, 0), 1.0))
-      else => player.drag(ring(at(2, 0), 1.0))
+      :reshape => player.tap(at(4, 0))
+      :reverse => player.type_keys("r")
+      :clear_and_remake => player.type_keys("escape space")
+      :draw => player.draw(ring(at(2, 0), 1.0))
+      :begin_to_draw => player.drag(ring(at(2, 0), 1.0))
     }
 
     screen = player.tab.screen()
@@ -165,6 +169,8 @@ fn with_a_shaped_loop() -> Player {
   player
 }
 
+type WayBack = tap | escape | reload
+
 test "a line that crosses itself doesn't wipe out the waiting loop" {
   set_time_limit(120s)
   player = with_a_shaped_loop()
@@ -172,36 +178,52 @@ test "a line that crosses itself doesn't wipe out the waiting loop" {
   player.tab.press("enter")
   expect player.headline() == "That loop crosses itself"
   expect player.detail() == "{crossing_words} Your earlier loop is kept: tap to get it back."
-  match each(0..3) {
-    0 => player.tap(at(0, 0))
-    1 => player.tab.press("escape")
-    else => player.tab.reload()
+  match each(WayBack.all) {
+    :tap => player.tap(at(0, 0))
+    :escape => player.tab.press("escape")
+    :reload => player.tab.reload()
   }
 
   expect player.headline() == shaped_words and player.steps_left() == "210"
   expect player.pin_counts() == ["0 of 1", "0 of 1"]
 }
 
+fn Player.abandon(self, line: [Point]) {
+  @drag(line)
+  @tab.press("escape")
+  @tab.pointer_up()
+}
+
+type Sequel =
+  | tap_in_loop
+  | tap_on_border
+  | space
+  | slipped_tap
+  | look_elsewhere
+  | escape_and_abandon_tangle
+  | abandon_tangle
+  | abandon_loop
+
 test "whatever follows a refused line, the loop and the steps are as they were" {
   set_time_limit(300s)
   player = with_a_shaped_loop()
-  for sequel in 0..8 {
+  for sequel in Sequel.all {
     player.draw(figure_of_eight())
     player.type_keys("enter r")
     expect player.headline() == "That loop crosses itself"
     expect not player.tab.is_visible("Send the beetle")
     match sequel {
-      0 => player.tap(at(4, 0))  // This would have taken the stitch out of the loop.
-      1 => player.tap(at(8, 0))  // This is on the border.
-      2 => player.type_keys("space")
-      3 => player.draw(line_through([(3.3, 0.2), (3.8, 0.3)]))
-      4 => for pattern in [Pattern.acorn, :oyster] { player.open(pattern) }
-      else => {
-        if sequel == 5 { player.tab.press("escape") }
-        player.drag(if sequel == 7 { ring(at(0, 0), 1.0) } else { figure_of_eight() })
+      :tap_in_loop => player.tap(at(4, 0))  // This would have taken the stitch out of the loop.
+      :tap_on_border => player.tap(at(8, 0))
+      :space => player.type_keys("space")
+      :slipped_tap => player.draw(line_through([(3.3, 0.2), (3.8, 0.3)]))
+      :look_elsewhere => for pattern in [Pattern.acorn, :oyster] { player.open(pattern) }
+      :escape_and_abandon_tangle => {
         player.tab.press("escape")
-        player.tab.pointer_up()
+        player.abandon(figure_of_eight())
       }
+      :abandon_tangle => player.abandon(figure_of_eight())
+      :abandon_loop => player.abandon(ring(at(0, 0), 1.0))
     }
 
     wait(1s)

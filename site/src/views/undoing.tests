@@ -181,19 +181,21 @@ test "another tab's move in this game forgets the moves, but one in another game
   expect player.saved_game(pattern: :petal) == petal
 }
 
-// Each state has other buttons, and the last two have the longest messages.
+// Each of these has other buttons, and the last two have the longest messages.
+type State = pinned | loop_waiting | refused_line | dropped_move
+
 test "the button stays put, and covers and shifts nothing, in a window of any shape" {
   set_time_limit(180s)
   (width, height) = each((1280, 800), (1160, 700), (740, 900), (390, 800), (340, 700))
   player = known_oyster()
   player.tab.resize(width, height)
   places = player.tab.bounding_boxes(css("canvas, .undo"))
-  for state in 0..4 {
+  for state in State.all {
     match state {
-      0 => player.tap(at(0, 0))
-      1 => player.draw(the_seven())
-      2 => player.draw(figure_of_eight())
-      else => {
+      :pinned => player.tap(at(0, 0))
+      :loop_waiting => player.draw(the_seven())
+      :refused_line => player.draw(figure_of_eight())
+      :dropped_move => {
         player.miss_save(SavedGame { seed: 3, waiting: player.saved_game().waiting })
         player.tab.click("Undo")
       }
