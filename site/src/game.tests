@@ -264,3 +264,18 @@ test "all that the player has made is still there after any interruption" {
     wait(1s)
   }
 }
+
+test "a reload opens the pattern that any tab played last, and loses neither game" {
+  player = known_oyster()
+  player.tap(at(0, 0))
+  other = another_tab()
+  other.open(:petal)
+  other.type_keys("p")
+  expect player.tab.texts(css("hgroup p")) == ["Piece 3 of 8 · Oyster shell"]
+  player.tab.reload()
+  expect player.tab.texts(css("hgroup p")) == ["Piece 2 of 8 · Rose petal"]
+  expect player.pin_counts() == ["1 of 1"]
+  player.open(:oyster)
+  expect player.pin_counts() == ["1 of 1", "0 of 1"]
+  expect player.saved_game().marks == [(at(0, 0), Mark.pin(:cup))]
+}

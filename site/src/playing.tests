@@ -4,6 +4,7 @@ import test_tabs { BoundingBox, BrowserTab, TestColor, css, open_blank_tab, open
 
 import ./grid { Stitch }
 import ./helpers { at }
+import ./loops { Loop }
 import ./patterns { Pattern }
 import ./plane { Frame, Point, middle_of }
 import ./saves { SavedGame, Workbasket }
@@ -29,6 +30,11 @@ pub fn resuming(pattern: Pattern, game: SavedGame, has_touch_screen: Bool = fals
 
 // An oyster shell, with its irregular stitches side by side in the row below the middle.
 pub fn known_oyster() -> Player { resuming(:oyster, SavedGame { seed: 3 }) }
+
+// The same, once the beetle has walked around each of these stitches by itself.
+pub fn oyster_after(walks: [Stitch]) -> Player {
+  resuming(:oyster, SavedGame { seed: 3, paths: walks.map(stitch => Loop.round(stitch).path) })
+}
 
 pub const cup = at(1, 1)
 pub const ruffle = at(-1, 1)
@@ -159,6 +165,11 @@ pub fn Player.pin_counts(self) -> List<Text> { @tab.texts(css(".pin-count b")) }
 pub fn Player.stars(self) -> Int { @tab.count(css(".scorecard li.earned")) }
 pub fn Player.is_over(self) -> Bool { @tab.count(css(".scorecard")) == 1 }
 
+// What a screen reader is given about the chart.
+pub fn Player.announcements(self) -> List<Text> {
+  @tab.texts(css(".stage [aria-live]")).filter(text => not text.is_empty())
+}
+
 pub fn Player.saved_text(self) -> Text {
   @tab.stored(:local, "workbasket") else panic("nothing is saved")
 }
@@ -171,6 +182,7 @@ pub fn Player.saved_game(self, pattern: Pattern? = none) -> SavedGame {
 
 pub const untouched_words = "Drag a loop around some stitches"
 pub const seven_words = "18 steps clockwise around 7 stitches"
+pub const sure_words = "Only one arrangement fits, so there's no loop to suggest"
 pub const dropped_words = "The game was played on in another tab, so this move wasn't made"
 
 // A tab that's frozen, or is behind the back button, isn't told of another tab's saves.

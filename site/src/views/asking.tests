@@ -4,8 +4,8 @@ import ../grid { stitches_within }
 import ../helpers { around, at }
 import ../loops { Loop }
 import ../playing {
-  Player, another_tab, dropped_words, figure_of_eight, known_oyster, resuming, ring, seven_words,
-  the_seven, untouched_words,
+  Player, another_tab, cup, dropped_words, figure_of_eight, known_oyster, oyster_after, resuming,
+  ring, ruffle, seven_words, sure_words, the_seven, untouched_words,
 }
 import ../saves { SavedGame }
 
@@ -165,10 +165,9 @@ test "there's no suggestion over a waiting loop, in a drag, during a walk or aft
 }
 
 test "when one arrangement fits, the page says so, and that costs no star" {
-  paths = [at(1, 1), at(-1, 1)].map(stitch => Loop.round(stitch).path)
-  player = resuming(:oyster, SavedGame { seed: 3, paths })
+  player = oyster_after([cup, ruffle])
   player.tab.click("Suggest a loop")
-  expect player.headline() == "Only one arrangement fits, so there's no loop to suggest"
+  expect player.headline() == sure_words
   expect player.question().is_empty() and player.saved_game().waiting is none
   wait(1s)
   player.tap(at(4, 0))
@@ -180,8 +179,7 @@ test "when one arrangement fits, the page says so, and that costs no star" {
 
 test "the last six steps get a loop around one stitch, and after them there are too few" {
   set_time_limit(120s)
-  paths = List.filled(34, Loop.round(at(0, 0)).path)
-  player = resuming(:oyster, SavedGame { seed: 3, paths })
+  player = oyster_after(List.filled(34, at(0, 0)))
   expect player.steps_left() == "6" and player.tab.texts(css("#arrangements")) == ["1,260"]
   expect not player.tab.screen().contains("Too few steps")
   if each(true, false) {
@@ -284,4 +282,21 @@ test "a double Enter on the yes to a suggestion doesn't walk it, but one a secon
   wait(1s)
   player.tab.press("enter")
   expect player.steps_left() == "188"
+}
+
+test "starting afresh asks nothing in an untouched game" {
+  player = known_oyster()
+  player.tab.click("Start afresh")
+  expect player.question().is_empty() and player.saved_game().seed != 3
+}
+
+test "a yes to unraveling is dropped if another tab has walked unheard" {
+  player = known_oyster()
+  player.tap(at(0, 0))
+  player.tab.click("Start afresh")
+  expect player.question()[0] == "Unravel this piece?"
+  player.miss_save(SavedGame { ..player.saved_game(), paths: [Loop.round(cup).path] })
+  player.tab.click("Unravel")
+  expect player.headline() == dropped_words and player.pin_counts() == ["1 of 1", "0 of 1"]
+  expect player.tab.texts(css(".turn")) == ["+1/6"] and player.steps_left() == "204"
 }

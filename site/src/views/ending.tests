@@ -3,16 +3,13 @@ import test_tabs { css, wait }
 import ../helpers { at }
 import ../loops { Loop }
 import ../plane { Point, middle_of }
-import ../playing { Player, cup, known_oyster, resuming, ring, ruffle, the_seven }
+import ../playing { Player, cup, known_oyster, oyster_after, resuming, ring, ruffle, the_seven }
 import ../saves { SavedGame }
 
 with test_tabs
 
 // The survey has gone round the cup this many times, and once round the ruffle.
-fn after_walks(count: Int) -> Player {
-  paths = List.filled(count, Loop.round(cup).path) + [Loop.round(ruffle).path]
-  resuming(:oyster, SavedGame { seed: 3, paths })
-}
+fn after_walks(count: Int) -> Player { oyster_after(List.filled(count, cup) + [ruffle]) }
 
 test "being sure in exactly par earns three stars, which a worse game doesn't take away" {
   player = after_walks(24)
@@ -112,4 +109,18 @@ test "the next pattern is taken up where it was left, unless it's over" {
   expect player.tab.texts(css("h2")) == ["Find 2 cups"]
     and (player.saved_game().seed != 5) == is_over
   expect player.steps_left() == if is_over { "300" } else { "294" }
+}
+
+test "after the last pattern, the only way on is to play it again" {
+  set_time_limit(120s)
+  player = resuming(:reef, SavedGame { seed: 7 })
+  player.give_up()
+  expect player.headline() == "Not this time: you found 0 of 4"
+  expect player.tab.texts(css(".dock .actions button")) == ["Play again"]
+  wait(900ms)
+  expect player.tab.is_disabled("Play again")
+  wait(100ms)
+  player.tab.click("Play again")
+  expect player.tab.texts(css("hgroup p")) == ["Piece 8 of 8 · Coral reef"]
+  expect player.steps_left() == "520" and player.tab.texts(css("#arrangements")) == ["16,036,020"]
 }

@@ -98,3 +98,18 @@ test "P, Space and R act once when they're held, and an arrow goes on" {
   player.hold("right", 1)
   expect player.report() == "Row 4, stitch 6"
 }
+
+test "the cursor's report follows the dimming, and ends on a chart that's too small for it" {
+  player = known_oyster()
+  player.walk(ring(at(0, 0), 1.0))
+  player.type_keys("p p p")
+  expect player.report() == "Row 4, stitch 4, ruled out, crossed off"
+  player.tab.click("Dim the unlikely stitches")
+  expect player.report() == "Row 4, stitch 4, crossed off"
+  player.type_keys("right right right")
+  expect player.report() == "Row 4, stitch 7"
+  player.open(:acorn)
+  expect player.report() == ""
+  player.type_keys("right")
+  expect player.report() == "Row 3, stitch 4"
+}

@@ -5,7 +5,8 @@ import ../helpers { around, at }
 import ../loops { Loop }
 import ../plane { Point }
 import ../playing {
-  brightness, cup, first_visit, known_oyster, resuming, ring, seven_words, the_seven,
+  brightness, cup, first_visit, known_oyster, oyster_after, resuming, ring, ruffle, seven_words,
+  sure_words, the_seven,
 }
 import ../saves { SavedGame }
 
@@ -86,7 +87,7 @@ test "a full turn is shown in full, and a thumbnail shows the loop that was walk
 }
 
 test "the arrow on the beetle's back ends up a sixth of a turn clockwise from straight up" {
-  player = resuming(:oyster, SavedGame { seed: 3, paths: [Loop.round(at(1, 1)).path] })
+  player = oyster_after([cup])
   player.tab.click(css(".notebook button"))
   beetle = Point { x: 1.3, y: 0.75 }
   is_white = [-30.0, -90.0, -150.0].map(degrees => {
@@ -114,7 +115,7 @@ test "each entry says what it taught, and once the game is over, what was inside
   expect player.tab.texts(css(".lesson")) == lessons and player.tab.count(css(".contents")) == 0
   expect player.tab.texts(css(".finding b"))[3] == "Nothing inside, or they cancel"
   player.type_keys("s")
-  expect player.headline() == "Only one arrangement fits, so there's no loop to suggest"
+  expect player.headline() == sure_words
   player.pin_and_relax()
   for _ in 0..2 {
     expect player.stars() == 3 and player.tab.texts(css(".remark")) == ["6 steps taught nothing."]
@@ -141,4 +142,31 @@ test "the scorecard adds up the steps that taught nothing, if there were any" {
 
   player = resuming(:oyster, SavedGame { seed: 3, paths: routes.map(it => it.path), is_over: true })
   expect player.tab.count(css(".scorecard")) == 1 and player.tab.texts(css(".remark")) == remarks
+}
+
+test "choosing a reading ends the words about a suggestion, and choosing it again puts it away" {
+  player = known_oyster()
+  for stitch in [cup, ruffle] { player.walk(ring(stitch, 1.0)) }
+  player.type_keys("s")
+  expect player.headline() == sure_words
+  player.tab.click(css(".notebook li:last-child button"))
+  expect player.headline() == "The arrow turned 1/6 clockwise, with the walk"
+  expect player.tab.texts(css(".gauge b")) == ["+1/6"]
+  player.tab.click(css(".notebook li:last-child button"))
+  expect player.tab.count(css(".gauge")) == 0 and player.headline() == "Find 1 cup and 1 ruffle"
+}
+
+test "choosing a reading ends a walk at once" {
+  player = known_oyster()
+  player.walk(the_seven())
+  player.draw(ring(cup, 1.0))
+  player.tab.click("Send the beetle")
+  wait(250ms)
+  expect player.tab.count(css(".notebook li")) == 1
+  expect player.tab.texts(css("#arrangements")) == ["912"]
+  player.tab.click(css(".notebook button"))
+  expect player.tab.texts(css(".turn")) == ["+1/6", "0"] and player.steps_left() == "186"
+  expect player.tab.texts(css("#arrangements")) == ["6"]
+  expect player.headline() == "The arrow came back unturned"
+  expect player.tab.is_enabled("Relax the fabric")
 }

@@ -1,9 +1,7 @@
 import test_tabs { css, wait }
 
 import ../helpers { at }
-import ../loops { Loop }
-import ../playing { Player, figure_of_eight, known_oyster, resuming, seven_words, the_seven }
-import ../saves { SavedGame }
+import ../playing { Player, figure_of_eight, known_oyster, oyster_after, seven_words, the_seven }
 import ./keys
 import ./undoing
 
@@ -14,8 +12,7 @@ type Question = suggestion | certain_walk | unraveling | giving_up
 
 // The middle stitch has been walked around, so a loop around it again can teach nothing.
 fn asked(question: Question) -> Player {
-  path = Loop.round(at(0, 0)).path
-  player = resuming(:oyster, SavedGame { seed: 3, paths: [path] })
+  player = oyster_after([at(0, 0)])
   match question {
     :suggestion => player.type_keys("s")
     :certain_walk => player.type_keys("space enter")

@@ -4,8 +4,8 @@ import ../grid { Stitch }
 import ../helpers { at }
 import ../patterns { Kind }
 import ../playing {
-  Player, another_tab, dropped_words, figure_of_eight, known_oyster, line_through, ring,
-  seven_words, the_seven, untouched_words,
+  another_tab, dropped_words, figure_of_eight, known_oyster, line_through, ring, seven_words,
+  the_seven, untouched_words,
 }
 import ../saves { SavedGame }
 import ../survey { Mark }
@@ -293,10 +293,6 @@ test "the key gives back neither a walk that's under way nor the one try" {
   saved = player.saved_text()
   player.type_keys("ctrl+z")
   expect player.saved_text() == saved and player.saved_game().is_over
-}
-
-fn Player.announcements(self) -> List<Text> {
-  @tab.texts(css(".stage [aria-live]")).filter(text => not text.is_empty())
 }
 
 test "a screen reader hears of each move that's taken back, and not of a cleared line or a dropped undo" {
