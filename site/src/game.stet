@@ -3,12 +3,13 @@ import storage
 
 import ./draft { Draft }
 import ./grid { Stitch }
+import ./notice { Event, Notice }
 import ./patterns { Pattern }
 import ./plane { Point }
 import ./position { Past, Position }
 import ./saves { SavedGame, Workbasket }
 import ./sketch { Sketch }
-import ./suggestion { Obstacle, take_suggestion }
+import ./suggestion { take_suggestion }
 import ./survey { Reading, Survey }
 import ./verdict { Verdict }
 
@@ -32,15 +33,8 @@ var past = Past()
 // The line under the pointer. The draft is left alone until it's finished, in case it's abandoned.
 pub var sketch: Sketch? = none
 
-// Whether the latest try at reshaping the draft was turned down.
-pub var would_split = false
-
-// Whether the player's latest move was dropped, because another tab had played on.
-pub var was_move_dropped = false
-
-// What came of asking for a suggestion, or of a run of undos. It's kept until the next move.
-pub type Reply = suggested | refused(Obstacle) | took_back(moves: Int)
-pub var reply: Reply? = none
+// What the page says about the latest move. Only `tell` changes it.
+pub var notice = Notice {}
 
 // The reading that's picked out in the notebook and on the chart.
 pub var chosen: Int? = none
@@ -80,6 +74,8 @@ fn as_opened(pattern: Pattern) -> Survey { @opened.restored(pattern) }
 fn as_saved() -> SavedGame { SavedGame.of(@survey, @opened.seed, @draft) }
 fn position_now() -> Position { Position.of(@survey, @draft) }
 
+pub fn tell(event: Event) { @notice = @notice.after(event) }
+
 pub fn is_under_way(pattern: Pattern) -> Bool {
   @basket.value.games.get(pattern)?.is_under_way() else false
 }
@@ -88,22 +84,22 @@ pub fn stars_of(pattern: Pattern) -> Int { @best_stars.value.get(pattern) else 0
 
 pub fn open(pattern: Pattern) {
   restore(pattern, saved_or_new(pattern))
-  save()
-  @was_move_dropped = false  // Even if this tab had to catch up, the game did open.
+  _ = try_to_save()  // Even if this tab has to catch up, the game opens.
+  tell(:moved)
 }
 
 pub fn start_afresh(pattern: Pattern) {
   restore(pattern, new_game())
-  save()
+  save(:moved)
 }
 
 // A game that's under way is taken up again, but one that's over is replaced.
 pub fn go_on_to(pattern: Pattern) {
   if is_under_way(pattern) { return open(pattern) }
-  start_afresh(pattern)
+  restore(pattern, new_game())
 
   // If another tab had begun it after all, then it has been taken up, which is what was asked for.
-  if not @survey.is_over { @was_move_dropped = false }
+  tell(if try_to_save() or not @survey.is_over { :moved } else { :refused(:dropped) })
 }
 
 fn restore(pattern: Pattern, game: SavedGame) {
@@ -113,11 +109,17 @@ fn restore(pattern: Pattern, game: SavedGame) {
   @past = Past()
   @chosen = none
   show_draft(game.draft())
+  tell(:game_swapped)
+}
+
+// Saves the move that was just made, and says what came of it.
+fn save(move: Event) {
+  tell(if try_to_save() { move } else { :refused(:dropped) })
 }
 
 // A tab that was asleep may not have heard of another's moves. Saving over those would give back
 // their steps, or a second try, so then this move is dropped and the tab catches up.
-fn save() {
+fn try_to_save() -> Bool {
   (playing, game) = (@pattern, as_saved())
   last_seen = copy @basket.value.games.get(playing)
   is_stored = @basket.change(it => it.store(playing, game, last_seen))
@@ -125,7 +127,7 @@ fn save() {
   // The other tab may have left the game just as this move would, with nothing to catch up on.
   if not is_stored { @past = Past() }
   catch_up()
-  @was_move_dropped = as_saved() != game
+  as_saved() == game
 }
 
 // If another tab has played on in this game, the next save here mustn't undo that.
@@ -142,7 +144,7 @@ pub fn send_beetle() {
   show_draft(:blank)
   @chosen = @survey.readings.size - 1
   @progress = if prefers_stillness() { 1.0 } else { 0.0 }
-  save()
+  save(:moved)
 }
 
 task walk_the_loop {
@@ -163,13 +165,7 @@ pub fn is_helped() -> Bool { @survey.is_helped }
 // The loop and the help are saved together, so if the move is dropped, neither is left.
 pub fn suggest() {
   @chosen = none
-  set_draft(:ready(take_suggestion(edit @survey)))
-  if not @was_move_dropped { @reply = Reply.suggested }
-}
-
-pub fn refuse_to_suggest(obstacle: Obstacle) {
-  @reply = Reply.refused(obstacle)
-  @was_move_dropped = false
+  set_draft(:ready(take_suggestion(edit @survey)), move: :suggested)
 }
 
 pub fn prefers_stillness() -> Bool { Window.matches_media("(prefers-reduced-motion: reduce)") }
@@ -177,17 +173,15 @@ pub fn prefers_stillness() -> Bool { Window.matches_media("(prefers-reduced-moti
 // Choosing a reading again puts it away. A draft stays, so that the two can be compared.
 pub fn choose(index: Int) {
   @progress = 1.0
-  @reply = none
   @chosen = if @chosen == index { none } else { index }
+  tell(:chose_reading)
 }
 
 pub fn begin_sketch(start: Point) {
   @progress = 1.0
   @chosen = none
-  @would_split = false
-  @was_move_dropped = false
-  @reply = none
   @sketch = Sketch(@pattern.rounds, start)
+  tell(:moved)
 }
 
 pub fn extend_sketch(point: Point) {
@@ -219,8 +213,7 @@ pub fn reshape_draft(stitch: Stitch) {
   if @draft.toggled(stitch, @pattern.rounds) is some(draft) {
     set_draft(draft)
   } else {
-    @would_split = true
-    @was_move_dropped = false
+    tell(:refused(:would_split))
   }
 }
 
@@ -228,8 +221,7 @@ pub fn mark(stitch: Stitch) {
   before = position_now()
   @survey.set_mark(stitch, @survey.next_mark(stitch))
   @past.note(before, position_now())
-  @reply = none
-  save()
+  save(:marked)
 }
 
 // While a refused line shows, a tap only clears it away, even one that misses the chart.
@@ -242,10 +234,8 @@ pub fn tap(target: Stitch?) {
 pub fn undo() {
   if @draft.is_refused_line() { return clear_line() }
   if not @past.has_move() { return }
-  earlier = if @reply is some(:took_back(moves)) { moves } else { 0 }
   show_draft(@past.take_back(edit @survey, @draft))
-  save()
-  if not @was_move_dropped { @reply = Reply.took_back(earlier + 1) }
+  save(:took_back)
 }
 
 pub fn finish() {
@@ -253,16 +243,16 @@ pub fn finish() {
   @past = Past()
   @chosen = none
   show_draft(:blank)
-  save()
+  save(:moved)
   (played, stars) = (@pattern, Verdict.on(@survey).stars())
   @best_stars.change(it => it[played] = max(it.get(played) else 0, stars))
 }
 
-fn set_draft(draft: Draft) {
+fn set_draft(draft: Draft, move: Event = :moved) {
   before = position_now()
   show_draft(draft)
   @past.note(before, position_now())
-  save()
+  save(move)
 }
 
 // Anyone who has moved on to something else needn't wait for the beetle.
@@ -270,6 +260,4 @@ fn show_draft(draft: Draft) {
   @progress = 1.0
   @draft = draft
   @sketch = none
-  @would_split = false
-  @reply = none
 }

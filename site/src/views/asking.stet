@@ -26,7 +26,10 @@ pub action suggest() {
   skip if running
 
   if not game.can_ask { return }
-  if Obstacle.of(game.survey) is some(obstacle) { return game.refuse_to_suggest(obstacle) }
+  if Obstacle.of(game.survey) is some(obstacle) {
+    return game.tell(:refused(:no_suggestion(obstacle)))
+  }
+
   opening = game.openings
   if not game.is_helped() {
     title = "Give up the third star?"

@@ -17,7 +17,7 @@ import ./undoing { UndoButton }
 
 data Prompt { headline: Text, detail: Text = "", is_trouble: Bool = false }
 
-live prompt = if game.was_move_dropped {
+live prompt = if game.notice.setback is some(:dropped) {
   Prompt {
     headline: "The game was played on in another tab, so this move wasn't made",
     detail: @usual_prompt.headline,
@@ -28,7 +28,7 @@ live prompt = if game.was_move_dropped {
 }
 
 live usual_prompt = match game.shown_draft {
-  _ if game.reply is some(:refused(obstacle)) => Prompt {
+  _ if game.notice.setback is some(:no_suggestion(obstacle)) => Prompt {
     headline: obstacle_words(obstacle),
     detail: advice(),
   }
@@ -96,7 +96,7 @@ fn tangle_prompt() -> Prompt {
 
 fn draft_prompt(route: Loop) -> Prompt {
   headline = route_words(game.pattern, route)
-  if game.would_split {
+  if game.notice.setback is some(:would_split) {
     return Prompt {
       headline,
       detail: "A loop has to stay in one piece, with no holes.",

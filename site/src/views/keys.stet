@@ -78,7 +78,7 @@ pub view CursorReport() {
     if @cursor is some(stitch) { {report_on(stitch)} }
   </p>
   <p class="sr-only" aria-live="polite">
-    if game.reply is some(:suggested) and game.draft.route() is some(route) {
+    if game.notice.report is some(:suggested) and game.draft.route() is some(route) {
       "The suggested loop takes in: {extent_words(game.pattern, route)}."
     }
   </p>

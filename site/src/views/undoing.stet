@@ -29,6 +29,8 @@ pub view UndoButton() {
 // A screen reader says only what has changed, so this counts the moves.
 pub view UndoReport() {
   <p class="sr-only" aria-live="polite" aria-atomic="true">
-    if game.reply is some(:took_back(moves)) { "{moves.with_noun("move", "moves")} taken back." }
+    if game.notice.report is some(:took_back(moves)) {
+      "{moves.with_noun("move", "moves")} taken back."
+    }
   </p>
 }
