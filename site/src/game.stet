@@ -9,12 +9,13 @@ import ./plane { Point }
 import ./position { Past, Position }
 import ./saves { SavedGame, Workbasket }
 import ./sketch { Sketch }
+import ./stars
 import ./suggestion { take_suggestion }
-import ./survey { Reading, Survey }
+import ./survey { Survey }
 import ./verdict { Verdict }
+import ./walking
 
 live basket = storage.slot("workbasket", Workbasket {}, on.outside_change: catch_up())
-live best_stars = storage.slot("stars", Map<Pattern, Int>())
 
 // The game as it was when it was opened.
 var opened = saved_or_new(@basket.value.latest)
@@ -36,12 +37,6 @@ pub var sketch: Sketch? = none
 // What the page says about the latest move. Only `tell` changes it.
 pub var notice = Notice {}
 
-// The reading that's picked out in the notebook and on the chart.
-pub var chosen: Int? = none
-
-// How far round the latest loop the beetle has got, from 0 to 1.
-pub var progress = 1.0
-
 pub live pattern = @survey.pattern()
 pub live shown_draft = if @sketch is some(sketch) { Draft.along(sketch.closed()) } else { @draft }
 
@@ -50,23 +45,14 @@ pub live verdict: Verdict? = if @survey.is_over { Verdict.on(@survey) } else { n
 pub live is_untouched =
   @shown_draft == :blank and @survey.readings.is_empty() and @survey.marks.is_empty()
 
-pub live is_walking = @progress < 1.0
-
 pub live can_send =
   @sketch is none and (@draft.route()?.length() else Int.max_value()) <= @survey.steps_left()
 
 // Until the beetle is back, the answer would give away its reading.
 pub live can_ask =
-  @sketch is none and @draft.waiting() is none and not @is_walking and not @survey.is_over
+  @sketch is none and @draft.waiting() is none and not walking.is_walking and not @survey.is_over
 
 pub live has_something_to_undo = @draft.is_refused_line() or @past.has_move()
-
-// A walk is recorded as it begins, but its result is kept from the notebook until the beetle is
-// back.
-pub live readings: List<Reading> =
-  @survey.readings[..@survey.readings.size - if @is_walking { 1 } else { 0 }]
-
-pub live shown_reading: Reading? = @chosen.map(index => @survey.readings[index])
 
 fn new_game() -> SavedGame { SavedGame { seed: Random.below(1_000_000_000) } }
 fn saved_or_new(pattern: Pattern) -> SavedGame { @basket.value.games.get(pattern) else new_game() }
@@ -79,8 +65,6 @@ pub fn tell(event: Event) { @notice = @notice.after(event) }
 pub fn is_under_way(pattern: Pattern) -> Bool {
   @basket.value.games.get(pattern)?.is_under_way() else false
 }
-
-pub fn stars_of(pattern: Pattern) -> Int { @best_stars.value.get(pattern) else 0 }
 
 pub fn open(pattern: Pattern) {
   restore(pattern, saved_or_new(pattern))
@@ -107,7 +91,7 @@ fn restore(pattern: Pattern, game: SavedGame) {
   @openings += 1
   @survey = as_opened(pattern)
   @past = Past()
-  @chosen = none
+  walking.put_reading_away()
   show_draft(game.draft())
   tell(:game_swapped)
 }
@@ -142,44 +126,21 @@ pub fn send_beetle() {
   @survey.walk(route) catch _ { return }
   @past = Past()
   show_draft(:blank)
-  @chosen = @survey.readings.size - 1
-  @progress = if prefers_stillness() { 1.0 } else { 0.0 }
+  walking.set_off()
   save(:moved)
-}
-
-task walk_the_loop {
-  run while @is_walking
-  restart on @survey.readings.size
-
-  // A long loop is walked faster, so that nobody waits more than a few seconds.
-  milliseconds = min(900.0 + 50.0 * F64(@survey.readings.last()?.route.length() else 0), 3000.0)
-  start = await Window.next_frame()
-  loop {
-    now = await Window.next_frame()
-    @progress = min((now - start) / milliseconds, 1.0)
-  }
 }
 
 pub fn is_helped() -> Bool { @survey.is_helped }
 
 // The loop and the help are saved together, so if the move is dropped, neither is left.
 pub fn suggest() {
-  @chosen = none
+  walking.put_reading_away()
   set_draft(:ready(take_suggestion(edit @survey)), move: :suggested)
 }
 
-pub fn prefers_stillness() -> Bool { Window.matches_media("(prefers-reduced-motion: reduce)") }
-
-// Choosing a reading again puts it away. A draft stays, so that the two can be compared.
-pub fn choose(index: Int) {
-  @progress = 1.0
-  @chosen = if @chosen == index { none } else { index }
-  tell(:chose_reading)
-}
-
 pub fn begin_sketch(start: Point) {
-  @progress = 1.0
-  @chosen = none
+  walking.skip_to_end()
+  walking.put_reading_away()
   @sketch = Sketch(@pattern.rounds, start)
   tell(:moved)
 }
@@ -209,7 +170,7 @@ pub fn reverse_draft() {
 
 pub fn reshape_draft(stitch: Stitch) {
   if @draft is :tangled(_, some(_)) { return clear_line() }
-  if @draft.route() is none { @chosen = none }
+  if @draft.route() is none { walking.put_reading_away() }
   if @draft.toggled(stitch, @pattern.rounds) is some(draft) {
     set_draft(draft)
   } else {
@@ -241,11 +202,10 @@ pub fn undo() {
 pub fn finish() {
   @survey.finish()
   @past = Past()
-  @chosen = none
+  walking.put_reading_away()
   show_draft(:blank)
   save(:moved)
-  (played, stars) = (@pattern, Verdict.on(@survey).stars())
-  @best_stars.change(it => it[played] = max(it.get(played) else 0, stars))
+  stars.award(@pattern, Verdict.on(@survey).stars())
 }
 
 fn set_draft(draft: Draft, move: Event = :moved) {
@@ -255,9 +215,8 @@ fn set_draft(draft: Draft, move: Event = :moved) {
   save(move)
 }
 
-// Anyone who has moved on to something else needn't wait for the beetle.
 fn show_draft(draft: Draft) {
-  @progress = 1.0
+  walking.skip_to_end()
   @draft = draft
   @sketch = none
 }

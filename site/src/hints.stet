@@ -7,18 +7,19 @@ import ./game
 import ./grid { Stitch, stitches_within }
 import ./lessons { History }
 import ./survey { Reading }
+import ./walking
 
 live shading = storage.slot("shading", true)
 live forecasting = storage.slot("forecasting", true)
 
 pub live is_shading = @shading.value
 pub live is_forecasting = @forecasting.value
-pub live deduction = deduce(game.pattern, game.readings)
+pub live deduction = deduce(game.pattern, walking.readings)
 
 // This only saves counting again. The lessons are right whichever notebook it was made for.
 var last_history = History(:acorn)
 
-live history = @last_history.updated(game.pattern, game.readings)
+live history = @last_history.updated(game.pattern, walking.readings)
 pub live lessons = @history.lessons
 
 task keep_history {
@@ -37,7 +38,7 @@ pub live doubts: Map<Stitch, F64> = if @is_shading {
 pub live outcomes: List<Outcome> = if @is_forecasting
     and game.sketch is none
     and game.draft.route() is some(route) {
-  forecast(game.pattern, game.readings, route)
+  forecast(game.pattern, walking.readings, route)
 } else {
   []
 }

@@ -4,6 +4,7 @@ import ./drape { Drape }
 import ./game
 import ./paint/sculpture { Sculpture }
 import ./space { Pose, Vector, eased }
+import ./walking
 
 const brushing_seconds = 1.0
 const rising_seconds = 5.0
@@ -41,7 +42,7 @@ task relax {
   @handled = Pose {}
   @percent_relaxed = 100
   @seconds = 0.0
-  if game.prefers_stillness() { return advance(showing_seconds) }
+  if walking.prefers_stillness() { return advance(showing_seconds) }
 
   var last_frame = await Window.next_frame()
   while @seconds < showing_seconds {
@@ -82,6 +83,6 @@ fn sculpture_of(relaxed: Shape) -> Sculpture {
     pose: Pose { spin: spin * freedom, tilt: tilt * freedom },
     zoom: risen * freedom,
     marks: game.survey.marks,
-    route: game.shown_reading?.route,
+    route: walking.shown_reading?.route,
   }
 }

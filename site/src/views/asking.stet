@@ -4,6 +4,7 @@ import widgets/dialog
 import ../forecast { certain_turn }
 import ../game
 import ../suggestion { Obstacle }
+import ../walking
 import ../words { certainty_words }
 
 pub action send() {
@@ -12,7 +13,7 @@ pub action send() {
   route = game.draft.route() else return
   if not game.can_send { return }
   opening = game.openings
-  if certain_turn(game.pattern, game.readings, route) is some(turn) {
+  if certain_turn(game.pattern, walking.readings, route) is some(turn) {
     (title, detail) = ("Walk a loop that can teach nothing?", certainty_words(turn, route))
     if not await dialog.confirm(title, detail: detail, accept: "Walk anyway", decline: "Not now") {
       return

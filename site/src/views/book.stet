@@ -7,6 +7,7 @@ import ../grid { stitches_within }
 import ../paint/yarns { yarn_of_round }
 import ../patterns { Pattern }
 import ../plane { middle_of }
+import ../stars
 import ../words { goal_words }
 import ./ending { Stars }
 
@@ -39,7 +40,7 @@ view PatternCard(pattern: Pattern, on.choose) {
     <Swatch pattern={pattern}/>
     <b>{pattern.title}</b>
     <small>{goal_words(pattern)}</small>
-    <Stars count={game.stars_of(pattern)}/>
+    <Stars count={stars.best_for(pattern)}/>
     if game.is_under_way(pattern) { <span class="badge">"Under way"</span> }
   </button>
 }

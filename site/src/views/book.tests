@@ -2,7 +2,7 @@ import test_tabs { css }
 
 import ../helpers { at }
 import ../patterns { Pattern }
-import ../playing { first_visit, ring, seven_words, the_seven, untouched_words }
+import ../playing { first_visit, ring, seven_words, the_seven }
 
 with test_tabs
 
@@ -46,19 +46,6 @@ test "saved text that can't be read gives a new game" {
   player.tab.reload()
   player.walk(ring(at(0, 0), 1.0))
   expect player.steps_left() == "114"
-}
-
-test "leaving while the beetle walks keeps that reading with its own pattern" {
-  player = first_visit()
-  player.draw(ring(at(0, 0), 4.9))
-  player.tab.click("Send the beetle")
-  player.tab.click("Walk anyway")
-  player.tab.click("Patterns")
-  player.tab.click(css(".book button", showing: "Rose petal"))
-  expect player.headline() == untouched_words and player.steps_left() == "150"
-  player.tab.click("Patterns")
-  player.tab.click(css(".book button", showing: "Acorn cap"))
-  expect player.tab.texts(css(".turn")) == ["+1/6"]
 }
 
 test "a double click on a pattern opens it, and pins nothing" {

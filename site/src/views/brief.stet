@@ -2,6 +2,7 @@
 import ../game
 import ../hints
 import ../patterns { Kind, Pattern }
+import ../walking
 import ../words { goal_words, kind_words, obstacle_words }
 import ./ending { Scorecard }
 
@@ -42,7 +43,7 @@ view Hints() {
       <b id="arrangements">{count.with_commas()}</b>
       if count == 1 { " arrangement fits your readings" } else { " arrangements still fit" }
     </p>
-    if count > 1 and game.survey.steps_left() < 6 and not game.is_walking {
+    if count > 1 and game.survey.steps_left() < 6 and not walking.is_walking {
       <small>"{obstacle_words(:too_few_steps)}."</small>
     }
     <label>

@@ -6,6 +6,7 @@ import ../game
 import ../hints
 import ../loops { Loop }
 import ../risk { Risk }
+import ../walking
 import ../words {
   dye_words, finding_words, goal_words, obstacle_words, risk_words, route_words, turn_words,
   verdict_words,
@@ -49,11 +50,11 @@ fn idle_prompt() -> Prompt {
     }
   }
 
-  if game.is_walking {
+  if walking.is_walking {
     return Prompt { headline: "The beetle is walking…", detail: "Watch its arrow." }
   }
 
-  if game.shown_reading is some(reading) {
+  if walking.shown_reading is some(reading) {
     finding = finding_words(game.pattern, reading)
     return Prompt { headline: turn_words(reading), detail: "{finding}. {advice()}" }
   }
@@ -69,7 +70,7 @@ fn idle_prompt() -> Prompt {
 }
 
 fn advice() -> Str {
-  if game.readings.any(hints.is_at_odds) { return "Your pins don't explain every reading." }
+  if walking.readings.any(hints.is_at_odds) { return "Your pins don't explain every reading." }
   if game.survey.is_fully_pinned() {
     return "Your pins are in. Relax the fabric when you're sure."
   }
@@ -166,7 +167,7 @@ view SuggestButton() {
 view RelaxButton() {
   <button
     class.primary={game.survey.is_fully_pinned()}
-    disabled={game.is_walking}
+    disabled={walking.is_walking}
     on.click={await ask_to_finish()}
   >
     <Icon name={icons.sparkles}/>"Relax the fabric"

@@ -6,6 +6,7 @@ import ../lessons { Lesson }
 import ../loops { Loop }
 import ../plane { place_of }
 import ../survey { Reading }
+import ../walking
 import ../words { contents_words, finding_words, lesson_words, route_words, turn_figure }
 import ./dial { Dial, svg_points }
 
@@ -14,7 +15,7 @@ live chart_edge =
 
 pub view Notebook() {
   <section class="notebook" aria-label="Notebook">
-    if game.readings.is_empty() and not game.survey.is_over {
+    if walking.readings.is_empty() and not game.survey.is_over {
       <div class="blank-page">
         <p>
           "Missing stitches make crochet cup, and extra ones make it ruffle. This piece has been "
@@ -24,7 +25,7 @@ pub view Notebook() {
       </div>
     }
     <ol reversed>
-      for i, reading in reverse game.readings key i {
+      for i, reading in reverse walking.readings key i {
         <li><Entry index={i} reading={reading} lesson={hints.lessons[i]}/></li>
       }
     </ol>
@@ -32,7 +33,7 @@ pub view Notebook() {
 }
 
 view Entry(index: Int, reading: Reading, lesson: Lesson) {
-  <button class="plain" aria-pressed={game.chosen == index} on.click={game.choose(index)}>
+  <button class="plain" aria-pressed={walking.chosen == index} on.click={walking.choose(index)}>
     <Thumbnail route={reading.route}/>
     <span class="finding">
       <b>{finding_words(game.pattern, reading)}</b>

@@ -7,6 +7,7 @@ import ../paint/canvases
 import ../paint/scene { Painter, Scene }
 import ../plane { Frame }
 import ../relaxing
+import ../walking
 import ../words { turn_figure }
 import ./dial { Dial }
 import ./ending { FlatnessSlider }
@@ -16,12 +17,12 @@ import ./undoing { UndoReport }
 
 live scene = Scene {
   doubts: hints.doubts,
-  walked: game.readings.map(reading => reading.route),
+  walked: walking.readings.map(reading => reading.route),
   marks: game.survey.marks,
   draft: game.shown_draft,
   trail: game.sketch?.trail,
-  reading: game.shown_reading,
-  progress: game.progress,
+  reading: walking.shown_reading,
+  progress: walking.progress,
   has_example: game.pattern == :acorn and game.is_untouched,
   cursor: keys.cursor,
   sculpture: relaxing.sculpture,
@@ -37,10 +38,10 @@ pub view Stage() {
       <b>{game.survey.steps_left()}</b>" steps left"
     </p>
     if game.survey.is_over { <FlatnessSlider/> }
-    if game.shown_reading is some(reading) {
+    if walking.shown_reading is some(reading) {
       <div class="gauge">
-        <Dial sixths={F64(reading.turn) * game.progress}/>
-        if not game.is_walking { <b>{turn_figure(reading.turn)}</b> }
+        <Dial sixths={F64(reading.turn) * walking.progress}/>
+        if not walking.is_walking { <b>{turn_figure(reading.turn)}</b> }
       </div>
     }
   </div>
