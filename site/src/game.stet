@@ -2,13 +2,12 @@
 import storage
 
 import ./draft { Draft }
+import ./drawing
 import ./grid { Stitch }
 import ./notice { Event, Notice }
 import ./patterns { Pattern }
-import ./plane { Point }
 import ./position { Past, Position }
 import ./saves { SavedGame, Workbasket }
-import ./sketch { Sketch }
 import ./stars
 import ./suggestion { take_suggestion }
 import ./survey { Survey }
@@ -31,28 +30,12 @@ pub var draft = @opened.draft()
 // The moves that can be taken back. They all came after the latest walk.
 var past = Past()
 
-// The line under the pointer. The draft is left alone until it's finished, in case it's abandoned.
-pub var sketch: Sketch? = none
-
 // What the page says about the latest move. Only `tell` changes it.
 pub var notice = Notice {}
 
 pub live pattern = @survey.pattern()
-pub live shown_draft = if @sketch is some(sketch) { Draft.along(sketch.closed()) } else { @draft }
-
 pub live verdict: Verdict? = if @survey.is_over { Verdict.on(@survey) } else { none }
-
-pub live is_untouched =
-  @shown_draft == :blank and @survey.readings.is_empty() and @survey.marks.is_empty()
-
-pub live can_send =
-  @sketch is none and (@draft.route()?.length() else Int.max_value()) <= @survey.steps_left()
-
-// Until the beetle is back, the answer would give away its reading.
-pub live can_ask =
-  @sketch is none and @draft.waiting() is none and not walking.is_walking and not @survey.is_over
-
-pub live has_something_to_undo = @draft.is_refused_line() or @past.has_move()
+pub live has_move_to_undo = @past.has_move()
 
 fn new_game() -> SavedGame { SavedGame { seed: Random.below(1_000_000_000) } }
 fn saved_or_new(pattern: Pattern) -> SavedGame { @basket.value.games.get(pattern) else new_game() }
@@ -121,7 +104,7 @@ fn catch_up() {
 }
 
 pub fn send_beetle() {
-  if @sketch is not none { return }
+  if drawing.sketch is not none { return }
   route = @draft.route() else return
   @survey.walk(route) catch _ { return }
   @past = Past()
@@ -138,46 +121,6 @@ pub fn suggest() {
   set_draft(:ready(take_suggestion(edit @survey)), move: :suggested)
 }
 
-pub fn begin_sketch(start: Point) {
-  walking.skip_to_end()
-  walking.put_reading_away()
-  @sketch = Sketch(@pattern.rounds, start)
-  tell(:moved)
-}
-
-pub fn extend_sketch(point: Point) {
-  if edit @sketch is some(sketch) { sketch.move_to(point) }
-}
-
-pub fn abandon_sketch() { @sketch = none }
-
-pub fn finish_sketch() {
-  if @sketch is some(sketch) { set_draft(@draft.redrawn(sketch.closed())) }
-}
-
-pub fn clear_draft() { set_draft(:blank) }
-
-// If a refused line is showing, only that goes.
-pub fn clear_line_or_draft() {
-  if @draft is :ready(_) { clear_draft() } else { clear_line() }
-}
-
-pub fn clear_line() { set_draft(@draft.tidied()) }
-
-pub fn reverse_draft() {
-  if @draft.route() is some(route) { set_draft(:ready(route.reversed())) }
-}
-
-pub fn reshape_draft(stitch: Stitch) {
-  if @draft is :tangled(_, some(_)) { return clear_line() }
-  if @draft.route() is none { walking.put_reading_away() }
-  if @draft.toggled(stitch, @pattern.rounds) is some(draft) {
-    set_draft(draft)
-  } else {
-    tell(:refused(:would_split))
-  }
-}
-
 pub fn mark(stitch: Stitch) {
   before = position_now()
   @survey.set_mark(stitch, @survey.next_mark(stitch))
@@ -185,15 +128,7 @@ pub fn mark(stitch: Stitch) {
   save(:marked)
 }
 
-// While a refused line shows, a tap only clears it away, even one that misses the chart.
-pub fn tap(target: Stitch?) {
-  if @draft.is_refused_line() { return clear_line() }
-  stitch = target else return
-  if @draft is :ready(_) { reshape_draft(stitch) } else { mark(stitch) }
-}
-
 pub fn undo() {
-  if @draft.is_refused_line() { return clear_line() }
   if not @past.has_move() { return }
   show_draft(@past.take_back(edit @survey, @draft))
   save(:took_back)
@@ -208,7 +143,7 @@ pub fn finish() {
   stars.award(@pattern, Verdict.on(@survey).stars())
 }
 
-fn set_draft(draft: Draft, move: Event = :moved) {
+pub fn set_draft(draft: Draft, move: Event = :moved) {
   before = position_now()
   show_draft(draft)
   @past.note(before, position_now())
@@ -218,5 +153,5 @@ fn set_draft(draft: Draft, move: Event = :moved) {
 fn show_draft(draft: Draft) {
   walking.skip_to_end()
   @draft = draft
-  @sketch = none
+  drawing.abandon_sketch()
 }

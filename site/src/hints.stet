@@ -2,6 +2,7 @@
 import storage
 
 import ./deduction { deduce }
+import ./drawing
 import ./forecast { Outcome, forecast }
 import ./game
 import ./grid { Stitch, stitches_within }
@@ -36,7 +37,7 @@ pub live doubts: Map<Stitch, F64> = if @is_shading {
 
 // There are none while another line is in front of the waiting loop, since they'd seem to be its.
 pub live outcomes: List<Outcome> = if @is_forecasting
-    and game.sketch is none
+    and drawing.sketch is none
     and game.draft.route() is some(route) {
   forecast(game.pattern, walking.readings, route)
 } else {

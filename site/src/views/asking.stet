@@ -1,17 +1,27 @@
 // The moves that a button and a key share, and that may have to ask first.
 import widgets/dialog
 
+import ../drawing
 import ../forecast { certain_turn }
 import ../game
 import ../suggestion { Obstacle }
 import ../walking
 import ../words { certainty_words }
 
+pub live can_send = drawing.sketch is none
+  and (game.draft.route()?.length() else Int.max_value()) <= game.survey.steps_left()
+
+// Until the beetle is back, the answer would give away its reading.
+pub live can_suggest = drawing.sketch is none
+  and game.draft.waiting() is none
+  and not walking.is_walking
+  and not game.survey.is_over
+
 pub action send() {
   skip if running
 
   route = game.draft.route() else return
-  if not game.can_send { return }
+  if not @can_send { return }
   opening = game.openings
   if certain_turn(game.pattern, walking.readings, route) is some(turn) {
     (title, detail) = ("Walk a loop that can teach nothing?", certainty_words(turn, route))
@@ -26,7 +36,7 @@ pub action send() {
 pub action suggest() {
   skip if running
 
-  if not game.can_ask { return }
+  if not @can_suggest { return }
   if Obstacle.of(game.survey) is some(obstacle) {
     return game.tell(:refused(:no_suggestion(obstacle)))
   }

@@ -2,6 +2,7 @@
 import icons { Icon }
 import widgets/dialog
 
+import ../drawing
 import ../game
 import ../hints
 import ../loops { Loop }
@@ -28,7 +29,7 @@ live prompt = if game.notice.setback is some(:dropped) {
   @usual_prompt
 }
 
-live usual_prompt = match game.shown_draft {
+live usual_prompt = match drawing.shown_draft {
   _ if game.notice.setback is some(:no_suggestion(obstacle)) => Prompt {
     headline: obstacle_words(obstacle),
     detail: advice(),
@@ -59,7 +60,7 @@ fn idle_prompt() -> Prompt {
     return Prompt { headline: turn_words(reading), detail: "{finding}. {advice()}" }
   }
 
-  if game.is_untouched {
+  if drawing.is_untouched {
     return Prompt {
       headline: "Drag a loop around some stitches",
       detail: "A beetle will carry an arrow around it. If the arrow comes back turned, something is inside.",
@@ -110,7 +111,7 @@ fn draft_prompt(route: Loop) -> Prompt {
     return Prompt { headline, detail: "That's too far, with {left} steps left.", is_trouble: true }
   }
 
-  detail = if game.sketch is none {
+  detail = if drawing.sketch is none {
     "Tap a stitch to take it in or leave it out."
   } else {
     "Let go to close the loop."
@@ -140,15 +141,15 @@ pub view Dock() {
 }
 
 view DraftActions() {
-  <button on.click={game.clear_draft()}>"Clear"</button>
-  <button on.click={game.reverse_draft()}><Icon name={icons.repeat_2}/>"Reverse"</button>
+  <button on.click={drawing.clear_draft()}>"Clear"</button>
+  <button on.click={drawing.reverse_draft()}><Icon name={icons.repeat_2}/>"Reverse"</button>
   <SendButton/>
 }
 
 view SendButton() {
   <button
     class="primary"
-    disabled={not game.can_send}
+    disabled={not asking.can_send}
     on.keydown={if presses.is_rest_of_answer(event) { event.prevent_default() }}
     on.click={asking.send()}
   >
@@ -157,7 +158,7 @@ view SendButton() {
 }
 
 view SuggestButton() {
-  <button disabled={not game.can_ask} on.click={asking.suggest()}>
+  <button disabled={not asking.can_suggest} on.click={asking.suggest()}>
     <Icon name={icons.lightbulb}/>"Suggest a loop"
   </button>
 }

@@ -1,6 +1,7 @@
 // Playing by keyboard, with a cursor that moves from stitch to stitch.
 import widgets/shortcuts { Command }
 
+import ../drawing
 import ../game
 import ../grid { Stitch }
 import ../hints
@@ -49,12 +50,12 @@ pub fn press(event: KeyEvent) {
       relaxing.turn_by(F64(across) * pixels_per_press, F64(down) * pixels_per_press)
     :move(across, down) => @placed = shown_cursor().moved(across, down, game.pattern.rounds)
     _ if event.repeat or game.survey.is_over => return
-    :toggle => game.reshape_draft(shown_cursor())
-    :reverse => game.reverse_draft()
+    :toggle => drawing.reshape_draft(shown_cursor())
+    :reverse => drawing.reverse_draft()
     :send if presses.is_rest_of_answer(event) => return
     :send => asking.send()
     :clear if pointer.is_down => return  // The page abandons the line.
-    :clear => game.clear_line_or_draft()
+    :clear => drawing.clear_line_or_draft()
     :mark => game.mark(shown_cursor())
     :suggest => asking.suggest()
   }

@@ -2,6 +2,7 @@
 // the fabric has relaxed, a drag turns it over.
 import extra/gestures
 
+import ../drawing
 import ../game
 import ../plane { Frame, Point, stitch_at }
 import ../relaxing
@@ -40,34 +41,34 @@ pub fn press(event: PointerEvent) {
   @pointers.press(event)
 
   // A second finger calls off what the first was doing.
-  game.abandon_sketch()
+  drawing.abandon_sketch()
   @pressed_at = if @pointers.count() == 1 { place_of(event) } else { none }
 }
 
 pub fn move(event: PointerEvent) {
   motion = @pointers.move(event) else return
   if game.survey.is_over { return relaxing.turn_by(motion.dx, motion.dy) }
-  if @pressed_at.take() is some(start) { game.begin_sketch(start) }
-  game.extend_sketch(place_of(event))
+  if @pressed_at.take() is some(start) { drawing.begin_sketch(start) }
+  drawing.extend_sketch(place_of(event))
 }
 
 pub fn lift(event: PointerEvent) {
   event.stop_propagation()  // The page would take it for a lift elsewhere.
   is_tap = @pointers.lift(event)
   @pressed_at = none
-  if not is_tap { return game.finish_sketch() }
-  game.tap(stitch_at(place_of(event), game.pattern.rounds))
+  if not is_tap { return drawing.finish_sketch() }
+  drawing.tap(stitch_at(place_of(event), game.pattern.rounds))
 }
 
 pub fn cancel(event: PointerEvent) {
   @pointers.cancel(event)
   @pressed_at = none
-  game.abandon_sketch()
+  drawing.abandon_sketch()
 }
 
 // The whole page listens for this, since a finger that drags doesn't give the chart the focus.
 pub fn escape(event: KeyEvent) {
-  if @is_down and not event.repeat and not game.survey.is_over { game.clear_line() }
+  if @is_down and not event.repeat and not game.survey.is_over { drawing.clear_line() }
 }
 
 fn place_of(event: PointerEvent) -> Point {

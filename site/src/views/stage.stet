@@ -1,6 +1,7 @@
 // The canvas, and the loop that keeps it painted.
 import browser
 
+import ../drawing
 import ../game
 import ../hints
 import ../paint/canvases
@@ -19,11 +20,11 @@ live scene = Scene {
   doubts: hints.doubts,
   walked: walking.readings.map(reading => reading.route),
   marks: game.survey.marks,
-  draft: game.shown_draft,
-  trail: game.sketch?.trail,
+  draft: drawing.shown_draft,
+  trail: drawing.sketch?.trail,
   reading: walking.shown_reading,
   progress: walking.progress,
-  has_example: game.pattern == :acorn and game.is_untouched,
+  has_example: game.pattern == :acorn and drawing.is_untouched,
   cursor: keys.cursor,
   sculpture: relaxing.sculpture,
   fuzz: relaxing.fuzz,
