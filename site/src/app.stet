@@ -8,6 +8,7 @@ import ./game
 import ./hidden
 import ./risk
 import ./saves
+import ./saving
 import ./suggestion
 import ./survey
 import ./views/keys
@@ -44,6 +45,14 @@ claim before game.suggest() { game.is_helped returned true or dialog.confirm ret
 claim never uses saves.SavedGame.restored except [game.as_opened]
 claim never uses survey.Survey.of except [saves.SavedGame.restored]
 claim never uses fabric.Fabric.crocheted except [saves.SavedGame.restored]
+
+// No view can swap the game for one of its own making.
+claim never uses game.restore except [
+  saving.open,
+  saving.start_afresh,
+  saving.go_on_to,
+  saving.catch_up,
+]
 
 // Nothing looks at the hidden stitches but a walk that's paid for, and a survey that's over. That
 // goes for the survey's own methods too.
@@ -95,8 +104,8 @@ view Page() {
 fn ask_to_start_afresh() {
   detail = "The stitches will be hidden in new places, and your loops and pins will be cleared."
   opening = game.openings
-  if not game.is_under_way(game.pattern)
+  if not saving.is_under_way(game.pattern)
       or await dialog.confirm("Unravel this piece?", detail: detail, accept: "Unravel") {
-    if game.openings == opening { game.start_afresh(game.pattern) }
+    if game.openings == opening { saving.start_afresh(game.pattern) }
   }
 }

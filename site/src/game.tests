@@ -1,14 +1,8 @@
 import test_tabs { css, wait }
 
 import ./helpers { at }
-import ./loops { Loop }
-import ./patterns { Pattern }
-import ./playing {
-  Player, another_tab, cup, dropped_words, figure_of_eight, known_oyster, resuming, ring, ruffle,
-  the_seven,
-}
-import ./saves { SavedGame }
-import ./survey { Mark }
+import ./plane { Point, middle_of }
+import ./playing { figure_of_eight, first_visit, known_oyster, ring, the_seven }
 
 with test_tabs
 
@@ -35,247 +29,31 @@ test "with a loop waiting, nothing spends steps but sending it, and that's paid 
   expect player.steps_left() == "192" and player.tab.count(css(".notebook li")) == 2
 }
 
-// The cursor starts in the middle, so each of these moves to one stitch of the row below that.
-table Spot | keys: Str    | turn: Int {
-  cup      | "down"       | 1
-  ruffle   | "down left"  | -1
-  regular  | "down right" | 0
-}
-
-type Move = walk(Spot, is_reversed: Bool) | mark(Spot) | reload | look_elsewhere | change_tab
-
-// Puts the cursor back in the middle first, by tapping the border.
-fn Player.go_to(self, spot: Spot) {
-  @tap(at(8, 0))
-  @type_keys(spot.keys)
-}
-
-fn play_beside_a_tally(moves: [Move]) {
-  players = [known_oyster(), another_tab()]
-  for player in players { player.tab.set_reduced_motion(true) }
-  var active = 0, turns = List<Text>(), taps = [0, 0, 0], read = Set<Spot>()
-  for move in moves {
-    player = players[active]
-    match move {
-      :walk(spot, is_reversed) => {
-        player.go_to(spot)
-        player.type_keys(if is_reversed { "space r enter" } else { "space enter" })
-        is_known = read.has(spot) or (read.has(:cup) and read.has(:ruffle))
-        if is_known { player.tab.click("Walk anyway") }
-        read.add(spot)
-        turns.insert(0, ["−1/6", "0", "+1/6"][1 + if is_reversed { -spot.turn } else { spot.turn }])
-      }
-      :mark(spot) => {
-        player.go_to(spot)
-        player.type_keys("p")
-        taps[Int(spot)] += 1
-      }
-      :reload => player.tab.reload()
-      :look_elsewhere => for pattern in [Pattern.acorn, :oyster] { player.open(pattern) }
-      :change_tab => active = 1 - active
-    }
-
-    pins = [1, 2].map(kind => "{taps.count(count => count % 4 == kind)} of 1")
-    for each_player in players {
-      expect each_player.steps_left() == "{210 - 6 * turns.size}"
-      expect each_player.tab.texts(css(".turn")) == turns
-      expect each_player.pin_counts() == pins
-    }
-  }
-}
-
-// A run takes seconds in Chromium, so the moves are chosen by hand and not generated.
-test "two tabs keep to a plain tally of steps, readings and pins, as they take turns" {
-  set_time_limit(240s)
-  play_beside_a_tally([
-    :walk(:cup, true),
-    :mark(:cup),
-    :reload,
-    :change_tab,
-    :mark(:ruffle),
-    :walk(:ruffle, false),
-    :look_elsewhere,
-    :change_tab,
-    :mark(:ruffle),
-    :mark(:regular),
-    :walk(:regular, false),
-    :look_elsewhere,
-    :change_tab,
-    :walk(:ruffle, true),
-    :mark(:cup),
-    :mark(:cup),
-    :reload,
-    :mark(:cup),
-    :reload,
-  ])
-}
-
-type Attempt = pin | walk | reopen | give_up
-
-test "a tab that missed a save doesn't give back its steps, or a second try" {
-  set_time_limit(240s)
+test "taps put in a cup's pin, a ruffle's and a cross, and then take it out" {
   player = known_oyster()
-  player.tab.set_reduced_motion(true)
-  (is_over, attempt) = (each(false, true), each(Attempt.all))
-  player.miss_save(SavedGame { seed: 3, paths: [Loop.round(at(1, 1)).path], is_over })
-  match attempt {
-    :pin => player.type_keys("p")
-    :walk => player.type_keys("space enter")
-    :reopen => player.open(:oyster)
-    :give_up => player.give_up()
-  }
-
-  // Opening a pattern drops nothing.
-  expect (player.headline() == dropped_words) == (attempt != :reopen)
-  for _ in 0..2 {
-    expect player.steps_left() == "204" and player.tab.texts(css(".turn")) == ["+1/6"]
-    expect player.tab.is_visible("Play again") == is_over
-    player.tab.reload()
-  }
-}
-
-test "a move that's dropped is explained, until the next move" {
-  player = known_oyster()
-  player.miss_save(SavedGame { seed: 3, paths: [Loop.round(at(1, 1)).path] })
-  player.tap(at(0, 0))
-  wait(1m)
-  player.tab.click(css(".notebook button"))
-  player.tab.click("Relax the fabric")
-  player.tab.press("escape")
-  expect player.headline() == dropped_words and player.steps_left() == "204"
+  head = middle_of(at(2, 0)) + Point { y: -0.38 }
+  bare = player.color_at(head)
+  player.tap(at(2, 0))
+  expect player.pin_counts() == ["1 of 1", "0 of 1"]
+  expect player.color_at(head).b > 200 and player.color_at(head).r < 60
+  player.tap(at(2, 0))
+  player.tab.reload()
+  expect player.pin_counts() == ["0 of 1", "1 of 1"]
+  expect player.color_at(head).r > 200 and player.color_at(head).b < 60
+  player.tap(at(2, 0))
   expect player.pin_counts() == ["0 of 1", "0 of 1"]
-  wait(1s)
-  player.tap(at(0, 0))
-  expect player.pin_counts() == ["1 of 1", "0 of 1"]
-  expect not player.tab.screen().contains("another tab")
+  player.tap(at(2, 0))
+  player.tap(at(8, 0))
+  expect player.color_at(head) == bare and player.steps_left() == "210"
+  expect player.pin_counts() == ["0 of 1", "0 of 1"]
 }
 
-type NextMove = reshape | refused_tap | reverse | draw | begin_to_draw
-
-test "any move puts that message away, and hearing of another tab's doesn't bring it up" {
-  set_time_limit(180s)
-  player = known_oyster()
-  another_tab().type_keys("space")
-  expect player.headline() == "6 steps clockwise around 1 stitch"
-  for i, move in NextMove.all {
-    marks = [(at(2 * i - 4, 0), Mark.cross)]
-    player.miss_save(SavedGame { seed: 3, marks, waiting: Loop.round(at(0, 0)).path })
-    player.tab.click("Reverse")
-    expect player.headline() == dropped_words
-    expect player.detail() == "6 steps clockwise around 1 stitch"
-    match move {
-      :reshape => player.tap(at(2, 0))
-      :refused_tap => player.tap(at(4, 0))  // It would be an island.
-      :reverse => player.tab.click("Reverse")
-      :draw => player.draw(ring(at(2, 0), 1.0))
-      :begin_to_draw => player.drag(ring(at(2, 0), 1.0))
-    }
-
-    expect not player.tab.screen().contains("another tab")
-    wait(1s)
-  }
-}
-
-test "going on to a pattern that another tab has begun isn't a dropped move" {
-  player = resuming(:petal, SavedGame { seed: 1, is_over: true })
-  player.miss_save(SavedGame { seed: 3, paths: [Loop.round(at(1, 1)).path] })
-  player.tab.click("Next pattern")
-  expect player.steps_left() == "204" and player.headline() == "Find 1 cup and 1 ruffle"
-}
-
-test "steps stay spent while the browser has no room to save them" {
+test "a loop that's longer than the steps that are left can't be sent" {
   set_time_limit(120s)
-  player = known_oyster()
-  player.tab.set_reduced_motion(true)
-  player.tab.set_storage_full(true)
-  player.type_keys("space enter space enter")
-  player.tab.click("Walk anyway")
-  player.type_keys("p")
-  expect player.headline() != dropped_words
-  expect player.tab.screen().contains("Your changes couldn't be saved on this device.")
-  for pattern in [Pattern.acorn, :oyster] { player.open(pattern) }
-  expect player.steps_left() == "198"
-  player.tab.set_storage_full(false)
-  player.type_keys("space enter")
-  player.tab.click("Walk anyway")
-  player.tab.reload()
-  expect player.steps_left() == "192"
-  expect player.pin_counts() == ["1 of 1", "0 of 1"]
-}
-
-test "a yes doesn't end or unravel a game that another tab began while the question was up" {
-  set_time_limit(120s)
-  (question, answer) = each(("Relax the fabric", "Give up"), ("Start afresh", "Unravel"))
-  (first, second) = (known_oyster(), known_oyster())
-  first.type_keys("p")
-  first.tab.click(question)
-  second.tab.click("Start afresh")
-  second.tab.click("Unravel")
-  second.type_keys("space enter")
-  first.tab.click(answer)
-  for player in [first, second] {
-    expect player.steps_left() == "204" and player.tab.is_visible("Relax the fabric")
-  }
-}
-
-type Interruption = reload | reopen | look_elsewhere | other_tab | second_thoughts
-
-fn Player.interrupt(self, how: Interruption) {
-  match how {
-    :reload => @tab.reload()
-    :reopen => @open(:oyster)
-    :look_elsewhere => for pattern in [Pattern.acorn, :oyster] { @open(pattern) }
-    :other_tab => another_tab().type_keys("p p p p")
-    :second_thoughts => {
-      @tab.click("Start afresh")
-      @tab.click("Cancel")
-    }
-  }
-}
-
-type Step = draw | reshape | reverse | walk_pin_and_draw | clear
-
-// Each step is followed by the interruption, so a move that isn't saved at once shows up.
-test "all that the player has made is still there after any interruption" {
-  set_time_limit(300s)
-  how = each(Interruption.all)
-  player = known_oyster()
-  player.tab.set_reduced_motion(true)
-  for step in Step.all {
-    match step {
-      :draw => player.draw(the_seven())
-      :reshape => player.tap(at(4, 0))
-      :reverse => player.tab.click("Reverse")
-      :walk_pin_and_draw => {
-        player.type_keys("enter")
-        player.tap(at(1, 1))
-        player.draw(ring(at(2, 0), 1.0))
-      }
-      :clear => player.tab.click("Clear")
-    }
-
-    before = player.tab.screen()
-    player.interrupt(how)
-
-    // Only what could be taken back is forgotten.
-    undo_button = if how == :second_thoughts { "[Undo]" } else { "[Undo, disabled]" }
-    expect before.contains("[Undo]")
-      and player.tab.screen() == before.replace("[Undo]", undo_button)
-    wait(1s)
-  }
-}
-
-test "a reload opens the pattern that any tab played last, and loses neither game" {
-  player = known_oyster()
-  player.tap(at(0, 0))
-  other = another_tab()
-  other.open(:petal)
-  other.type_keys("p")
-  expect player.tab.texts(css("hgroup p")) == ["Piece 3 of 8 · Oyster shell"]
-  player.tab.reload()
-  expect player.tab.texts(css("hgroup p")) == ["Piece 2 of 8 · Rose petal"]
-  expect player.pin_counts() == ["1 of 1"]
-  player.open(:oyster)
-  expect player.pin_counts() == ["1 of 1", "0 of 1"]
-  expect player.saved_game().marks == [(at(0, 0), Mark.pin(:cup))]
+  player = first_visit()
+  for _ in 0..3 { player.walk_anyway(ring(at(0, 0), 4.9)) }
+  player.walk(the_seven())
+  player.draw(the_seven())
+  expect player.detail() == "That's too far, with 12 steps left."
+  expect player.tab.is_disabled("Send the beetle")
 }

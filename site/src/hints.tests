@@ -40,25 +40,6 @@ test "stitches are dimmed as they grow unlikely, unless that's switched off" {
   expect player.color_at(far) == far_color
 }
 
-test "taps put in a cup's pin, a ruffle's and a cross, and then take it out" {
-  player = known_oyster()
-  head = middle_of(at(2, 0)) + Point { y: -0.38 }
-  bare = player.color_at(head)
-  player.tap(at(2, 0))
-  expect player.pin_counts() == ["1 of 1", "0 of 1"]
-  expect player.color_at(head).b > 200 and player.color_at(head).r < 60
-  player.tap(at(2, 0))
-  player.tab.reload()
-  expect player.pin_counts() == ["0 of 1", "1 of 1"]
-  expect player.color_at(head).r > 200 and player.color_at(head).b < 60
-  player.tap(at(2, 0))
-  expect player.pin_counts() == ["0 of 1", "0 of 1"]
-  player.tap(at(2, 0))
-  player.tap(at(8, 0))
-  expect player.color_at(head) == bare and player.steps_left() == "210"
-  expect player.pin_counts() == ["0 of 1", "0 of 1"]
-}
-
 test "a reading that the pins don't explain is pointed out" {
   player = known_oyster()
   player.walk(the_seven())

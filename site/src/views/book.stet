@@ -7,6 +7,7 @@ import ../grid { stitches_within }
 import ../paint/yarns { yarn_of_round }
 import ../patterns { Pattern }
 import ../plane { middle_of }
+import ../saving
 import ../stars
 import ../words { goal_words }
 import ./ending { Stars }
@@ -25,7 +26,7 @@ pub view PatternBook(on.close) {
           <PatternCard
             pattern={pattern}
             on.choose={
-              game.open(pattern)
+              saving.open(pattern)
               on.close()
             }
           />
@@ -41,7 +42,7 @@ view PatternCard(pattern: Pattern, on.choose) {
     <b>{pattern.title}</b>
     <small>{goal_words(pattern)}</small>
     <Stars count={stars.best_for(pattern)}/>
-    if game.is_under_way(pattern) { <span class="badge">"Under way"</span> }
+    if saving.is_under_way(pattern) { <span class="badge">"Under way"</span> }
   </button>
 }
 

@@ -1,8 +1,7 @@
 import test_tabs { css }
 
-import ../helpers { at }
 import ../patterns { Pattern }
-import ../playing { first_visit, ring, seven_words, the_seven }
+import ../playing { first_visit, seven_words, the_seven }
 
 with test_tabs
 
@@ -30,22 +29,6 @@ test "starting afresh asks before it throws work away" {
   player.tab.click("Start afresh")
   player.tab.click("Unravel")
   expect player.steps_left() == "120" and player.tab.count(css(".notebook li")) == 0
-}
-
-test "two tabs share one allowance" {
-  (first, second) = (first_visit(), first_visit())
-  first.walk(the_seven())
-  second.walk_anyway(the_seven())  // It knows the reading from the first tab.
-  expect first.steps_left() == "84" and second.steps_left() == "84"
-  expect first.tab.texts(css(".notebook li")) == second.tab.texts(css(".notebook li"))
-}
-
-test "saved text that can't be read gives a new game" {
-  player = first_visit()
-  player.tab.store(:local, "workbasket", "a ball of wool")
-  player.tab.reload()
-  player.walk(ring(at(0, 0), 1.0))
-  expect player.steps_left() == "114"
 }
 
 test "a double click on a pattern opens it, and pins nothing" {

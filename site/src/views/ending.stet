@@ -6,6 +6,7 @@ import ../hints
 import ../lessons { wasted_steps }
 import ../patterns { Pattern }
 import ../relaxing
+import ../saving
 import ../verdict { Verdict }
 
 pub view Scorecard(verdict: Verdict) {
@@ -58,7 +59,7 @@ pub view EndingActions(verdict: Verdict) {
   <button
     class.primary={not verdict.is_won or next is none}
     disabled={linger.running}
-    on.click={game.start_afresh(game.pattern)}
+    on.click={saving.start_afresh(game.pattern)}
   >
     "Play again"
   </button>
@@ -66,7 +67,7 @@ pub view EndingActions(verdict: Verdict) {
     <button
       class.primary={verdict.is_won}
       disabled={linger.running}
-      on.click={game.go_on_to(pattern)}
+      on.click={saving.go_on_to(pattern)}
     >
       "Next pattern" <Icon name={icons.arrow_right}/>
     </button>

@@ -3,20 +3,10 @@ import test_tabs { css }
 import ../grid { stitches_within }
 import ../helpers { around, at }
 import ../loops { Loop }
-import ../playing { cup, first_visit, known_oyster, resuming, ring, sure_words, the_seven }
+import ../playing { cup, known_oyster, resuming, ring, sure_words, the_seven }
 import ../saves { SavedGame }
 
 with test_tabs
-
-test "a loop that's longer than the steps that are left can't be sent" {
-  set_time_limit(120s)
-  player = first_visit()
-  for _ in 0..3 { player.walk_anyway(ring(at(0, 0), 4.9)) }
-  player.walk(the_seven())
-  player.draw(the_seven())
-  expect player.detail() == "That's too far, with 12 steps left."
-  expect player.tab.is_disabled("Send the beetle")
-}
 
 test "a full turn is shown in full, and a thumbnail shows the loop that was walked" {
   player = resuming(:hat, SavedGame { seed: 2 })
