@@ -11,6 +11,7 @@ import ./saves
 import ./saving
 import ./suggestion
 import ./survey
+import ./views/asking
 import ./views/keys
 import ./views/pointer
 import ./views/presses
@@ -65,6 +66,9 @@ claim never uses survey.Survey.finish except [game.finish, saves.SavedGame.resto
 
 claim before game.finish() { risk.Risk.of returned none or dialog.confirm returned true }
 
+// Every question is asked in the one way, which ignores a yes if the game has been swapped since.
+claim never uses dialog.confirm except [asking.agrees_to]
+
 var is_book_open = false
 var is_help_open = false
 
@@ -84,7 +88,7 @@ view Page() {
       <button aria-label="Patterns" on.click={@is_book_open = true}>
         <Icon name={icons.book_open}/><span class="wide-only">"Patterns"</span>
       </button>
-      <button aria-label="Start afresh" on.click={await ask_to_start_afresh()}>
+      <button aria-label="Start afresh" on.click={await asking.start_afresh()}>
         <Icon name={icons.shuffle}/><span class="wide-only">"Start afresh"</span>
       </button>
     </header>
@@ -99,13 +103,4 @@ view Page() {
     if @is_help_open { <Help on.close={@is_help_open = false}/> }
     <dialog.ConfirmDialog/>
   </main>
-}
-
-fn ask_to_start_afresh() {
-  detail = "The stitches will be hidden in new places, and your loops and pins will be cleared."
-  opening = game.openings
-  if not saving.is_under_way(game.pattern)
-      or await dialog.confirm("Unravel this piece?", detail: detail, accept: "Unravel") {
-    if game.openings == opening { saving.start_afresh(game.pattern) }
-  }
 }

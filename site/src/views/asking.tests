@@ -300,3 +300,12 @@ test "a yes to unraveling is dropped if another tab has walked unheard" {
   expect player.headline() == dropped_words and player.pin_counts() == ["1 of 1", "0 of 1"]
   expect player.tab.texts(css(".turn")) == ["+1/6"] and player.steps_left() == "204"
 }
+
+test "the buttons that end a game are busy while they ask" {
+  player = known_oyster()
+  player.tap(at(0, 0))
+  player.tab.click(each("Relax the fabric", "Start afresh"))
+  expect player.tab.count(css("button[aria-busy=true]")) == 1
+  player.tab.press("escape")
+  expect player.tab.count(css("button[aria-busy=true]")) == 0
+}

@@ -1,16 +1,13 @@
 // The strip under the chart, which says what's going on and offers what can be done next.
 import icons { Icon }
-import widgets/dialog
 
 import ../drawing
 import ../game
 import ../hints
 import ../loops { Loop }
-import ../risk { Risk }
 import ../walking
 import ../words {
-  dye_words, finding_words, goal_words, obstacle_words, risk_words, route_words, turn_words,
-  verdict_words,
+  dye_words, finding_words, goal_words, obstacle_words, route_words, turn_words, verdict_words,
 }
 import ./asking
 import ./ending { EndingActions }
@@ -169,28 +166,8 @@ view RelaxButton() {
   <button
     class.primary={game.survey.is_fully_pinned()}
     disabled={walking.is_walking}
-    on.click={await ask_to_finish()}
+    on.click={await asking.finish()}
   >
     <Icon name={icons.sparkles}/>"Relax the fabric"
   </button>
-}
-
-fn ask_to_finish() {
-  opening = game.openings
-  if Risk.of(game.survey) is some(risk) {
-    (title, accept) = if risk is :guess(_, _) {
-      ("Relax on a guess?", "Take the guess")
-    } else {
-      ("Give up and look?", "Give up")
-    }
-
-    detail = risk_words(risk)
-    if not await dialog.confirm(title, detail: detail, accept: accept, decline: "Keep surveying") {
-      return
-    }
-  }
-
-  if game.openings != opening { return }
-  game.finish()
-  ending.linger()
 }
