@@ -13,9 +13,7 @@ import ./suggestion
 import ./survey
 import ./views/asking
 import ./views/keys
-import ./views/pointer
-import ./views/presses
-import ./views/undoing
+import ./views/slips
 import ./views/book { PatternBook }
 import ./views/brief { Brief }
 import ./views/dock { Dock }
@@ -28,7 +26,7 @@ import ./views/stage { Stage }
 //
 // Steps are spent only by sending the beetle, or by playing a saved game again.
 claim never uses survey.Survey.walk except [game.send_beetle, saves.SavedGame.restored]
-claim never uses game.send_beetle except [dock.SendButton, keys.press]
+claim never uses game.send_beetle except [dock.SendButton, keys.press_on_chart]
 
 // They aren't spent on a reading that's certain, without a yes.
 claim before game.send_beetle() {
@@ -75,10 +73,9 @@ var is_help_open = false
 view Page() {
   <main
     class="light"
-    on.mount={presses.listen(element)}
-    on.pointerup={pointer.lift_elsewhere(event)}
-    on.keydown={undoing.press(event)}
-    on.keydown.escape={pointer.escape(event)}
+    on.mount={slips.listen(element)}
+    on.pointerup={slips.hear_lift(event)}
+    on.keydown={keys.press_anywhere(event)}
   >
     <header>
       <h1>"The Crochet Surveyor"</h1>

@@ -11,7 +11,7 @@ import ../words {
 }
 import ./asking
 import ./ending { EndingActions }
-import ./presses
+import ./slips
 import ./undoing { UndoButton }
 
 data Prompt { headline: Text, detail: Text = "", is_trouble: Bool = false }
@@ -147,7 +147,7 @@ view SendButton() {
   <button
     class="primary"
     disabled={not asking.can_send}
-    on.keydown={if presses.is_rest_of_answer(event) { event.prevent_default() }}
+    on.keydown={if slips.is_rest_of_answer(event) { event.prevent_default() }}
     on.click={asking.send()}
   >
     <Icon name={icons.bug}/>"Send the beetle"

@@ -4,7 +4,6 @@ import widgets/shortcuts
 
 import ./dial { Dial }
 import ./keys
-import ./undoing
 
 pub view Help(on.close) {
   <dialog.Dialog class="help" aria-label="How to play" on.close={on.close()}>
@@ -29,7 +28,7 @@ pub view Help(on.close) {
     <Choosing/>
     <h3>"Taking a move back"</h3>
     <p>
-      <b>"Undo"</b> ", or " <shortcuts.KeyCaps keys={undoing.command.keys}/>
+      <b>"Undo"</b> ", or " <shortcuts.KeyCaps keys={keys.undo_command.keys}/>
       ", takes back your latest change to the pins, the crosses or the waiting loop, and then the one "
       "before. It's free. It can't take back a walk or anything before that, the relaxing, or the star "
       "that a suggestion cost."

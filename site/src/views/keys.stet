@@ -1,4 +1,4 @@
-// Playing by keyboard, with a cursor that moves from stitch to stitch.
+// All the keys of the game, and the cursor that moves from stitch to stitch.
 import widgets/shortcuts { Command }
 
 import ../drawing
@@ -9,10 +9,12 @@ import ../relaxing
 import ../words { extent_words, run_words }
 import ./asking
 import ./pointer
-import ./presses
+import ./slips
+import ./undoing
 
 pub type Order = move(across: Int, down: Int) | toggle | reverse | send | clear | mark | suggest
 
+// These work while the chart has the focus.
 pub const commands: List<Command<Order>> = [
   Command { id: :move(-1, 0), label: "Move left", keys: "left" },
   Command { id: :move(1, 0), label: "Move right", keys: "right" },
@@ -25,6 +27,8 @@ pub const commands: List<Command<Order>> = [
   Command { id: :mark, label: "Pin or cross off a stitch", keys: "p" },
   Command { id: :suggest, label: "Suggest a loop", keys: "s" },
 ]
+
+pub const undo_command = Command { id: true, label: "Undo", keys: "mod+z" }
 
 // Once the fabric has relaxed, an arrow key turns it as far as a drag of this many pixels.
 const pixels_per_press = 25.0
@@ -43,26 +47,38 @@ pub live cursor: Stitch? = if @placed is some(stitch)
 
 pub fn hide_cursor() { @placed = none }
 
-pub fn press(event: KeyEvent) {
-  order = order_of(event) else return
+pub fn press_on_chart(event: KeyEvent) {
+  order = id_of(event, commands) else return
   match order {
     :move(across, down) if game.survey.is_over =>
       relaxing.turn_by(F64(across) * pixels_per_press, F64(down) * pixels_per_press)
     :move(across, down) => @placed = shown_cursor().moved(across, down, game.pattern.rounds)
-    _ if event.repeat or game.survey.is_over => return
+    _ if not can_make_move(event) => return
     :toggle => drawing.reshape_draft(shown_cursor())
     :reverse => drawing.reverse_draft()
-    :send if presses.is_rest_of_answer(event) => return
     :send => asking.send()
-    :clear if pointer.is_down => return  // The page abandons the line.
+    :clear if pointer.is_down => return  // `press_anywhere` abandons the line.
     :clear => drawing.clear_line_or_draft()
     :mark => game.mark(shown_cursor())
     :suggest => asking.suggest()
   }
 }
 
+// This hears each key after the chart has, or with the focus anywhere else but in a dialog. Escape
+// is here too, since a finger that drags doesn't give the chart the focus.
+pub fn press_anywhere(event: KeyEvent) {
+  is_undo = id_of(event, [undo_command]) is not none
+  if not can_make_move(event) { return }
+  if is_undo { undoing.undo() }
+  if event.key == "Escape" and not event.shift and pointer.is_down { drawing.clear_line() }
+}
+
+fn can_make_move(event: KeyEvent) -> Bool {
+  not slips.is_stray_key(event) and not game.survey.is_over
+}
+
 // This stands apart so that the proofs about the page needn't look into the list of keys.
-fn order_of(event: KeyEvent) -> Order? { @listener.press(event, commands) }
+fn id_of<T: Copy>(event: KeyEvent, offered: [Command<T>]) -> T? { @listener.press(event, offered) }
 
 fn shown_cursor() -> Stitch {
   stitch = @cursor else Stitch { x: 0, y: 0 }

@@ -6,6 +6,7 @@ import ../drawing
 import ../game
 import ../plane { Frame, Point, stitch_at }
 import ../relaxing
+import ./slips
 
 var pointers = gestures.Pointers.new()
 
@@ -16,28 +17,8 @@ var pressed_at: Point? = none
 pub live is_down = @pointers.count() > 0
 pub live is_dragging = @is_down and @pressed_at is none
 
-// The two halves of a double click or tap are at most this far apart.
-pub const double_press_milliseconds = 500.0
-const double_press_pixels = 30.0
-
-data Lift { in_window: Point, time: F64 }
-
-// The latest press that ended anywhere else on the page.
-var elsewhere: Lift? = none
-
-pub fn lift_elsewhere(event: PointerEvent) {
-  @elsewhere = Lift { in_window: in_window(event), time: event.time_stamp }
-}
-
-// If the first half of a double press closes a dialog, the second lands on the chart behind it.
-fn is_rest_of_double_press(event: PointerEvent) -> Bool {
-  @elsewhere is some(first)
-    and event.time_stamp - first.time <= double_press_milliseconds
-    and (in_window(event) - first.in_window).length() <= double_press_pixels
-}
-
 pub fn press(event: PointerEvent) {
-  if event.button != 0 or is_rest_of_double_press(event) { return }
+  if event.button != 0 or slips.is_rest_of_click(event) { return }
   @pointers.press(event)
 
   // A second finger calls off what the first was doing.
@@ -53,7 +34,7 @@ pub fn move(event: PointerEvent) {
 }
 
 pub fn lift(event: PointerEvent) {
-  event.stop_propagation()  // The page would take it for a lift elsewhere.
+  event.stop_propagation()  // Otherwise a quick second tap would be taken for a slip.
   is_tap = @pointers.lift(event)
   @pressed_at = none
   if not is_tap { return drawing.finish_sketch() }
@@ -66,14 +47,7 @@ pub fn cancel(event: PointerEvent) {
   drawing.abandon_sketch()
 }
 
-// The whole page listens for this, since a finger that drags doesn't give the chart the focus.
-pub fn escape(event: KeyEvent) {
-  if @is_down and not event.repeat and not game.survey.is_over { drawing.clear_line() }
-}
-
 fn place_of(event: PointerEvent) -> Point {
   frame = Frame { width: event.width, height: event.height, rounds: game.pattern.rounds }
   frame.to_chart(Point { x: event.x, y: event.y })
 }
-
-fn in_window(event: PointerEvent) -> Point { Point { x: event.client_x, y: event.client_y } }

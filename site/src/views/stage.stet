@@ -56,7 +56,7 @@ view Canvas() {
       if game.survey.is_over { "The fabric in its real shape" } else { "The crochet chart" }
     }
     class.relaxed={game.survey.is_over}
-    on.keydown={keys.press(event)}
+    on.keydown={keys.press_on_chart(event)}
     on.pointerdown={
       keys.hide_cursor()
       pointer.press(event)

@@ -1,29 +1,16 @@
 // Taking a move back.
 import icons { Icon }
-import widgets/shortcuts { Command }
 
 import ../drawing
 import ../game
 import ./pointer
 
-pub const command = Command { id: true, label: "Undo", keys: "mod+z" }
-
-var listener = shortcuts.Listener()
-
 live can_undo = (game.draft.is_refused_line() or game.has_move_to_undo) and not pointer.is_dragging
 
-fn undo() {
+pub fn undo() {
   if not @can_undo { return }
   if game.draft.is_refused_line() { drawing.clear_line() } else { game.undo() }
 }
-
-// The whole page listens for this, apart from its dialogs.
-pub fn press(event: KeyEvent) {
-  if is_undo_key(event) and not event.repeat { undo() }
-}
-
-// This stands apart so that the proofs about the page needn't look into the list of keys.
-fn is_undo_key(event: KeyEvent) -> Bool { @listener.press(event, [command]) is not none }
 
 // It stands apart from the buttons that come and go, so that a run of presses never lands on one.
 pub view UndoButton() {

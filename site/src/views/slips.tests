@@ -3,7 +3,6 @@ import test_tabs { css, wait }
 import ../helpers { at }
 import ../playing { Player, figure_of_eight, known_oyster, oyster_after, seven_words, the_seven }
 import ./keys
-import ./undoing
 
 with test_tabs
 
@@ -97,7 +96,7 @@ fn Player.state(self) -> (Text, Text) { (@tab.screen(), @saved_text()) }
 test "no key but an arrow does anything more for being held, wherever the focus goes meanwhile" {
   set_time_limit(300s)
   once = keys.commands.filter(it => it.id is not :move(_, _)).map(it => it.keys)
-  (situation, shortcut) = (each(Situation.all), each(once + [undoing.command.keys]))
+  (situation, shortcut) = (each(Situation.all), each(once + [keys.undo_command.keys]))
   player = in_situation(situation)
   chord = shortcut.replace("mod", "ctrl").split('+').list()
   player.tab.focus(css("canvas"))
