@@ -165,6 +165,8 @@ pub fn Player.pin_counts(self) -> List<Text> { @tab.texts(css(".pin-count b")) }
 pub fn Player.stars(self) -> Int { @tab.count(css(".scorecard li.earned")) }
 pub fn Player.is_over(self) -> Bool { @tab.count(css(".scorecard")) == 1 }
 
+pub fn Player.cursor_report(self) -> Text { @tab.texts(css(".stage .sr-only"))[0] }
+
 // What a screen reader is given about the chart.
 pub fn Player.announcements(self) -> List<Text> {
   @tab.texts(css(".stage [aria-live]")).filter(text => not text.is_empty())

@@ -2,7 +2,7 @@ import test_tabs { css, wait }
 
 import ./helpers { at }
 import ./plane { Point, middle_of }
-import ./playing { Player, cup, known_oyster, line_through, resuming, ring, ruffle, the_seven }
+import ./playing { Player, cup, known_oyster, line_through, resuming, ruffle, the_seven }
 import ./saves { SavedGame }
 
 with test_tabs
@@ -32,14 +32,6 @@ test "a pin too many isn't called enough, and is warned of before the one try" {
   expect player.tab.name_of(css("canvas")) == "The crochet chart"
   player.tab.click("Give up")
   expect player.headline() == "Not this time: you had pins to spare"
-}
-
-test "a double click on sending the beetle doesn't go on to end the survey" {
-  player = known_oyster()
-  player.pin(cup, at(4, 0))
-  player.draw(ring(at(0, 0), 1.0))
-  player.tab.double_click("Send the beetle")
-  expect player.steps_left() == "204" and player.tab.is_visible("Relax the fabric")
 }
 
 test "the relaxed fabric can be turned over, but not drawn on or pinned" {

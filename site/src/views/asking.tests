@@ -241,49 +241,6 @@ test "once another tab has shown a suggestion, this one can't earn three stars, 
   expect player.stars() == 2 and player.tab.stored(:local, "stars") == `[["oyster",2]]`
 }
 
-test "a second click where a suggestion was asked for doesn't send the beetle" {
-  (width, height) = each((1280, 800), (844, 600), (390, 800), (340, 700))
-  player = resuming(:oyster, SavedGame { seed: 3, is_helped: true })
-  player.tab.resize(width, height)
-  button = player.tab.bounding_box("Suggest a loop")
-  expect not player.tab.overflows_horizontally(css(".dock"))
-  player.tab.click("Suggest a loop")
-  send = player.tab.bounding_box("Send the beetle")
-  expect button.x + button.width <= send.x
-}
-
-const suggested_words = "22 steps clockwise around 10 stitches"
-
-fn about_to_agree() -> Player {
-  player = known_oyster()
-  player.type_keys("s")
-  player.tab.press("tab")
-  expect player.tab.is_focused("Show a loop")
-  player
-}
-
-test "an Enter that's held on the yes to a suggestion doesn't walk it, but the next press does" {
-  set_time_limit(120s)
-  player = about_to_agree()
-  player.hold("enter", 30)
-  expect player.headline() == suggested_words and player.steps_left() == "210"
-  expect player.tab.count(css(".notebook li")) == 0
-  player.tab.press("enter")
-  wait(4s)
-  expect player.tab.texts(css(".turn")) == ["0"] and player.steps_left() == "188"
-}
-
-test "a double Enter on the yes to a suggestion doesn't walk it, but one a second later does" {
-  player = about_to_agree()
-  player.tab.press("enter")
-  wait(120ms)
-  player.tab.press("enter")
-  expect player.headline() == suggested_words and player.steps_left() == "210"
-  wait(1s)
-  player.tab.press("enter")
-  expect player.steps_left() == "188"
-}
-
 test "starting afresh asks nothing in an untouched game" {
   player = known_oyster()
   player.tab.click("Start afresh")

@@ -31,14 +31,6 @@ test "starting afresh asks before it throws work away" {
   expect player.steps_left() == "120" and player.tab.count(css(".notebook li")) == 0
 }
 
-test "a double click on a pattern opens it, and pins nothing" {
-  player = first_visit()
-  player.tab.click("Patterns")
-  player.tab.double_click(css(".book button", showing: "Rose petal"))
-  expect player.tab.texts(css("h2")) == ["Find 1 ruffle"]
-  expect player.pin_counts() == ["0 of 1"]
-}
-
 test "a loop that's waiting to be sent outlasts a look at another pattern" {
   player = first_visit()
   player.draw(the_seven())

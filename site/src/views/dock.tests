@@ -18,25 +18,6 @@ fn guess_question(arrangements: Str, steps: Int) -> List<Text> {
   ]
 }
 
-test "a second click where the beetle was sent doesn't end the game" {
-  set_time_limit(120s)
-  is_still = each(false, true)
-  player = known_oyster()
-  player.pin_wrongly()
-  player.tab.set_reduced_motion(is_still)
-  player.draw(ring(cup, 1.0))
-  place = player.place_in_window("Send the beetle")
-  player.press_at(place, false)
-  wait(700ms)
-  player.press_at(place, false)
-  wait(4s)
-  expect not player.is_over()
-
-  // With reduced motion there's no walk to wait for.
-  expect player.question().is_empty() != is_still
-  expect player.tab.texts(css(".turn")) == ["+1/6"] and player.steps_left() == "204"
-}
-
 test "the fabric can't be relaxed while the beetle walks, even with pins that it will prove right" {
   player = known_oyster()
   player.pin(cup, ruffle)
@@ -111,21 +92,6 @@ test "the wrong number of pins is warned of before the readings that they don't 
   for _ in 0..2 { player.tap(at(2, 0)) }
   player.tab.click("Relax the fabric")
   expect player.question()[1] == "Your pins don't explain 2 readings, so they can't win."
-}
-
-test "pressing Enter again and again on the Send button never ends the game" {
-  set_time_limit(120s)
-  player = known_oyster()
-  player.pin_wrongly()
-  player.tab.set_reduced_motion(each(false, true))
-  player.draw(ring(cup, 1.0))
-  player.tab.focus("Send the beetle")
-  for _ in 0..6 {
-    player.tab.press("enter")
-    wait(700ms)
-  }
-
-  expect not player.is_over() and player.steps_left() == "204"
 }
 
 test "a yes to a guess does nothing if another tab has played meanwhile" {

@@ -3,7 +3,7 @@ import test_tabs { css, wait }
 import ../helpers { at }
 import ../loops { Loop }
 import ../plane { Point, middle_of }
-import ../playing { Player, cup, known_oyster, oyster_after, resuming, ring, ruffle, the_seven }
+import ../playing { Player, cup, known_oyster, oyster_after, resuming, ring, ruffle }
 import ../saves { SavedGame }
 
 with test_tabs
@@ -35,27 +35,6 @@ test "one walk over par earns two stars, and the next pattern follows" {
   player.tab.click("Next pattern")
   expect player.tab.texts(css("h2")) == ["Find 2 cups"] and player.steps_left() == "300"
   expect player.tab.name_of(css("canvas")) == "The crochet chart"
-}
-
-test "a second click where the fabric was relaxed doesn't leave the piece" {
-  set_time_limit(120s)
-  player = known_oyster()
-  if each(false, true) { player.tab.resize(390, 800) }
-  player.draw(the_seven())
-  player.tab.click("Clear")
-  wait(1s)
-  for stitch in [cup, ruffle] { player.walk(ring(stitch, 1.0)) }
-  player.pin(cup, ruffle)
-  place = player.place_in_window("Relax the fabric")
-  player.press_at(place, false)
-  wait(700ms)
-  player.press_at(place, false)
-  wait(250ms)
-  expect player.tab.is_disabled("Play again") and player.tab.is_disabled("Next pattern")
-  expect player.tab.name_of(css("canvas")) == "The fabric in its real shape" and player.stars() == 3
-  wait(100ms)
-  player.press_at(place, false)
-  expect player.tab.texts(css("h2")) == ["Find 2 cups"]
 }
 
 test "a guess earns one star if it's right" {

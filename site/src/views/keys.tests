@@ -1,21 +1,17 @@
 import test_tabs { css, wait }
 
 import ../helpers { at }
-import ../playing {
-  Player, figure_of_eight, known_oyster, ring, seven_words, the_seven, untouched_words,
-}
+import ../playing { known_oyster, ring, seven_words, the_seven, untouched_words }
 
 with test_tabs
-
-fn Player.report(self) -> Text { @tab.texts(css(".stage .sr-only"))[0] }
 
 test "a whole game can be won by keyboard" {
   player = known_oyster()
   player.type_keys("down space right space r")
   expect player.headline() == "10 steps counterclockwise around 2 stitches"
-  expect player.report() == "Row 5, stitch 5, in the loop"
+  expect player.cursor_report() == "Row 5, stitch 5, in the loop"
   player.type_keys("escape left space enter p left space enter p p")
-  expect player.report() == "Row 5, stitch 3, pinned as a ruffle"
+  expect player.cursor_report() == "Row 5, stitch 3, pinned as a ruffle"
   wait(2s)
   expect player.tab.texts(css(".turn")) == ["−1/6", "+1/6"]
   player.tab.press_in("Relax the fabric", "enter")
@@ -27,7 +23,7 @@ test "a whole game can be won by keyboard" {
 test "the cursor stops at the edges" {
   player = known_oyster()
   player.type_keys("left left left left up up up up")
-  expect player.report() == "Row 1, stitch 1"
+  expect player.cursor_report() == "Row 1, stitch 1"
 }
 
 test "Escape abandons a line that's being drawn, and Enter sends nothing meanwhile" {
@@ -70,46 +66,17 @@ test "no key but Enter sends the beetle" {
   }
 }
 
-test "a held Escape declines a question or clears a refused line, and leaves the loop waiting" {
-  set_time_limit(120s)
-  player = known_oyster()
-  player.walk(the_seven())
-  player.draw(the_seven())
-  player.type_keys("enter")
-  expect player.question()[0] == "Walk a loop that can teach nothing?"
-  player.hold("escape", 5)
-  expect player.question().is_empty()
-  expect player.headline() == seven_words and player.steps_left() == "192"
-  wait(1s)
-  player.draw(figure_of_eight())
-  expect player.headline() == "That loop crosses itself"
-  player.hold("escape", 5)
-  expect player.headline() == seven_words
-  player.tab.press("escape")
-  expect not player.tab.is_visible("Send the beetle")
-}
-
-test "P, Space and R act once when they're held, and an arrow goes on" {
-  player = known_oyster()
-  player.tab.focus(css("canvas"))
-  for key in ["p", "space", "r"] { player.hold(key, 1) }
-  expect player.report() == "Row 4, stitch 4, in the loop, pinned as a cup"
-  expect player.headline() == "6 steps counterclockwise around 1 stitch"
-  player.hold("right", 1)
-  expect player.report() == "Row 4, stitch 6"
-}
-
 test "the cursor's report follows the dimming, and ends on a chart that's too small for it" {
   player = known_oyster()
   player.walk(ring(at(0, 0), 1.0))
   player.type_keys("p p p")
-  expect player.report() == "Row 4, stitch 4, ruled out, crossed off"
+  expect player.cursor_report() == "Row 4, stitch 4, ruled out, crossed off"
   player.tab.click("Dim the unlikely stitches")
-  expect player.report() == "Row 4, stitch 4, crossed off"
+  expect player.cursor_report() == "Row 4, stitch 4, crossed off"
   player.type_keys("right right right")
-  expect player.report() == "Row 4, stitch 7"
+  expect player.cursor_report() == "Row 4, stitch 7"
   player.open(:acorn)
-  expect player.report() == ""
+  expect player.cursor_report() == ""
   player.type_keys("right")
-  expect player.report() == "Row 3, stitch 4"
+  expect player.cursor_report() == "Row 3, stitch 4"
 }

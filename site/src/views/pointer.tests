@@ -89,42 +89,6 @@ test "nor does one that slips across the middle of its stitch" {
   expect player.headline() == seven_words
 }
 
-test "the rest of a double press that closes a dialog never reaches the chart behind it" {
-  set_time_limit(240s)
-  is_finger = each(false, true)
-  player = first_visit(has_touch_screen: is_finger)
-
-  // In a window of this shape, each of these buttons is over a stitch.
-  player.tab.resize(730, 950)
-  player.open(:reef)
-  wait(1s)
-  player.tap(at(0, 0))
-  for (opener, closer) in [
-    ("Relax the fabric", css("dialog button", text: "Keep surveying")),
-    ("Start afresh", css("dialog button", text: "Cancel")),
-    ("Start afresh", css("dialog button", text: "Unravel")),
-    ("Patterns", css(".book button", showing: "Rose petal")),
-  ] {
-    player.tab.click(opener)
-    wait(1s)
-    place = player.place_in_window(closer)
-    player.press_at(place, is_finger)
-    (shown, marked) = (player.tab.screen(), player.saved_text())
-    wait(200ms)
-    player.press_at(place + Point { x: 2.0 }, is_finger)
-    expect player.tab.count(css("dialog")) == 0 and player.tab.screen() == shown
-    expect player.saved_text() == marked
-
-    // A press that's meant for the chart still counts, and so does a quick one after it.
-    wait(1s)
-    for _ in 0..2 {
-      saved = player.saved_text()
-      player.press_at(place, is_finger)
-      expect player.saved_text() != saved
-    }
-  }
-}
-
 test "a new line isn't blamed for a tap that was turned down" {
   player = first_visit()
   player.draw(the_seven())

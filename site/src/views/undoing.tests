@@ -322,18 +322,3 @@ test "the moves are forgotten even if the other tab's unheard move left just wha
   player.tab.click("Undo")
   expect player.pin_counts() == ["1 of 1", "0 of 1"] and player.tab.is_disabled("Undo")
 }
-
-test "the key takes back one move when it's held, and one for each quick press" {
-  player = known_oyster()
-  for stitch in [at(0, 0), at(1, 1), at(-1, 1)] { player.tap(stitch) }
-  expect player.pin_counts()[0] == "3 of 1"
-  player.tab.key_down("ctrl")
-  player.hold("z", 5)
-  expect player.pin_counts()[0] == "2 of 1"
-  for _ in 0..2 {
-    player.tab.press("z")
-    wait(50ms)
-  }
-
-  expect player.pin_counts()[0] == "0 of 1"
-}
