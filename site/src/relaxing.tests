@@ -2,36 +2,13 @@ import test_tabs { css, wait }
 
 import ./helpers { at }
 import ./plane { Point, middle_of }
-import ./playing { Player, cup, known_oyster, line_through, resuming, ruffle, the_seven }
+import ./playing { Player, known_oyster, line_through, resuming, the_seven }
 import ./saves { SavedGame }
 
 with test_tabs
 
 fn Player.colors_across(self) -> List<Int> {
   [-4.0, -2.0, 0.5, 2.0, 4.0].map(x => @color_at(Point { x, y: 0.5 }).g)
-}
-
-test "relaxing without the right number of pins asks first" {
-  player = known_oyster()
-  player.tab.click("Relax the fabric")
-  player.tab.click("Keep surveying")
-  expect player.tab.name_of(css("canvas")) == "The crochet chart"
-  player.give_up()
-  expect player.tab.name_of(css("canvas")) == "The fabric in its real shape"
-}
-
-test "a pin too many isn't called enough, and is warned of before the one try" {
-  set_time_limit(120s)
-  player = known_oyster()
-  player.pin(cup, ruffle)
-  expect player.detail() == "Your pins are in. Relax the fabric when you're sure."
-  player.tap(at(4, 0))
-  expect player.tab.texts(css(".pin-count.over b")) == ["2 of 1"]
-  expect player.detail() == "Drag another loop, or tap a stitch to pin it."
-  player.tab.click("Relax the fabric")
-  expect player.tab.name_of(css("canvas")) == "The crochet chart"
-  player.tab.click("Give up")
-  expect player.headline() == "Not this time: you had pins to spare"
 }
 
 test "the relaxed fabric can be turned over, but not drawn on or pinned" {

@@ -180,21 +180,6 @@ test "steps stay spent while the browser has no room to save them" {
   expect player.pin_counts() == ["1 of 1", "0 of 1"]
 }
 
-test "a yes doesn't end or unravel a game that another tab began while the question was up" {
-  set_time_limit(120s)
-  (question, answer) = each(("Relax the fabric", "Give up"), ("Start afresh", "Unravel"))
-  (first, second) = (known_oyster(), known_oyster())
-  first.type_keys("p")
-  first.tab.click(question)
-  second.tab.click("Start afresh")
-  second.tab.click("Unravel")
-  second.type_keys("space enter")
-  first.tab.click(answer)
-  for player in [first, second] {
-    expect player.steps_left() == "204" and player.tab.is_visible("Relax the fabric")
-  }
-}
-
 type Interruption = reload | reopen | look_elsewhere | other_tab | second_thoughts
 
 fn Player.interrupt(self, how: Interruption) {

@@ -1,13 +1,15 @@
+// These are about the question before a walk, then before relaxing, and then before starting
+// afresh. The one before a suggestion is in suggesting.tests.
 import test_tabs { css, wait }
 
 import ../grid { stitches_within }
 import ../helpers { around, at }
 import ../loops { Loop }
 import ../playing {
-  Player, another_tab, cup, dropped_words, figure_of_eight, known_oyster, oyster_after, resuming,
-  ring, ruffle, seven_words, sure_words, the_seven, untouched_words,
+  another_tab, cup, dropped_words, first_visit, known_oyster, resuming, ring, ruffle, the_seven,
 }
 import ../saves { SavedGame }
+import ../survey { Mark }
 
 with test_tabs
 
@@ -73,178 +75,136 @@ test "a yes to that walk does nothing if another tab has played meanwhile" {
   expect player.pin_counts() == ["1 of 1", "0 of 1"]
 }
 
-const star_question: List<Text> = [
-  "Give up the third star?",
-  "A game in which a suggestion has been shown earns two stars at most.",
-]
-
-const helped_words = "A suggestion was shown, so this game earns two stars at most."
-
-fn Player.take_first_suggestion(self) {
-  @tab.click("Suggest a loop")
-  expect @question() == star_question
-  @tab.click("Show a loop")
-  wait(1s)
+fn guess_question(arrangements: Str, steps: Int) -> List<Text> {
+  [
+    "Relax on a guess?",
+    "{arrangements} arrangements still fit, so a right guess earns only one star. You have {steps} steps left.",
+  ]
 }
 
-fn Player.win_in_twelve_steps(self) {
-  for stitch in [at(1, 1), at(-1, 1)] { @walk(ring(stitch, 1.0)) }
-  @pin_and_relax()
-}
-
-test "a suggestion waits like any loop, is the same on another piece, and costs the third star" {
-  set_time_limit(180s)
-  other = resuming(:oyster, SavedGame { seed: 4 })
-  other.take_first_suggestion()
-  path = other.saved_game().waiting else panic("no loop is waiting")
-  other.tab.close()
-
+test "the fabric can't be relaxed while the beetle walks, even with pins that it will prove right" {
   player = known_oyster()
-  player.take_first_suggestion()
-  expect player.saved_game().waiting == path and Loop.along(path).direction() == 1
-  expect player.headline().starts_with("{path.size - 1} steps clockwise")
-  expect player.steps_left() == "210" and player.forecast().size >= 2
-  expect player.tab.texts(css(".stage [aria-live]"))[1]
-    .starts_with("The suggested loop takes in: Row")
-  player.tab.click("Clear")
-  player.tab.reload()
-  player.type_keys("s")
-  expect player.question().is_empty() and player.saved_game().waiting == path
-  player.type_keys("escape")
-  player.win_in_twelve_steps()
-  expect player.stars() == 2 and player.steps_left() == "198"
-  expect player.tab.is_visible(helped_words)
-  expect player.tab.stored(:local, "stars") == `[["oyster",2]]`
-
-  wait(1s)
-  player.tab.click("Play again")
-  player.type_keys("s")
-  expect player.question() == star_question
-}
-
-test "declining a suggestion keeps the third star, and a helped game doesn't take it away" {
-  set_time_limit(180s)
-  player = known_oyster()
-  player.type_keys("s")
-  if each(true, false) { player.tab.press("escape") } else { player.tab.click("Not now") }
-  expect player.headline() == untouched_words
-  wait(1s)
-  player.win_in_twelve_steps()
-  expect player.stars() == 3 and not player.tab.is_visible(helped_words)
-  player.tab.close()
-
-  helped = resuming(:oyster, SavedGame { seed: 3, is_helped: true })
-  helped.win_in_twelve_steps()
-  expect helped.stars() == 2 and helped.tab.stored(:local, "stars") == `[["oyster",3]]`
-}
-
-test "there's no suggestion over a waiting loop, in a drag, during a walk or after the game" {
-  set_time_limit(120s)
-  player = resuming(:oyster, SavedGame { seed: 3, is_helped: true })
-  player.drag(the_seven())
-  player.tab.press("s")
-  player.tab.pointer_up()
-  player.type_keys("s")
-  player.draw(figure_of_eight())
-  player.type_keys("s")
-  expect player.tab.is_disabled("Suggest a loop")
-  player.type_keys("escape")
-  expect player.headline() == seven_words
-  player.type_keys("enter s")
-  expect player.headline() == "The beetle is walking…" and player.tab.is_disabled("Suggest a loop")
+  player.pin(cup, ruffle)
+  player.walk(ring(cup, 1.0))
+  player.draw(ring(ruffle, 1.0))
+  player.tab.click("Send the beetle")
+  wait(700ms)
+  expect player.tab.is_disabled("Relax the fabric")
+  player.tab.press("enter")
   wait(4s)
+  expect not player.is_over() and player.tab.is_enabled("Relax the fabric")
+}
 
-  // A refused line with nothing behind it is no obstacle.
-  player.draw(figure_of_eight())
-  player.type_keys("s")
-  expect player.saved_game().waiting is not none
-  player.type_keys("escape")
+test "relaxing without the right number of pins asks first" {
+  player = known_oyster()
+  player.tab.click("Relax the fabric")
+  player.tab.click("Keep surveying")
+  expect player.tab.name_of(css("canvas")) == "The crochet chart"
   player.give_up()
-  player.type_keys("s")
-  expect player.saved_game().waiting is none and not player.tab.is_visible("Suggest a loop")
+  expect player.tab.name_of(css("canvas")) == "The fabric in its real shape"
 }
 
-test "when one arrangement fits, the page says so, and that costs no star" {
-  player = oyster_after([cup, ruffle])
-  player.tab.click("Suggest a loop")
-  expect player.headline() == sure_words
-  expect player.question().is_empty() and player.saved_game().waiting is none
-  wait(1s)
-  player.tap(at(4, 0))
-  expect player.headline() == "Find 1 cup and 1 ruffle"
-  for _ in 0..2 { player.tap(at(4, 0)) }
-  player.pin_and_relax()
-  expect player.stars() == 3
-}
-
-test "the last six steps get a loop around one stitch, and after them there are too few" {
+test "a pin too many isn't called enough, and is warned of before the one try" {
   set_time_limit(120s)
-  player = oyster_after(List.filled(34, at(0, 0)))
-  expect player.steps_left() == "6" and player.tab.texts(css("#arrangements")) == ["1,260"]
-  expect not player.tab.screen().contains("Too few steps")
+  player = known_oyster()
+  player.pin(cup, ruffle)
+  expect player.detail() == "Your pins are in. Relax the fabric when you're sure."
+  player.tap(at(4, 0))
+  expect player.tab.texts(css(".pin-count.over b")) == ["2 of 1"]
+  expect player.detail() == "Drag another loop, or tap a stitch to pin it."
+  player.tab.click("Relax the fabric")
+  expect player.tab.name_of(css("canvas")) == "The crochet chart"
+  player.tab.click("Give up")
+  expect player.headline() == "Not this time: you had pins to spare"
+}
+
+test "the wrong number of pins is warned of before the readings that they don't explain" {
+  paths = [cup, ruffle, at(4, 0)].map(stitch => Loop.round(stitch).path)
+  player = resuming(:oyster, SavedGame { seed: 3, paths, marks: [(at(0, 0), Mark.pin(:cup))] })
+  player.tab.click("Relax the fabric")
+  expect player.question() == [
+    "Give up and look?",
+    "Your pins don't match the number of hidden stitches, so you can't win this piece.",
+  ]
+  player.tab.press("escape")
+  wait(1s)
+  for _ in 0..2 { player.tap(at(2, 0)) }
+  player.tab.click("Relax the fabric")
+  expect player.question()[1] == "Your pins don't explain 2 readings, so they can't win."
+}
+
+test "pins that don't explain a reading are warned of, and declining changes nothing" {
+  set_time_limit(120s)
+  player = known_oyster()
+  player.pin_wrongly()
+  if each(false, true) { player.tab.click("Dim the unlikely stitches") }
+  player.walk(ring(cup, 1.0))
+  before = (player.tab.screen(), player.saved_text())
+  for is_escape in [true, false] {
+    player.tab.click("Relax the fabric")
+    expect player.question()
+      == ["Give up and look?", "Your pins don't explain 1 reading, so they can't win."]
+    if is_escape { player.tab.press("escape") } else { player.tab.click("Keep surveying") }
+    wait(1s)
+    expect (player.tab.screen(), player.saved_text()) == before and player.steps_left() == "204"
+  }
+
+  player.give_up()
+  expect player.is_over() and player.stars() == 0
+}
+
+test "with nothing walked, right pins and wrong ones are asked the same question" {
+  player = known_oyster()
+  if each(true, false) { player.pin(cup, ruffle) } else { player.pin_wrongly() }
+  player.tab.click("Relax the fabric")
+  expect player.question() == guess_question("1,332", 210)
+}
+
+test "a guess is asked about, and pins that the notebook proves right aren't" {
+  set_time_limit(180s)
+  player = known_oyster()
+  player.pin(cup, ruffle)
+  if each(false, true) { player.tab.click("Dim the unlikely stitches") }
+  player.walk(ring(cup, 1.0))
+  player.tab.click("Relax the fabric")
+  expect player.question() == guess_question("36", 204)
   if each(true, false) {
-    player.take_first_suggestion()
-    expect player.headline() == "6 steps clockwise around 1 stitch"
-    expect player.forecast() == ["−1/6 in 35", "0 in 1,190", "+1/6 in 35"]
+    player.tab.click("Take the guess")
+    expect player.stars() == 1
     return
   }
 
-  player.walk_anyway(ring(at(0, 0), 1.0))
-  expect player.tab.is_visible("Too few steps are left to suggest a loop.")
-  player.tab.click("Suggest a loop")
-  expect player.headline() == "Too few steps are left to suggest a loop"
-  expect player.question().is_empty() and player.saved_text().contains(`"is_helped":false`)
-}
-
-test "a yes to a suggestion does nothing if another tab has played meanwhile" {
-  set_time_limit(120s)
-  player = known_oyster()
-  player.tab.click("Suggest a loop")
-  if each(true, false) {
-    another_tab().type_keys("down space enter")
-  } else {
-    player.miss_save(SavedGame { seed: 3, paths: [Loop.round(at(1, 1)).path] })
-  }
-
-  always(() => not player.tab.is_visible("Send the beetle"), () => player.tab.click("Show a loop"))
+  player.tab.click("Keep surveying")
   wait(1s)
-  expect player.steps_left() == "204" and player.saved_game().waiting is none
-  player.walk(ring(at(-1, 1), 1.0))
-  player.pin_and_relax()
-  expect player.stars() == 3
+  player.walk(ring(ruffle, 1.0))
+  player.tab.click("Relax the fabric")
+  expect player.question().is_empty() and player.stars() == 3 and player.steps_left() == "198"
 }
 
-test "once another tab has shown a suggestion, this one can't earn three stars, heard or not" {
-  set_time_limit(120s)
-  game = SavedGame {
-    seed: 3,
-    paths: [Loop.round(at(1, 1)).path],
-    marks: [(at(1, 1), :pin(:cup)), (at(-1, 1), :pin(:ruffle))],
-  }
-
-  player = resuming(:oyster, game)
-  if each(true, false) {
-    other = another_tab()
-    other.take_first_suggestion()
-    other.tab.click("Clear")
-    player.walk(ring(at(-1, 1), 1.0))
-  } else {
-    // It has missed the suggestion, and thinks that it's one click from three stars.
-    player.walk(ring(at(-1, 1), 1.0))
-    paths = game.paths + [Loop.round(at(-1, 1)).path]
-    player.miss_save(SavedGame { ..game, paths, is_helped: true })
-    player.tab.click("Relax the fabric")
-    expect player.headline() == dropped_words
-  }
-
+test "a yes to a guess does nothing if another tab has played meanwhile" {
+  player = known_oyster()
+  player.pin(cup, ruffle)
   player.tab.click("Relax the fabric")
-  expect player.stars() == 2 and player.tab.stored(:local, "stars") == `[["oyster",2]]`
+  another_tab().type_keys("space enter")
+  player.tab.click("Take the guess")
+  expect not player.is_over() and player.steps_left() == "204"
 }
 
 test "starting afresh asks nothing in an untouched game" {
   player = known_oyster()
   player.tab.click("Start afresh")
   expect player.question().is_empty() and player.saved_game().seed != 3
+}
+
+test "starting afresh asks before it throws work away" {
+  player = first_visit()
+  player.walk(the_seven())
+  player.tab.click("Start afresh")
+  player.tab.click("Cancel")
+  expect player.steps_left() == "102"
+  player.tab.click("Start afresh")
+  player.tab.click("Unravel")
+  expect player.steps_left() == "120" and player.tab.count(css(".notebook li")) == 0
 }
 
 test "a yes to unraveling is dropped if another tab has walked unheard" {
@@ -256,6 +216,21 @@ test "a yes to unraveling is dropped if another tab has walked unheard" {
   player.tab.click("Unravel")
   expect player.headline() == dropped_words and player.pin_counts() == ["1 of 1", "0 of 1"]
   expect player.tab.texts(css(".turn")) == ["+1/6"] and player.steps_left() == "204"
+}
+
+test "a yes doesn't end or unravel a game that another tab began while the question was up" {
+  set_time_limit(120s)
+  (question, answer) = each(("Relax the fabric", "Give up"), ("Start afresh", "Unravel"))
+  (first, second) = (known_oyster(), known_oyster())
+  first.type_keys("p")
+  first.tab.click(question)
+  second.tab.click("Start afresh")
+  second.tab.click("Unravel")
+  second.type_keys("space enter")
+  first.tab.click(answer)
+  for player in [first, second] {
+    expect player.steps_left() == "204" and player.tab.is_visible("Relax the fabric")
+  }
 }
 
 test "the buttons that end a game are busy while they ask" {

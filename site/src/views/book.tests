@@ -20,17 +20,6 @@ test "a game outlasts a reload and a look at another pattern" {
   expect player.steps_left() == "102" and player.tab.texts(css(".notebook li")) == notebook
 }
 
-test "starting afresh asks before it throws work away" {
-  player = first_visit()
-  player.walk(the_seven())
-  player.tab.click("Start afresh")
-  player.tab.click("Cancel")
-  expect player.steps_left() == "102"
-  player.tab.click("Start afresh")
-  player.tab.click("Unravel")
-  expect player.steps_left() == "120" and player.tab.count(css(".notebook li")) == 0
-}
-
 test "a loop that's waiting to be sent outlasts a look at another pattern" {
   player = first_visit()
   player.draw(the_seven())

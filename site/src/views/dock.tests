@@ -1,107 +1,13 @@
 import test_tabs { css, wait }
 
 import ../helpers { at }
-import ../loops { Loop }
 import ../playing {
-  Player, another_tab, cup, dropped_words, known_oyster, oyster_after, resuming, ring, ruffle,
+  Player, another_tab, cup, dropped_words, known_oyster, oyster_after, resuming, ruffle,
   seven_words, sure_words, the_seven,
 }
 import ../saves { SavedGame }
-import ../survey { Mark }
 
 with test_tabs
-
-fn guess_question(arrangements: Str, steps: Int) -> List<Text> {
-  [
-    "Relax on a guess?",
-    "{arrangements} arrangements still fit, so a right guess earns only one star. You have {steps} steps left.",
-  ]
-}
-
-test "the fabric can't be relaxed while the beetle walks, even with pins that it will prove right" {
-  player = known_oyster()
-  player.pin(cup, ruffle)
-  player.walk(ring(cup, 1.0))
-  player.draw(ring(ruffle, 1.0))
-  player.tab.click("Send the beetle")
-  wait(700ms)
-  expect player.tab.is_disabled("Relax the fabric")
-  player.tab.press("enter")
-  wait(4s)
-  expect not player.is_over() and player.tab.is_enabled("Relax the fabric")
-}
-
-test "pins that don't explain a reading are warned of, and declining changes nothing" {
-  set_time_limit(120s)
-  player = known_oyster()
-  player.pin_wrongly()
-  if each(false, true) { player.tab.click("Dim the unlikely stitches") }
-  player.walk(ring(cup, 1.0))
-  before = (player.tab.screen(), player.saved_text())
-  for is_escape in [true, false] {
-    player.tab.click("Relax the fabric")
-    expect player.question()
-      == ["Give up and look?", "Your pins don't explain 1 reading, so they can't win."]
-    if is_escape { player.tab.press("escape") } else { player.tab.click("Keep surveying") }
-    wait(1s)
-    expect (player.tab.screen(), player.saved_text()) == before and player.steps_left() == "204"
-  }
-
-  player.give_up()
-  expect player.is_over() and player.stars() == 0
-}
-
-test "with nothing walked, right pins and wrong ones are asked the same question" {
-  player = known_oyster()
-  if each(true, false) { player.pin(cup, ruffle) } else { player.pin_wrongly() }
-  player.tab.click("Relax the fabric")
-  expect player.question() == guess_question("1,332", 210)
-}
-
-test "a guess is asked about, and pins that the notebook proves right aren't" {
-  set_time_limit(180s)
-  player = known_oyster()
-  player.pin(cup, ruffle)
-  if each(false, true) { player.tab.click("Dim the unlikely stitches") }
-  player.walk(ring(cup, 1.0))
-  player.tab.click("Relax the fabric")
-  expect player.question() == guess_question("36", 204)
-  if each(true, false) {
-    player.tab.click("Take the guess")
-    expect player.stars() == 1
-    return
-  }
-
-  player.tab.click("Keep surveying")
-  wait(1s)
-  player.walk(ring(ruffle, 1.0))
-  player.tab.click("Relax the fabric")
-  expect player.question().is_empty() and player.stars() == 3 and player.steps_left() == "198"
-}
-
-test "the wrong number of pins is warned of before the readings that they don't explain" {
-  paths = [cup, ruffle, at(4, 0)].map(stitch => Loop.round(stitch).path)
-  player = resuming(:oyster, SavedGame { seed: 3, paths, marks: [(at(0, 0), Mark.pin(:cup))] })
-  player.tab.click("Relax the fabric")
-  expect player.question() == [
-    "Give up and look?",
-    "Your pins don't match the number of hidden stitches, so you can't win this piece.",
-  ]
-  player.tab.press("escape")
-  wait(1s)
-  for _ in 0..2 { player.tap(at(2, 0)) }
-  player.tab.click("Relax the fabric")
-  expect player.question()[1] == "Your pins don't explain 2 readings, so they can't win."
-}
-
-test "a yes to a guess does nothing if another tab has played meanwhile" {
-  player = known_oyster()
-  player.pin(cup, ruffle)
-  player.tab.click("Relax the fabric")
-  another_tab().type_keys("space enter")
-  player.tab.click("Take the guess")
-  expect not player.is_over() and player.steps_left() == "204"
-}
 
 fn Player.expect_buttons_to_fit(self) {
   strip = @tab.bounding_box(css(".dock"))
