@@ -7,6 +7,7 @@ import math { pi, tau }
 
 import ./fabric { Fabric }
 import ./grid { Corner, Stitch, stitches_within }
+import ./patterns { Kind, regular_petals }
 import ./plane { Point, middle_of, place_of }
 
 const resizing_passes = 120
@@ -22,6 +23,12 @@ pub data Node { flat: Point, full_angle: F64 = tau, size: F64 = 1.0, fan: List<(
 // A stitch's nodes. Its rim goes clockwise from the top.
 pub data Flower { stitch: Stitch, middle: Int, rim: List<Int>, petals: Int }
 
+// It's none for a regular stitch.
+pub fn Flower.kind(self) -> Kind? {
+  if @petals == regular_petals { return none }
+  if @petals < regular_petals { Kind.cup } else { Kind.ruffle }
+}
+
 pub type Cloth {
   pub readonly nodes: List<Node> = [],
   pub readonly flowers: List<Flower> = [],
@@ -31,7 +38,7 @@ pub type Cloth {
 pub fn Cloth.of(fabric: Fabric) -> Cloth {
   var cloth = Cloth {}
   for stitch in stitches_within(fabric.pattern.rounds + 1) {
-    cloth.add_flower(stitch, 6 - fabric.distortion_at(stitch))
+    cloth.add_flower(stitch, regular_petals - fabric.distortion_at(stitch))
   }
 
   for _ in 0..resizing_passes { cloth.resize() }

@@ -52,3 +52,10 @@ test "irregular stitches can be packed together" {
     expect carried_sixths(cloth, route).is_near(F64(fabric.turn(route)), 0.001)
   }
 }
+
+test "each flower is of the kind that was hidden there" {
+  fabric = Fabric.crocheted(each(Pattern.all), 1)
+  for flower in Cloth.of(fabric).flowers {
+    expect flower.kind() == fabric.irregular.get(flower.stitch)
+  }
+}

@@ -54,8 +54,8 @@ fn first_lift(cloth: Cloth, point: Point) -> F64 {
   for flower in cloth.flowers {
     middle = cloth.nodes[flower.middle].flat
     away = point - middle
-    if flower.petals < 6 { lift -= away.length() }
-    if flower.petals > 6 {
+    if flower.kind() is some(:cup) { lift -= away.length() }
+    if flower.kind() is some(:ruffle) {
       lift += 0.6 * away.length() * (2.0 * (away.angle() - middle.angle())).cos()
     }
   }

@@ -7,6 +7,9 @@ part proofs/outlines
 pub type Loop { pub readonly path: List<Corner> }
   claim is_closed(@path) and not meets_itself(@path)
 
+// No loop takes fewer steps than the one round a single stitch.
+pub const shortest_loop = 6
+
 pub type Refusal = not_closed | crosses_itself
 
 // A path that only goes out along one groove and back again doesn't count.

@@ -1,8 +1,10 @@
 import json { Json }
 
+pub const regular_petals = 6
+
 // A pattern says how large a piece is and what's hidden in it, but not where.
 //
-// A regular stitch has six petals. `depth` is how many petals each cup lacks and each ruffle gains.
+// `depth` is how many petals each cup lacks and each ruffle gains, compared with a regular stitch.
 // `steps` is how far the beetle may walk, and `par` how far a thrifty surveyor would.
 pub table Pattern | title: Str | rounds: Int | cups: Int | ruffles: Int | depth: Int | steps: Size
     | par: Size {

@@ -33,7 +33,7 @@ pub data Spot { flower: Flower, outline: List<Point>, bounds: Circle }
 // `places` has each of the cloth's nodes, as the player sees it.
 pub fn spots_in_sight(cloth: Cloth, places: [Vector], frame: Frame) -> List<Spot> {
   cloth.flowers
-    .filter(flower => flower.petals != 6 and is_in_sight(flower, cloth, places))
+    .filter(flower => flower.kind() is not none and is_in_sight(flower, cloth, places))
     .map(flower => Spot.of(flower, places, frame))
 }
 

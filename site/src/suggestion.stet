@@ -28,7 +28,7 @@ pub fn Obstacle.of(survey: Survey) -> Obstacle? {
   claim (result is some(:too_few_steps)) == (not is_sure and survey.steps_left() < 6)
 
   if count_arrangements(survey.pattern(), survey.readings) == 1 { return Obstacle.already_sure }
-  if survey.steps_left() < 6 { Obstacle.too_few_steps } else { none }
+  if survey.is_out_of_steps() { Obstacle.too_few_steps } else { none }
 }
 
 // This is the only way to a suggestion, so there's none without the survey's counting as helped.

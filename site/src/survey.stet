@@ -4,7 +4,7 @@ import json { Json }
 import ./fabric { Fabric }
 import ./grid { Stitch }
 import ./hidden { Hidden }
-import ./loops { Loop }
+import ./loops { Loop, shortest_loop }
 import ./patterns { Kind, Pattern }
 
 part proofs/survey
@@ -63,6 +63,9 @@ pub fn Survey.steps_left(self) -> Int {
 
   @pattern().steps - @steps_walked()
 }
+
+// The steps that are left, if there are any, are too few for any loop.
+pub fn Survey.is_out_of_steps(self) -> Bool { @steps_left() < shortest_loop }
 
 // Sends the beetle round the loop, and writes down how far its arrow turned.
 pub fn Survey.walk(edit self, route: Loop) {

@@ -4,7 +4,7 @@ import ./fabric { Fabric }
 import ./grid { Stitch }
 import ./lessons { Lesson }
 import ./loops { Loop }
-import ./patterns { Kind, Pattern }
+import ./patterns { Kind, Pattern, regular_petals }
 import ./risk { Risk }
 import ./suggestion { Obstacle }
 import ./survey { Reading, Survey }
@@ -133,7 +133,7 @@ pub fn verdict_words(survey: Survey, verdict: Verdict) -> Text {
 // How to spot the irregular stitches in the relaxed fabric.
 pub fn dye_words(pattern: Pattern) -> Text {
   sentences = pattern.kinds().map(kind => {
-    petals = 6 - pattern.distortion_of(kind)
+    petals = regular_petals - pattern.distortion_of(kind)
     "A {kind.name} is {if kind == :cup { "blue" } else { "red" }}, with {petals} petals."
   })
 

@@ -168,7 +168,8 @@ fn Viewing.paint_flower(self, pen: Pen, flower: Flower, edit petals: Petals) {
     light = light_on((tip - middle).cross(across).unit())
 
     // In shadow, a ruffle's red would be lost among the pinks.
-    picture = petals.picture(yarn, if flower.petals > 6 { max(light, 1.0) } else { light })
+    is_ruffle = flower.kind() is some(:ruffle)
+    picture = petals.picture(yarn, if is_ruffle { max(light, 1.0) } else { light })
     place_petal(pen, picture, @pixel(middle), @pixel(tip), across.flattened())
   }
 }
@@ -185,7 +186,7 @@ fn Viewing.paint_backing(
   pen.fill_style = yarn.color(light: 0.42 * light)
 
   // A regular stitch is nearly flat, but an irregular one's middle can stand out beyond its rim.
-  if flower.petals != 6 {
+  if flower.kind() is not none {
     for side in 0..6 {
       join(pen, [middle, rim[side], rim[(side + 1) % 6]].map(place => @pixel(place)))
       pen.fill()
@@ -206,8 +207,8 @@ fn on_rim(rim: [Vector], part: Int, whole: Int) -> Vector {
 
 fn yarn_of_flower(pattern: Pattern, flower: Flower) -> Yarn {
   if flower.stitch.round() > pattern.rounds { return border_yarn }
-  if flower.petals == 6 { return yarn_of_round(pattern, flower.stitch.round()) }
-  yarn_of_kind(if flower.petals < 6 { :cup } else { :ruffle })
+  kind = flower.kind() else return yarn_of_round(pattern, flower.stitch.round())
+  yarn_of_kind(kind)
 }
 
 // The back of the fabric is kept dimmer, which makes its folds easier to follow.

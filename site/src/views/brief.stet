@@ -43,7 +43,7 @@ view Hints() {
       <b id="arrangements">{count.with_commas()}</b>
       if count == 1 { " arrangement fits your readings" } else { " arrangements still fit" }
     </p>
-    if count > 1 and game.survey.steps_left() < 6 and not walking.is_walking {
+    if count > 1 and game.survey.is_out_of_steps() and not walking.is_walking {
       <small>"{obstacle_words(:too_few_steps)}."</small>
     }
     <label>

@@ -77,7 +77,7 @@ fn advice() -> Str {
     return "You know enough now: tap the stitches to pin them."
   }
 
-  if game.survey.steps_left() < 6 {
+  if game.survey.is_out_of_steps() {
     return "The beetle can walk no further, so tap to pin your best guess."
   }
 
