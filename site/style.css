@@ -24,7 +24,7 @@ main {
     "header brief" auto
     "stage brief" auto
     "stage desk" minmax(0, 1fr)
-    "dock desk" auto
+    "strip desk" auto
     / minmax(0, 1fr) 24rem;
   height: 100dvh;
   min-height: 34rem;
@@ -94,10 +94,11 @@ canvas.relaxed { cursor: grab }
 .dial polyline { stroke: #eba51e; stroke-width: 7 }
 .dial .arrow { fill: var(--ink) }
 
-/* The dock keeps one height whatever it says, so that the chart never moves under the pointer. */
+/* The chart must never move under the pointer. Where it fills the room above the strip, the strip
+   keeps one height whatever it says. On a phone the chart's height is fixed, so the strip can grow. */
 
-.dock {
-  grid-area: dock;
+.strip {
+  grid-area: strip;
   display: flex;
   align-items: center;
   gap: 0.5rem 1rem;
@@ -110,18 +111,18 @@ canvas.relaxed { cursor: grab }
   background: rgb(6 18 20 / 0.45);
 }
 
-.dock [role="status"] { flex: 1; min-width: 0; line-height: 1.3 }
-.dock p { margin: 0; font-size: 0.88rem; color: #b9cfcf }
-.dock p:first-child { font-size: 1.05rem; font-weight: 600; color: var(--paper) }
-.dock .trouble p:first-child { color: #ffa494 }
-.dock .actions { display: flex; gap: 0.4rem }
+.strip [role="status"] { flex: 1; min-width: 0; line-height: 1.3 }
+.strip p { margin: 0; font-size: 0.88rem; color: #b9cfcf }
+.strip p:first-child { font-size: 1.05rem; font-weight: 600; color: var(--paper) }
+.strip .trouble p:first-child { color: #ffa494 }
+.strip .actions { display: flex; gap: 0.4rem }
 
-:is(.dock, main > header) button { color: var(--paper); background: none; box-shadow: none; outline-color: var(--gold) }
-:is(.dock, main > header) button:enabled:hover { background: rgb(255 255 255 / 0.12) }
-.dock button { min-height: 2.75rem; border: 1px solid rgb(250 244 230 / 0.35) }
-.dock .undo { flex: none; flex-direction: column; gap: 0; width: 2.9rem; padding: 0; font-size: 0.75rem; line-height: 1.3 }
-.dock button.primary { border-color: transparent; font-weight: 600; color: #2b1f05; background: var(--gold) }
-.dock button.primary:enabled:hover { background: #ffe099 }
+:is(.strip, main > header) button { color: var(--paper); background: none; box-shadow: none; outline-color: var(--gold) }
+:is(.strip, main > header) button:enabled:hover { background: rgb(255 255 255 / 0.12) }
+.strip button { min-height: 2.75rem; border: 1px solid rgb(250 244 230 / 0.35) }
+.strip .undo { flex: none; flex-direction: column; gap: 0; width: 2.9rem; padding: 0; font-size: 0.75rem; line-height: 1.3 }
+.strip button.primary { border-color: transparent; font-weight: 600; color: #2b1f05; background: var(--gold) }
+.strip button.primary:enabled:hover { background: #ffe099 }
 
 /* The brief */
 
@@ -150,7 +151,7 @@ canvas.relaxed { cursor: grab }
 .pin-count.over { color: var(--ruffle) }
 
 .hints > small { display: block; margin-bottom: 0.3rem; color: var(--faded-ink) }
-:is(.hints, .outlook) label { font-size: 0.85rem; font-weight: 400; color: var(--faded-ink) }
+:is(.hints, .forecast-panel) label { font-size: 0.85rem; font-weight: 400; color: var(--faded-ink) }
 
 :is(.allowance, .hints) p { margin: 0 0 0.3rem; color: var(--faded-ink) }
 :is(.allowance, .hints) b { font: 700 1.5rem/1 var(--font-heading); color: var(--ink) }
@@ -179,7 +180,7 @@ canvas.relaxed { cursor: grab }
 
 .desk { grid-area: desk; display: flex; flex-direction: column; overflow-y: auto; background: var(--paper) }
 
-.outlook { grid-area: outlook; position: relative; padding: 0.6rem 1.4rem; border-top: 2px dashed var(--rule); background: var(--paper) }
+.forecast-panel { grid-area: forecast-panel; position: relative; padding: 0.6rem 1.4rem; border-top: 2px dashed var(--rule); background: var(--paper) }
 .forecast.on { height: 4.7rem }
 .forecast > p { margin: 0; padding-top: 1.2rem; font: italic 0.95rem/1.3 var(--font-heading); text-align: center; color: var(--faded-ink) }
 .forecast ul { display: flex; justify-content: center; height: 4.7rem; margin: 0; padding: 0 }
@@ -268,23 +269,23 @@ dialog > header h2 { margin: 0 }
 @media (max-width: 72rem) {
   main { grid-template-columns: minmax(0, 1fr) 21rem }
   main > header .wide-only { display: none }
-  .dock { display: grid; grid-template: minmax(0, 1fr) auto / auto minmax(0, 1fr); align-items: start; column-gap: 0.6rem; height: 9.5rem; padding: 0.7rem 0.8rem }
-  .dock .actions { grid-column: 1 / -1 }
-  .dock .actions > :last-child { flex: 1 }
+  .strip { display: grid; grid-template: minmax(0, 1fr) auto / auto minmax(0, 1fr); align-items: start; column-gap: 0.6rem; height: 9.5rem; padding: 0.7rem 0.8rem }
+  .strip .actions { grid-column: 1 / -1 }
+  .strip .actions > :last-child { flex: 1 }
 }
 
 /* The words share their row with Undo, and still have to fit above the other buttons. */
 @media (max-width: 52rem) {
-  .dock p { font-size: 0.82rem }
-  .dock p:first-child { font-size: 0.95rem }
+  .strip p { font-size: 0.82rem }
+  .strip p:first-child { font-size: 0.95rem }
 
   /* If the labels still don't fit in a row, they wrap. Two lines make a button no higher. */
-  .dock .actions button { flex-shrink: 1; padding-inline: 0.5rem; line-height: 1.15; white-space: normal }
+  .strip .actions button { flex-shrink: 1; padding-inline: 0.5rem; line-height: 1.15; white-space: normal }
 }
 
 @media (max-width: 46rem) {
   main {
-    grid-template: "header" auto "stage" auto "dock" auto "outlook" auto "brief" auto "notebook" 1fr / minmax(0, 1fr);
+    grid-template: "header" auto "stage" auto "strip" auto "forecast-panel" auto "brief" auto "notebook" 1fr / minmax(0, 1fr);
     height: auto;
     min-height: 100dvh;
   }
@@ -294,11 +295,11 @@ dialog > header h2 { margin: 0 }
   .stage { height: min(98vw, 66dvh) }
   .gauge { right: 0.6rem }
   .desk { display: contents }
-  .outlook { border-top: none; border-bottom: 2px dashed var(--rule) }
-  .dock { height: auto; min-height: 9rem; margin: 0 0.6rem 0.6rem }
+  .forecast-panel { border-top: none; border-bottom: 2px dashed var(--rule) }
+  .strip { height: auto; min-height: 9rem; margin: 0 0.6rem 0.6rem }
 }
 
 @media (max-width: 24rem) {
-  .dock .actions svg { display: none }
-  .dock .actions button { padding-inline: 0.35rem }
+  .strip .actions svg { display: none }
+  .strip .actions button { padding-inline: 0.35rem }
 }

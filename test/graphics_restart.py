@@ -34,7 +34,7 @@ with open_tab(*FLAGS, "--disable-gpu-process-crash-limit") as tab:
     restart_graphics(tab)
     assert tab.picture() == chart, "the chart, the pin and the loop aren't as they were"
     assert tab.evaluate("localStorage.workbasket") == saved and tab.text("#steps-left") == "210"
-    assert tab.text(".dock p") == "18 steps clockwise around 7 stitches"
+    assert tab.text(".strip p") == "18 steps clockwise around 7 stitches"
     assert tab.text(".pin-count b") == "1 of 1"
 
     give_up(tab)

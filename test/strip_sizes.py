@@ -9,10 +9,10 @@ MEASURE = """(() => {
     const isIn = (inner, outer) => inner.left >= outer.left && inner.right <= outer.right
         && inner.top >= outer.top && inner.bottom <= outer.bottom
     const faults = [], page = document.documentElement
-    for (const button of document.querySelectorAll('.dock button')) {
+    for (const button of document.querySelectorAll('.strip button')) {
         const edge = button.getBoundingClientRect(), label = new Range()
         label.selectNodeContents(button)
-        if (!isIn(edge, box('.dock'))) faults.push(`${button.textContent} is out of the strip`)
+        if (!isIn(edge, box('.strip'))) faults.push(`${button.textContent} is out of the strip`)
         if (!isIn(label.getBoundingClientRect(), edge)) faults.push(`${button.textContent} is cut off`)
         if (edge.height < 44) faults.push(`${button.textContent} is too low`)
     }
@@ -37,13 +37,13 @@ def play(tab):
     yield "a new game"
     for place in [(0, 0), (1.73, 0), (1.73, 0)]:
         tab.draw([place])
-    assert tab.text(".dock .primary") == "Relax the fabric"
+    assert tab.text(".strip .primary") == "Relax the fabric"
     yield "the pins in"
     tab.draw(THE_SEVEN)
-    assert tab.text(".dock .primary") == "Send the beetle"
+    assert tab.text(".strip .primary") == "Send the beetle"
     yield "a loop waiting"
     tab.draw([(-3.2, -2), (3.2, 2.2), (3.2, -2), (-3.2, 2.2)])
-    assert tab.text(".dock p") == "That loop crosses itself"
+    assert tab.text(".strip p") == "That loop crosses itself"
     yield "a refused line"
     for label in ["Undo", "Send the beetle"]:
         tab.click(label)

@@ -16,17 +16,17 @@ import ./views/keys
 import ./views/slips
 import ./views/book { PatternBook }
 import ./views/brief { Brief }
-import ./views/dock { Dock }
+import ./views/forecast_panel { ForecastPanel }
 import ./views/help { Help }
 import ./views/notebook { Notebook }
-import ./views/outlook { Outlook }
 import ./views/stage { Stage }
+import ./views/strip { Strip }
 
 // These cover every handler and task on the page, including any that's added later.
 //
 // Steps are spent only by sending the beetle, or by playing a saved game again.
 claim never uses survey.Survey.walk except [game.send_beetle, saves.SavedGame.restored]
-claim never uses game.send_beetle except [dock.SendButton, keys.press_on_chart]
+claim never uses game.send_beetle except [strip.SendButton, keys.press_on_chart]
 
 // They aren't spent on a reading that's certain, without a yes.
 claim before game.send_beetle() {
@@ -91,9 +91,9 @@ view Page() {
     </header>
     <Brief/>
     <Stage/>
-    <Dock/>
+    <Strip/>
     <div class="desk">
-      if not game.survey.is_over { <Outlook/> }
+      if not game.survey.is_over { <ForecastPanel/> }
       <Notebook/>
     </div>
     if @is_book_open { <PatternBook on.close={@is_book_open = false}/> }

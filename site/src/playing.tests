@@ -156,8 +156,8 @@ pub fn Player.chart_box(self) -> BoundingBox {
   BoundingBox { ..box, y: box.y - @tab.bounding_box(css("main")).y }
 }
 
-pub fn Player.headline(self) -> Text { @tab.texts(css(".dock p"))[0] }
-pub fn Player.detail(self) -> Text { @tab.texts(css(".dock p"))[1] }
+pub fn Player.headline(self) -> Text { @tab.texts(css(".strip p"))[0] }
+pub fn Player.detail(self) -> Text { @tab.texts(css(".strip p"))[1] }
 pub fn Player.steps_left(self) -> Text { @tab.texts(css("#steps-left"))[0] }
 pub fn Player.forecast(self) -> List<Text> { @tab.texts(css(".forecast li")) }
 pub fn Player.question(self) -> List<Text> { @tab.texts(css("dialog :is(h2, p)")) }

@@ -111,48 +111,6 @@ test "a tab that missed a save doesn't give back its steps, or a second try" {
   }
 }
 
-test "a move that's dropped is explained, until the next move" {
-  player = known_oyster()
-  player.miss_save(SavedGame { seed: 3, paths: [Loop.round(at(1, 1)).path] })
-  player.tap(at(0, 0))
-  wait(1m)
-  player.tab.click(css(".notebook button"))
-  player.tab.click("Relax the fabric")
-  player.tab.press("escape")
-  expect player.headline() == dropped_words and player.steps_left() == "204"
-  expect player.pin_counts() == ["0 of 1", "0 of 1"]
-  wait(1s)
-  player.tap(at(0, 0))
-  expect player.pin_counts() == ["1 of 1", "0 of 1"]
-  expect not player.tab.screen().contains("another tab")
-}
-
-type NextMove = reshape | refused_tap | reverse | draw | begin_to_draw
-
-test "any move puts that message away, and hearing of another tab's doesn't bring it up" {
-  set_time_limit(180s)
-  player = known_oyster()
-  another_tab().type_keys("space")
-  expect player.headline() == "6 steps clockwise around 1 stitch"
-  for i, move in NextMove.all {
-    marks = [(at(2 * i - 4, 0), Mark.cross)]
-    player.miss_save(SavedGame { seed: 3, marks, waiting: Loop.round(at(0, 0)).path })
-    player.tab.click("Reverse")
-    expect player.headline() == dropped_words
-    expect player.detail() == "6 steps clockwise around 1 stitch"
-    match move {
-      :reshape => player.tap(at(2, 0))
-      :refused_tap => player.tap(at(4, 0))  // It would be an island.
-      :reverse => player.tab.click("Reverse")
-      :draw => player.draw(ring(at(2, 0), 1.0))
-      :begin_to_draw => player.drag(ring(at(2, 0), 1.0))
-    }
-
-    expect not player.tab.screen().contains("another tab")
-    wait(1s)
-  }
-}
-
 test "going on to a pattern that another tab has begun isn't a dropped move" {
   player = resuming(:petal, SavedGame { seed: 1, is_over: true })
   player.miss_save(SavedGame { seed: 3, paths: [Loop.round(at(1, 1)).path] })

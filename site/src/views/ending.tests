@@ -95,7 +95,7 @@ test "after the last pattern, the only way on is to play it again" {
   player = resuming(:reef, SavedGame { seed: 7 })
   player.give_up()
   expect player.headline() == "Not this time: you found 0 of 4"
-  expect player.tab.texts(css(".dock .actions button")) == ["Play again"]
+  expect player.tab.texts(css(".strip .actions button")) == ["Play again"]
   wait(900ms)
   expect player.tab.is_disabled("Play again")
   wait(100ms)

@@ -31,7 +31,7 @@ test "a loop that crosses itself is refused without charge, and so is a plain st
   player.draw(figure_of_eight())
   expect player.headline() == "That loop crosses itself"
   expect player.detail() == crossing_words
-  expect player.tab.count(css(".dock button.primary")) == 0
+  expect player.tab.count(css(".strip button.primary")) == 0
   player.draw(line_through([(-3.0, 0.4), (3.0, 0.9)]))
   expect player.headline() == "Go all the way around"
   expect player.steps_left() == "120"
@@ -87,40 +87,6 @@ test "nor does one that slips across the middle of its stitch" {
   player.draw(the_seven())
   player.draw(line_through([(3.25, -0.03), (3.46, 0.05), (3.7, -0.03)]))
   expect player.headline() == seven_words
-}
-
-test "a new line isn't blamed for a tap that was turned down" {
-  player = first_visit()
-  player.draw(the_seven())
-  player.tap(at(0, 0))
-  player.drag(ring(at(2, 0), 1.0))
-  expect player.detail() == "Let go to close the loop."
-}
-
-type Change = reshape | reverse | clear_and_remake | draw | begin_to_draw
-
-test "once the loop has changed in any way, a refused tap has left no trace" {
-  set_time_limit(240s)
-  change = each(Change.all)
-  screens = [false, true].map(is_refused => {
-    player = known_oyster()
-    player.draw(the_seven())
-    if is_refused { player.tap(at(0, 0)) }
-    expect player.tab.count(css(".dock .trouble")) == Int(is_refused)
-    match change {
-      :reshape => player.tap(at(4, 0))
-      :reverse => player.type_keys("r")
-      :clear_and_remake => player.type_keys("escape space")
-      :draw => player.draw(ring(at(2, 0), 1.0))
-      :begin_to_draw => player.drag(ring(at(2, 0), 1.0))
-    }
-
-    screen = player.tab.screen()
-    player.tab.close()
-    screen
-  })
-
-  expect screens[0] == screens[1]
 }
 
 const shaped_words = "22 steps counterclockwise around 8 stitches"

@@ -329,7 +329,7 @@ test "a second click where a suggestion was asked for doesn't send the beetle" {
   player = resuming(:oyster, SavedGame { seed: 3, is_helped: true })
   player.tab.resize(width, height)
   button = player.tab.bounding_box("Suggest a loop")
-  expect not player.tab.overflows_horizontally(css(".dock"))
+  expect not player.tab.overflows_horizontally(css(".strip"))
   player.tab.click("Suggest a loop")
   send = player.tab.bounding_box("Send the beetle")
   expect button.x + button.width <= send.x

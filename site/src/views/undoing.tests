@@ -202,8 +202,8 @@ test "the button stays put, and covers and shifts nothing, in a window of any sh
     }
 
     expect player.tab.bounding_boxes(css("canvas, .undo")) == places
-    expect not player.tab.overflows_horizontally(css("html, .dock"))
-    boxes = player.tab.bounding_boxes(css("canvas, .dock :is(p, button)"))
+    expect not player.tab.overflows_horizontally(css("html, .strip"))
+    boxes = player.tab.bounding_boxes(css("canvas, .strip :is(p, button)"))
     for i, box in boxes { expect not boxes[..i].any(other => other.overlaps(box)) }
   }
 

@@ -3,8 +3,8 @@ import ../forecast { Outcome }
 import ../hints
 import ../words { turn_figure }
 
-pub view Outlook() {
-  <section class="outlook" aria-label="Forecast">
+pub view ForecastPanel() {
+  <section class="forecast-panel" aria-label="Forecast">
     <label>
       <input
         type="checkbox"

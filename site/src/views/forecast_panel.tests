@@ -81,7 +81,7 @@ test "a forecast doesn't move or cover the chart, and its figures fit, in a wind
   player.draw(ring(at(0, 0), 6.0))
   expect player.forecast().size == 5 and player.chart_box() == chart
   expect not player.tab.overflows_horizontally(css("html"))
-  boxes = player.tab.bounding_boxes(css("canvas, .outlook :is(label, b, small, .bar)"))
+  boxes = player.tab.bounding_boxes(css("canvas, .forecast-panel :is(label, b, small, .bar)"))
   for i, box in boxes { expect not boxes[..i].any(other => other.overlaps(box)) }
   player.tab.click(switch)
   expect player.forecast().is_empty() and player.chart_box() == chart

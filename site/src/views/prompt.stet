@@ -1,6 +1,4 @@
-// The strip under the chart, which says what's going on and offers what can be done next.
-import icons { Icon }
-
+// Chooses what the strip says: a headline about what's going on, and a line on what to do next.
 import ../drawing
 import ../game
 import ../hints
@@ -9,14 +7,10 @@ import ../walking
 import ../words {
   dye_words, finding_words, goal_words, obstacle_words, route_words, turn_words, verdict_words,
 }
-import ./asking
-import ./ending { EndingActions }
-import ./slips
-import ./undoing { UndoButton }
 
-data Prompt { headline: Text, detail: Text = "", is_trouble: Bool = false }
+pub data Prompt { headline: Text, detail: Text = "", is_trouble: Bool = false }
 
-live prompt = if game.notice.setback is some(:dropped) {
+pub live current = if game.notice.setback is some(:dropped) {
   Prompt {
     headline: "The game was played on in another tab, so this move wasn't made",
     detail: @usual_prompt.headline,
@@ -115,59 +109,4 @@ fn draft_prompt(route: Loop) -> Prompt {
   }
 
   Prompt { headline, detail }
-}
-
-pub view Dock() {
-  <div class="dock">
-    <UndoButton/>
-    <div role="status" class.trouble={@prompt.is_trouble}>
-      <p>{@prompt.headline}</p>
-      <p>{@prompt.detail}</p>
-    </div>
-    <div class="actions" tabindex="-1">
-      if game.verdict is some(verdict) {
-        <EndingActions verdict={verdict}/>
-      } else if game.draft is :ready(_) {
-        <DraftActions/>
-      } else {
-        <SuggestButton/>
-        <RelaxButton/>
-      }
-    </div>
-  </div>
-}
-
-view DraftActions() {
-  <button on.click={drawing.clear_draft()}>"Clear"</button>
-  <button on.click={drawing.reverse_draft()}><Icon name={icons.repeat_2}/>"Reverse"</button>
-  <SendButton/>
-}
-
-view SendButton() {
-  <button
-    class="primary"
-    disabled={not asking.can_send}
-    on.keydown={if slips.is_rest_of_answer(event) { event.prevent_default() }}
-    on.click={asking.send()}
-  >
-    <Icon name={icons.bug}/>"Send the beetle"
-  </button>
-}
-
-view SuggestButton() {
-  <button disabled={not asking.can_suggest} on.click={asking.suggest()}>
-    <Icon name={icons.lightbulb}/>"Suggest a loop"
-  </button>
-}
-
-// It takes the place of the Send button, so it waits for the beetle. Until then, its question would
-// also give away the reading.
-view RelaxButton() {
-  <button
-    class.primary={game.survey.is_fully_pinned()}
-    disabled={walking.is_walking}
-    on.click={await asking.finish()}
-  >
-    <Icon name={icons.sparkles}/>"Relax the fabric"
-  </button>
 }
