@@ -1,8 +1,8 @@
 // Works out what the readings say, without looking at the fabric.
 //
 // Stitches that are inside just the same loops can't be told apart, so they're taken as a group.
-// The search deals the cups and ruffles out to one group after another, and remembers each
-// position.
+// The search deals the cups and ruffles out to one group after another, and remembers how many
+// ways there are to deal what remains.
 import random
 
 import ./fabric { Fabric }
@@ -25,16 +25,16 @@ pub data Deduction {
 data Group { stitches: List<Stitch>, is_inside: List<Bool>, room_after: List<Int> }
 
 // What's still to be dealt, and for each reading, how many more cups than ruffles it still needs.
-data Position { group: Int, cups: Int, ruffles: Int, owed: List<Int> }
+data Remainder { group: Int, cups: Int, ruffles: Int, owed: List<Int> }
 
-data Deal { cups: Int, ruffles: Int, ways: Int, next: Position }
+data Deal { cups: Int, ruffles: Int, ways: Int, next: Remainder }
 
-// A fabric that's being sampled, and which of the ways to finish from its position it will take.
+// A fabric that's being sampled, and which of the ways to finish from its remainder it will take.
 data Draw { fabric: Int, rank: Int }
 
-type Search { groups: List<Group>, start: Position, counted: Map<Position, Int> = Map() }
+type Search { groups: List<Group>, start: Remainder, counted: Map<Remainder, Int> = Map() }
   claim know_their_room(@groups)
-  claim every position, count in @counted { count == ways_from(@groups, position) }
+  claim every remainder, count in @counted { count == ways_from(@groups, remainder) }
 
 // How many more cups than ruffles are inside the reading's loop.
 pub fn surplus_of_cups(pattern: Pattern, reading: Reading) -> Int {
@@ -98,12 +98,12 @@ pub fn sample_fabrics(pattern: Pattern, readings: [Reading], count: Size) -> Lis
   arrangements = search.count_from(copy search.start)
   var fabrics = List.filled(count, Fabric { pattern, irregular: Map() })
   draws = List.filled_by(count, fabric => Draw { fabric, rank: rng.below(arrangements) })
-  var reached = Map.of([search.start], position => (position, draws))
+  var reached = Map.of([search.start], remainder => (remainder, draws))
   for group in search.groups {
-    var next = Map<Position, List<Draw>>()
-    for position, waiting in reached {
+    var next = Map<Remainder, List<Draw>>()
+    for remainder, waiting in reached {
       var first = 0
-      for deal in search.deals_from(position) {
+      for deal in search.deals_from(remainder) {
         finishes = search.counted_from(deal.next)
         dealt = waiting.filter(draw => first <= draw.rank < first + deal.ways * finishes)
         if not dealt.is_empty() {
@@ -165,7 +165,7 @@ fn Search.new(pattern: Pattern, readings: [Reading]) -> Search {
   claim ways_from(result.groups, result.start) == arrangements_of(pattern, readings)
 
   owed = readings.map(reading => surplus_of_cups(pattern, reading))
-  start = Position { group: 0, cups: pattern.cups, ruffles: pattern.ruffles, owed }
+  start = Remainder { group: 0, cups: pattern.cups, ruffles: pattern.ruffles, owed }
   groups = groups_of(pattern, readings)
   spec rows = stitches_within(pattern.rounds).map(stitch => row_of(stitch, readings))
   prove start.owed == owed_by(pattern, readings)
@@ -224,53 +224,53 @@ fn groups_of(pattern: Pattern, readings: [Reading]) -> List<Group> {
   groups.reversed()
 }
 
-// How many ways there are to finish from this position.
-fn Search.count_from(edit self, position: Position) -> Int {
-  proved require is_reachable(@groups, position)
-  claim @groups == old @groups and result == ways_from(@groups, position)
+// How many ways there are to finish from this remainder.
+fn Search.count_from(edit self, remainder: Remainder) -> Int {
+  proved require is_reachable(@groups, remainder)
+  claim @groups == old @groups and result == ways_from(@groups, remainder)
 
-  if position.group == @groups.size { return @counted_from(position) }
-  if @counted.get(position) is some(count) { return count }
+  if remainder.group == @groups.size { return @counted_from(remainder) }
+  if @counted.get(remainder) is some(count) { return count }
 
   var count = 0
-  deals = @deals_from(position)
+  deals = @deals_from(remainder)
   for i, deal in deals {
     invariant @groups == old @groups and count == ways_by(@groups, deals[..i])
 
     count += deal.ways * @count_from(deal.next)
   }
 
-  @counted[position] = count
+  @counted[remainder] = count
   count
 }
 
-// The same, for a position that the search has already been through.
-fn Search.counted_from(self, position: Position) -> Int {
-  if position.group < @groups.size { return @counted.get(position) else panic("never reached") }
-  if position.cups == 0 and position.ruffles == 0 { 1 } else { 0 }
+// The same, for a remainder that the search has already been through.
+fn Search.counted_from(self, remainder: Remainder) -> Int {
+  if remainder.group < @groups.size { return @counted.get(remainder) else panic("never reached") }
+  if remainder.cups == 0 and remainder.ruffles == 0 { 1 } else { 0 }
 }
 
 // The shares that the next group could take, and still leave each reading within reach.
-fn Search.deals_from(self, position: Position) -> List<Deal> {
+fn Search.deals_from(self, remainder: Remainder) -> List<Deal> {
   claim every deal in result { is_reachable(@groups, deal.next) }
-  claim ways_by(@groups, result) == ways_from(@groups, position)
+  claim ways_by(@groups, result) == ways_from(@groups, remainder)
 
-  group = @groups[position.group]
-  spec hand = hand_at(@groups, position)
-  proof ways_are_dealt(@groups, position)
+  group = @groups[remainder.group]
+  spec hand = hand_at(@groups, remainder)
+  proof ways_are_dealt(@groups, remainder)
   size = group.stitches.size
   var deals = List<Deal>()
-  for cups in 0..min(position.cups, size) + 1 {
+  for cups in 0..min(remainder.cups, size) + 1 {
     invariant every deal in deals { is_reachable(@groups, deal.next) }
     invariant ways_by(@groups, deals) == hand.below(cups, hand.ruffles + 1)
 
     proof with_cups_stops(hand, cups, hand.ruffles + 1)
-    for ruffles in 0..min(position.ruffles, size - cups) + 1 {
+    for ruffles in 0..min(remainder.ruffles, size - cups) + 1 {
       invariant every deal in deals { is_reachable(@groups, deal.next) }
       invariant ways_by(@groups, deals)
         == hand.below(cups, hand.ruffles + 1) + hand.with_cups(cups, ruffles)
 
-      next = position.after(group, cups, ruffles)
+      next = remainder.after(group, cups, ruffles)
       proof only_reach_matters(@groups, next, group.room_after)
       prove ways_from(@groups, next) == hand.finishes(cups, ruffles)
       if next.is_within_reach(group.room_after) {
@@ -287,7 +287,7 @@ fn Search.deals_from(self, position: Position) -> List<Deal> {
   deals
 }
 
-fn Position.after(self, group: Group, cups: Int, ruffles: Int) -> Position {
+fn Remainder.after(self, group: Group, cups: Int, ruffles: Int) -> Remainder {
   claim result.group == @group + 1
     and result.cups == @cups - cups
     and result.ruffles == @ruffles - ruffles
@@ -298,10 +298,10 @@ fn Position.after(self, group: Group, cups: Int, ruffles: Int) -> Position {
     if group.is_inside[i] { owed[i] -= cups - ruffles }
   }
 
-  Position { group: @group + 1, cups: @cups - cups, ruffles: @ruffles - ruffles, owed }
+  Remainder { group: @group + 1, cups: @cups - cups, ruffles: @ruffles - ruffles, owed }
 }
 
-fn Position.is_within_reach(self, room: [Int]) -> Bool {
+fn Remainder.is_within_reach(self, room: [Int]) -> Bool {
   claim if result { @can_reach(room) } else { @cannot_reach(room) }
 
   for i, owed in @owed {
@@ -311,13 +311,13 @@ fn Position.is_within_reach(self, room: [Int]) -> Bool {
   true
 }
 
-// Goes through the positions again from the start, this time counting the ways to get to each.
+// Goes through the remainders again from the start, this time counting the ways to get to each.
 fn Search.suspects(self) -> Map<Stitch, Int> {
-  var suspects = Map<Stitch, Int>(), reached = Map.of([@start], position => (position, 1))
+  var suspects = Map<Stitch, Int>(), reached = Map.of([@start], remainder => (remainder, 1))
   for group in @groups {
-    var next = Map<Position, Int>(), dealt = 0
-    for position, ways in reached {
-      for deal in @deals_from(position).filter(deal => @counted_from(deal.next) > 0) {
+    var next = Map<Remainder, Int>(), dealt = 0
+    for remainder, ways in reached {
+      for deal in @deals_from(remainder).filter(deal => @counted_from(deal.next) > 0) {
         next.get_or_insert(deal.next, 0) += ways * deal.ways
         dealt += ways * deal.ways * @counted_from(deal.next) * (deal.cups + deal.ruffles)
       }

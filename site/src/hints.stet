@@ -6,7 +6,7 @@ import ./drawing
 import ./forecast { Outcome, forecast }
 import ./game
 import ./grid { Stitch, stitches_within }
-import ./lessons { History }
+import ./lessons { LessonCache }
 import ./survey { Reading }
 import ./walking
 
@@ -18,15 +18,15 @@ pub live is_forecasting = @forecasting.value
 pub live deduction = deduce(game.pattern, walking.readings)
 
 // This only saves counting again. The lessons are right whichever notebook it was made for.
-var last_history = History(:acorn)
+var last_cache = LessonCache(:acorn)
 
-live history = @last_history.updated(game.pattern, walking.readings)
-pub live lessons = @history.lessons
+live cache = @last_cache.updated(game.pattern, walking.readings)
+pub live lessons = @cache.lessons
 
-task keep_history {
-  restart on @history
+task keep_cache {
+  restart on @cache
 
-  @last_history = @history
+  @last_cache = @cache
 }
 
 pub live doubts: Map<Stitch, F64> = if @is_shading {

@@ -8,8 +8,8 @@ pub data Lesson { before: Int, after: Int, steps: Int }
 
 pub fn Lesson.taught_nothing(self) -> Bool { @after == @before }
 
-// The lesson of each reading in a notebook.
-pub type History {
+// The lesson of each reading in a notebook, kept so that it needn't be counted again.
+pub type LessonCache {
   pattern: Pattern,
   readings: List<Reading> = [],
   pub readonly lessons: List<Lesson> = [],
@@ -24,11 +24,11 @@ spec fn are_lessons_of(lessons: [Lesson], pattern: Pattern, readings: [Reading])
   }
 }
 
-pub fn History.new(pattern: Pattern) -> History { History { pattern } }
+pub fn LessonCache.new(pattern: Pattern) -> LessonCache { LessonCache { pattern } }
 
 // Counting takes a while on the largest pieces, so if this notebook has only grown, what's known of
 // it is kept.
-pub fn History.updated(self, pattern: Pattern, readings: [Reading]) -> History {
+pub fn LessonCache.updated(self, pattern: Pattern, readings: [Reading]) -> LessonCache {
   claim result.lessons.size == readings.size and are_lessons_of(result.lessons, pattern, readings)
 
   known = @readings.size
@@ -40,7 +40,7 @@ pub fn History.updated(self, pattern: Pattern, readings: [Reading]) -> History {
     lessons.push(Lesson { before, after, steps: readings[i].route.length() })
   }
 
-  History { pattern, readings, lessons }
+  LessonCache { pattern, readings, lessons }
 }
 
 pub fn wasted_steps(lessons: [Lesson]) -> Int {

@@ -6,7 +6,7 @@ test "the lessons are the same whichever notebook was looked at before" (
   seeds: [u8; 2],
   walks: [Walk; 4],
 ) {
-  var history = History(:acorn)
+  var cache = LessonCache(:acorn)
   for (pattern, seed) in [
     (patterns[0], seeds[0]),
     (patterns[0], seeds[1]),
@@ -16,9 +16,9 @@ test "the lessons are the same whichever notebook was looked at before" (
     readings = routes_of(pattern, walks).map(route => Reading { route, turn: fabric.turn(route) })
     counts = List.filled_by(readings.size + 1, i => count_arrangements(pattern, readings[..i]))
     for size in [readings.size, readings.size / 2, readings.size] {
-      history = history.updated(pattern, readings[..size])
-      expect history.lessons.map(lesson => lesson.before) == counts[..size]
-      expect history.lessons.map(lesson => lesson.after) == counts[1..size + 1]
+      cache = cache.updated(pattern, readings[..size])
+      expect cache.lessons.map(lesson => lesson.before) == counts[..size]
+      expect cache.lessons.map(lesson => lesson.after) == counts[1..size + 1]
     }
   }
 }

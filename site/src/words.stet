@@ -10,7 +10,7 @@ import ./suggestion { Obstacle }
 import ./survey { Reading, Survey }
 import ./verdict { Verdict }
 
-pub fn count_words(count: Int, kind: Kind) -> Text { count.with_noun(kind.name, "{kind.name}s") }
+fn count_words(count: Int, kind: Kind) -> Text { count.with_noun(kind.name, "{kind.name}s") }
 
 pub fn goal_words(pattern: Pattern) -> Text {
   "Find {pattern.kinds().map(kind => count_words(pattern.count_of(kind), kind)).join(" and ")}"
@@ -26,7 +26,7 @@ pub fn kind_words(pattern: Pattern, kind: Kind) -> Text {
 }
 
 // A positive number is clockwise.
-pub fn way_words(sign: Int) -> Str {
+fn way_words(sign: Int) -> Str {
   if sign > 0 { "clockwise" } else { "counterclockwise" }
 }
 

@@ -71,7 +71,7 @@ proof fn next_binomial(total: Int, count: Int) {
   }
 }
 
-// A position, seen from a group of `size` stitches that all have `row`, with `rest` after it.
+// A remainder, seen from a group of `size` stitches that all have `row`, with `rest` after it.
 spec data Hand { size: Int, row: [Bool], rest: [[Bool]], cups: Int, ruffles: Int, owed: [Int] }
 
 // The hand once the group's first stitch has taken a cup, a ruffle or neither.
@@ -239,47 +239,52 @@ spec fn know_their_room(groups: [Group]) -> Bool {
 }
 
 // The search never goes past the last group, and nothing is owed when it gets there.
-spec fn is_reachable(groups: [Group], position: Position) -> Bool {
-  position.cups >= 0
-    and position.ruffles >= 0
-    and 0 <= position.group <= groups.size
-    and (position.group < groups.size or position.owed.all(it => it == 0))
+spec fn is_reachable(groups: [Group], remainder: Remainder) -> Bool {
+  remainder.cups >= 0
+    and remainder.ruffles >= 0
+    and 0 <= remainder.group <= groups.size
+    and (remainder.group < groups.size or remainder.owed.all(it => it == 0))
 }
 
-spec fn ways_from(groups: [Group], position: Position) -> Int {
-  if not 0 <= position.group <= groups.size { return 0 }
-  ways_to_place(rows_of(groups[position.group..]), position.cups, position.ruffles, position.owed)
+spec fn ways_from(groups: [Group], remainder: Remainder) -> Int {
+  if not 0 <= remainder.group <= groups.size { return 0 }
+  ways_to_place(
+    rows_of(groups[remainder.group..]),
+    remainder.cups,
+    remainder.ruffles,
+    remainder.owed,
+  )
 }
 
 spec fn ways_by(groups: [Group], deals: [Deal]) -> Int {
   deals.sum(deal => deal.ways * ways_from(groups, deal.next))
 }
 
-spec fn hand_at(groups: [Group], position: Position) -> Hand {
-  require 0 <= position.group < groups.size
+spec fn hand_at(groups: [Group], remainder: Remainder) -> Hand {
+  require 0 <= remainder.group < groups.size
 
-  group = groups[position.group]
+  group = groups[remainder.group]
   Hand {
     size: group.stitches.size,
     row: group.is_inside,
-    rest: rows_of(groups[position.group + 1..]),
-    cups: position.cups,
-    ruffles: position.ruffles,
-    owed: position.owed,
+    rest: rows_of(groups[remainder.group + 1..]),
+    cups: remainder.cups,
+    ruffles: remainder.ruffles,
+    owed: remainder.owed,
   }
 }
 
-proof fn ways_are_dealt(groups: [Group], position: Position) {
-  require 0 <= position.group < groups.size
+proof fn ways_are_dealt(groups: [Group], remainder: Remainder) {
+  require 0 <= remainder.group < groups.size
 
-  spec hand = hand_at(groups, position)
-  claim ways_from(groups, position) == hand.below(min(hand.cups, hand.size) + 1, hand.ruffles + 1)
+  spec hand = hand_at(groups, remainder)
+  claim ways_from(groups, remainder) == hand.below(min(hand.cups, hand.size) + 1, hand.ruffles + 1)
 
   dealt_at_once(hand)
   below_stops(hand, hand.cups + 1, hand.ruffles + 1)
 }
 
-proof fn only_reach_matters(groups: [Group], next: Position, room: [Int]) {
+proof fn only_reach_matters(groups: [Group], next: Remainder, room: [Int]) {
   require 0 <= next.group <= groups.size and is_room_in(room, groups[next.group..])
   require next.cups >= 0 and next.ruffles >= 0
   claim if next.can_reach(room) { is_reachable(groups, next) }
@@ -293,15 +298,15 @@ proof fn only_reach_matters(groups: [Group], next: Position, room: [Int]) {
   }
 }
 
-spec fn Position.reaches(self, room: [Int], i: Int) -> Bool {
+spec fn Remainder.reaches(self, room: [Int], i: Int) -> Bool {
   0 <= i < min(@owed.size, room.size) and -min(@ruffles, room[i]) <= @owed[i] <= min(@cups, room[i])
 }
 
-spec fn Position.can_reach(self, room: [Int]) -> Bool {
+spec fn Remainder.can_reach(self, room: [Int]) -> Bool {
   every i in 0..@owed.size { @reaches(room, i) }
 }
 
-spec fn Position.cannot_reach(self, room: [Int]) -> Bool {
+spec fn Remainder.cannot_reach(self, room: [Int]) -> Bool {
   any i in 0..min(@owed.size, room.size) { not @reaches(room, i) }
 }
 

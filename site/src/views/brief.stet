@@ -70,7 +70,7 @@ view Allowance() {
   </div>
 }
 
-pub view PinHead(kind: Kind) {
+view PinHead(kind: Kind) {
   <svg class="pin-head {kind.name}" viewBox="-10 -10 20 20" aria-hidden="true">
     <circle r="10"/>
     <path d={kind.symbol}/>
