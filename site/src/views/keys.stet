@@ -12,7 +12,15 @@ import ./pointer
 import ./slips
 import ./undoing
 
-pub type Order = move(across: Int, down: Int) | toggle | reverse | send | clear | mark | suggest
+pub type Order =
+  | move(across: Int, down: Int)
+  | toggle
+  | reverse
+  | send
+  | clear
+  | mark
+  | suggest
+  | undo
 
 // These work while the chart has the focus.
 pub const commands: List<Command<Order>> = [
@@ -28,7 +36,7 @@ pub const commands: List<Command<Order>> = [
   Command { id: :suggest, label: "Suggest a loop", keys: "s" },
 ]
 
-pub const undo_command = Command { id: true, label: "Undo", keys: "mod+z" }
+pub const undo_command = Command { id: Order.undo, label: "Undo", keys: "mod+z" }
 
 // Once the fabric has relaxed, an arrow key turns it as far as a drag of this many pixels.
 const pixels_per_press = 25.0
@@ -48,7 +56,7 @@ pub live cursor: Stitch? = if @placed is some(stitch)
 pub fn hide_cursor() { @placed = none }
 
 pub fn press_on_chart(event: KeyEvent) {
-  order = id_of(event, commands) else return
+  order = order_of(event, :chart) else return
   match order {
     :move(across, down) if game.survey.is_over =>
       relaxing.turn_by(F64(across) * pixels_per_press, F64(down) * pixels_per_press)
@@ -57,19 +65,19 @@ pub fn press_on_chart(event: KeyEvent) {
     :toggle => drawing.reshape_draft(shown_cursor())
     :reverse => drawing.reverse_draft()
     :send => asking.send()
-    :clear if pointer.is_down => return  // `press_anywhere` abandons the line.
-    :clear => drawing.clear_line_or_draft()
     :mark => game.mark(shown_cursor())
     :suggest => asking.suggest()
+    :clear if not pointer.is_down => drawing.clear_line_or_draft()
+    :clear | :undo => return  // `press_anywhere` sees to these.
   }
 }
 
 // This hears each key after the chart has, or with the focus anywhere else but in a dialog. Escape
 // is here too, since a finger that drags doesn't give the chart the focus.
 pub fn press_anywhere(event: KeyEvent) {
-  is_undo = id_of(event, [undo_command]) is not none
+  order = order_of(event, :page)
   if not can_make_move(event) { return }
-  if is_undo { undoing.undo() }
+  if order is some(:undo) { undoing.undo() }
   if event.key == "Escape" and not event.shift and pointer.is_down { drawing.clear_line() }
 }
 
@@ -77,8 +85,15 @@ fn can_make_move(event: KeyEvent) -> Bool {
   not slips.is_stray_key(event) and not game.survey.is_over
 }
 
-// This stands apart so that the proofs about the page needn't look into the list of keys.
-fn id_of<T: Copy>(event: KeyEvent, offered: [Command<T>]) -> T? { @listener.press(event, offered) }
+type Hearer = chart | page
+
+// Only this names the lists of keys, so that the proofs about the page needn't look into them.
+fn order_of(event: KeyEvent, hearer: Hearer) -> Order? {
+  match hearer {
+    :chart => @listener.press(event, commands)
+    :page => @listener.press(event, [undo_command])
+  }
+}
 
 fn shown_cursor() -> Stitch {
   stitch = @cursor else Stitch { x: 0, y: 0 }
