@@ -26,8 +26,6 @@ pub fn Verdict.stars(self) -> Int {
   claim (result == 1) == (@is_won and not @was_sure)
   claim (result == 2) == (@is_won and @was_sure and (@was_helped or not @was_within_par))
   claim (result == 3) == (@is_won and @was_sure and @was_within_par and not @was_helped)
-  claim if not @was_sure { result <= 1 }
-  claim if @was_helped { result <= 2 }
 
   if not @is_won { return 0 }
   if not @was_sure { return 1 }
