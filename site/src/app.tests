@@ -1,5 +1,11 @@
 import test_tabs { css, open_tab, wait }
 
+import ./fabric { Fabric }
+import ./grid { Stitch, stitches_within }
+import ./helpers { at }
+import ./playing { resuming, ring, the_seven }
+import ./saves { SavedGame }
+
 with test_tabs
 
 test "the first screen shows the chart, what's hidden in it and the steps to spend" {
@@ -72,4 +78,28 @@ test "no words or buttons overlap in any dialog, on a desktop or a phone" {
     for i, box in boxes { expect not boxes[..i].any(other => other.overlaps(box)) }
     tab.press("escape")
   }
+}
+
+fn acorn_with_cup_at(stitch: Stitch) -> SavedGame {
+  var seed = 0
+  while not Fabric.crocheted(:acorn, seed).irregular.has(stitch) { seed += 1 }
+  SavedGame { seed }
+}
+
+test "the README's first walk goes as it says, wherever the cup is" {
+  set_time_limit(120s)
+  cup = each(stitches_within(2))
+  player = resuming(:acorn, acorn_with_cup_at(cup))
+  player.draw(ring(at(0, 0), 4.4))
+  expect player.headline() == "30 steps clockwise around 19 stitches"
+  player.tab.click("Send the beetle")
+  expect player.question()[0] == "Walk a loop that can teach nothing?"
+  player.tab.click("Walk anyway")
+  wait(3s)
+  expect player.headline() == "The arrow turned 1/6 clockwise, with the walk"
+  expect player.tab.texts(css(".finding b")) == ["1 cup inside"] and player.steps_left() == "90"
+  player.walk(the_seven())
+  (turn, left) = if cup.round() <= 1 { ("+1/6", "7") } else { ("0", "12") }
+  expect player.tab.texts(css(".turn"))[0] == turn
+  expect player.tab.texts(css("#arrangements")) == [left]
 }
