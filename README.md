@@ -55,6 +55,7 @@ Each rule is listed by how sure it is.
   the one try.
 - Those that say **on the whole page** are proved or checked by the compiler even of code that's added
   later. They're at the top of `site/src/app.stet`, and rest on Stet's experimental model of a page.
+- Two are **checked on every call,** as the page runs.
 - The rest are **only tested,** and so is whatever else the page shows and does.
 
 ### Loops
